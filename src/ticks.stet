@@ -6,6 +6,19 @@ pub type Instant = Int where it >= 0
 // The natural logarithm of a price, in units of 1e-11. The range covers every positive F64.
 pub type LogPrice = Int where -75_000_000_000_000 <= it <= 75_000_000_000_000
 
+pub const log_price_units = 1e11
+
+pub fn log_price_of(price: F64) -> LogPrice {
+  require price > 0.0, price.is_finite()
+
+  LogPrice((price.ln() * log_price_units).round().to_int() else panic("a logarithm is small"))
+}
+
+// Converts a product of two changes in LogPrice to a product of two log returns.
+pub fn to_variance(squared_units: i128) -> F64 {
+  F64(squared_units) / (log_price_units * log_price_units)
+}
+
 pub data Tick { time: Instant, log_price: LogPrice }
 
 // One market's prices while trading was unbroken. Each tick and the next make one price change,
@@ -15,3 +28,7 @@ pub type Series = List<Tick> where is_in_order(it)
 pub fn is_in_order(ticks: [Tick]) -> Bool {
   every i in 1..ticks.size { ticks[i - 1].time < ticks[i].time }
 }
+
+expect log_price_of(1.0) == 0
+expect log_price_of(2.0) == 69_314_718_056
+expect log_price_of(5e-324) < 0 < log_price_of(F64.max_value())

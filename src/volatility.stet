@@ -1,0 +1,68 @@
+// Realized variance, and the two-scale estimate that removes quote jitter from it.
+//
+// Over k ticks, a squared change averages k times the true variance per tick, plus twice the
+// jitter's variance. Measuring it over one tick and over many gives two equations for those two
+// unknowns. This is the estimator of Zhang, Mykland and Ait-Sahalia (2005), in its unbiased form.
+import ./ticks { Series, to_variance }
+
+// How many ticks a change spans on the slow scale.
+pub type SlowScale = Int where it >= 2
+
+// Variances of the log price, over the whole time that was measured.
+pub data Variance {
+  realized: F64,
+  two_scale: TwoScale?,  // none if no series is as long as the slow scale
+}
+
+pub data TwoScale {
+  slow_scale: SlowScale,
+  variance: F64,  // Jitter can make this negative in a small sample.
+  jitter: F64,    // the variance of one quote's error, which can be negative too
+}
+
+data Squares { sum: i128, count: Int }
+
+// Adds up the square of every change over `span` ticks that lies within one series.
+fn squared_changes(all_series: [Series], span: Int) -> Squares {
+  require span >= 1
+
+  var squares = Squares { sum: 0, count: 0 }
+  for series in all_series {
+    for i in span..series.size {
+      change = series[i].log_price - series[i - span].log_price
+      squares.sum += i128(change) * change
+      squares.count += 1
+    }
+  }
+
+  squares
+}
+
+fn Squares.mean(self) -> F64 { to_variance(@sum) / F64(@count) }
+
+// The cube root of the longest series' changes. It grows with the data, so that it outlasts jitter
+// that lingers for a few ticks, and slowly, so that the estimate stays precise.
+fn default_slow_scale(all_series: [Series]) -> SlowScale {
+  var scale: SlowScale = 2
+  while all_series.any(series => (scale + 1).pow(3) < series.size) { scale += 1 }
+  scale
+}
+
+pub fn estimate(all_series: [Series], chosen_scale: SlowScale?) -> Variance {
+  slow_scale = chosen_scale else default_slow_scale(all_series)
+  fast = squared_changes(all_series, 1)
+  slow = squared_changes(all_series, slow_scale)
+  realized = to_variance(fast.sum)
+  if slow.count == 0 { return Variance { realized, two_scale: none } }
+
+  per_tick = (slow.mean() - fast.mean()) / F64(slow_scale - 1)
+  variance = per_tick * F64(fast.count)
+  jitter = (fast.mean() - per_tick) / 2.0
+  Variance { realized, two_scale: TwoScale { slow_scale, variance, jitter } }
+}
+
+// Returns the two-scale variance, unless there's no estimate or the jitter has swamped it.
+pub fn Variance.without_jitter(self) -> F64? {
+  estimated = try @two_scale
+  if estimated.variance > 0.0 { estimated.variance } else { none }
+}
