@@ -1,0 +1,108 @@
+// Scans a range of shifts, and decides which market moves first. The likely lead is the shift at
+// which the covariance is furthest from zero (Hoffmann, Rosenbaum and Yoshida, 2013).
+import parallel
+import ./hayashi_yoshida
+import ./ticks { Series }
+
+// Nanoseconds by which A is ahead of B. Every Shift can be negated.
+pub type Shift = Int where it > Int.min_value()
+
+// The shifts to try: zero, and `each_way` steps to either side of it.
+pub data Grid { step: Int, each_way: u32 } where fits_in_shift(step, each_way)
+
+pub fn fits_in_shift(step: Int, each_way: u32) -> Bool {
+  step > 0 and i128(step) * each_way <= Int.max_value()
+}
+
+pub fn Grid.widest(self) -> Shift { @step * @each_way }
+
+pub fn Grid.shifts(self) -> List<Shift> {
+  List.filled_by(2 * Int(@each_way) + 1, i => Shift((i - @each_way) * @step))
+}
+
+// Both markets' prices over one stretch of unbroken trading.
+pub data Pair { a: Series, b: Series }
+
+pub data Point { shift: Shift, covariance: i128 }
+
+// Markets that move in opposite directions can lead one another too, so the sign doesn't matter.
+pub fn Point.strength(self) -> i128 { @covariance.abs() }
+
+// Returns the covariance at each shift. A change is only ever paired within its own stretch.
+pub fn scan(pairs: [Pair], grid: Grid) -> List<Point> {
+  parallel.map(grid.shifts(), shift => {
+    var covariance: i128 = 0
+    for pair in pairs {
+      covariance += hayashi_yoshida.covariance(pair.a, pair.b, shift)
+    }
+
+    Point { shift, covariance }
+  })
+}
+
+pub type Verdict = a_leads | b_leads | unresolved(Doubt)
+
+pub table Doubt      | explanation: Str {
+  no_covariance      | "the covariance is zero at every shift"
+  no_shift           | "the feeds fit best with no shift"
+  within_uncertainty | "the best shift is smaller than the clock uncertainty"
+  tied               | "shifts in both directions fit equally well"
+}
+
+pub data Lead { peak: Point, verdict: Verdict }
+
+spec fn magnitude(point: Point) -> Int { max(point.covariance, -point.covariance) }
+
+spec fn is_as_good(peak: Point, other: Point) -> Bool {
+  magnitude(peak) > magnitude(other)
+    or (magnitude(peak) == magnitude(other) and peak.shift.abs() <= other.shift.abs())
+}
+
+// Returns the strongest point. A tie goes to the smallest shift, so that no lead is overstated.
+fn find_peak(curve: [Point]) -> Point {
+  require curve.size > 0
+  claim curve.has(result)
+  claim every point in curve { is_as_good(result, point) }
+
+  var peak = curve[0]
+  for point in curve {
+    is_closer = point.shift.abs() < peak.shift.abs()
+    if point.strength() > peak.strength() or (point.strength() == peak.strength() and is_closer) {
+      peak = point
+    }
+  }
+
+  peak
+}
+
+fn judge(curve: [Point], peak: Point, uncertainty: Int) -> Verdict {
+  if peak.covariance == 0 { return :unresolved(:no_covariance) }
+  if peak.shift == 0 { return :unresolved(:no_shift) }
+  if peak.shift.abs() < uncertainty { return :unresolved(:within_uncertainty) }
+
+  best = curve.filter(point => point.strength() == peak.strength())
+  if best.any(point => point.shift.sign() != peak.shift.sign()) { return :unresolved(:tied) }
+
+  if peak.shift > 0 { :a_leads } else { :b_leads }
+}
+
+// Whether every best shift is on the side that `direction` gives, and clear of the uncertainty.
+spec fn is_clear_lead(curve: [Point], peak: Point, direction: Int, uncertainty: Int) -> Bool {
+  peak.covariance != 0 and every point in curve {
+    if magnitude(point) == magnitude(peak) { point.shift * direction >= max(uncertainty, 1) }
+  }
+}
+
+pub fn decide(curve: [Point], uncertainty: Int) -> Lead {
+  require curve.size > 0
+  claim curve.has(result.peak)
+  claim every point in curve { magnitude(point) <= magnitude(result.peak) }
+  claim (result.verdict == :a_leads) == is_clear_lead(curve, result.peak, 1, uncertainty)
+  claim (result.verdict == :b_leads) == is_clear_lead(curve, result.peak, -1, uncertainty)
+
+  // A difference between the clocks is never passed off as a lead.
+  claim if -uncertainty < result.peak.shift < uncertainty { result.verdict is :unresolved(_) }
+
+  peak = find_peak(curve)
+  Lead { peak, verdict: judge(curve, peak, uncertainty) }
+}
