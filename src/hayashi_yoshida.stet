@@ -32,19 +32,61 @@ pub spec fn pair_sum(a: [Tick], end: Int, b: [Tick], shift: Int) -> Int {
 
 // Returns the covariance in squared units of LogPrice, after one pass over each series.
 pub fn covariance(a: Series, b: Series, shift: Int) -> i128 {
-  tested claim result == pair_sum(a, a.size, b, shift)
+  claim result == pair_sum(a, a.size, b, shift)
 
-  if b.is_empty() { return 0 }
+  if a.is_empty() or b.is_empty() { return 0 }
 
   // The changes of B that overlap one of A's are consecutive, so they add up to the move from
   // b[first] to b[last].
   var total: i128 = 0
   var first = 0, last = 0
   for i in 1..a.size {
+    invariant total == pair_sum(a, i, b, shift)
+    invariant first == 0 or b[first].time <= a[i - 1].time + shift
+    invariant last == 0 or b[last - 1].time < a[i - 1].time + shift
+
     while first + 1 < b.size and b[first + 1].time - a[i - 1].time <= shift { first += 1 }
     while last + 1 < b.size and b[last].time - a[i].time < shift { last += 1 }
+    proof overlaps_are_consecutive(a, i, b, first, last, shift)
+    proof row_telescopes(a, i, b, first, last, b.size, shift)
     total += i128(a[i].log_price - a[i - 1].log_price) * (b[last].log_price - b[first].log_price)
   }
 
   total
+}
+
+// The rest of this file proves the claim on `covariance`.
+
+proof fn times_rise(series: Series, from: Int, to: Int) {
+  require 0 <= from <= to < series.size
+  claim series[from].time + (to - from) <= series[to].time
+
+  if from < to { times_rise(series, from, to - 1) }
+}
+
+proof fn overlaps_are_consecutive(a: Series, i: Int, b: Series, first: Int, last: Int, shift: Int) {
+  require 1 <= i < a.size, 0 <= first < b.size, 0 <= last < b.size
+  require first == 0 or b[first].time <= a[i - 1].time + shift
+  require first + 1 == b.size or b[first + 1].time > a[i - 1].time + shift
+  require last == 0 or b[last - 1].time < a[i].time + shift
+  require last + 1 == b.size or b[last].time >= a[i].time + shift
+  claim first <= last
+  claim every j in 1..b.size { overlaps(a, i, b, j, shift) == (first < j <= last) }
+
+  if last < first { times_rise(b, last, first) }
+  prove every j in 1..b.size { overlaps(a, i, b, j, shift) == (first < j <= last) } by {
+    if j <= first { times_rise(b, j, first) } else { times_rise(b, first + 1, j) }
+    if j <= last { times_rise(b, j - 1, last - 1) } else { times_rise(b, last, j - 1) }
+  }
+}
+
+proof fn row_telescopes(a: [Tick], i: Int, b: [Tick], first: Int, last: Int, end: Int, shift: Int) {
+  require 1 <= i < a.size, 0 <= first <= last < b.size, 1 <= end <= b.size
+  require every j in 1..b.size { overlaps(a, i, b, j, shift) == (first < j <= last) }
+
+  spec reached = max(first, min(end - 1, last))
+  claim row_sum(a, i, b, end, shift)
+    == (a[i].log_price - a[i - 1].log_price) * (b[reached].log_price - b[first].log_price)
+
+  if end > 1 { row_telescopes(a, i, b, first, last, end - 1, shift) }
 }
