@@ -1,0 +1,59 @@
+// Sessions, halts, and the stretches of unbroken trading that they leave.
+import time
+import ./ticks { Instant }
+
+// A session, a halt or a stretch. It includes its start and not its end.
+pub data Period { start: Instant, end: Instant } where start < end
+
+// Sessions in time order, no two of which overlap.
+pub type Sessions = List<Period> where every i in 1..it.size { it[i - 1].end <= it[i].start }
+
+pub data OverlappingSessions { first: Period, second: Period }
+
+OverlappingSessions is Shown {
+  fn text(self) -> Text {
+    "the sessions that start at {show(@first.start)} and {show(@second.start)} overlap"
+  }
+}
+
+pub fn show(instant: Instant) -> Text { "{time.Timestamp.from_nanos(instant)}" }
+
+pub fn in_order(periods: [Period]) -> Sessions {
+  sessions = periods.sorted_by(period => period.start)
+  for i in 1..sessions.size {
+    if sessions[i - 1].end > sessions[i].start {
+      fail OverlappingSessions { first: sessions[i - 1], second: sessions[i] }
+    }
+  }
+
+  sessions
+}
+
+pub spec fn is_clear_of(stretch: Period, halts: [Period]) -> Bool {
+  every halt in halts { halt.end <= stretch.start or stretch.end <= halt.start }
+}
+
+// Returns what's left of a session without its halts, in time order. The halts may be in any order,
+// overlap one another, and lie outside the session.
+pub fn stretches(session: Period, halts: [Period]) -> List<Period> {
+  claim every stretch in result {
+    session.start <= stretch.start and stretch.end <= session.end
+  }
+
+  claim every stretch in result { is_clear_of(stretch, halts) }
+
+  var found = List<Period>()
+  var start: Instant = session.start
+  by_start = halts.sorted_by(halt => halt.start)
+  for at, halt in by_start {
+    invariant every passed in by_start[..at] { passed.end <= start }
+    invariant every stretch in found { is_clear_of(stretch, by_start) }
+
+    end = min(halt.start, session.end)
+    if start < end { found.push(Period { start, end }) }
+    start = max(start, halt.end)
+  }
+
+  if start < session.end { found.push(Period { start, end: session.end }) }
+  found
+}
