@@ -1,0 +1,156 @@
+// Turns one stretch's quotes into a series of mid prices, and counts what it drops.
+import sorted
+import ./ticks { Instant, Series, Tick, log_price_of }
+
+// A side that's missing is NaN.
+pub data Quote { time: Instant, bid: F64, ask: F64 }
+
+// How many times its median a spread or a jump has to exceed, to be an outlier.
+pub type OutlierFactor = F64 where it >= 1.0, "has to be at least 1"
+
+// What became of a feed's quotes. Each is counted under the first of these that fits it.
+pub data Tally {
+  outside_sessions: Int = 0,
+  in_halt: Int = 0,
+  bad_price: Int = 0,
+  crossed: Int = 0,
+  wide_spread: Int = 0,
+  superseded: Int = 0,
+  spike: Int = 0,
+  unchanged: Int = 0,
+  used: Int = 0,
+}
+
+pub spec fn Tally.total(self) -> Int {
+  @outside_sessions
+    + @in_halt
+    + @bad_price
+    + @crossed
+    + @wide_spread
+    + @superseded
+    + @spike
+    + @unchanged
+    + @used
+}
+
+// A tick is compared with this many of its nearest, itself included.
+const spike_window = 11
+
+fn Quote.has_prices(self) -> Bool {
+  @bid > 0.0 and @ask > 0.0 and @bid.is_finite() and @ask.is_finite()
+}
+
+fn Quote.spread(self) -> F64 { @ask - @bid }
+
+fn Quote.tick(self) -> Tick {
+  Tick { time: @time, log_price: log_price_of(@bid + @spread() / 2.0) }
+}
+
+// Equal mids from different bids and asks can differ in a float's last bit, and so round to log
+// prices that are one unit apart.
+fn is_change(from: Tick, to: Tick) -> Bool { (to.log_price - from.log_price).abs() > 1 }
+
+fn median(values: [F64]) -> F64? { sorted.quantiles(values, [0.5]).map(found => found[0]) }
+
+// Zero spreads are left out of the median, or a feed that's often locked would lose all the rest.
+fn without_wide_spreads(take quotes: List<Quote>, factor: OutlierFactor) -> List<Quote> {
+  claim every quote in result { (old quotes).any(given => given.time == quote.time) }
+
+  usual =
+    median(quotes.map(quote => quote.spread()).filter(spread => spread > 0.0)) else return quotes
+  quotes.retain(quote => quote.spread() <= factor * usual)
+  quotes
+}
+
+// Of several quotes at one instant, the last is what the market was left showing.
+fn last_at_each_instant(quotes: [Quote]) -> List<Tick> {
+  claim every tick in result { quotes.any(quote => quote.time == tick.time) }
+
+  var kept = List<Tick>()
+  for i, quote in quotes {
+    if i + 1 == quotes.size or quotes[i + 1].time != quote.time { kept.push(quote.tick()) }
+  }
+
+  kept
+}
+
+fn median_change(ticks: [Tick]) -> F64? {
+  var changes = List<F64>()
+  for i in 1..ticks.size {
+    if is_change(ticks[i - 1], ticks[i]) {
+      changes.push(F64((ticks[i].log_price - ticks[i - 1].log_price).abs()))
+    }
+  }
+
+  median(changes)
+}
+
+// Whether a tick is further than `limit` from its window's median. After a jump that lasts, most of
+// the window has jumped too, so that isn't a spike.
+fn is_spike(ticks: [Tick], at: Int, limit: F64) -> Bool {
+  require 0 <= at < ticks.size, ticks.size >= spike_window
+
+  start = (at - spike_window / 2).clamp(0, ticks.size - spike_window)
+  window = ticks[start..start + spike_window]
+  far_above = window.count(other => F64(other.log_price - ticks[at].log_price) > limit)
+  far_below = window.count(other => F64(ticks[at].log_price - other.log_price) > limit)
+  max(far_above, far_below) > spike_window / 2
+}
+
+fn without_spikes(take ticks: List<Tick>, factor: OutlierFactor) -> List<Tick> {
+  claim every tick in result { (old ticks).has(tick) }
+
+  if ticks.size < spike_window { return ticks }
+  usual = median_change(ticks) else return ticks
+  var kept = List<Tick>()
+  for at, tick in ticks {
+    if not is_spike(ticks, at, factor * usual) { kept.push(tick) }
+  }
+
+  kept
+}
+
+// A quote that repeats the price would cut an interval short, and make a slow feed look fresh.
+fn without_repeats(ticks: [Tick]) -> List<Tick> {
+  claim every tick in result { ticks.has(tick) }
+
+  var kept = List<Tick>()
+  for tick in ticks {
+    if kept.last() is some(previous) and not is_change(previous, tick) { continue }
+    kept.push(tick)
+  }
+
+  kept
+}
+
+// Takes quotes in time order. With no factor, it keeps outliers.
+pub fn clean(quotes: [Quote], factor: OutlierFactor?, edit tally: Tally) -> Series {
+  require every i in 1..quotes.size { quotes[i - 1].time <= quotes[i].time }
+  claim every tick in result { quotes.any(quote => quote.time == tick.time) }
+  claim tally.total() == old tally.total() + quotes.size
+  claim tally.used == old tally.used + result.size
+
+  var sound = quotes.filter(quote => quote.has_prices())
+  tally.bad_price += quotes.size - sound.size
+  tally.crossed += sound.count(quote => quote.bid > quote.ask)
+  sound.retain(quote => not (quote.bid > quote.ask))
+
+  sound_count = sound.size
+  if factor is some(limit) { sound = without_wide_spreads(sound, limit) }
+  tally.wide_spread += sound_count - sound.size
+  prove every kept in sound { quotes.any(quote => quote.time == kept.time) }
+
+  var ticks = last_at_each_instant(sound)
+  tally.superseded += sound.size - ticks.size
+  prove every tick in ticks { quotes.any(quote => quote.time == tick.time) }
+
+  tick_count = ticks.size
+  if factor is some(limit) { ticks = without_spikes(ticks, limit) }
+  tally.spike += tick_count - ticks.size
+  prove every tick in ticks { quotes.any(quote => quote.time == tick.time) }
+
+  series = without_repeats(ticks)
+  tally.unchanged += ticks.size - series.size
+  tally.used += series.size
+  series  // allow(slow-guard): checking the order takes one pass, and the scan takes hundreds
+}

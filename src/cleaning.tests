@@ -1,0 +1,78 @@
+// Returns the times of the quotes that are kept, and the tally.
+fn cleaned(quotes: [Quote], factor: OutlierFactor? = 50.0) -> (List<Int>, Tally) {
+  var tally = Tally {}
+  series = clean(quotes, factor, edit tally)
+  (series.map(tick => tick.time), tally)
+}
+
+fn quotes_of(rows: [(Int, F64, F64)]) -> List<Quote> {
+  rows.map(((time, bid, ask)) => Quote { time, bid, ask })
+}
+
+// Thirty quotes whose mid moves by a cent each time, with an offset added.
+fn bouncing(offset: fn(Int) -> F64) -> List<Quote> {
+  List.filled_by(30, i => {
+    bid = 100.0 + 0.01 * F64(i % 2) + offset(i)
+    Quote { time: i, bid, ask: bid + 0.01 }
+  })
+}
+
+test "the price is the mid" {
+  var tally = Tally {}
+  expect clean(quotes_of([(7, 1.0, 3.0)]), none, edit tally)
+    == [Tick { time: 7, log_price: 69_314_718_056 }]
+}
+
+test "a side that's missing, zero, negative or infinite spoils a quote" {
+  bad = each(F64.nan(), 0.0, -1.0, F64.infinity())
+  expect cleaned(quotes_of([(1, bad, 2.0), (2, 1.0, bad)])) == ([], Tally { bad_price: 2 })
+}
+
+test "a crossed quote is dropped, and a locked one is kept" {
+  expect cleaned(quotes_of([(1, 2.0, 1.0), (2, 2.0, 2.0)])) == ([2], Tally { crossed: 1, used: 1 })
+}
+
+test "the last sound quote at an instant wins" {
+  var tally = Tally {}
+  series = clean(quotes_of([(1, 5.0, 5.0), (1, 1.0, 1.0), (1, 9.0, 8.0)]), none, edit tally)
+  expect series == [Tick { time: 1, log_price: 0 }]
+  expect tally == Tally { crossed: 1, superseded: 1, used: 1 }
+}
+
+test "a price keeps the time at which it was first shown" {
+  quotes = quotes_of([(1, 0.1, 0.5), (2, 0.2, 0.4), (3, 0.3, 0.5), (4, 0.3, 0.5)])
+  expect cleaned(quotes) == ([1, 3], Tally { unchanged: 2, used: 2 })
+}
+
+test "a spread is wide only above the factor times the median" {
+  quotes = quotes_of([(1, 1.0, 2.0), (2, 2.0, 3.0), (3, 3.0, 4.0), (4, 1.0, 51.0), (5, 1.0, 52.0)])
+  expect cleaned(quotes) == ([1, 2, 3, 4], Tally { wide_spread: 1, used: 4 })
+  expect cleaned(quotes, none).1 == Tally { used: 5 }
+}
+
+test "a feed that's mostly locked keeps its other quotes" {
+  expect cleaned(quotes_of([(1, 1.0, 1.0), (2, 2.0, 2.0), (3, 3.0, 4.0)])).1 == Tally { used: 3 }
+}
+
+test "a spike of up to five quotes is dropped, wherever it is" {
+  length = each(1, 5)
+  start = each(0, 12, 30 - length)
+  height = each(-20.0, 20.0)
+  quotes = bouncing(i => if start <= i < start + length { height } else { 0.0 })
+  (times, tally) = cleaned(quotes)
+  expect tally.spike == length
+  expect not times.any(time => start <= time < start + length)
+  expect cleaned(quotes, none).1 == Tally { used: 30 }
+}
+
+test "a jump that lasts six quotes is kept, and so is a small spike" {
+  expect cleaned(bouncing(i => if 12 <= i < 18 { 20.0 } else { 0.0 })).1 == Tally { used: 30 }
+  expect cleaned(bouncing(i => if i >= 15 { -20.0 } else { 0.0 })).1 == Tally { used: 30 }
+  expect cleaned(bouncing(i => if i == 15 { 0.4 } else { 0.0 })).1 == Tally { used: 30 }
+}
+
+test "any floats at all make a series" (rows: List<(u8, F64, F64)>) {
+  quotes = rows.map(((time, bid, ask)) => Quote { time, bid, ask }).sorted_by(quote => quote.time)
+  (times, tally) = cleaned(quotes)
+  expect times.size == tally.used
+}
