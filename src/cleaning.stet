@@ -125,7 +125,7 @@ fn without_repeats(ticks: [Tick]) -> List<Tick> {
 
 // Takes quotes in time order. With no factor, it keeps outliers.
 pub fn clean(quotes: [Quote], factor: OutlierFactor?, edit tally: Tally) -> Series {
-  require every i in 1..quotes.size { quotes[i - 1].time <= quotes[i].time }
+  proved require every i in 1..quotes.size { quotes[i - 1].time <= quotes[i].time }
   claim every tick in result { quotes.any(quote => quote.time == tick.time) }
   claim tally.total() == old tally.total() + quotes.size
   claim tally.used == old tally.used + result.size
