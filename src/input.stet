@@ -1,0 +1,120 @@
+// Reads quotes, sessions and halts from CSV files.
+import csv
+import io
+import time
+import ./calendar { Period }
+import ./cleaning { Quote }
+import ./ticks { Instant }
+
+pub type Problem =
+  | not_csv(csv.ErrorKind)
+  | no_header
+  | missing_column(Text)
+  | repeated_column(Text)
+  | not_a_time
+  | inexact_time
+  | time_out_of_range
+  | not_a_price
+  | empty_period
+
+Problem is Shown {
+  fn text(self) -> Text {
+    match self {
+      :not_csv(kind) => "{kind.message()}"
+      :no_header => "there's no header row"
+      :missing_column(name) => "the header has no column named {name}"
+      :repeated_column(name) => "the header has more than one column named {name}"
+      :not_a_time =>
+        "a time has to be whole nanoseconds since 1970, or like 2027-01-04T14:30:00.123456789Z"
+      :inexact_time => "a time can't be finer than a nanosecond, or in a leap second"
+      :time_out_of_range => "a time has to be from 1970-01-01 to 2262-04-11"
+      :not_a_price => "a bid or an ask has to be a number, or empty"
+      :empty_period => "the end has to be after the start"
+    }
+  }
+}
+
+pub data BadLine { line: Int, problem: Problem }
+
+// `Timestamp.parse` would drop a tenth decimal place, and fold a leap second into the next second.
+fn is_exact(timestamp: Str) -> Bool {
+  if timestamp.slice(17, 19) == "60" { return false }
+  (_, some(fraction)) = timestamp.cut('.') else return true
+  digits = fraction[..fraction.skip(0, decimal_digits)]
+  digits.size <= 9 or digits.bytes[9..].all(digit => digit == '0')
+}
+
+const decimal_digits = ascii_set("0123456789")
+
+fn parse_instant(text: Str) -> Instant {
+  if text.parse_digits(10) is some(nanoseconds) { return nanoseconds }
+  timestamp = time.Timestamp.parse(text) catch _ { fail Problem.not_a_time }
+  if not is_exact(text) { fail Problem.inexact_time }
+  (seconds, nanoseconds) = timestamp.to_parts()
+  since_1970 = i128(seconds) * 1_000_000_000 + nanoseconds
+  if not (0 <= since_1970 <= Int.max_value()) { fail Problem.time_out_of_range }
+  Int(since_1970)
+}
+
+// An empty side is a real state of a market, so it's left for cleaning to drop and count.
+fn parse_price(text: Str) -> F64 {
+  if text.is_empty() { return F64.nan() }
+  text.to_float() else text.to_inf_or_nan() else fail Problem.not_a_price
+}
+
+fn find_column(header: [Text], name: Str) -> Int {
+  names = header.map(cell => cell.trim().lower_ascii())
+  if names.count(each => each == name) > 1 { fail Problem.repeated_column(name) }
+  names.find_where(each => each == name) else fail Problem.missing_column(name)
+}
+
+// Parses each row after the header. `parse` gets the row's cells, and the position among them of
+// each of `columns`.
+fn read_rows<T: Owned>(
+  path: Path,
+  columns: [Str],
+  parse: fn([Text], [Int]) -> T fails Problem,
+) -> List<T> {
+  var rows = csv.named_line_reader(','), positions = List<Int>(), parsed = List<T>()
+  io.reader(path).each_line(line => {
+    outcome = rows.add_line(line)
+    if outcome is :invalid(kind) {
+      fail BadLine { line: rows.error_line(), problem: :not_csv(kind) }
+    }
+
+    {
+      if positions.is_empty() and not rows.names.is_empty() {
+        positions = columns.map(name => find_column(rows.names, name))
+      }
+
+      if outcome is :row { parsed.push(parse(rows.row, positions)) }
+    } catch problem {
+      fail BadLine { line: rows.line, problem }
+    }
+  })
+
+  if rows.end() is :invalid(kind) {
+    fail BadLine { line: rows.error_line(), problem: :not_csv(kind) }
+  }
+
+  if positions.is_empty() { fail BadLine { line: 1, problem: :no_header } }
+  parsed
+}
+
+pub fn read_quotes(path: Path) -> List<Quote> {
+  read_rows(path, ["time", "bid", "ask"], (cells, at) => Quote {
+    time: parse_instant(cells[at[0]].trim()),
+    bid: parse_price(cells[at[1]].trim()),
+    ask: parse_price(cells[at[2]].trim()),
+  })
+}
+
+// Reads a file of sessions or of halts.
+pub fn read_periods(path: Path) -> List<Period> {
+  read_rows(path, ["start", "end"], (cells, at) => {
+    start = parse_instant(cells[at[0]].trim())
+    end = parse_instant(cells[at[1]].trim())
+    if end <= start { fail Problem.empty_period }
+    Period { start, end }
+  })
+}

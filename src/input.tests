@@ -1,0 +1,81 @@
+import system { FakeDisk }
+
+with Fs, Disk, FileInfo, FileControl = FakeDisk.new()
+
+fn quotes_in(text: [u8]) -> List<Quote> {
+  io.save("in.csv", text)
+  read_quotes("in.csv")
+}
+
+fn periods_in(text: Str) -> List<Period> {
+  io.save("in.csv", text)
+  read_periods("in.csv")
+}
+
+test "a time keeps its last nanosecond, in either form" {
+  expect parse_instant("1799073000123456789") == 1_799_073_000_123_456_789
+  expect parse_instant("2027-01-04T14:30:00.123456789Z") == 1_799_073_000_123_456_789
+  expect parse_instant("2027-01-04 09:30:00.123456789000-05:00") == 1_799_073_000_123_456_789
+  expect parse_instant("2262-04-11T23:47:16.854775807Z") == Int.max_value()
+}
+
+test "any instant reads back" (instant: Instant) {
+  expect parse_instant("{instant}") == instant
+  expect parse_instant(calendar.show(instant)) == instant
+}
+
+test "a time that can't be kept exactly is refused" {
+  expect parse_instant(
+    each("2027-01-04T14:30:00.1234567891Z", "2016-12-31T23:59:60.5Z")
+  ) fails :inexact_time
+  expect parse_instant(
+    each("1969-12-31T23:59:59.999999999Z", "2262-04-11T23:47:16.854775808Z")
+  ) fails :time_out_of_range
+  expect parse_instant(
+    each("", "-1", "1.799e18", "1799073000.5", "9223372036854775808", "2027-01-04T14:30:00")
+  ) fails :not_a_time
+}
+
+test "columns are found by name, among others" {
+  text = "\u{feff}Ask,venue, TIME ,bid\r\n\r\n2.5,\"X,\nY\", 7 ,1.5\r\n4,Z,8,3"
+  expect quotes_in(text)
+    == [Quote { time: 7, bid: 1.5, ask: 2.5 }, Quote { time: 8, bid: 3.0, ask: 4.0 }]
+}
+
+test "a missing side is left for cleaning" {
+  quote = quotes_in("time,bid,ask\n1,,NaN\n")[0]
+  expect quote.bid.is_nan() and quote.ask.is_nan()
+}
+
+test "a mistake is reported with its line" {
+  expect quotes_in("") fails BadLine { line: 1, problem: :no_header }
+  expect quotes_in("time,bid\n") fails BadLine { line: 1, problem: :missing_column("ask") }
+  expect quotes_in("time,bid,ask,Bid\n") fails BadLine { line: 1, problem: :repeated_column("bid") }
+  expect quotes_in("time,bid,ask\n1,2,3\n\n2,x,3\n") fails BadLine {
+    line: 4,
+    problem: :not_a_price,
+  }
+
+  expect quotes_in("time,bid,ask\n1,2\n") fails BadLine {
+    line: 2,
+    problem: :not_csv(:wrong_cell_count),
+  }
+
+  expect quotes_in("time,bid,ask\n1,2,\"3\n") fails BadLine {
+    line: 2,
+    problem: :not_csv(:unclosed_quote),
+  }
+}
+
+test "a period has to have some length" {
+  expect periods_in("start,end\n") == []
+  expect periods_in("start,end\n1,2\n") == [Period { start: 1, end: 2 }]
+  expect periods_in("start,end\n2,2\n") fails BadLine { line: 2, problem: :empty_period }
+}
+
+test "a damaged file is read or refused" (position: u16, new_byte: u8?) {
+  var text = copy "time,bid,ask\n2027-01-04T14:30:00.1234567890+01:00,1e2,\"100.5\"\n17,,2\n".bytes
+  at = Int(position) % text.size
+  if new_byte is some(byte) { text[at] = byte } else { text.truncate(at) }
+  _ = quotes_in(text) catch BadLine(bad) { expect 1 <= bad.line <= 4 }
+}
