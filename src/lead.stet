@@ -20,22 +20,19 @@ pub fn Grid.shifts(self) -> List<Shift> {
   List.filled_by(2 * Int(@each_way) + 1, i => Shift((i - @each_way) * @step))
 }
 
-// Both markets' prices over one stretch of unbroken trading.
-pub data Pair { a: Series, b: Series }
-
 pub data Point { shift: Shift, covariance: i128 }
 
 // Markets that move in opposite directions can lead one another too, so the sign doesn't matter.
 pub fn Point.strength(self) -> i128 { @covariance.abs() }
 
-// Returns the covariance at each shift. A change is only ever paired within its own stretch.
-pub fn scan(pairs: [Pair], grid: Grid) -> List<Point> {
+// Returns the covariance at each shift. Both feeds have a series for each stretch, and a change is
+// only ever paired within its own.
+pub fn scan(a: [Series], b: [Series], grid: Grid) -> List<Point> {
+  require a.size == b.size
+
   parallel.map(grid.shifts(), shift => {
     var covariance: i128 = 0
-    for pair in pairs {
-      covariance += hayashi_yoshida.covariance(pair.a, pair.b, shift)
-    }
-
+    for i in 0..a.size { covariance += hayashi_yoshida.covariance(a[i], b[i], shift) }
     Point { shift, covariance }
   })
 }

@@ -30,14 +30,14 @@ test "a planted lead is found, whichever feed is first and whatever the correlat
   delay = each(-7000, 0, 3000)
   (a, b) = simulated_feeds(1, 30_000, each(0.8, -0.8), delay)
   grid = Grid { step: 1000, each_way: 10 }
-  expect decide(scan([Pair { a, b }], grid), 0).peak.shift == delay
-  expect decide(scan([Pair { a: b, b: a }], grid), 0).peak.shift == -delay
+  expect decide(scan([a], [b], grid), 0).peak.shift == delay
+  expect decide(scan([b], [a], grid), 0).peak.shift == -delay
 }
 
 test "no shift pairs a change with one in another stretch" {
-  early = Pair { a: series_of([(0, 0), (10, 5)]), b: [] }
-  late = Pair { a: [], b: series_of([(20, 0), (30, 5)]) }
-  expect scan([early, late], Grid { step: 10, each_way: 3 }).all(point => point.covariance == 0)
+  a: List<Series> = [series_of([(0, 0), (10, 5)]), []]
+  b: List<Series> = [[], series_of([(20, 0), (30, 5)])]
+  expect scan(a, b, Grid { step: 10, each_way: 3 }).all(point => point.covariance == 0)
 }
 
 test "the grid is even about zero, out to the widest shift" {

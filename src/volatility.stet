@@ -10,6 +10,7 @@ pub type SlowScale = Int where it >= 2
 
 // Variances of the log price, over the whole time that was measured.
 pub data Variance {
+  changes: Int,
   realized: F64,
   two_scale: TwoScale?,  // none if no series is as long as the slow scale
 }
@@ -53,12 +54,14 @@ pub fn estimate(all_series: [Series], chosen_scale: SlowScale?) -> Variance {
   fast = squared_changes(all_series, 1)
   slow = squared_changes(all_series, slow_scale)
   realized = to_variance(fast.sum)
-  if slow.count == 0 { return Variance { realized, two_scale: none } }
+  if slow.count == 0 {
+    return Variance { changes: fast.count, realized, two_scale: none }
+  }
 
   per_tick = (slow.mean() - fast.mean()) / F64(slow_scale - 1)
   variance = per_tick * F64(fast.count)
   jitter = (fast.mean() - per_tick) / 2.0
-  Variance { realized, two_scale: TwoScale { slow_scale, variance, jitter } }
+  Variance { changes: fast.count, realized, two_scale: TwoScale { slow_scale, variance, jitter } }
 }
 
 // Returns the two-scale variance, unless there's no estimate or the jitter has swamped it.

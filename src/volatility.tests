@@ -21,6 +21,7 @@ fn jittery_walk(seed: Int, changes: Size, step: F64, jitter: F64) -> Series {
 test "an example worked by hand" {
   // The squares are 4, 1, 9 and 4 over one tick, and 1, 4 and 25 over two.
   expect estimate([series_with([0, 2, 1, 4, 6])], 2) == Variance {
+    changes: 4,
     realized: 18.0,
     two_scale: TwoScale { slow_scale: 2, variance: (10.0 - 4.5) * 4.0, jitter: -0.5 },
   }
@@ -49,8 +50,9 @@ test "pure bounce has no variance without jitter" {
 }
 
 test "a series shorter than the slow scale has no two-scale estimate" {
-  expect estimate([], none) == Variance { realized: 0.0, two_scale: none }
-  expect estimate([series_with([0, 1])], none) == Variance { realized: 1.0, two_scale: none }
+  expect estimate([], none) == Variance { changes: 0, realized: 0.0, two_scale: none }
+  expect estimate([series_with([0, 1])], none)
+    == Variance { changes: 1, realized: 1.0, two_scale: none }
   expect estimate([series_with([0, 1, 2])], each(3, Int.max_value())).two_scale is none
 }
 

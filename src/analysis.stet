@@ -1,0 +1,141 @@
+// Runs the estimators on each session, and on all of them together.
+import ./calendar { Period, Sessions }
+import ./cleaning { OutlierFactor, Tally }
+import ./feed { Feed }
+import ./lead { Grid, Lead, Point, Shift }
+import ./ticks { Series, to_variance }
+import ./volatility { SlowScale, Variance }
+
+pub data Settings {
+  grid: Grid,
+  clock_uncertainty: Int,  // in nanoseconds
+  slow_scale: SlowScale? = none,
+  outlier_factor: OutlierFactor? = none,  // none keeps outliers
+}
+
+// What was found in one session or several. Both feeds' prices changed in it.
+pub data Estimate { a: Variance, b: Variance, curve: List<Point>, lead: Lead }
+
+pub fn Estimate.unshifted(self) -> Point {
+  @curve.first_where(point => point.shift == 0) else panic("every grid has a zero shift")
+}
+
+// The estimator isn't bounded by 1 in a small sample, and this doesn't hide that.
+pub fn Estimate.correlation(self, point: Point) -> F64 {
+  to_variance(point.covariance) / (@a.realized * @b.realized).sqrt()
+}
+
+// Jitter inflates each realized variance but not the covariance, so it dilutes `correlation`.
+pub fn Estimate.corrected_correlation(self, point: Point) -> F64? {
+  to_variance(point.covariance) / ((try @a.without_jitter()) * (try @b.without_jitter())).sqrt()
+}
+
+// A session has no estimate if either feed's price never changed in it.
+pub data SessionResult { period: Period, estimate: Estimate? }
+
+pub data FeedSummary { quotes: Int, out_of_order: Int, tally: Tally }
+
+pub data Analysis {
+  settings: Settings,
+  a: FeedSummary,
+  b: FeedSummary,
+  sessions: List<SessionResult>,
+  overall: Estimate?,  // for the sessions that have an estimate, if any has
+}
+
+fn has_change(all_series: [Series]) -> Bool { all_series.any(series => series.size >= 2) }
+
+spec fn respects_clocks(estimate: Estimate?, uncertainty: Int) -> Bool {
+  some(found) = estimate else return true
+  if -uncertainty < found.lead.peak.shift < uncertainty { found.lead.verdict is :unresolved(_) }
+}
+
+fn estimate_from(
+  a: [Series],
+  b: [Series],
+  take curve: List<Point>,
+  settings: Settings,
+) -> Estimate {
+  claim respects_clocks(result, settings.clock_uncertainty)
+
+  Estimate {
+    a: volatility.estimate(a, settings.slow_scale),
+    b: volatility.estimate(b, settings.slow_scale),
+    lead: lead.decide(curve, settings.clock_uncertainty),
+    curve,
+  }
+}
+
+fn summary_of(feed: Feed, sessions: Sessions) -> FeedSummary {
+  FeedSummary {
+    quotes: feed.size(),
+    out_of_order: feed.out_of_order,
+    tally: feed.start_tally(sessions),
+  }
+}
+
+pub fn analyze(
+  a: Feed,
+  b: Feed,
+  sessions: Sessions,
+  halts: [Period],
+  settings: Settings,
+) -> Analysis {
+  // No lead that's smaller than the clock uncertainty is resolved, overall or in any session.
+  claim respects_clocks(result.overall, settings.clock_uncertainty)
+  claim every session in result.sessions {
+    respects_clocks(session.estimate, settings.clock_uncertainty)
+  }
+
+  var a_summary = summary_of(a, sessions), b_summary = summary_of(b, sessions)
+  var results = List<SessionResult>(), all_a = List<Series>(), all_b = List<Series>()
+  var pooled = settings.grid.shifts().map(shift => Point { shift, covariance: 0 })
+  for period in sessions {
+    a_series = a.clean_session(period, halts, settings.outlier_factor, edit a_summary.tally)
+    b_series = b.clean_session(period, halts, settings.outlier_factor, edit b_summary.tally)
+    if not (has_change(a_series) and has_change(b_series)) {
+      results.push(SessionResult { period, estimate: none })
+      continue
+    }
+
+    curve = lead.scan(a_series, b_series, settings.grid)
+    for i, point in curve { pooled[i].covariance += point.covariance }
+    results.push(SessionResult {
+      period,
+      estimate: estimate_from(a_series, b_series, curve, settings),
+    })
+
+    all_a.append(a_series)
+    all_b.append(b_series)
+  }
+
+  overall = if all_a.is_empty() { none } else { estimate_from(all_a, all_b, pooled, settings) }
+  Analysis { settings, a: a_summary, b: b_summary, sessions: results, overall }
+}
+
+// How the sessions that have an estimate compare with one another.
+pub data Consistency { a_leads: Int, b_leads: Int, unresolved: Int, best_shifts: ShiftRange? }
+
+pub data ShiftRange { lowest: Shift, median: Shift, highest: Shift }
+
+pub fn Consistency.sessions(self) -> Int { @a_leads + @b_leads + @unresolved }
+
+fn range_of(shifts: [Shift]) -> ShiftRange? {
+  if shifts.is_empty() { return none }
+  rising = shifts.sorted()
+  middle_two = i128(rising[(rising.size - 1) / 2]) + rising[rising.size / 2]
+  ShiftRange { lowest: rising[0], median: Int(middle_two / 2), highest: rising[rising.size - 1] }
+}
+
+pub fn Analysis.consistency(self) -> Consistency {
+  leads = @sessions.filter_map(session => session.estimate?.lead)
+
+  // Where the covariance is zero throughout, no shift is the best.
+  peaks = leads.map(found => found.peak).filter(peak => peak.covariance != 0)
+  Consistency {
+    a_leads: leads.count(found => found.verdict == :a_leads),
+    b_leads: leads.count(found => found.verdict == :b_leads),
+    unresolved: leads.count(found => found.verdict is :unresolved(_)),
+    best_shifts: range_of(peaks.map(peak => peak.shift)),
+  }
+}

@@ -1,0 +1,106 @@
+import random
+import ./cleaning { Quote }
+import ./samples { simulated_feeds }
+
+const second = 1_000_000_000
+const usual = Settings { grid: Grid { step: 1000, each_way: 8 }, clock_uncertainty: 2000 }
+
+data Market { a: List<Quote> = [], b: List<Quote> = [], sessions: List<Period> = [] }
+
+fn quotes_of(series: Series, start: Int, scale: F64) -> List<Quote> {
+  series.map(tick => {
+    price = scale * (F64(tick.log_price) / ticks.log_price_units).exp()
+    Quote { time: start + tick.time, bid: price, ask: price }
+  })
+}
+
+// One session for each delay, a second apart. Prices are far higher in each than in the last.
+fn market_with(delays: [Int], steps: Size = 10_000) -> Market {
+  var market = Market {}
+  for day, delay in delays {
+    (a, b) = simulated_feeds(day, steps, 0.8, delay)
+    market.a.append(quotes_of(a, day * second, F64(day + 1)))
+    market.b.append(quotes_of(b, day * second, F64(day + 1)))
+    market.sessions.push(Period { start: day * second, end: (day + 1) * second })
+  }
+
+  market
+}
+
+fn Market.analyze(self, halts: [Period] = []) -> Analysis {
+  analyze(Feed(@a), Feed(@b), @sessions, halts, usual)
+}
+
+fn Analysis.found(self) -> Estimate { @overall else panic("expected an estimate") }
+
+test "the planted lead, correlation and variance are found" {
+  found = market_with([5000, 5000, 5000]).analyze().found()
+  expect found.lead.peak.shift == 5000 and found.lead.verdict == :a_leads
+  expect (found.correlation(found.lead.peak) - 0.8).abs() < 0.04
+  expect found.correlation(found.unshifted()) < 0.7
+  expect (found.a.realized / 30_000e-8 - 1.0).abs() < 0.05
+}
+
+test "jitter dilutes the plain correlation, and not the corrected one" {
+  var market = market_with([0], 100_000), rng = random.new(7)
+  for edit quote in market.a {
+    quote.bid *= 1.0 + 2e-4 * rng.normal()
+    quote.ask = quote.bid
+  }
+
+  found = market.analyze().found()
+  corrected = found.corrected_correlation(found.unshifted()) else panic("expected a value")
+  expect found.correlation(found.unshifted()) < 0.55
+  expect (corrected - 0.8).abs() < 0.05
+}
+
+test "sessions that disagree are counted" {
+  expect market_with([5000, -4000, 1000, 6000]).analyze().consistency() == Consistency {
+    a_leads: 2,
+    b_leads: 1,
+    unresolved: 1,
+    best_shifts: ShiftRange { lowest: -4000, median: 3000, highest: 6000 },
+  }
+}
+
+test "swapping the feeds mirrors the answer" {
+  market = market_with([5000, 3000])
+  forward = market.analyze().found()
+  backward = Market { ..market, a: market.b, b: market.a }.analyze().found()
+  expect backward.curve.map(point => point.covariance)
+    == forward.curve.reversed().map(point => point.covariance)
+  expect forward.lead.verdict == :a_leads and backward.lead.verdict == :b_leads
+  expect backward.a == forward.b and backward.b == forward.a
+}
+
+test "a jump across a halt changes nothing" {
+  var market = market_with([5000])
+  halts = [Period { start: 5_000_000, end: 5_000_001 }]
+  before = market.analyze(halts).found()
+  for edit quote in market.b {
+    if quote.time > 5_000_000 {
+      quote = Quote { ..quote, bid: quote.bid * 2.0, ask: quote.ask * 2.0 }
+    }
+  }
+
+  after = market.analyze(halts).found()
+  expect (after.b.realized / before.b.realized - 1.0).abs() < 1e-6
+  expect (after.correlation(after.lead.peak) - before.correlation(before.lead.peak)).abs() < 1e-6
+  expect market.analyze().found().b.realized > 1000.0 * before.b.realized
+}
+
+test "a session in which one feed is silent stays out of the overall figures" {
+  var market = market_with([5000, 5000])
+  market.b.retain(quote => quote.time < second)
+  analysis = market.analyze()
+  expect analysis.sessions[1].estimate is none
+  expect analysis.overall == analysis.sessions[0].estimate
+  expect analysis.consistency().sessions() == 1
+}
+
+test "with no quotes there's no estimate" {
+  analysis = Market { sessions: [Period { start: 0, end: 1 }] }.analyze()
+  expect analysis.overall is none
+  expect analysis.consistency()
+    == Consistency { a_leads: 0, b_leads: 0, unresolved: 0, best_shifts: none }
+}
