@@ -69,3 +69,9 @@ pub fn Variance.without_jitter(self) -> F64? {
   estimated = try @two_scale
   if estimated.variance > 0.0 { estimated.variance } else { none }
 }
+
+// Returns the jitter's variance, unless there's no estimate or the prices show no jitter.
+pub fn Variance.measured_jitter(self) -> F64? {
+  estimated = try @two_scale
+  if estimated.jitter > 0.0 { estimated.jitter } else { none }
+}

@@ -1,0 +1,154 @@
+// The report for people to read.
+import time
+import unicode
+import ./analysis { Analysis, Consistency, Estimate, FeedSummary, SessionResult, Settings }
+import ./calendar
+import ./lead { Lead, Point, Verdict }
+import ./volatility { Variance }
+
+const missing = "-"
+
+fn duration(nanoseconds: Int) -> Text { "{time.NanoDuration { ns: nanoseconds }}" }
+
+fn ratio(value: F64?) -> Text { value.map(known => known.to_fixed(3)) else missing }
+
+// The square root of a variance of log returns, as a percentage.
+fn percent(variance: F64?, places: Int = 3) -> Text {
+  known = variance else return missing
+  "{(100.0 * known.sqrt()).to_fixed(places)}%"
+}
+
+// The first column is for labels, and the rest are for figures.
+fn as_table(rows: [List<Text>]) -> Text {
+  unicode.format_table(rows, List.filled_by(rows[0].size, i => if i == 0 {
+    unicode.Align.left
+  } else {
+    :right
+  }))
+}
+
+fn lead_sentence(found: Lead) -> Text {
+  match found.verdict {
+    :a_leads => "A leads B by {duration(found.peak.shift)}"
+    :b_leads => "B leads A by {duration(-found.peak.shift)}"
+    :unresolved(doubt) => "unresolved, because {doubt.explanation}"
+  }
+}
+
+fn consistency_lines(consistency: Consistency) -> Text {
+  Consistency { a_leads, b_leads, unresolved, best_shifts } = consistency
+  sessions = consistency.sessions().with_noun("session", "sessions")
+  var lines = "Consistency: of {sessions}, A leads in {a_leads}, B in {b_leads}, and the lead is unresolved in {unresolved}.\n"
+  if best_shifts is some(range) {
+    lines.add(
+      "Their best shifts run from {duration(range.lowest)} to {duration(range.highest)}, with a median of {duration(range.median)}.\n"
+    )
+  }
+
+  lines
+}
+
+fn settings_lines(settings: Settings) -> Text {
+  widest = duration(settings.grid.widest())
+  "Shifts of up to {widest} each way were tried, in steps of {duration(settings.grid.step)}. A positive one has A first.\n"
+    + "The clock uncertainty is {duration(settings.clock_uncertainty)}.\n"
+}
+
+fn correlation_row(label: Str, estimate: Estimate, point: Point) -> List<Text> {
+  [
+    label,
+    duration(point.shift),
+    ratio(estimate.correlation(point)),
+    ratio(estimate.corrected_correlation(point)),
+  ]
+}
+
+fn correlation_table(estimate: Estimate) -> Text {
+  as_table([
+    ["Correlation", "shift", "plain", "without jitter"],
+    correlation_row("with no shift", estimate, estimate.unshifted()),
+    correlation_row("at the best shift", estimate, estimate.lead.peak),
+  ])
+}
+
+fn volatility_row(label: Str, variance: Variance, sessions: Int) -> List<Text> {
+  [
+    label,
+    percent(variance.realized / F64(sessions)),
+    percent(variance.without_jitter().map(total => total / F64(sessions))),
+    percent(variance.measured_jitter(), 5),
+    variance.changes.with_commas(),
+    variance.two_scale.map(found => "{found.slow_scale} ticks") else missing,
+  ]
+}
+
+fn volatility_table(estimate: Estimate, sessions: Int) -> Text {
+  as_table([
+    ["Volatility per session", "realized", "two-scale", "jitter", "changes", "slow scale"],
+    volatility_row("A", estimate.a, sessions),
+    volatility_row("B", estimate.b, sessions),
+  ])
+}
+
+table leader(verdict: Verdict) -> Str {
+  :a_leads       => "A"
+  :b_leads       => "B"
+  :unresolved(_) => "unresolved"
+}
+
+fn session_row(session: SessionResult) -> List<Text> {
+  start = calendar.show(session.period.start)
+  estimate = session.estimate else return [start, "skipped"]
+  [
+    start,
+    leader(estimate.lead.verdict),
+    duration(estimate.lead.peak.shift),
+    ratio(estimate.correlation(estimate.lead.peak)),
+    ratio(estimate.corrected_correlation(estimate.lead.peak)),
+    percent(estimate.a.without_jitter()),
+    percent(estimate.b.without_jitter()),
+  ]
+}
+
+fn session_table(sessions: [SessionResult]) -> Text {
+  header: List<Text> = [
+    "Session", "leader", "best shift", "correlation", "without jitter", "two-scale A",
+    "two-scale B",
+  ]
+  as_table([header] + sessions.map(session_row))
+}
+
+fn quote_table(a: FeedSummary, b: FeedSummary) -> Text {
+  counts = [
+    ("read", a.quotes, b.quotes),
+    ("  outside sessions", a.tally.outside_sessions, b.tally.outside_sessions),
+    ("  in a halt", a.tally.in_halt, b.tally.in_halt),
+    ("  bad price", a.tally.bad_price, b.tally.bad_price),
+    ("  crossed", a.tally.crossed, b.tally.crossed),
+    ("  wide spread", a.tally.wide_spread, b.tally.wide_spread),
+    ("  superseded", a.tally.superseded, b.tally.superseded),
+    ("  spike", a.tally.spike, b.tally.spike),
+    ("  unchanged", a.tally.unchanged, b.tally.unchanged),
+    ("  used", a.tally.used, b.tally.used),
+    ("out of order", a.out_of_order, b.out_of_order),
+  ]
+
+  var rows: List<List<Text>> = [["Quotes", "A", "B"]]
+  for (label, in_a, in_b) in counts { rows.push([label, in_a.with_commas(), in_b.with_commas()]) }
+  as_table(rows)
+}
+
+pub fn render(analysis: Analysis) -> Text {
+  var sections = List<Text>()
+  if analysis.overall is some(overall) {
+    consistency = analysis.consistency()
+    sections.push("Likely lead: {lead_sentence(overall.lead)}.\n{consistency_lines(consistency)}")
+    sections.push(settings_lines(analysis.settings))
+    sections.push(correlation_table(overall))
+    sections.push(volatility_table(overall, consistency.sessions()))
+    sections.push(session_table(analysis.sessions))
+  }
+
+  sections.push(quote_table(analysis.a, analysis.b))
+  sections.join("\n")
+}
