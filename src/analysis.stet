@@ -1,5 +1,6 @@
 // Runs the estimators on each session, and on all of them together.
 import ./calendar { Period, Sessions }
+import ./cautions { Caution }
 import ./cleaning { OutlierFactor, Tally }
 import ./feed { Feed }
 import ./lead { Grid, Lead, Point, Shift }
@@ -16,9 +17,7 @@ pub data Settings {
 // What was found in one session or several. Both feeds' prices changed in it.
 pub data Estimate { a: Variance, b: Variance, curve: List<Point>, lead: Lead }
 
-pub fn Estimate.unshifted(self) -> Point {
-  @curve.first_where(point => point.shift == 0) else panic("every grid has a zero shift")
-}
+pub fn Estimate.unshifted(self) -> Point { lead.unshifted(@curve) }
 
 // The estimator isn't bounded by 1 in a small sample, and this doesn't hide that.
 pub fn Estimate.correlation(self, point: Point) -> F64 {
@@ -41,6 +40,7 @@ pub data Analysis {
   b: FeedSummary,
   sessions: List<SessionResult>,
   overall: Estimate?,  // for the sessions that have an estimate, if any has
+  cautions: List<Caution>,
 }
 
 fn has_change(all_series: [Series]) -> Bool { all_series.any(series => series.size >= 2) }
@@ -64,6 +64,14 @@ fn estimate_from(
     lead: lead.decide(curve, settings.clock_uncertainty),
     curve,
   }
+}
+
+// A feed's correlation with itself can come out a last bit above 1.
+fn Estimate.has_correlation_beyond_one(self) -> Bool {
+  peak = @lead.peak
+  [@correlation(peak), @corrected_correlation(peak)].any(
+    value => value is some(known) and known.abs() > 1.0 + 1e-9
+  )
 }
 
 fn summary_of(feed: Feed, sessions: Sessions) -> FeedSummary {
@@ -110,7 +118,14 @@ pub fn analyze(
   }
 
   overall = if all_a.is_empty() { none } else { estimate_from(all_a, all_b, pooled, settings) }
-  Analysis { settings, a: a_summary, b: b_summary, sessions: results, overall }
+  var doubts = List<Caution>()
+  if overall is some(found) {
+    doubts = cautions.about_scan(all_a, all_b, found.curve, found.lead)
+    if found.has_correlation_beyond_one() { doubts.push(:correlation_beyond_one) }
+    if results.any(session => session.estimate is none) { doubts.push(:sessions_skipped) }
+  }
+
+  Analysis { settings, a: a_summary, b: b_summary, sessions: results, overall, cautions: doubts }
 }
 
 // How the sessions that have an estimate compare with one another.

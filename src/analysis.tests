@@ -96,6 +96,7 @@ test "a session in which one feed is silent stays out of the overall figures" {
   expect analysis.sessions[1].estimate is none
   expect analysis.overall == analysis.sessions[0].estimate
   expect analysis.consistency().sessions() == 1
+  expect analysis.cautions == [:sessions_skipped]
 }
 
 test "with no quotes there's no estimate" {

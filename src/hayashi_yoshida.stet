@@ -30,26 +30,46 @@ pub spec fn pair_sum(a: [Tick], end: Int, b: [Tick], shift: Int) -> Int {
   pair_sum(a, end - 1, b, shift) + row_sum(a, end - 1, b, b.size, shift)
 }
 
+// The changes of B that overlap one of A's are consecutive, so they add up to the move from
+// b[first] to b[last].
+data Window { first: Size = 0, last: Size = 0 }
+
+// Moves the window forward to A's change i, and returns how far B moves within it.
+inline fn Window.advance(edit self, a: [Tick], i: Int, b: [Tick], shift: Int) -> Int {
+  while @first + 1 < b.size and b[@first + 1].time - a[i - 1].time <= shift { @first += 1 }
+  while @last + 1 < b.size and b[@last].time - a[i].time < shift { @last += 1 }
+  b[@last].log_price - b[@first].log_price
+}
+
 // Returns the covariance in squared units of LogPrice, after one pass over each series.
 pub fn covariance(a: Series, b: Series, shift: Int) -> i128 {
   claim result == pair_sum(a, a.size, b, shift)
 
   if a.is_empty() or b.is_empty() { return 0 }
-
-  // The changes of B that overlap one of A's are consecutive, so they add up to the move from
-  // b[first] to b[last].
   var total: i128 = 0
-  var first = 0, last = 0
+  var window = Window {}
   for i in 1..a.size {
     invariant total == pair_sum(a, i, b, shift)
-    invariant first == 0 or b[first].time <= a[i - 1].time + shift
-    invariant last == 0 or b[last - 1].time < a[i - 1].time + shift
+    invariant window.first < b.size, window.last < b.size
+    invariant window.first == 0 or b[window.first].time <= a[i - 1].time + shift
+    invariant window.last == 0 or b[window.last - 1].time < a[i - 1].time + shift
 
-    while first + 1 < b.size and b[first + 1].time - a[i - 1].time <= shift { first += 1 }
-    while last + 1 < b.size and b[last].time - a[i].time < shift { last += 1 }
-    proof overlaps_are_consecutive(a, i, b, first, last, shift)
-    proof row_telescopes(a, i, b, first, last, b.size, shift)
-    total += i128(a[i].log_price - a[i - 1].log_price) * (b[last].log_price - b[first].log_price)
+    total += i128(a[i].log_price - a[i - 1].log_price) * window.advance(a, i, b, shift)
+    proof overlaps_are_consecutive(a, i, b, window.first, window.last, shift)
+    proof row_telescopes(a, i, b, window.first, window.last, b.size, shift)
+  }
+
+  total
+}
+
+// Returns the variance that `covariance(a, b, shift) - covariance(a, b, 0)` would have if each of
+// A's changes took its sign from the toss of a coin.
+pub fn chance_variance(a: Series, b: Series, shift: Int) -> F64 {
+  if b.is_empty() { return 0.0 }
+  var total = 0.0, shifted = Window {}, unshifted = Window {}
+  for i in 1..a.size {
+    extra_move = shifted.advance(a, i, b, shift) - unshifted.advance(a, i, b, 0)
+    total += (F64(a[i].log_price - a[i - 1].log_price) * F64(extra_move)).powi(2)
   }
 
   total

@@ -47,3 +47,19 @@ test "the widest times, shifts and prices don't overflow" {
   expect covariance(a, a, 0) == i128(150_000_000_000_000) * 150_000_000_000_000
   expect covariance(a, a, each(Int.min_value(), Int.max_value())) == 0
 }
+
+test "the chance variance adds up the square of what each change gains" (
+  a_moves: List<Move>,
+  b_moves: List<Move>,
+  shift: SmallShift,
+) {
+  a = series_of_moves(a_moves)
+  b = series_of_moves(b_moves)
+  var expected = 0
+  for i in 1..a.size {
+    change = a[i - 1..i + 1]
+    expected += (plain_covariance(change, b, shift) - plain_covariance(change, b, 0)).pow(2)
+  }
+
+  expect chance_variance(a, b, shift) == F64(expected)
+}

@@ -25,6 +25,10 @@ pub data Point { shift: Shift, covariance: i128 }
 // Markets that move in opposite directions can lead one another too, so the sign doesn't matter.
 pub fn Point.strength(self) -> i128 { @covariance.abs() }
 
+pub fn unshifted(curve: [Point]) -> Point {
+  curve.first_where(point => point.shift == 0) else panic("every grid has a zero shift")
+}
+
 // Returns the covariance at each shift. Both feeds have a series for each stretch, and a change is
 // only ever paired within its own.
 pub fn scan(a: [Series], b: [Series], grid: Grid) -> List<Point> {

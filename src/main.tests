@@ -42,6 +42,10 @@ const whole_report = """
   Consistency: of 1 session, A leads in 1, B in 0, and the lead is unresolved in 0.
   Their best shifts run from 30ns to 30ns, with a median of 30ns.
 
+  Caution: The best shift fits no better than chance would explain, compared with no shift.
+  Caution: One feed covers much less time than the other, so the correlations are understated.
+  Caution: A correlation is beyond 1 in size. There may be too few quotes to estimate it.
+
   Shifts of up to 50ns each way were tried, in steps of 10ns. A positive one has A first.
   The clock uncertainty is 5ns.
 

@@ -143,6 +143,10 @@ pub fn render(analysis: Analysis) -> Text {
   if analysis.overall is some(overall) {
     consistency = analysis.consistency()
     sections.push("Likely lead: {lead_sentence(overall.lead)}.\n{consistency_lines(consistency)}")
+    if not analysis.cautions.is_empty() {
+      sections.push(analysis.cautions.map(caution => "Caution: {caution.advice}\n").join(""))
+    }
+
     sections.push(settings_lines(analysis.settings))
     sections.push(correlation_table(overall))
     sections.push(volatility_table(overall, consistency.sessions()))
