@@ -11,6 +11,7 @@ import ./calendar { Period }
 import ./cleaning { OutlierFactor }
 import ./feed { Feed }
 import ./input
+import ./json_report
 import ./lead { Grid }
 import ./report
 import ./volatility { SlowScale }
@@ -30,6 +31,7 @@ data Options {
   slow_scale: SlowScale?,  // the ticks in the slow scale (default: the cube root of their number)
   outlier_factor: OutlierFactor = 50.0,  // drop spreads and spikes over N times their median
   keep_outliers: Bool,  // keep wide spreads and spikes
+  json: Bool,  // print JSON, which has the correlation at every shift
 } where lead.fits_in_shift(step.ns, shifts), "--shifts times --step is over 292 years"
 
 Options is cli.Cli {
@@ -93,7 +95,8 @@ fn report_error(exit_code: u8, message: Str) -> u8 {
 fn main() -> u8 {
   options = cli.read<Options>("leadlag") catch e { return cli.report(e) }
   found = analyze_files(options) catch e { return report_error(2, e.message) }
-  io.with_stdout(print => print(report.render(found))) catch e {
+  output = if options.json { json_report.render(found) } else { report.render(found) }
+  io.with_stdout(print => print(output)) catch e {
     return report_error(3, "the output is incomplete: {e.text()}")
   }
 

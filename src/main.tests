@@ -1,4 +1,5 @@
 // These tests run the real main on a simulated machine.
+import json
 import server/scenarios { CommandResult, run_command }
 
 const open = 1_799_073_000_000_000_000  // 2027-01-04T14:30:00Z
@@ -133,5 +134,24 @@ test "a bad option is refused" with scenarios {
       expect result.exit_code == 2 and result.stdout == ""
       expect result.stderr.contains(message)
     }
+  })
+}
+
+test "JSON has the verdict, the curve and every session" with scenarios {
+  with_tool(() => {
+    scenarios.write_file(
+      "day.csv",
+      "start,end\n{open + 1001},{open + 2000}\n{open},{open + 1001}\n",
+    )
+    document = json.parse(compare("late.csv early.csv", "--clock-uncertainty 31ns --json").stdout)
+    overall = document.at("overall")
+    expect overall.at("lead").text() == "unresolved"
+    expect overall.at("unresolved_because").text() == "within_uncertainty"
+    expect overall.at("best").at("shift_ns").int() == -30
+    expect overall.at("best").at("plain").float().is_near(1.0, 1e-12)
+    expect overall.at("curve").item(10).at("shift_ns").int() == 50
+    expect document.at("consistency").at("unresolved").int() == 1
+    expect document.at("sessions").item(1).json()
+      == `{"start":"2027-01-04T14:30:00.000001001Z","end":"2027-01-04T14:30:00.000002Z"}`
   })
 }
