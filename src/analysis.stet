@@ -121,6 +121,10 @@ pub fn analyze(
   var doubts = List<Caution>()
   if overall is some(found) {
     doubts = cautions.about_scan(all_a, all_b, found.curve, found.lead)
+    if cautions.is_step_too_coarse(found.lead, settings.grid.step, settings.clock_uncertainty) {
+      doubts.push(:step_too_coarse)
+    }
+
     if found.has_correlation_beyond_one() { doubts.push(:correlation_beyond_one) }
     if results.any(session => session.estimate is none) { doubts.push(:sessions_skipped) }
   }

@@ -105,3 +105,12 @@ test "with no quotes there's no estimate" {
   expect analysis.consistency()
     == Consistency { a_leads: 0, b_leads: 0, unresolved: 0, best_shifts: none }
 }
+
+test "a lead that the grid rounds up past the clock uncertainty is flagged" {
+  market = market_with([each(4000, -4000)])
+  settings = Settings { grid: Grid { step: 5000, each_way: 4 }, clock_uncertainty: 4500 }
+  analysis = analyze(Feed(market.a), Feed(market.b), market.sessions, [], settings)
+  expect analysis.found().lead.peak.shift.abs() == 5000
+  expect analysis.cautions == [:step_too_coarse]
+  expect market.analyze().cautions == []
+}

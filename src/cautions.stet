@@ -6,6 +6,7 @@ import ./ticks { Series }
 pub table Caution        | advice: Str {
   could_be_chance        | "The best shift fits no better than chance would explain, compared with no shift."
   peak_at_edge           | "The best shift is the widest that was tried. Raise --shifts or --step."
+  step_too_coarse        | "The lead is within a step of the clock uncertainty, so it may be smaller. Lower --step."
   flat_peak              | "Several shifts fit exactly as well. The one nearest zero is shown."
   uneven_coverage        | "One feed covers much less time than the other, so the correlations are understated."
   correlation_beyond_one | "A correlation is beyond 1 in size. There may be too few quotes to estimate it."
@@ -27,6 +28,11 @@ fn could_be_chance(a: [Series], b: [Series], peak: Point, unshifted: Point, trie
   // The larger of the two makes the answer the same whichever feed is given first.
   gain = F64(peak.strength() - unshifted.strength())
   gain * gain < max(from_a, from_b) * 2.0 * (2.0 * F64(tries) / false_alarm_rate).ln()
+}
+
+// The true lead lies between grid points, so one under the uncertainty can be rounded up past it.
+pub fn is_step_too_coarse(found: Lead, step: Int, uncertainty: Int) -> Bool {
+  found.verdict is :a_leads | :b_leads and found.peak.shift.abs() - step < uncertainty
 }
 
 // A change that falls where the other feed has no prices adds to a variance, but not to the
