@@ -28,7 +28,7 @@ data Options {
   clock_uncertainty: Uncertainty,  // how far apart the feeds' clocks may be, such as 50us
   step: Step = NanoDuration { ns: 1_000_000 },  // the time from one shift to the next
   shifts: u32 = 100,  // how many shifts to try on each side of zero
-  slow_scale: SlowScale?,  // the ticks in the slow scale (default: the cube root of their number)
+  slow_scale: SlowScale?,  // the ticks in the slow scale, in place of the cube root of their number
   outlier_factor: OutlierFactor = 50.0,  // drop spreads and spikes over N times their median
   keep_outliers: Bool,  // keep wide spreads and spikes
   json: Bool,  // print JSON, which has the correlation at every shift
@@ -95,7 +95,12 @@ fn report_error(exit_code: u8, message: Str) -> u8 {
 fn main() -> u8 {
   options = cli.read<Options>("leadlag") catch e { return cli.report(e) }
   found = analyze_files(options) catch e { return report_error(2, e.message) }
-  output = if options.json { json_report.render(found) } else { report.render(found) }
+  output = if options.json {
+    json_report.render(found)
+  } else {
+    report.render(found, options.a.text(), options.b.text())
+  }
+
   io.with_stdout(print => print(output)) catch e {
     return report_error(3, "the output is incomplete: {e.text()}")
   }

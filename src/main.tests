@@ -31,7 +31,7 @@ fn compare(feeds: Str, options: Str = "--clock-uncertainty 5ns") -> CommandResul
   run_command("{feeds} --sessions day.csv --step 10ns --shifts 5 {options}")
 }
 
-fn first_line(result: CommandResult) -> Text { result.stdout.cut('\n').0 }
+fn lead_line(result: CommandResult) -> Text { result.stdout.lines()[2] }
 
 fn refusal(message: Str) -> CommandResult {
   CommandResult { exit_code: 2, stderr: "leadlag: {message}\n" }
@@ -39,6 +39,8 @@ fn refusal(message: Str) -> CommandResult {
 
 // The figures were worked out separately, from the estimators' definitions.
 const whole_report = """
+  A is early.csv, and B is late.csv.
+
   Likely lead: A leads B by 30ns.
   Consistency: of 1 session, A leads in 1, B in 0, and the lead is unresolved in 0.
   Their best shifts run from 30ns to 30ns, with a median of 30ns.
@@ -84,12 +86,12 @@ test "the whole report" with scenarios {
 
 test "the market that moves first is named, down to the clock uncertainty" with scenarios {
   with_tool(() => {
-    expect first_line(compare("late.csv early.csv")) == "Likely lead: B leads A by 30ns."
-    expect first_line(compare("early.csv late.csv", "--clock-uncertainty 30ns"))
+    expect lead_line(compare("late.csv early.csv")) == "Likely lead: B leads A by 30ns."
+    expect lead_line(compare("early.csv late.csv", "--clock-uncertainty 30ns"))
       == "Likely lead: A leads B by 30ns."
-    expect first_line(compare("early.csv late.csv", "--clock-uncertainty 31ns"))
+    expect lead_line(compare("early.csv late.csv", "--clock-uncertainty 31ns"))
       == "Likely lead: unresolved, because the best shift is smaller than the clock uncertainty."
-    expect first_line(compare("early.csv early.csv", "--clock-uncertainty 0"))
+    expect lead_line(compare("early.csv early.csv", "--clock-uncertainty 0"))
       == "Likely lead: unresolved, because the feeds fit best with no shift."
   })
 }
@@ -153,5 +155,24 @@ test "JSON has the verdict, the curve and every session" with scenarios {
     expect document.at("consistency").at("unresolved").int() == 1
     expect document.at("sessions").item(1).json()
       == `{"start":"2027-01-04T14:30:00.000001001Z","end":"2027-01-04T14:30:00.000002Z"}`
+  })
+}
+
+type Offset = Int where 0 <= it <= 60
+
+fn csv_of(rows: [(Offset, F64)]) -> Text {
+  "time,bid,ask\n" + rows.map(((offset, price)) => "{open + offset},{price},{price}\n").join("")
+}
+
+test "any prices give a report" (a: List<(Offset, F64)>, b: List<(Offset, F64)>, as_json: Bool)
+    with scenarios {
+  with_tool(() => {
+    scenarios.write_file("a.csv", csv_of(a))
+    scenarios.write_file("b.csv", csv_of(b))
+    result =
+      compare("a.csv b.csv", "--clock-uncertainty 15ns {if as_json { "--json" } else { "" }}")
+    has_estimate = result.stdout.contains(if as_json { `"overall"` } else { "Likely lead" })
+    expect result.exit_code == if has_estimate { 0 } else { 1 }
+    expect not ["NaN", "inf", "null"].any(word => result.stdout.contains(word))
   })
 }

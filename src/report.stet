@@ -1,4 +1,5 @@
 // The report for people to read.
+import printf
 import time
 import unicode
 import ./analysis { Analysis, Consistency, Estimate, FeedSummary, SessionResult, Settings }
@@ -138,8 +139,9 @@ fn quote_table(a: FeedSummary, b: FeedSummary) -> Text {
   as_table(rows)
 }
 
-pub fn render(analysis: Analysis) -> Text {
-  var sections = List<Text>()
+pub fn render(analysis: Analysis, a_name: Str, b_name: Str) -> Text {
+  names = printf.replace_control_chars("A is {a_name}, and B is {b_name}.")
+  var sections: List<Text> = ["{names}\n"]
   if analysis.overall is some(overall) {
     consistency = analysis.consistency()
     sections.push("Likely lead: {lead_sentence(overall.lead)}.\n{consistency_lines(consistency)}")
