@@ -13,3 +13,17 @@
 5. The market that's named as the leader is the one that moved first, whichever file I give first.
 6. Quote jitter doesn't inflate the two-scale volatility.
 7. No quote vanishes: each is either used, or counted under the reason that it was dropped.
+
+## Other rules that a user would notice
+- A row that can't be read stops the run, with its file and line. So does a row of over 1 MiB.
+- A time before 1970 or after 2262-04-11 is refused, as is one in a leap second or finer than a nanosecond.
+- An option's length of time drops any fraction of a nanosecond.
+- Sessions may touch, but overlapping ones are refused. Halts may overlap, and may lie outside sessions.
+- Column names are matched without regard to case, and spaces around a cell are ignored.
+- Log prices are rounded to 1e-11, and a mid that moves by just one such unit counts as unchanged.
+- Two intervals that only touch don't overlap.
+- Of shifts that fit equally well, the one nearest zero is reported.
+- A session in which either feed's price never changes is skipped, and stays out of the overall figures and the consistency counts. Its quotes are still in the cleaning counts.
+- The overall two-scale variance is estimated from all sessions' changes together, so it can differ a little from the sum of the sessions' own.
+- A lead "could be chance" unless its gain over no shift is significant at 5%, allowing for the number of shifts tried. Coverage is uneven if the feeds share under 90% of the time that the longer one covers.
+- "Out of order" counts the rows whose time is earlier than the row above.
