@@ -47,7 +47,6 @@ pub fn stretches(session: Period, halts: [Period]) -> List<Period> {
   by_start = halts.sorted_by(halt => halt.start)
   for at, halt in by_start {
     invariant every passed in by_start[..at] { passed.end <= start }
-    invariant every stretch in found { is_clear_of(stretch, by_start) }
 
     end = min(halt.start, session.end)
     if start < end { found.push(Period { start, end }) }

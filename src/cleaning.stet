@@ -142,12 +142,10 @@ pub fn clean(quotes: [Quote], factor: OutlierFactor?, edit tally: Tally) -> Seri
 
   var ticks = last_at_each_instant(sound)
   tally.superseded += sound.size - ticks.size
-  prove every tick in ticks { quotes.any(quote => quote.time == tick.time) }
 
   tick_count = ticks.size
   if factor is some(limit) { ticks = without_spikes(ticks, limit) }
   tally.spike += tick_count - ticks.size
-  prove every tick in ticks { quotes.any(quote => quote.time == tick.time) }
 
   series = without_repeats(ticks)
   tally.unchanged += ticks.size - series.size

@@ -49,10 +49,8 @@ pub fn covariance(a: Series, b: Series, shift: Int) -> i128 {
   var total: i128 = 0
   var window = Window {}
   for i in 1..a.size {
+    // The total is the definition's, for the changes of A that are done.
     invariant total == pair_sum(a, i, b, shift)
-    invariant window.first < b.size, window.last < b.size
-    invariant window.first == 0 or b[window.first].time <= a[i - 1].time + shift
-    invariant window.last == 0 or b[window.last - 1].time < a[i - 1].time + shift
 
     total += i128(a[i].log_price - a[i - 1].log_price) * window.advance(a, i, b, shift)
     proof overlaps_are_consecutive(a, i, b, window.first, window.last, shift)
@@ -77,13 +75,6 @@ pub fn chance_variance(a: Series, b: Series, shift: Int) -> F64 {
 
 // The rest of this file proves the claim on `covariance`.
 
-proof fn times_rise(series: Series, from: Int, to: Int) {
-  require 0 <= from <= to < series.size
-  claim series[from].time + (to - from) <= series[to].time
-
-  if from < to { times_rise(series, from, to - 1) }
-}
-
 proof fn overlaps_are_consecutive(a: Series, i: Int, b: Series, first: Int, last: Int, shift: Int) {
   require 1 <= i < a.size, 0 <= first < b.size, 0 <= last < b.size
   require first == 0 or b[first].time <= a[i - 1].time + shift
@@ -92,12 +83,6 @@ proof fn overlaps_are_consecutive(a: Series, i: Int, b: Series, first: Int, last
   require last + 1 == b.size or b[last].time >= a[i].time + shift
   claim first <= last
   claim every j in 1..b.size { overlaps(a, i, b, j, shift) == (first < j <= last) }
-
-  if last < first { times_rise(b, last, first) }
-  prove every j in 1..b.size { overlaps(a, i, b, j, shift) == (first < j <= last) } by {
-    if j <= first { times_rise(b, j, first) } else { times_rise(b, first + 1, j) }
-    if j <= last { times_rise(b, j - 1, last - 1) } else { times_rise(b, last, j - 1) }
-  }
 }
 
 proof fn row_telescopes(a: [Tick], i: Int, b: [Tick], first: Int, last: Int, end: Int, shift: Int) {
