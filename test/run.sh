@@ -25,4 +25,4 @@ expect_line unsure '^Likely lead: unresolved'
 
 # A feed can come through a pipe, as it would from a compressed file.
 cat fund.csv | compare future.csv /dev/stdin --clock-uncertainty 500us > piped
-diff out piped
+sed '1s|fund\.csv|/dev/stdin|' out | diff - piped
