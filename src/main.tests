@@ -176,3 +176,110 @@ test "any prices give a report" (a: List<(Offset, F64)>, b: List<(Offset, F64)>,
     expect not ["NaN", "inf", "null"].any(word => result.stdout.contains(word))
   })
 }
+
+// The rest of these tests are of prices that move in ticks, so that most quotes repeat the mid.
+
+fn at_ms(ms: Int) -> Int { open + ms * 1_000_000 }
+
+fn dollars(cents: Int) -> Text { "{cents / 100}.{(cents % 100).zero_pad(2)}" }
+
+// Each quote is a time in milliseconds and a bid in cents.
+fn quote_rows(quotes: [(Int, Int)], spread: Int) -> Text {
+  quotes.map(((ms, bid)) => "{at_ms(ms)},{dollars(bid)},{dollars(bid + spread)}\n").join("")
+}
+
+// A quote each millisecond, whose bid is so many cents from $100.
+fn steady_rows(offsets: [Int], spread: Int) -> Text {
+  quote_rows(List.filled_by(offsets.size, ms => (ms, 10_000 + offsets[ms])), spread)
+}
+
+fn periods_csv(periods: [(Int, Int)]) -> Text {
+  "start,end\n" + periods.map(((start, end)) => "{at_ms(start)},{at_ms(end)}\n").join("")
+}
+
+fn compare_rows(
+  a: Str,
+  b: Str,
+  options: Str = "--clock-uncertainty 500us",
+  sessions: [(Int, Int)] = [(0, 100)],
+) -> CommandResult {
+  scenarios.write_file("a.csv", "time,bid,ask\n{a}")
+  scenarios.write_file("b.csv", "time,bid,ask\n{b}")
+  scenarios.write_file("sessions.csv", periods_csv(sessions))
+  run_command("a.csv b.csv --sessions sessions.csv --shifts 5 {options}")
+}
+
+const reports = embed "reports/"
+
+fn saved_report(name: Str) -> CommandResult {
+  (_, contents) = reports.first_where(file => file.0 == name) else panic("there's no such report")
+  CommandResult { stdout: contents.utf8_lossy() }
+}
+
+test "a market with coarse ticks that follows isn't named as the leader" with scenarios {
+  coarse = steady_rows(
+    [
+      0, 0, 0, -25, -25, 0, 0, -25, -25, -25, -25, -25, -25, -25, -25, -25, -25, -25, 0, -25, 0, 0,
+      0, 0,
+    ],
+    25,
+  )
+  fine = steady_rows(
+    [0, -5, -5, 5, 5, -5, -5, -15, -15, -10, -10, -20, -15, -25, -20, -10, 0, -5, 0, 5, 5, 0, 5, 5],
+    1,
+  )
+  with_tool(() => {
+    expect compare_rows(coarse, fine) == saved_report("coarse_first.txt")
+    expect compare_rows(fine, coarse) == saved_report("fine_first.txt")
+  })
+}
+
+test "ticks of different sizes don't make a lead where there's none" with scenarios {
+  coarse = steady_rows(
+    [0, 0, 0, 0, 0, -25, -25, -25, -25, -25, -25, 0, 0, 0, -25, -25, -25, -25, 0, 0, 0, 0, 0, 0],
+    25,
+  )
+  fine = steady_rows(
+    [10, 15, 5, 5, 5, -5, -15, -20, -10, -5, -5, 5, 5, 5, -5, -5, -5, -10, 0, 0, 5, 10, 20, 10],
+    1,
+  )
+  with_tool(() => {
+    expect compare_rows(coarse, fine) == saved_report("no_lead.txt")
+  })
+}
+
+fn rise_at_5ms() -> Text {
+  quote_rows([(0, 10_000), (4, 10_000), (5, 10_025), (9, 10_025)], 25)
+}
+
+fn rise_at_3ms() -> Text { quote_rows([(0, 5000), (2, 5000), (3, 5010), (9, 5010)], 1) }
+
+test "a rise comes after the last repeat" with scenarios {
+  with_tool(() => {
+    expect compare_rows(rise_at_5ms(), rise_at_3ms()) == saved_report("one_rise.txt")
+    expect compare_rows(rise_at_5ms(), rise_at_3ms(), "--clock-uncertainty 2001us")
+      == saved_report("one_rise_unresolved.txt")
+  })
+}
+
+test "a repeat that's crossed, superseded or in a halt starts no interval" with scenarios {
+  a = quote_rows([(0, 10_000), (3, 10_000)], 25)
+    + quote_rows([(4, 10_025)], -25)
+    + quote_rows([(5, 10_000), (5, 10_025), (9, 10_025), (12, 10_025)], 25)
+    + quote_rows([(14, 10_100), (18, 10_100), (19, 10_125), (24, 10_125)], 25)
+  b = quote_rows([(0, 5000), (1, 5000), (2, 5010), (9, 5010)], 1)
+    + quote_rows([(14, 5050), (16, 5050), (17, 5060), (24, 5060)], 1)
+  with_tool(() => {
+    scenarios.write_file("halts.csv", periods_csv([(10, 14)]))
+    expect compare_rows(a, b, "--halts halts.csv --clock-uncertainty 500us")
+      == saved_report("repeats_and_halt.txt")
+  })
+}
+
+test "a session in which a feed only repeats its mid is skipped" with scenarios {
+  a = rise_at_5ms() + quote_rows([(10, 10_100), (14, 10_100), (19, 10_100)], 25)
+  b = rise_at_3ms() + quote_rows([(10, 5050), (12, 5060), (19, 5060)], 1)
+  with_tool(() => {
+    expect compare_rows(a, b, sessions: [(0, 10), (10, 20)]) == saved_report("only_repeats.txt")
+  })
+}

@@ -1,0 +1,34 @@
+A is a.csv, and B is b.csv.
+
+Likely lead: A leads B by 2ms.
+Consistency: of 1 session, A leads in 1, B in 0, and the lead is unresolved in 0.
+Their best shifts run from 2ms to 2ms, with a median of 2ms.
+
+Caution: The best shift fits no better than chance would explain, compared with no shift.
+
+Shifts of up to 5ms each way were tried, in steps of 1ms. A positive one has A first.
+The clock uncertainty is 500µs.
+
+Correlation        shift   plain  without jitter
+with no shift         0s  -0.134               -
+at the best shift    2ms   0.604               -
+
+Volatility per session  realized  two-scale    jitter  changes  slow scale
+A                         0.304%     0.215%  0.03807%       16     2 ticks
+B                         0.612%          -  0.25000%        6     2 ticks
+
+Session               leader  best shift  correlation  without jitter  two-scale A  two-scale B
+2027-01-04T14:30:00Z       A         2ms        0.604               -       0.215%            -
+
+Quotes               A   B
+read                24  24
+  outside sessions   0   0
+  in a halt          0   0
+  bad price          0   0
+  crossed            0   0
+  wide spread        0   0
+  superseded         0   0
+  spike              0   0
+  unchanged          7  17
+  used              17   7
+out of order         0   0
