@@ -114,3 +114,98 @@ test "a lead that the grid rounds up past the clock uncertainty is flagged" {
   expect analysis.cautions == [:step_too_coarse]
   expect market.analyze().cautions == []
 }
+
+// What a feed shows in one microsecond. There are few mids, so they often repeat.
+type Mid = Int where 1 <= it <= 3
+type Showing = nothing | sound(Mid) | crossed(Mid)
+
+fn quotes_showing(steps: [Showing]) -> List<Quote> {
+  var quotes = List<Quote>()
+  for i, step in steps {
+    time = i * 1000
+    match step {
+      :nothing => {}
+      :sound(mid) => quotes.push(Quote { time, bid: F64(mid) - 0.5, ask: F64(mid) + 0.5 })
+      :crossed(mid) => quotes.push(Quote { time, bid: F64(mid) + 0.5, ask: F64(mid) - 0.5 })
+    }
+  }
+
+  quotes
+}
+
+fn market_showing(steps: [(Showing, Showing)]) -> Market {
+  Market {
+    a: quotes_showing(steps.map(step => step.0)),
+    b: quotes_showing(steps.map(step => step.1)),
+    sessions: [Period { start: 0, end: second }],
+  }
+}
+
+data Interval { start: Int, end: Int, change: Int }
+
+// An interval from each sound quote to the next, unless it meets the halt.
+fn plain_intervals(quotes: [Quote], halt: Period) -> List<Interval> {
+  sound = quotes.filter(quote => quote.bid < quote.ask)
+  mids = sound.map(quote => ticks.log_price_of((quote.bid + quote.ask) / 2.0))
+  var intervals = List<Interval>()
+  for i in 1..sound.size {
+    (start, end) = (sound[i - 1].time, sound[i].time)
+    if end < halt.start or halt.end <= start {
+      intervals.push(Interval { start, end, change: mids[i] - mids[i - 1] })
+    }
+  }
+
+  intervals
+}
+
+fn plain_covariance(a: [Interval], b: [Interval], halt: Period, shift: Int) -> i128 {
+  var total: i128 = 0
+  for x in a {
+    for y in b {
+      is_same_stretch = (x.end < halt.start) == (y.end < halt.start)
+      if is_same_stretch and x.start + shift < y.end and y.start < x.end + shift {
+        total += i128(x.change) * y.change
+      }
+    }
+  }
+
+  total
+}
+
+test "every quote that passes cleaning ends one interval and starts the next" (
+  steps: List<(Showing, Showing)>,
+  halted_step: u8,
+) {
+  market = market_showing(steps)
+  halt = Period { start: Int(halted_step) * 1000, end: Int(halted_step) * 1000 + 1000 }
+  a = plain_intervals(market.a, halt)
+  b = plain_intervals(market.b, halt)
+  overall = market.analyze([halt]).overall
+  expect (overall is none) == (a.all(x => x.change == 0) or b.all(y => y.change == 0))
+  found = overall else return
+  for point in found.curve {
+    expect point.covariance == plain_covariance(a, b, halt, point.shift)
+  }
+}
+
+fn only_changes(quotes: [Quote]) -> List<Quote> {
+  var sound = quotes.filter(quote => quote.bid < quote.ask)
+  sound.dedup_by(quote => quote.bid.bits())
+  sound
+}
+
+test "repeats make no difference to volatility" (steps: List<(Showing, Showing)>) {
+  market = market_showing(steps)
+  whole = market.analyze()
+  cut_down = Market { ..market, a: only_changes(market.a), b: only_changes(market.b) }.analyze()
+  expect whole.overall?.a == cut_down.overall?.a and whole.overall?.b == cut_down.overall?.b
+  expect whole.a.tally.used == cut_down.a.quotes
+}
+
+test "the time that a feed covers includes its repeats" {
+  var market = market_with([5000])
+  market.b.truncate(market.b.size / 2)
+  expect market.analyze().cautions == [:uneven_coverage]
+  market.b.push(Quote { ..market.b[market.b.size - 1], time: market.a[market.a.size - 1].time })
+  expect market.analyze().cautions == []
+}

@@ -110,9 +110,23 @@ fn without_spikes(take ticks: List<Tick>, factor: OutlierFactor) -> List<Tick> {
   kept
 }
 
+spec fn are_consecutive(ticks: [Tick], from: Int, to: Int) -> Bool {
+  any i in 1..ticks.size { ticks[i - 1].time == from and ticks[i].time == to }
+}
+
 // A quote that repeats the price would cut an interval short, and make a slow feed look fresh.
 fn without_repeats(ticks: [Tick]) -> List<Tick> {
   claim every tick in result { ticks.has(tick) }
+
+  // A price change's interval starts at the quote just before the one that showed it.
+  claim every i in 1..result.size {
+    if result[i - 1].log_price != result[i].log_price {
+      are_consecutive(ticks, result[i - 1].time, result[i].time)
+    }
+  }
+
+  // The series covers all the time that the quotes do.
+  claim result.first()?.time == ticks.first()?.time and result.last()?.time == ticks.last()?.time
 
   var kept = List<Tick>()
   for tick in ticks {

@@ -43,13 +43,17 @@ def clean(quotes, tally):
     if len(ticks) >= 11 and moves:
         windows = [prices[min(max(i - 5, 0), len(prices) - 11) :][:11] for i in range(len(prices))]
         ticks = keep("spike", ticks, [t for t, w in zip(ticks, windows) if abs(t[1] - median(w)) <= FACTOR * median(moves)])
-    ticks = keep("unchanged", ticks, [t for i, t in enumerate(ticks) if i == 0 or t[1] != ticks[i - 1][1]])
-    tally["used"] += len(ticks)
-    return ticks
+    new_prices = keep("unchanged", ticks, [t for i, t in enumerate(ticks) if i == 0 or t[1] != ticks[i - 1][1]])
+    tally["used"] += len(new_prices)
+    return ticks, new_prices
 
 
 def changes_by_session(quotes, halts, tally):
-    """Gives each session's changes over one tick and over the slow scale, as (stretch, from, to, size)."""
+    """Gives three lists of each session's changes, as (stretch, from, to, size).
+
+    Volatility takes those over one new price, and over the slow scale. The covariance takes those
+    from each quote to the next, repeats included.
+    """
     stretches = {}
     for quote in quotes:
         session = next((i for i, (start, end) in enumerate(SESSIONS) if start <= quote[0] < end), None)
@@ -59,10 +63,10 @@ def changes_by_session(quotes, halts, tally):
             tally["in_halt"] += 1
         else:
             stretches.setdefault((session, sum(end <= quote[0] for _, end in halts)), []).append(quote)
-    found = [([], []) for _ in SESSIONS]
+    found = [([], [], []) for _ in SESSIONS]
     for stretch, its_quotes in stretches.items():
-        ticks = clean(its_quotes, tally)
-        for changes, span in zip(found[stretch[0]], [1, SLOW_SCALE]):
+        passed, new_prices = clean(its_quotes, tally)
+        for changes, ticks, span in zip(found[stretch[0]], [new_prices, new_prices, passed], [1, SLOW_SCALE, 1]):
             changes += [(stretch, x[0], y[0], y[1] - x[1]) for x, y in zip(ticks, ticks[span:])]
     return found
 
@@ -73,7 +77,7 @@ def assert_near(found, expected, scale):
 
 def check(figures, a, b):
     realized = []
-    for name, (fast, slow) in [("a", a), ("b", b)]:
+    for name, (fast, slow, _) in [("a", a), ("b", b)]:
         fast_sum, slow_sum = (sum(change[3] ** 2 for change in changes) for changes in (fast, slow))
         two_scale = (slow_sum / len(slow) * len(fast) - fast_sum) / (SLOW_SCALE - 1)
         assert figures[name]["changes"] == len(fast)
@@ -85,8 +89,8 @@ def check(figures, a, b):
     for shift, point in zip(SHIFTS, figures["curve"]):
         covariance = sum(
             x * y
-            for a_stretch, a_from, a_to, x in a[0]
-            for b_stretch, b_from, b_to, y in b[0]
+            for a_stretch, a_from, a_to, x in a[2]
+            for b_stretch, b_from, b_to, y in b[2]
             if a_stretch == b_stretch and a_from + shift < b_to and b_from < a_to + shift
         )
         assert_near(point["covariance"], covariance, scale)
