@@ -4,7 +4,7 @@ import ./cautions { Caution }
 import ./cleaning { OutlierFactor, Tally }
 import ./feed { Feed }
 import ./lead { Grid, Lead, Point, Shift }
-import ./ticks { Series, to_variance }
+import ./ticks { Series, count_prices, to_variance }
 import ./volatility { SlowScale, Variance }
 
 pub data Settings {
@@ -43,7 +43,7 @@ pub data Analysis {
   cautions: List<Caution>,
 }
 
-fn has_change(all_series: [Series]) -> Bool { all_series.any(series => series.size >= 2) }
+fn has_change(all_series: [Series]) -> Bool { all_series.any(series => count_prices(series) >= 2) }
 
 spec fn respects_clocks(estimate: Estimate?, uncertainty: Int) -> Bool {
   some(found) = estimate else return true

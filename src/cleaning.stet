@@ -1,6 +1,6 @@
 // Turns one stretch's quotes into a series of mid prices, and counts what it drops.
 import sorted
-import ./ticks { Instant, Series, Tick, log_price_of }
+import ./ticks { Instant, Series, Tick, count_prices, log_price_of }
 
 // A side that's missing is NaN.
 pub data Quote { time: Instant, bid: F64, ask: F64 }
@@ -114,9 +114,17 @@ spec fn are_consecutive(ticks: [Tick], from: Int, to: Int) -> Bool {
   any i in 1..ticks.size { ticks[i - 1].time == from and ticks[i].time == to }
 }
 
-// A quote that repeats the price would cut an interval short, and make a slow feed look fresh.
-fn without_repeats(ticks: [Tick]) -> List<Tick> {
-  claim every tick in result { ticks.has(tick) }
+// A repeat shows that the price hadn't moved yet, so it ends an interval whose change is exactly
+// zero. Such intervals add nothing to a covariance, so a run of them is merged into one, which
+// keeps the scan quick when most quotes are repeats.
+fn merge_repeats(ticks: [Tick]) -> List<Tick> {
+  // Each tick is a quote's own, or carries the price before it to the time of a repeat.
+  claim every i, tick in result {
+    ticks.has(tick)
+      or (i > 0
+        and tick.log_price == result[i - 1].log_price
+        and ticks.any(given => given.time == tick.time and not is_change(tick, given)))
+  }
 
   // A price change's interval starts at the quote just before the one that showed it.
   claim every i in 1..result.size {
@@ -130,8 +138,12 @@ fn without_repeats(ticks: [Tick]) -> List<Tick> {
 
   var kept = List<Tick>()
   for tick in ticks {
-    if kept.last() is some(previous) and not is_change(previous, tick) { continue }
-    kept.push(tick)
+    if kept.last() is some(previous) and not is_change(previous, tick) {
+      if kept is [.., before, _] and before.log_price == previous.log_price { _ = kept.pop() }
+      kept.push(Tick { time: tick.time, log_price: previous.log_price })
+    } else {
+      kept.push(tick)
+    }
   }
 
   kept
@@ -142,7 +154,7 @@ pub fn clean(quotes: [Quote], factor: OutlierFactor?, edit tally: Tally) -> Seri
   proved require every i in 1..quotes.size { quotes[i - 1].time <= quotes[i].time }
   claim every tick in result { quotes.any(quote => quote.time == tick.time) }
   claim tally.total() == old tally.total() + quotes.size
-  claim tally.used == old tally.used + result.size
+  claim tally.used == old tally.used + count_prices(result)
 
   var sound = quotes.filter(quote => quote.has_prices())
   tally.bad_price += quotes.size - sound.size
@@ -161,8 +173,9 @@ pub fn clean(quotes: [Quote], factor: OutlierFactor?, edit tally: Tally) -> Seri
   if factor is some(limit) { ticks = without_spikes(ticks, limit) }
   tally.spike += tick_count - ticks.size
 
-  series = without_repeats(ticks)
-  tally.unchanged += ticks.size - series.size
-  tally.used += series.size
+  series = merge_repeats(ticks)
+  price_count = count_prices(series)
+  tally.unchanged += ticks.size - price_count
+  tally.used += price_count
   series  // allow(slow-guard): checking the order takes one pass, and the scan takes hundreds
 }

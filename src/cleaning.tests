@@ -1,4 +1,6 @@
-// Returns the times of the quotes that are kept, and the tally.
+import ./samples { series_of }
+
+// Returns the times of the series' ticks, and the tally.
 fn cleaned(quotes: [Quote], factor: OutlierFactor? = 50.0) -> (List<Int>, Tally) {
   var tally = Tally {}
   series = clean(quotes, factor, edit tally)
@@ -39,9 +41,25 @@ test "the last sound quote at an instant wins" {
   expect tally == Tally { crossed: 1, superseded: 1, used: 1 }
 }
 
-test "a price keeps the time at which it was first shown" {
+test "a repeat counts as unchanged, and starts the next interval" {
   quotes = quotes_of([(1, 0.1, 0.5), (2, 0.2, 0.4), (3, 0.3, 0.5), (4, 0.3, 0.5)])
-  expect cleaned(quotes) == ([1, 3], Tally { unchanged: 2, used: 2 })
+  expect cleaned(quotes) == ([1, 2, 3, 4], Tally { unchanged: 2, used: 2 })
+}
+
+test "a run of repeats makes one interval" {
+  expect merge_repeats(series_of([(0, 5), (1, 5), (2, 5), (4, 5), (5, 9), (6, 9), (7, 9)]))
+    == series_of([(0, 5), (4, 5), (5, 9), (7, 9)])
+}
+
+test "a repeat that's rounded a unit away changes by exactly zero, and two units are a change" {
+  expect merge_repeats(series_of([(0, 5), (1, 4), (2, 6), (3, 7), (4, 8)]))
+    == series_of([(0, 5), (2, 5), (3, 7), (4, 7)])
+}
+
+test "a repeat with a wide spread starts no interval" {
+  quotes = quotes_of([(1, 99.0, 101.0), (2, 99.0, 101.0), (3, 1.0, 199.0), (4, 100.0, 102.0)])
+  expect cleaned(quotes) == ([1, 2, 4], Tally { wide_spread: 1, unchanged: 1, used: 2 })
+  expect cleaned(quotes, none) == ([1, 3, 4], Tally { unchanged: 2, used: 2 })
 }
 
 test "a spread is wide only above the factor times the median" {
@@ -73,6 +91,8 @@ test "a jump that lasts six quotes is kept, and so is a small spike" {
 
 test "any floats at all make a series" (rows: List<(u8, F64, F64)>) {
   quotes = rows.map(((time, bid, ask)) => Quote { time, bid, ask }).sorted_by(quote => quote.time)
-  (times, tally) = cleaned(quotes)
-  expect times.size == tally.used
+  var tally = Tally {}
+  var prices = clean(quotes, 50.0, edit tally).map(tick => tick.log_price)
+  prices.dedup()
+  expect prices.size == tally.used
 }

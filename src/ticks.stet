@@ -21,12 +21,22 @@ pub fn to_variance(squared_units: i128) -> F64 {
 
 pub data Tick { time: Instant, log_price: LogPrice }
 
-// One market's prices while trading was unbroken. Each tick and the next make one price change,
-// over the interval between their times.
+// One market's prices while trading was unbroken. Each tick and the next bound one interval. Its
+// change is zero if the later tick repeats the price.
 pub type Series = List<Tick> where is_in_order(it)
 
 pub fn is_in_order(ticks: [Tick]) -> Bool {
   every i in 1..ticks.size { ticks[i - 1].time < ticks[i].time }
+}
+
+// Counts the first price and each change of it, but no repeats.
+pub fn count_prices(ticks: [Tick]) -> Int {
+  var count = 0
+  for i, tick in ticks {
+    if i == 0 or tick.log_price != ticks[i - 1].log_price { count += 1 }
+  }
+
+  count
 }
 
 expect log_price_of(1.0) == 0

@@ -3,7 +3,9 @@
 // Over k ticks, a squared change averages k times the true variance per tick, plus twice the
 // jitter's variance. Measuring it over one tick and over many gives two equations for those two
 // unknowns. This is the estimator of Zhang, Mykland and Ait-Sahalia (2005), in its unbiased form.
-import ./ticks { Series, to_variance }
+//
+// Both scales count only the ticks that show a new price, and pass over repeats.
+import ./ticks { Series, count_prices, to_variance }
 
 // How many ticks a change spans on the slow scale.
 pub type SlowScale = Int where it >= 2
@@ -29,8 +31,10 @@ fn squared_changes(all_series: [Series], span: Int) -> Squares {
 
   var squares = Squares { sum: 0, count: 0 }
   for series in all_series {
-    for i in span..series.size {
-      change = series[i].log_price - series[i - span].log_price
+    var prices = series.map(tick => tick.log_price)
+    prices.dedup()
+    for i in span..prices.size {
+      change = prices[i] - prices[i - span]
       squares.sum += i128(change) * change
       squares.count += 1
     }
@@ -44,8 +48,9 @@ fn Squares.mean(self) -> F64 { to_variance(@sum) / F64(@count) }
 // The cube root of the longest series' changes. It grows with the data, so that it outlasts jitter
 // that lingers for a few ticks, and slowly, so that the estimate stays precise.
 fn default_slow_scale(all_series: [Series]) -> SlowScale {
+  price_counts = all_series.map(series => count_prices(series))
   var scale: SlowScale = 2
-  while all_series.any(series => (scale + 1).pow(3) < series.size) { scale += 1 }
+  while price_counts.any(count => (scale + 1).pow(3) < count) { scale += 1 }
   scale
 }
 
