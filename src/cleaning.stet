@@ -114,6 +114,15 @@ spec fn are_consecutive(ticks: [Tick], from: Int, to: Int) -> Bool {
   any i in 1..ticks.size { ticks[i - 1].time == from and ticks[i].time == to }
 }
 
+// Two repeats of one mid can be a unit to either side of it.
+spec fn is_clear_move(from: Tick, to: Tick) -> Bool { (to.log_price - from.log_price).abs() > 2 }
+
+spec fn ends_a_change(series: [Tick], tick: Tick) -> Bool {
+  any i in 1..series.size {
+    series[i] == tick and series[i - 1].log_price != tick.log_price
+  }
+}
+
 // A repeat shows that the price hadn't moved yet, so it ends an interval whose change is exactly
 // zero. Such intervals add nothing to a covariance, so a run of them is merged into one, which
 // keeps the scan quick when most quotes are repeats.
@@ -133,11 +142,22 @@ fn merge_repeats(ticks: [Tick]) -> List<Tick> {
     }
   }
 
+  // Rounding never passes for a change, and no move is merged away.
+  claim every i in 1..result.size { (result[i].log_price - result[i - 1].log_price).abs() != 1 }
+  claim every i in 1..ticks.size {
+    if is_clear_move(ticks[i - 1], ticks[i]) { ends_a_change(result, ticks[i]) }
+  }
+
   // The series covers all the time that the quotes do.
   claim result.first()?.time == ticks.first()?.time and result.last()?.time == ticks.last()?.time
 
   var kept = List<Tick>()
-  for tick in ticks {
+  for at, tick in ticks {
+    invariant at == 0 or (kept.last() is some(latest) and not is_change(latest, ticks[at - 1]))
+    invariant every i in 1..at {
+      if is_clear_move(ticks[i - 1], ticks[i]) { ends_a_change(kept, ticks[i]) }
+    }
+
     if kept.last() is some(previous) and not is_change(previous, tick) {
       if kept is [.., before, _] and before.log_price == previous.log_price { _ = kept.pop() }
       kept.push(Tick { time: tick.time, log_price: previous.log_price })
