@@ -1,18 +1,17 @@
 # Notes
 
 ## Open questions about the spec
-- **Does a halt in one market stop both?** The spec doesn't say whose halts they are. Here every halt applies to both feeds, so that their variances and their covariance cover the same time.
-- **Is a lead that equals the clock uncertainty resolved?** The spec says "smaller than", so it is. A lead of zero never is.
-- **What does cleaning remove?** The spec doesn't say. README.md lists the rules that were chosen.
+None.
 
 ## Rules that must always hold
 1. My timestamps stay exact whole nanoseconds. None is rounded, and one that can't be kept exactly is refused.
 2. Each overlapping pair of intervals counts once, at every shift, and no other pair counts.
-3. No price change spans a halt or a session boundary.
+3. No interval, and so no price change, spans a halt or a session boundary.
 4. A lead smaller than my clock uncertainty is reported as unresolved.
-5. The market that's named as the leader is the one that moved first, whichever file I give first.
+5. The market that's named as the leader is the one that moved first, whichever file I give first. README.md gives the limit for a feed that was cut down to its price changes.
 6. Quote jitter doesn't inflate the two-scale volatility.
-7. No quote vanishes: each is either used, or counted under the reason that it was dropped.
+7. No quote vanishes: each is counted as used, as unchanged, or under the reason that it was dropped.
+8. A price change's interval starts at the last quote that passed cleaning, even one that repeated the mid.
 
 ## Other rules that a user would notice
 - A row that can't be read stops the run, with its file and line. So does a row of over 1 MiB.
@@ -20,8 +19,9 @@
 - An option's length of time drops any fraction of a nanosecond.
 - Sessions may touch, but overlapping ones are refused. Halts may overlap, and may lie outside sessions.
 - Column names are matched without regard to case, and spaces around a cell are ignored.
-- Log prices are rounded to 1e-11, and a mid that moves by just one such unit counts as unchanged.
+- Log prices are rounded to 1e-11, and a mid within one such unit of the last used one is a repeat.
 - Two intervals that only touch don't overlap.
+- A lead that equals the clock uncertainty is resolved, unless both are zero.
 - Of shifts that fit equally well, the one nearest zero is reported.
 - A session in which either feed's price never changes is skipped, and stays out of the overall figures and the consistency counts. Its quotes are still in the cleaning counts.
 - The overall two-scale variance is estimated from all sessions' changes together, so it can differ a little from the sum of the sessions' own.

@@ -12,7 +12,7 @@ time shifts, so neither feed is forced onto a common clock.
     ../leadlag future.csv fund.csv --sessions sessions.csv --halts halts.csv --clock-uncertainty 500us
 
 In these simulated markets the future is 4 ms ahead, the correlation is 0.8 and the volatility is
-0.2% a session. The report begins like this, and goes on to each session and to the dropped quotes.
+0.2% a session. The report begins like this, and goes on to each session and to the quote counts.
 
     A is future.csv, and B is fund.csv.
 
@@ -62,7 +62,16 @@ Cleaning drops these quotes in turn, and the report counts each kind:
 5. **Superseded:** a later row has the same time.
 6. **Spike:** the mid is further from the median of the 11 nearest than 50 times the stretch's median
    nonzero change. So a jump that lasts six quotes is kept. A stretch with fewer than 11 has no spikes.
-7. **Unchanged:** the mid is the same as the last one that was kept.
+
+A quote that passes those rules and repeats the mid is counted as **unchanged**, and the rest as
+**used**. A repeat shows that the price hadn't moved yet. In the covariance it ends one interval, with
+a change of exactly zero, and starts the next. So mids of 100, 100 and 101 at 0ms, 4ms and 5ms put the
+rise between 4ms and 5ms. The time that a feed covers includes its repeats. Volatility, jitter, the
+number of changes and the slow scale go by the used quotes alone.
+
+**Give it every quote, repeats included.** A feed that was already cut down to its price changes can
+show a false lead when the markets' ticks differ in size, and no caution detects that. Each change
+then seems to start at the one before, so the market whose price changes less often looks early.
 
 ## Reading the report
 
@@ -92,8 +101,13 @@ A figure that couldn't be estimated is left out.
 - Given the covariances, none is further from zero than the best shift's. A market is named as the
   leader exactly when that covariance isn't zero, and every shift that fits as well puts it ahead by
   at least the clock uncertainty.
+- Among a stretch's quotes that passed cleaning, a price change's interval starts at the one just
+  before it, even if that repeated the mid. The series runs from the first of them to the last, and
+  has every move that's larger than rounding (2e-11 in the logarithm). Which quotes pass, and that
+  all of those are handed to this step, is only tested.
 - Each cleaned price has the exact time of a quote in its stretch, and cleaning's counts add up to
-  the quotes in that stretch. The counts of those outside sessions and in halts are only tested.
+  the quotes in that stretch. The counts of those outside sessions and in halts, and the split
+  between unchanged and used, are only tested.
 
 Reading the files and their timestamps, which quotes cleaning drops, volatility, correlations,
 consistency, cautions and both reports are only tested: on examples, on simulated markets whose
