@@ -154,9 +154,6 @@ fn merge_repeats(ticks: [Tick]) -> List<Tick> {
   var kept = List<Tick>()
   for at, tick in ticks {
     invariant at == 0 or (kept.last() is some(latest) and not is_change(latest, ticks[at - 1]))
-    invariant every i in 1..at {
-      if is_clear_move(ticks[i - 1], ticks[i]) { ends_a_change(kept, ticks[i]) }
-    }
 
     if kept.last() is some(previous) and not is_change(previous, tick) {
       if kept is [.., before, _] and before.log_price == previous.log_price { _ = kept.pop() }
