@@ -5,6 +5,12 @@ import ./ticks { Instant }
 // A session, a halt or a stretch. It includes its start and not its end.
 pub data Period { start: Instant, end: Instant } where start < end
 
+pub spec fn Period.holds(self, now: Int) -> Bool { @start <= now < @end }
+
+pub spec fn is_within(periods: [Period], now: Int) -> Bool {
+  any period in periods { period.holds(now) }
+}
+
 // Sessions in time order, no two of which overlap.
 pub type Sessions = List<Period> where every i in 1..it.size { it[i - 1].end <= it[i].start }
 
@@ -19,6 +25,8 @@ OverlappingSessions is Shown {
 pub fn show(instant: Instant) -> Text { "{time.Timestamp.from_nanos(instant)}" }
 
 pub fn in_order(periods: [Period]) -> Sessions {
+  claim if succeeds { is_permutation(result, periods) }
+
   sessions = periods.sorted_by(period => period.start)
   for i in 1..sessions.size {
     if sessions[i - 1].end > sessions[i].start {
@@ -42,11 +50,21 @@ pub fn stretches(session: Period, halts: [Period]) -> List<Period> {
 
   claim every stretch in result { is_clear_of(stretch, halts) }
 
+  // No open time is left out.
+  claim every now in session.start..session.end { is_within(result, now) or is_within(halts, now) }
+
+  // No time is in two stretches, and none is cut where there's no halt.
+  claim every i in 1..result.size { result[i - 1].end < result[i].start }
+
   var found = List<Period>()
   var start: Instant = session.start
   by_start = halts.sorted_by(halt => halt.start)
   for at, halt in by_start {
     invariant every passed in by_start[..at] { passed.end <= start }
+    invariant every stretch in found { stretch.end < start }
+    invariant every now in session.start..min(start, session.end) {
+      is_within(found, now) or is_within(halts, now)
+    }
 
     end = min(halt.start, session.end)
     if start < end { found.push(Period { start, end }) }
