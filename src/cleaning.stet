@@ -1,6 +1,8 @@
 // Turns one stretch's quotes into a series of mid prices, and counts what it drops.
+part cleaning_rules
+
 import sorted
-import ./ticks { Instant, Series, Tick, count_prices, log_price_of }
+import ./ticks { Instant, LogPrice, Series, Tick, count_prices, log_price_of }
 
 // A side that's missing is NaN.
 pub data Quote { time: Instant, bid: F64, ask: F64 }
@@ -53,21 +55,26 @@ fn is_change(from: Tick, to: Tick) -> Bool { (to.log_price - from.log_price).abs
 fn median(values: [F64]) -> F64? { sorted.quantiles(values, [0.5]).map(found => found[0]) }
 
 // Zero spreads are left out of the median, or a feed that's often locked would lose all the rest.
-fn without_wide_spreads(take quotes: List<Quote>, factor: OutlierFactor) -> List<Quote> {
-  claim every quote in result { (old quotes).any(given => given.time == quote.time) }
+fn median_spread(quotes: [Quote]) -> F64? {
+  median(quotes.map(quote => quote.spread()).filter(spread => spread > 0.0))
+}
 
-  usual =
-    median(quotes.map(quote => quote.spread()).filter(spread => spread > 0.0)) else return quotes
+fn without_wide_spreads(take quotes: List<Quote>, factor: OutlierFactor) -> List<Quote> {
+  claim identical(result, narrow_quotes(old quotes, factor))
+
+  usual = median_spread(quotes) else return quotes
   quotes.retain(quote => quote.spread() <= factor * usual)
   quotes
 }
 
 // Of several quotes at one instant, the last is what the market was left showing.
 fn last_at_each_instant(quotes: [Quote]) -> List<Tick> {
-  claim every tick in result { quotes.any(quote => quote.time == tick.time) }
+  claim result == mid_ticks(latest_quotes(quotes, quotes.size))
 
   var kept = List<Tick>()
   for i, quote in quotes {
+    invariant kept == mid_ticks(latest_quotes(quotes, i))
+
     if i + 1 == quotes.size or quotes[i + 1].time != quote.time { kept.push(quote.tick()) }
   }
 
@@ -98,12 +105,14 @@ fn is_spike(ticks: [Tick], at: Int, limit: F64) -> Bool {
 }
 
 fn without_spikes(take ticks: List<Tick>, factor: OutlierFactor) -> List<Tick> {
-  claim every tick in result { (old ticks).has(tick) }
+  claim result == steady_ticks(old ticks, factor)
 
   if ticks.size < spike_window { return ticks }
   usual = median_change(ticks) else return ticks
   var kept = List<Tick>()
   for at, tick in ticks {
+    invariant kept == unspiked(ticks, at, factor * usual)
+
     if not is_spike(ticks, at, factor * usual) { kept.push(tick) }
   }
 
@@ -166,6 +175,49 @@ fn merge_repeats(ticks: [Tick]) -> List<Tick> {
   kept
 }
 
+fn without_unsound(quotes: [Quote], edit tally: Tally) -> List<Quote> {
+  claim identical(result, sound_quotes(quotes))
+  claim tally.bad_price == old tally.bad_price + quotes.count(quote => not quote.is_priced())
+  claim tally.crossed == old tally.crossed + quotes.count(quote => quote.is_crossed())
+  claim tally.total() == old tally.total() + quotes.size - result.size
+  claim tally == Tally { ..old tally, bad_price: tally.bad_price, crossed: tally.crossed }
+
+  proof sound_is_priced_and_not_crossed(quotes)
+  var sound = quotes.filter(quote => quote.has_prices())
+  tally.bad_price += quotes.size - sound.size
+  tally.crossed += sound.count(quote => quote.bid > quote.ask)
+  sound.retain(quote => not (quote.bid > quote.ask))
+  sound
+}
+
+// Applies the rules in turn, and counts each quote that's dropped under the first that drops it.
+fn apply_rules(quotes: [Quote], factor: OutlierFactor?, edit tally: Tally) -> List<Tick> {
+  spec narrow = narrow_quotes(sound_quotes(quotes), factor)
+  spec latest = latest_quotes(narrow, narrow.size)
+  claim result == passing(quotes, factor)
+  claim tally.total() == old tally.total() + quotes.size - result.size
+  claim tally.bad_price == old tally.bad_price + quotes.count(quote => not quote.is_priced())
+  claim tally.crossed == old tally.crossed + quotes.count(quote => quote.is_crossed())
+  claim tally.wide_spread == old tally.wide_spread + sound_quotes(quotes).size - narrow.size
+  claim tally.superseded == old tally.superseded + narrow.size - latest.size
+  claim tally.spike == old tally.spike + latest.size - result.size
+
+  var sound = without_unsound(quotes, edit tally)
+  sound_count = sound.size
+  if factor is some(limit) { sound = without_wide_spreads(sound, limit) }
+  tally.wide_spread += sound_count - sound.size
+  prove identical(sound, narrow)
+
+  var ticks = last_at_each_instant(sound)
+  prove ticks.size == latest.size
+  tally.superseded += sound.size - ticks.size
+
+  tick_count = ticks.size
+  if factor is some(limit) { ticks = without_spikes(ticks, limit) }
+  tally.spike += tick_count - ticks.size
+  ticks
+}
+
 // Takes quotes in time order. With no factor, it keeps outliers.
 pub fn clean(quotes: [Quote], factor: OutlierFactor?, edit tally: Tally) -> Series {
   proved require every i in 1..quotes.size { quotes[i - 1].time <= quotes[i].time }
@@ -173,24 +225,18 @@ pub fn clean(quotes: [Quote], factor: OutlierFactor?, edit tally: Tally) -> Seri
   claim tally.total() == old tally.total() + quotes.size
   claim tally.used == old tally.used + count_prices(result)
 
-  var sound = quotes.filter(quote => quote.has_prices())
-  tally.bad_price += quotes.size - sound.size
-  tally.crossed += sound.count(quote => quote.bid > quote.ask)
-  sound.retain(quote => not (quote.bid > quote.ask))
+  // The first price and each new one is the mid of a quote that passed, at that quote's time.
+  spec passed = passing(quotes, factor)
+  claim every i, tick in result {
+    if i == 0 or tick.log_price != result[i - 1].log_price { passed.has(tick) }
+  }
 
-  sound_count = sound.size
-  if factor is some(limit) { sound = without_wide_spreads(sound, limit) }
-  tally.wide_spread += sound_count - sound.size
-  prove every kept in sound { quotes.any(quote => quote.time == kept.time) }
+  claim result.first()?.time == passed.first()?.time and result.last()?.time == passed.last()?.time
 
-  var ticks = last_at_each_instant(sound)
-  tally.superseded += sound.size - ticks.size
-
-  tick_count = ticks.size
-  if factor is some(limit) { ticks = without_spikes(ticks, limit) }
-  tally.spike += tick_count - ticks.size
-
+  ticks = apply_rules(quotes, factor, edit tally)
   series = merge_repeats(ticks)
+  prove every tick in ticks { quotes.any(quote => quote.time == tick.time) }
+  prove every tick in series { ticks.any(given => given.time == tick.time) }
   price_count = count_prices(series)
   tally.unchanged += ticks.size - price_count
   tally.used += price_count
