@@ -2,7 +2,7 @@
 part cleaning_rules
 
 import sorted
-import ./ticks { Instant, LogPrice, Series, Tick, count_prices, log_price_of }
+import ./ticks { Change, Instant, LogPrice, Series, Tick, changes_in, count_prices, log_price_of }
 
 // A side that's missing is NaN.
 pub data Quote { time: Instant, bid: F64, ask: F64 }
@@ -157,12 +157,17 @@ fn merge_repeats(ticks: [Tick]) -> List<Tick> {
     if is_clear_move(ticks[i - 1], ticks[i]) { ends_a_change(result, ticks[i]) }
   }
 
+  claim changes_in(result) == quoted_changes(ticks)
+
   // The series covers all the time that the quotes do.
   claim result.first()?.time == ticks.first()?.time and result.last()?.time == ticks.last()?.time
 
   var kept = List<Tick>()
   for at, tick in ticks {
     invariant at == 0 or (kept.last() is some(latest) and not is_change(latest, ticks[at - 1]))
+    invariant kept.last()?.time == ticks[..at].last()?.time
+    invariant at == 0 or kept.last()?.log_price == standing_price(ticks[..at])
+    invariant changes_in(kept) == quoted_changes(ticks[..at])
 
     if kept.last() is some(previous) and not is_change(previous, tick) {
       if kept is [.., before, _] and before.log_price == previous.log_price { _ = kept.pop() }
@@ -232,6 +237,13 @@ pub fn clean(quotes: [Quote], factor: OutlierFactor?, edit tally: Tally) -> Seri
   }
 
   claim result.first()?.time == passed.first()?.time and result.last()?.time == passed.last()?.time
+
+  // The series has exactly those quotes' changes, and each starts at the last quote that passed.
+  claim changes_in(result) == quoted_changes(passed)
+
+  spec used = min(passed.size, 1) + quoted_changes(passed).size
+  claim tally.used == old tally.used + used
+  claim tally.unchanged == old tally.unchanged + passed.size - used
 
   ticks = apply_rules(quotes, factor, edit tally)
   series = merge_repeats(ticks)

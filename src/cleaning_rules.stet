@@ -93,6 +93,26 @@ pub spec fn passing(quotes: [Quote], factor: OutlierFactor?) -> [Tick] {
   steady_ticks(latest, factor)
 }
 
+// The last price that was used. A mid within one unit of it is a repeat.
+spec fn standing_price(passed: [Tick]) -> Int {
+  require passed.size > 0
+
+  mid = passed[passed.size - 1].log_price
+  if passed.size == 1 { return mid }
+  standing = standing_price(passed[..passed.size - 1])
+  if -1 <= mid - standing <= 1 { standing } else { mid }
+}
+
+// Each quote that isn't a repeat ends a change, whose interval starts at the quote just before it,
+// even if that one was a repeat.
+pub spec fn quoted_changes(passed: [Tick]) -> [Change] {
+  [.., before, last] = passed else return []
+  earlier = passed[..passed.size - 1]
+  amount = last.log_price - standing_price(earlier)
+  if -1 <= amount <= 1 { return quoted_changes(earlier) }
+  quoted_changes(earlier) + [Change { from: before.time, to: last.time, amount }]
+}
+
 proof fn sound_is_priced_and_not_crossed(quotes: [Quote]) {
   claim identical(
     sound_quotes(quotes),

@@ -29,10 +29,29 @@ pub fn is_in_order(ticks: [Tick]) -> Bool {
   every i in 1..ticks.size { ticks[i - 1].time < ticks[i].time }
 }
 
+// A move in the log price, and the interval in which it happened.
+pub spec data Change { from: Int, to: Int, amount: Int }
+
+// A series' intervals, without those in which the price stood still.
+pub spec fn changes_in(ticks: [Tick]) -> [Change] {
+  [.., before, last] = ticks else return []
+  earlier = changes_in(ticks[..ticks.size - 1])
+  amount = last.log_price - before.log_price
+  if amount == 0 {
+    earlier
+  } else {
+    earlier + [Change { from: before.time, to: last.time, amount }]
+  }
+}
+
 // Counts the first price and each change of it, but no repeats.
 pub fn count_prices(ticks: [Tick]) -> Int {
+  claim result == min(ticks.size, 1) + changes_in(ticks).size
+
   var count = 0
   for i, tick in ticks {
+    invariant count == min(i, 1) + changes_in(ticks[..i]).size
+
     if i == 0 or tick.log_price != ticks[i - 1].log_price { count += 1 }
   }
 
