@@ -1,5 +1,5 @@
 // Runs the estimators on each session, and on all of them together.
-import ./calendar { Period, Sessions }
+import ./calendar { Period, Sessions, is_within }
 import ./cautions { Caution }
 import ./cleaning { OutlierFactor, Tally }
 import ./feed { Feed }
@@ -82,6 +82,19 @@ fn summary_of(feed: Feed, sessions: Sessions) -> FeedSummary {
   }
 }
 
+spec fn accounts_for(
+  summary: FeedSummary,
+  feed: Feed,
+  sessions: [Period],
+  halts: [Period],
+) -> Bool {
+  summary.quotes == feed.quotes.size
+    and summary.tally.total() == feed.quotes.size
+    and summary.tally.outside_sessions
+      == feed.quotes.count(quote => not is_within(sessions, quote.time))
+    and summary.tally.in_halt == feed.count_halted(sessions, halts)
+}
+
 pub fn analyze(
   a: Feed,
   b: Feed,
@@ -95,10 +108,24 @@ pub fn analyze(
     respects_clocks(session.estimate, settings.clock_uncertainty)
   }
 
+  // No quote vanishes, and none is written off as outside sessions or halted unless it was.
+  claim accounts_for(result.a, a, sessions, halts) by {
+    feed.counts_add_up(a, sessions)
+    feed.halted_counts_add_up(a, sessions, halts)
+  }
+
+  claim accounts_for(result.b, b, sessions, halts) by {
+    feed.counts_add_up(b, sessions)
+    feed.halted_counts_add_up(b, sessions, halts)
+  }
+
   var a_summary = summary_of(a, sessions), b_summary = summary_of(b, sessions)
   var results = List<SessionResult>(), all_a = List<Series>(), all_b = List<Series>()
   var pooled = settings.grid.shifts().map(shift => Point { shift, covariance: 0 })
-  for period in sessions {
+  for at, period in sessions {
+    invariant is_counted_up_to(a_summary.tally, a, sessions, at, halts)
+    invariant is_counted_up_to(b_summary.tally, b, sessions, at, halts)
+
     a_series = a.clean_session(period, halts, settings.outlier_factor, edit a_summary.tally)
     b_series = b.clean_session(period, halts, settings.outlier_factor, edit b_summary.tally)
     if not (has_change(a_series) and has_change(b_series)) {
@@ -157,4 +184,19 @@ pub fn Analysis.consistency(self) -> Consistency {
     unresolved: leads.count(found => found.verdict is :unresolved(_)),
     best_shifts: range_of(peaks.map(peak => peak.shift)),
   }
+}
+
+spec fn is_counted_up_to(
+  tally: Tally,
+  feed: Feed,
+  sessions: [Period],
+  end: Int,
+  halts: [Period],
+) -> Bool {
+  require 0 <= end <= sessions.size
+
+  done = sessions[..end]
+  tally.outside_sessions == feed.quotes.size - feed.count_within(sessions)
+    and tally.total() == tally.outside_sessions + done.sum(session => feed.quotes_in(session).size)
+    and tally.in_halt == done.sum(session => feed.count_halted([session], halts))
 }
