@@ -1,7 +1,7 @@
 // One market's quotes, and the series that they give for each session.
 import ./calendar { Period, is_within }
 import ./cleaning { OutlierFactor, Quote, Tally }
-import ./ticks { Series, Tick }
+import ./ticks { Change, Series, Tick, changes_in }
 
 pub type Feed {
   pub readonly quotes: List<Quote>,
@@ -38,6 +38,12 @@ pub spec fn Feed.count_halted(self, sessions: [Period], halts: [Period]) -> Int 
   @quotes.count(quote => is_within(sessions, quote.time) and is_within(halts, quote.time))
 }
 
+// The price changes between the quotes of one stretch that pass cleaning.
+pub spec fn Feed.changes(self, stretch: Period, factor: OutlierFactor?) -> [Change] {
+  opaque
+  cleaning.quoted_changes(cleaning.passing(@quotes_in(stretch), factor))
+}
+
 fn Feed.during(self, period: Period) -> [Quote] {
   claim every quote in result { period.start <= quote.time < period.end }
   claim identical(result, @quotes_in(period))
@@ -70,6 +76,12 @@ pub fn Feed.clean_session(
   // No price change, over one tick or many, spans a halt or a session boundary.
   claim every series in result { is_unbroken(series, session, halts) }
 
+  // Every stretch has its series, with all of its changes.
+  claim result.size == calendar.stretches(session, halts).size
+  claim every i, stretch in calendar.stretches(session, halts) {
+    changes_in(result[i]) == @changes(stretch, factor)
+  }
+
   // Each of the session's quotes is counted once, and as halted only if a halt holds it.
   claim tally.total() == old tally.total() + @quotes_in(session).size
   claim tally.in_halt == old tally.in_halt + @count_halted([session], halts)
@@ -77,6 +89,9 @@ pub fn Feed.clean_session(
   stretches = calendar.stretches(session, halts)
   var all_series = List<Series>(), in_halt = @during(session).size
   for at, stretch in stretches {
+    invariant all_series.size == at
+    invariant every i in 0..at { changes_in(all_series[i]) == @changes(stretches[i], factor) }
+
     spec cleaned = stretches[..at].sum(done => @quotes_in(done).size)
 
     invariant in_halt == @quotes_in(session).size - cleaned

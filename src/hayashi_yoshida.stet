@@ -2,7 +2,7 @@
 //
 // A shift of s compares A at time t with B at time t + s, so a positive shift fits best when A
 // moves first.
-import ./ticks { Series, Tick }
+import ./ticks { Change, Series, Tick, changes_in }
 
 // Whether the interval that ends at a[i] shares any time with the one that ends at b[j]. Two that
 // only touch don't.
@@ -30,6 +30,16 @@ pub spec fn pair_sum(a: [Tick], end: Int, b: [Tick], shift: Int) -> Int {
   pair_sum(a, end - 1, b, shift) + row_sum(a, end - 1, b, b.size, shift)
 }
 
+pub spec fn overlap_product(a: Change, b: Change, shift: Int) -> Int {
+  if max(a.from + shift, b.from) < min(a.to + shift, b.to) { a.amount * b.amount } else { 0 }
+}
+
+// The same estimator in terms of the changes alone, so that it doesn't matter how a series holds
+// its repeats.
+pub spec fn overlap_sum(a: [Change], b: [Change], shift: Int) -> Int {
+  a.sum(a_change => b.sum(b_change => overlap_product(a_change, b_change, shift)))
+}
+
 // The changes of B that overlap one of A's are consecutive, so they add up to the move from
 // b[first] to b[last].
 data Window { first: Size = 0, last: Size = 0 }
@@ -44,6 +54,9 @@ inline fn Window.advance(edit self, a: [Tick], i: Int, b: [Tick], shift: Int) ->
 // Returns the covariance in squared units of LogPrice, after one pass over each series.
 pub fn covariance(a: Series, b: Series, shift: Int) -> i128 {
   claim result == pair_sum(a, a.size, b, shift)
+  claim result == overlap_sum(changes_in(a), changes_in(b), shift) by {
+    repeats_add_nothing(a, a.size, b, shift)
+  }
 
   if a.is_empty() or b.is_empty() { return 0 }
   var total: i128 = 0
@@ -73,7 +86,7 @@ pub fn chance_variance(a: Series, b: Series, shift: Int) -> F64 {
   total
 }
 
-// The rest of this file proves the claim on `covariance`.
+// The rest of this file proves the claims on `covariance`.
 
 proof fn overlaps_are_consecutive(a: Series, i: Int, b: Series, first: Int, last: Int, shift: Int) {
   require 1 <= i < a.size, 0 <= first < b.size, 0 <= last < b.size
@@ -94,4 +107,30 @@ proof fn row_telescopes(a: [Tick], i: Int, b: [Tick], first: Int, last: Int, end
     == (a[i].log_price - a[i - 1].log_price) * (b[reached].log_price - b[first].log_price)
 
   if end > 1 { row_telescopes(a, i, b, first, last, end - 1, shift) }
+}
+
+proof fn repeats_add_nothing_to_row(a: [Tick], i: Int, b: [Tick], end: Int, shift: Int) {
+  require 1 <= i < a.size, 0 <= end <= b.size
+
+  spec change = Change {
+    from: a[i - 1].time,
+    to: a[i].time,
+    amount: a[i].log_price - a[i - 1].log_price,
+  }
+
+  claim row_sum(a, i, b, end, shift)
+    == changes_in(b[..end]).sum(other => overlap_product(change, other, shift))
+  claim if change.amount == 0 { row_sum(a, i, b, end, shift) == 0 }
+
+  if end > 1 { repeats_add_nothing_to_row(a, i, b, end - 1, shift) }
+}
+
+proof fn repeats_add_nothing(a: [Tick], end: Int, b: [Tick], shift: Int) {
+  require 0 <= end <= a.size
+  claim pair_sum(a, end, b, shift) == overlap_sum(changes_in(a[..end]), changes_in(b), shift)
+
+  if end > 1 {
+    repeats_add_nothing(a, end - 1, b, shift)
+    repeats_add_nothing_to_row(a, end - 1, b, b.size, shift)
+  }
 }

@@ -1,8 +1,8 @@
 // Scans a range of shifts, and decides which market moves first. The likely lead is the shift at
 // which the covariance is furthest from zero (Hoffmann, Rosenbaum and Yoshida, 2013).
 import parallel
-import ./hayashi_yoshida
-import ./ticks { Series }
+import ./hayashi_yoshida { overlap_sum }
+import ./ticks { Series, changes_in }
 
 // Nanoseconds by which A is ahead of B. Every Shift can be negated.
 pub type Shift = Int where it > Int.min_value()
@@ -17,6 +17,9 @@ pub fn fits_in_shift(step: Int, each_way: u32) -> Bool {
 pub fn Grid.widest(self) -> Shift { @step * @each_way }
 
 pub fn Grid.shifts(self) -> List<Shift> {
+  claim result.size == 2 * @each_way + 1
+  claim every i, shift in result { shift == (i - @each_way) * @step }
+
   List.filled_by(2 * Int(@each_way) + 1, i => Shift((i - @each_way) * @step))
 }
 
@@ -29,16 +32,43 @@ pub fn unshifted(curve: [Point]) -> Point {
   curve.first_where(point => point.shift == 0) else panic("every grid has a zero shift")
 }
 
+// Whether a curve has one point for each shift of the grid, from the lowest up.
+pub spec fn follows_grid(curve: [Point], grid: Grid) -> Bool {
+  curve.size == 2 * grid.each_way + 1
+    and every i, point in curve { point.shift == (i - grid.each_way) * grid.step }
+}
+
+// The covariance of the stretches before `end`.
+pub spec fn stretch_sum(a: [Series], b: [Series], end: Int, shift: Int) -> Int {
+  require end <= a.size, end <= b.size
+
+  if end <= 0 { return 0 }
+  stretch_sum(a, b, end - 1, shift)
+    + overlap_sum(changes_in(a[end - 1]), changes_in(b[end - 1]), shift)
+}
+
+fn point_at(a: [Series], b: [Series], shift: Shift) -> Point {
+  require a.size == b.size
+  claim result.shift == shift and result.covariance == stretch_sum(a, b, a.size, shift)
+
+  var covariance: i128 = 0
+  for i in 0..a.size {
+    invariant covariance == stretch_sum(a, b, i, shift)
+
+    covariance += hayashi_yoshida.covariance(a[i], b[i], shift)
+  }
+
+  Point { shift, covariance }
+}
+
 // Returns the covariance at each shift. Both feeds have a series for each stretch, and a change is
 // only ever paired within its own.
 pub fn scan(a: [Series], b: [Series], grid: Grid) -> List<Point> {
   require a.size == b.size
+  claim follows_grid(result, grid)
+  claim every point in result { point.covariance == stretch_sum(a, b, a.size, point.shift) }
 
-  parallel.map(grid.shifts(), shift => {
-    var covariance: i128 = 0
-    for i in 0..a.size { covariance += hayashi_yoshida.covariance(a[i], b[i], shift) }
-    Point { shift, covariance }
-  })
+  parallel.map(grid.shifts(), shift => point_at(a, b, shift))
 }
 
 pub type Verdict = a_leads | b_leads | unresolved(Doubt)
