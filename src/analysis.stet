@@ -1,10 +1,13 @@
 // Runs the estimators on each session, and on all of them together.
+part analysis_rules
+
 import ./calendar { Period, Sessions, is_within }
 import ./cautions { Caution }
 import ./cleaning { OutlierFactor, Tally }
 import ./feed { Feed }
-import ./lead { Grid, Lead, Point, Shift }
-import ./ticks { Series, count_prices, to_variance }
+import ./hayashi_yoshida { overlap_sum }
+import ./lead { Grid, Lead, Point, Shift, follows_grid }
+import ./ticks { Series, changes_in, count_prices, to_variance }
 import ./volatility { SlowScale, Variance }
 
 pub data Settings {
@@ -43,11 +46,10 @@ pub data Analysis {
   cautions: List<Caution>,
 }
 
-fn has_change(all_series: [Series]) -> Bool { all_series.any(series => count_prices(series) >= 2) }
+fn has_change(all_series: [Series]) -> Bool {
+  claim result == any series in all_series { changes_in(series).size > 0 }
 
-spec fn respects_clocks(estimate: Estimate?, uncertainty: Int) -> Bool {
-  some(found) = estimate else return true
-  if -uncertainty < found.lead.peak.shift < uncertainty { found.lead.verdict is :unresolved(_) }
+  all_series.any(series => count_prices(series) >= 2)
 }
 
 fn estimate_from(
@@ -57,6 +59,7 @@ fn estimate_from(
   settings: Settings,
 ) -> Estimate {
   claim respects_clocks(result, settings.clock_uncertainty)
+  claim result.curve == old curve
 
   Estimate {
     a: volatility.estimate(a, settings.slow_scale),
@@ -82,19 +85,6 @@ fn summary_of(feed: Feed, sessions: Sessions) -> FeedSummary {
   }
 }
 
-spec fn accounts_for(
-  summary: FeedSummary,
-  feed: Feed,
-  sessions: [Period],
-  halts: [Period],
-) -> Bool {
-  summary.quotes == feed.quotes.size
-    and summary.tally.total() == feed.quotes.size
-    and summary.tally.outside_sessions
-      == feed.quotes.count(quote => not is_within(sessions, quote.time))
-    and summary.tally.in_halt == feed.count_halted(sessions, halts)
-}
-
 pub fn analyze(
   a: Feed,
   b: Feed,
@@ -106,6 +96,19 @@ pub fn analyze(
   claim respects_clocks(result.overall, settings.clock_uncertainty)
   claim every session in result.sessions {
     respects_clocks(session.estimate, settings.clock_uncertainty)
+  }
+
+  // Every session is reported, with the covariance of all its stretches at each shift.
+  claim result.sessions.size == sessions.size
+  claim every i, session in result.sessions {
+    session.period == sessions[i]
+      and measures(session.estimate, a, b, calendar.stretches(sessions[i], halts), settings)
+  }
+
+  // The overall curve is the sum of the sessions', and is missing only if all of them were skipped.
+  claim (result.overall is none) == every session in result.sessions { session.estimate is none }
+  claim if result.overall is some(overall) {
+    adds_up(overall.curve, result.sessions, settings.grid)
   }
 
   // No quote vanishes, and none is written off as outside sessions or halted unless it was.
@@ -125,15 +128,35 @@ pub fn analyze(
   for at, period in sessions {
     invariant is_counted_up_to(a_summary.tally, a, sessions, at, halts)
     invariant is_counted_up_to(b_summary.tally, b, sessions, at, halts)
+    invariant results.size == at
+    invariant every i, session in results {
+      session.period == sessions[i]
+        and measures(session.estimate, a, b, calendar.stretches(sessions[i], halts), settings)
+    }
+
+    invariant all_a.is_empty() == every session in results { session.estimate is none }
+    invariant adds_up(pooled, results, settings.grid)
 
     a_series = a.clean_session(period, halts, settings.outlier_factor, edit a_summary.tally)
     b_series = b.clean_session(period, halts, settings.outlier_factor, edit b_summary.tally)
+    spec stretches = calendar.stretches(period, halts)
+    prove are_series_of(a_series, a, stretches, settings.outlier_factor)
+    prove are_series_of(b_series, b, stretches, settings.outlier_factor)
     if not (has_change(a_series) and has_change(b_series)) {
+      prove measures(none, a, b, stretches, settings)
       results.push(SessionResult { period, estimate: none })
       continue
     }
 
     curve = lead.scan(a_series, b_series, settings.grid)
+    prove every point in curve {
+      point.covariance == covariance_in(a, b, stretches, settings.outlier_factor, point.shift)
+    } by {
+      series_give_the_covariance(
+        a_series, b_series, a, b, stretches, settings.outlier_factor, stretches.size, point.shift,
+      )
+    }
+
     for i, point in curve { pooled[i].covariance += point.covariance }
     results.push(SessionResult {
       period,
@@ -184,19 +207,4 @@ pub fn Analysis.consistency(self) -> Consistency {
     unresolved: leads.count(found => found.verdict is :unresolved(_)),
     best_shifts: range_of(peaks.map(peak => peak.shift)),
   }
-}
-
-spec fn is_counted_up_to(
-  tally: Tally,
-  feed: Feed,
-  sessions: [Period],
-  end: Int,
-  halts: [Period],
-) -> Bool {
-  require 0 <= end <= sessions.size
-
-  done = sessions[..end]
-  tally.outside_sessions == feed.quotes.size - feed.count_within(sessions)
-    and tally.total() == tally.outside_sessions + done.sum(session => feed.quotes_in(session).size)
-    and tally.in_halt == done.sum(session => feed.count_halted([session], halts))
 }

@@ -1,0 +1,117 @@
+// What an analysis has to say, in terms of the quotes and the calendar. The claims on `analyze` use
+// these words.
+part of analysis
+
+spec fn respects_clocks(estimate: Estimate?, uncertainty: Int) -> Bool {
+  some(found) = estimate else return true
+  if -uncertainty < found.lead.peak.shift < uncertainty { found.lead.verdict is :unresolved(_) }
+}
+
+spec fn accounts_for(
+  summary: FeedSummary,
+  feed: Feed,
+  sessions: [Period],
+  halts: [Period],
+) -> Bool {
+  summary.quotes == feed.quotes.size
+    and summary.tally.total() == feed.quotes.size
+    and summary.tally.outside_sessions
+      == feed.quotes.count(quote => not is_within(sessions, quote.time))
+    and summary.tally.in_halt == feed.count_halted(sessions, halts)
+}
+
+// Each overlapping pair of changes counts once, if both are in the same stretch.
+spec fn covariance_in(
+  a: Feed,
+  b: Feed,
+  stretches: [Period],
+  factor: OutlierFactor?,
+  shift: Int,
+) -> Int {
+  stretches.sum(
+    stretch => overlap_sum(a.changes(stretch, factor), b.changes(stretch, factor), shift)
+  )
+}
+
+spec fn moves_in(feed: Feed, stretches: [Period], factor: OutlierFactor?) -> Bool {
+  any stretch in stretches { feed.changes(stretch, factor).size > 0 }
+}
+
+// Whether a session is skipped just when a price never changes, and otherwise has the right curve.
+spec fn measures(
+  estimate: Estimate?,
+  a: Feed,
+  b: Feed,
+  stretches: [Period],
+  settings: Settings,
+) -> Bool {
+  opaque
+  factor = settings.outlier_factor
+  both_move = moves_in(a, stretches, factor) and moves_in(b, stretches, factor)
+  found = estimate else return not both_move
+  both_move and follows_grid(found.curve, settings.grid) and every point in found.curve {
+    point.covariance == covariance_in(a, b, stretches, factor, point.shift)
+  }
+}
+
+spec fn covariance_at(session: SessionResult, i: Int) -> Int {
+  if session.estimate is some(found) and 0 <= i < found.curve.size {
+    found.curve[i].covariance
+  } else {
+    0
+  }
+}
+
+spec fn adds_up(curve: [Point], sessions: [SessionResult], grid: Grid) -> Bool {
+  follows_grid(curve, grid) and every i, point in curve {
+    point.covariance == sessions.sum(session => covariance_at(session, i))
+  }
+}
+
+// The rest of this file is only for the proof of `analyze`.
+
+spec fn is_counted_up_to(
+  tally: Tally,
+  feed: Feed,
+  sessions: [Period],
+  end: Int,
+  halts: [Period],
+) -> Bool {
+  require 0 <= end <= sessions.size
+
+  done = sessions[..end]
+  tally.outside_sessions == feed.quotes.size - feed.count_within(sessions)
+    and tally.total() == tally.outside_sessions + done.sum(session => feed.quotes_in(session).size)
+    and tally.in_halt == done.sum(session => feed.count_halted([session], halts))
+}
+
+spec fn are_series_of(
+  all_series: [Series],
+  feed: Feed,
+  stretches: [Period],
+  factor: OutlierFactor?,
+) -> Bool {
+  all_series.size == stretches.size
+    and every i, stretch in stretches { changes_in(all_series[i]) == feed.changes(stretch, factor) }
+}
+
+proof fn series_give_the_covariance(
+  a_series: [Series],
+  b_series: [Series],
+  a: Feed,
+  b: Feed,
+  stretches: [Period],
+  factor: OutlierFactor?,
+  end: Int,
+  shift: Int,
+) {
+  require are_series_of(a_series, a, stretches, factor),
+    are_series_of(b_series, b, stretches, factor)
+  require 0 <= end <= stretches.size
+  claim lead.stretch_sum(a_series, b_series, end, shift)
+    == covariance_in(a, b, stretches[..end], factor, shift)
+
+  if end > 0 {
+    series_give_the_covariance(a_series, b_series, a, b, stretches, factor, end - 1, shift)
+  }
+}
