@@ -35,6 +35,8 @@ pub fn Estimate.corrected_correlation(self, point: Point) -> F64? {
 // A session has no estimate if either feed's price never changed in it.
 pub data SessionResult { period: Period, estimate: Estimate? }
 
+spec fn SessionResult.verdict(self) -> lead.Verdict? { @estimate?.lead.verdict }
+
 pub data FeedSummary { quotes: Int, out_of_order: Int, tally: Tally }
 
 pub data Analysis {
@@ -59,6 +61,7 @@ fn estimate_from(
   settings: Settings,
 ) -> Estimate {
   claim respects_clocks(result, settings.clock_uncertainty)
+  claim has_right_lead(result, settings.clock_uncertainty)
   claim result.curve == old curve
 
   Estimate {
@@ -109,6 +112,12 @@ pub fn analyze(
   claim (result.overall is none) == every session in result.sessions { session.estimate is none }
   claim if result.overall is some(overall) {
     adds_up(overall.curve, result.sessions, settings.grid)
+  }
+
+  // A market is named exactly when its lead is clear on the curve that's reported.
+  claim has_right_lead(result.overall, settings.clock_uncertainty)
+  claim every session in result.sessions {
+    has_right_lead(session.estimate, settings.clock_uncertainty)
   }
 
   // No quote vanishes, and none is written off as outside sessions or halted unless it was.
@@ -197,6 +206,10 @@ fn range_of(shifts: [Shift]) -> ShiftRange? {
 }
 
 pub fn Analysis.consistency(self) -> Consistency {
+  claim result.a_leads == @sessions.count(session => session.verdict() == :a_leads)
+  claim result.b_leads == @sessions.count(session => session.verdict() == :b_leads)
+  claim result.unresolved == @sessions.count(session => session.verdict() is some(:unresolved(_)))
+
   leads = @sessions.filter_map(session => session.estimate?.lead)
 
   // Where the covariance is zero throughout, no shift is the best.

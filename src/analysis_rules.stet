@@ -7,6 +7,11 @@ spec fn respects_clocks(estimate: Estimate?, uncertainty: Int) -> Bool {
   if -uncertainty < found.lead.peak.shift < uncertainty { found.lead.verdict is :unresolved(_) }
 }
 
+spec fn has_right_lead(estimate: Estimate?, uncertainty: Int) -> Bool {
+  opaque
+  if estimate is some(found) { found.lead.is_right_for(found.curve, uncertainty) }
+}
+
 spec fn accounts_for(
   summary: FeedSummary,
   feed: Feed,

@@ -124,12 +124,31 @@ spec fn is_clear_lead(curve: [Point], peak: Point, direction: Int, uncertainty: 
   }
 }
 
+spec fn is_true_doubt(doubt: Doubt, curve: [Point], peak: Point, uncertainty: Int) -> Bool {
+  match doubt {
+    :no_covariance => every point in curve { point.covariance == 0 }
+    :no_shift => peak.shift == 0
+    :within_uncertainty => peak.shift.abs() < uncertainty
+    :tied => any point in curve {
+      magnitude(point) == magnitude(peak)
+        and (point.shift < 0 < peak.shift or peak.shift < 0 < point.shift)
+    }
+  }
+}
+
+// Whether the peak is the curve's best, a market is named exactly when its lead is clear, and the
+// reason that's given otherwise is true.
+pub spec fn Lead.is_right_for(self, curve: [Point], uncertainty: Int) -> Bool {
+  curve.has(@peak)
+    and (every point in curve { is_as_good(@peak, point) })
+    and (@verdict == :a_leads) == is_clear_lead(curve, @peak, 1, uncertainty)
+    and (@verdict == :b_leads) == is_clear_lead(curve, @peak, -1, uncertainty)
+    and if @verdict is :unresolved(doubt) { is_true_doubt(doubt, curve, @peak, uncertainty) }
+}
+
 pub fn decide(curve: [Point], uncertainty: Int) -> Lead {
   require curve.size > 0
-  claim curve.has(result.peak)
-  claim every point in curve { magnitude(point) <= magnitude(result.peak) }
-  claim (result.verdict == :a_leads) == is_clear_lead(curve, result.peak, 1, uncertainty)
-  claim (result.verdict == :b_leads) == is_clear_lead(curve, result.peak, -1, uncertainty)
+  claim result.is_right_for(curve, uncertainty)
 
   // A difference between the clocks is never passed off as a lead.
   claim if -uncertainty < result.peak.shift < uncertainty { result.verdict is :unresolved(_) }
