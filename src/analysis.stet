@@ -1,5 +1,5 @@
 // Runs the estimators on each session, and on all of them together.
-part analysis_rules
+part analysis_rules, swapping
 
 import ./calendar { Period, Sessions, is_within }
 import ./cautions { Caution }

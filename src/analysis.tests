@@ -188,6 +188,47 @@ test "every quote that passes cleaning ends one interval and starts the next" (
   }
 }
 
+type Uncertainty = Int where 0 <= it <= 3
+
+// The curves and the verdicts are proved to mirror. This covers the rest of the analysis too.
+test "swapping any feeds swaps their figures, and keeps the doubts" (
+  steps: List<(Showing, Showing)>,
+  uncertain_steps: Uncertainty,
+) {
+  market = market_showing(steps)
+  sessions = [Period { start: 0, end: 12_000 }, Period { start: 12_000, end: second }]
+  halts = [Period { start: 6000, end: 7000 }]
+  settings = Settings { ..usual, clock_uncertainty: uncertain_steps * 1000, outlier_factor: 1.0 }
+  forward = analyze(Feed(market.a), Feed(market.b), sessions, halts, settings)
+  backward = analyze(Feed(market.b), Feed(market.a), sessions, halts, settings)
+  expect backward.a == forward.b and backward.b == forward.a
+  expect backward.cautions == forward.cautions
+  expect backward.consistency().a_leads == forward.consistency().b_leads
+  expect_swapped(forward.overall, backward.overall)
+  for i, session in forward.sessions {
+    expect_swapped(session.estimate, backward.sessions[i].estimate)
+  }
+}
+
+fn expect_swapped(forward: Estimate?, backward: Estimate?) {
+  expect backward?.a == forward?.b and backward?.b == forward?.a
+  (some(before), some(after)) = (forward, backward) else return
+  if before.lead.verdict is :unresolved(_) { expect after.lead.verdict == before.lead.verdict }
+  for i, point in before.curve.reversed() {
+    expect after.correlation(after.curve[i]) == before.correlation(point)
+    expect after.corrected_correlation(after.curve[i]) == before.corrected_correlation(point)
+  }
+}
+
+test "a shift that ties with its opposite is unresolved, and negative whichever feed is first" {
+  one_rise = quotes_showing([:sound(1), :sound(1), :sound(2), :sound(2)])
+  rise_and_fall = quotes_showing([:sound(1), :sound(2), :sound(2), :sound(1)])
+  (a, b) = each((one_rise, rise_and_fall), (rise_and_fall, one_rise))
+  settings = Settings { ..usual, clock_uncertainty: 0 }
+  found = analyze(Feed(a), Feed(b), [Period { start: 0, end: second }], [], settings).found()
+  expect found.lead.verdict == :unresolved(:tied) and found.lead.peak.shift == -1000
+}
+
 fn only_changes(quotes: [Quote]) -> List<Quote> {
   var sound = quotes.filter(quote => quote.bid < quote.ask)
   sound.dedup_by(quote => quote.bid.bits())

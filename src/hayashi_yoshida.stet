@@ -86,6 +86,22 @@ pub fn chance_variance(a: Series, b: Series, shift: Int) -> F64 {
   total
 }
 
+pub proof fn swapping_negates_the_shift(a: [Change], b: [Change], shift: Int) {
+  claim overlap_sum(b, a, -shift) == overlap_sum(a, b, shift)
+
+  prove every y in b {
+    a.sum(x => overlap_product(y, x, -shift)) == a.sum(x => overlap_product(x, y, shift))
+  }
+
+  sum_by_rows_or_columns(
+    a,
+    b,
+    (x, y) => overlap_product(x, y, shift),
+    x => b.sum(y => overlap_product(x, y, shift)),
+    y => a.sum(x => overlap_product(y, x, -shift)),
+  )
+}
+
 // The rest of this file proves the claims on `covariance`.
 
 proof fn overlaps_are_consecutive(a: Series, i: Int, b: Series, first: Int, last: Int, shift: Int) {

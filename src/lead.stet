@@ -156,3 +156,52 @@ pub fn decide(curve: [Point], uncertainty: Int) -> Lead {
   peak = find_peak(curve)
   Lead { peak, verdict: judge(curve, peak, uncertainty) }
 }
+
+pub spec fn Point.mirrors(self, other: Point) -> Bool {
+  @shift == -other.shift and @covariance == other.covariance
+}
+
+pub spec fn are_mirrored(forward: [Point], backward: [Point]) -> Bool {
+  forward.size == backward.size
+    and every i, point in forward { point.mirrors(backward[forward.size - 1 - i]) }
+}
+
+// If a shift ties with its opposite, the lead is unresolved, and the peak is the negative one
+// whichever feed is first.
+pub spec fn Lead.mirrors(self, other: Lead) -> Bool {
+  match @verdict {
+    :a_leads => other.verdict == :b_leads and @peak.mirrors(other.peak)
+    :b_leads => other.verdict == :a_leads and @peak.mirrors(other.peak)
+    :unresolved(_) =>
+      other.verdict is :unresolved(_) and @peak.shift.abs() == other.peak.shift.abs()
+  }
+}
+
+pub proof fn mirrored_curves_give_mirrored_leads(
+  forward: [Point],
+  backward: [Point],
+  first: Lead,
+  second: Lead,
+  grid: Grid,
+  uncertainty: Int,
+) {
+  require follows_grid(forward, grid), are_mirrored(forward, backward)
+  require first.is_right_for(forward, uncertainty), second.is_right_for(backward, uncertainty)
+  claim first.mirrors(second)
+
+  prove every point in forward {
+    any other in backward { point.mirrors(other) }
+  }
+
+  prove every i, point in backward { forward[forward.size - 1 - i].mirrors(point) }
+  prove every point in backward {
+    any other in forward { point.mirrors(other) }
+  }
+
+  prove every i, point in forward {
+    every j, other in forward { i == j or point.shift != other.shift }
+  }
+
+  prove magnitude(first.peak) == magnitude(second.peak)
+  prove first.peak.shift.abs() == second.peak.shift.abs()
+}

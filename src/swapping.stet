@@ -1,0 +1,133 @@
+// Proves that it doesn't matter which file is given first.
+part of analysis
+
+spec fn are_mirrored(forward: Estimate?, backward: Estimate?) -> Bool {
+  first = forward else return backward is none
+  backward is some(second)
+    and lead.are_mirrored(first.curve, second.curve)
+    and first.lead.mirrors(second.lead)
+}
+
+// Swapping the feeds reverses each curve, and names the same market with the same lead.
+pub proof fn swapping_mirrors_the_answer(
+  a: Feed,
+  b: Feed,
+  sessions: Sessions,
+  halts: [Period],
+  settings: Settings,
+) {
+  require analyze(a, b, sessions, halts, settings) returns _
+  require analyze(b, a, sessions, halts, settings) returns _
+
+  spec forward = analyze(a, b, sessions, halts, settings)
+  spec backward = analyze(b, a, sessions, halts, settings)
+  claim are_mirrored(forward.overall, backward.overall)
+  claim every i in 0..sessions.size {
+    are_mirrored(forward.sessions[i].estimate, backward.sessions[i].estimate)
+  }
+
+  prove every i in 0..sessions.size {
+    are_mirrored(forward.sessions[i].estimate, backward.sessions[i].estimate)
+  } by {
+    session_is_mirrored(
+      forward.sessions[i].estimate,
+      backward.sessions[i].estimate,
+      a,
+      b,
+      calendar.stretches(sessions[i], halts),
+      settings,
+    )
+  }
+
+  if forward.overall is some(first) and backward.overall is some(second) {
+    totals_are_mirrored(
+      first.curve, second.curve, forward.sessions, backward.sessions, settings.grid,
+    )
+    lead.mirrored_curves_give_mirrored_leads(
+      first.curve, second.curve, first.lead, second.lead, settings.grid, settings.clock_uncertainty,
+    )
+  }
+}
+
+proof fn covariance_is_mirrored(
+  a: Feed,
+  b: Feed,
+  stretches: [Period],
+  factor: OutlierFactor?,
+  shift: Int,
+) {
+  claim covariance_in(b, a, stretches, factor, -shift)
+    == covariance_in(a, b, stretches, factor, shift)
+
+  if stretches.last() is some(last) {
+    covariance_is_mirrored(a, b, stretches[..stretches.size - 1], factor, shift)
+    hayashi_yoshida.swapping_negates_the_shift(
+      a.changes(last, factor),
+      b.changes(last, factor),
+      shift,
+    )
+  }
+}
+
+proof fn session_is_mirrored(
+  forward: Estimate?,
+  backward: Estimate?,
+  a: Feed,
+  b: Feed,
+  stretches: [Period],
+  settings: Settings,
+) {
+  require measures(forward, a, b, stretches, settings),
+    measures(backward, b, a, stretches, settings)
+  require has_right_lead(forward, settings.clock_uncertainty)
+  require has_right_lead(backward, settings.clock_uncertainty)
+  claim are_mirrored(forward, backward)
+
+  if forward is some(first) and backward is some(second) {
+    prove every i, point in first.curve {
+      point.mirrors(second.curve[first.curve.size - 1 - i])
+    } by {
+      covariance_is_mirrored(a, b, stretches, settings.outlier_factor, point.shift)
+    }
+
+    lead.mirrored_curves_give_mirrored_leads(
+      first.curve, second.curve, first.lead, second.lead, settings.grid, settings.clock_uncertainty,
+    )
+  }
+}
+
+proof fn totals_are_mirrored(
+  first: [Point],
+  second: [Point],
+  forward: [SessionResult],
+  backward: [SessionResult],
+  grid: Grid,
+) {
+  require adds_up(first, forward, grid), adds_up(second, backward, grid)
+  require forward.size == backward.size
+  require every i, session in forward { are_mirrored(session.estimate, backward[i].estimate) }
+  require every session in forward {
+    if session.estimate is some(found) { found.curve.size == first.size }
+  }
+
+  claim lead.are_mirrored(first, second)
+
+  prove every i, point in first { point.mirrors(second[first.size - 1 - i]) } by {
+    equal_terms_add_up_alike(forward, backward, i, first.size - 1 - i)
+  }
+}
+
+proof fn equal_terms_add_up_alike(
+  forward: [SessionResult],
+  backward: [SessionResult],
+  i: Int,
+  j: Int,
+) {
+  require forward.size == backward.size
+  require every at, session in forward {
+    covariance_at(session, i) == covariance_at(backward[at], j)
+  }
+
+  claim forward.sum(session => covariance_at(session, i))
+    == backward.sum(session => covariance_at(session, j))
+}
