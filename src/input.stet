@@ -1,4 +1,6 @@
 // Reads quotes, sessions and halts from CSV files.
+part exact_times
+
 import csv
 import io
 import time
@@ -38,15 +40,23 @@ pub data BadLine { line: Int, problem: Problem }
 
 // `Timestamp.parse` would drop a tenth decimal place, and fold a leap second into the next second.
 fn is_exact(timestamp: Str) -> Bool {
-  if timestamp.slice(17, 19) == "60" { return false }
-  (_, some(fraction)) = timestamp.cut('.') else return true
-  digits = fraction[..fraction.skip(0, decimal_digits)]
-  digits.size <= 9 or digits.bytes[9..].all(digit => digit == '0')
+  proved require time.parsed_timestamp(timestamp) is not none
+  claim result == is_whole_nanoseconds(timestamp)
+
+  if timestamp.bytes.slice(17, 19) == "60" { return false }
+  if timestamp.get(19) != '.' { return true }
+  digits = timestamp.bytes[20..timestamp.skip(20, decimal_digits)]
+  digits.size <= 9 or digits[9..].all(digit => digit == '0')
 }
 
 const decimal_digits = ascii_set("0123456789")
 
 fn parse_instant(text: Str) -> Instant {
+  // A time is read exactly or refused, and it's refused only if it can't be kept.
+  claim if succeeds { exact_nanoseconds(text) is some(exact) and result == exact }
+  claim succeeds == (exact_nanoseconds(text) is some(exact) and 0 <= exact < 1 << 63)
+
+  proof timestamp_layout(text)
   if text.parse_digits(10) is some(nanoseconds) { return nanoseconds }
   timestamp = time.Timestamp.parse(text) catch _ { fail Problem.not_a_time }
   if not is_exact(text) { fail Problem.inexact_time }

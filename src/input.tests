@@ -24,6 +24,27 @@ test "any instant reads back" (instant: Instant) {
   expect parse_instant(calendar.show(instant)) == instant
 }
 
+test "any instant reads back from a file, at any offset" (instant: Instant, offset: time.Offset) {
+  text = time.Timestamp.from_nanos(instant).format_with_offset(offset)
+  quotes = quotes_in("time,bid,ask\n{text},1,2\n{instant},1,2\n")
+  expect quotes.map(quote => quote.time) == [instant, instant]
+  if instant > 0 {
+    expect periods_in("end,start\n {text} , {instant - 1} \n")
+      == [Period { start: instant - 1, end: instant }]
+  }
+}
+
+test "a digit past the ninth is refused, however far out it is" {
+  zeros = "0".repeat(each(9, 10, 30))
+  offset = each("Z", "z", "+00", "+0000", "-00:00")
+  expect parse_instant("1970-01-01t00:00:01.{zeros}0{offset}") == 1_000_000_000
+  expect parse_instant("1970-01-01t00:00:01.{zeros}10{offset}") fails :inexact_time
+}
+
+test "a leap second is refused in local time too" {
+  expect parse_instant("2016-12-31T18:59:60-05:00") fails :inexact_time
+}
+
 test "a time that can't be kept exactly is refused" {
   expect parse_instant(
     each("2027-01-04T14:30:00.1234567891Z", "2016-12-31T23:59:60.5Z")
