@@ -1,4 +1,4 @@
-import ./samples { series_of }
+import ./samples { Move, series_of, series_of_moves }
 
 // Returns the times of the series' ticks, and the tally.
 fn cleaned(quotes: [Quote], factor: OutlierFactor? = 50.0) -> (List<Int>, Tally) {
@@ -95,4 +95,55 @@ test "any floats at all make a series" (rows: List<(u8, F64, F64)>) {
   var prices = clean(quotes, 50.0, edit tally).map(tick => tick.log_price)
   prices.dedup()
   expect prices.size == tally.used
+}
+
+// The claims take the medians, the test for a spike and the mid's formula on trust, so the rest of
+// these tests check them.
+
+fn plain_median(values: [Int]) -> F64? {
+  rising = values.sorted()
+  if rising.is_empty() { return none }
+  F64(rising[(rising.size - 1) / 2] + rising[rising.size / 2]) / 2.0
+}
+
+test "the median spread leaves out locked quotes" (spreads: List<u8>) {
+  quotes = spreads.map(spread => Quote { time: 0, bid: 1.0, ask: 1.0 + F64(spread) })
+  nonzero = spreads.map(spread => Int(spread)).filter(spread => spread != 0)
+  expect median_spread(quotes) == plain_median(nonzero)
+}
+
+test "the median change leaves out repeats" (first: Move, moves: List<Move>) {
+  sizes = moves.map(move => Int(move.change).abs()).filter(size => size > 1)
+  expect median_change(series_of_moves([first] + moves)) == plain_median(sizes)
+}
+
+test "a spike is beyond the limit from the median of the 11 nearest" (
+  moves: [Move; 16],
+  limit: u8,
+) {
+  series = series_of_moves(moves)
+  for at, tick in series {
+    by_distance = List.filled_by(series.size, i => i).sorted_by(i => (i - at).abs())
+    middle = by_distance[..11].map(i => series[i].log_price).sorted()[5]
+    expect is_spike(series, at, F64(limit)) == ((tick.log_price - middle).abs() > limit)
+  }
+}
+
+test "a price that never moves has no spikes" {
+  quotes = List.filled_by(20, i => Quote { time: i, bid: 1.0, ask: 2.0 })
+  expect cleaned(quotes) == ([0, 19], Tally { unchanged: 19, used: 1 })
+}
+
+type Cents = Int where 1 <= it <= 1_000_000_000
+
+test "the same mid is a repeat at any spread, and half a cent more is a change" (
+  bid: Cents,
+  spread: u16,
+  narrowing: Cents,
+) {
+  ask = bid + 2 * narrowing + spread
+  in_cents = [(0, bid, ask), (1, bid + narrowing, ask - narrowing), (2, bid, ask + 1)]
+  quotes =
+    quotes_of(in_cents.map(((time, low, high)) => (time, F64(low) / 100.0, F64(high) / 100.0)))
+  expect cleaned(quotes, none) == ([0, 1, 2], Tally { unchanged: 1, used: 2 })
 }

@@ -12,6 +12,8 @@ pub type Feed {
 // Takes the quotes as they were listed. Those at the same instant stay in that order.
 pub fn Feed.new(take quotes: List<Quote>) -> Feed {
   claim is_permutation(result.quotes, old quotes)
+  claim identical(result.quotes, old quotes)
+    or keeps_ties(result.quotes, old quotes, (a, b) => a.time < b.time)
 
   var out_of_order = 0
   for i in 1..quotes.size {

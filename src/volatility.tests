@@ -43,6 +43,60 @@ test "jitter inflates the realized variance, and not the two-scale one" {
   expect (two_scale.jitter - jitter * jitter).abs() < 2e-9
 }
 
+// Each step is an odd number, and jitter moves a price by an even one, so it never makes a repeat.
+fn jittered(steps: [i8], jitter: Int, signs: Int) -> Series {
+  var prices = List<Int>(), level = 0
+  for i, step in steps {
+    level += 2 * (Int(step) % 8) + 1
+    prices.push(level + if ((signs >> i) & 1) == 1 { jitter } else { -jitter })
+  }
+
+  series_with(prices)
+}
+
+type SmallJitter = Int where 1 <= it <= 20
+type SmallScale = Int where 2 <= it <= 4
+
+test "over every pattern of jitter, the two-scale variance averages what it is with none" (
+  before_halt: [i8; 5],
+  after_halt: [i8; 3],
+  jitter: SmallJitter,
+  slow_scale: SmallScale,
+) {
+  true_prices = [jittered(before_halt, 0, 0), jittered(after_halt, 0, 0)]
+  without = estimate(true_prices, slow_scale).two_scale else panic("the series is long enough")
+  var variance_sum = 0.0, jitter_sum = 0.0
+  for signs in 0..256 {
+    quoted = [jittered(before_halt, jitter, signs), jittered(after_halt, jitter, signs >> 5)]
+    found = estimate(quoted, slow_scale).two_scale else panic("the series is long enough")
+    variance_sum += found.variance
+    jitter_sum += found.jitter
+  }
+
+  expect (variance_sum / 256.0 - without.variance).abs() < 1e-8
+  expect (jitter_sum / 256.0 - without.jitter - F64(jitter * jitter)).abs() < 1e-8
+}
+
+test "a quote that flickers by a tick among repeats doesn't inflate the two-scale variance" {
+  tick_size = one / 10_000
+  var rng = random.new(each(0..3)), level = 0, true_moves = 0, quoted = List<Tick>()
+  flicker_rate = each(0.02, 0.3)
+  for time in 0..200_000 {
+    if rng.chance(0.1) {
+      level += 2 * rng.below(2) - 1
+      true_moves += 1
+    }
+
+    flicker = if rng.chance(flicker_rate) { 2 * rng.below(2) - 1 } else { 0 }
+    quoted.push(Tick { time, log_price: (level + flicker) * tick_size })
+  }
+
+  found = estimate([quoted], none)
+  true_variance = F64(true_moves) * 1e-8
+  expect found.realized > 1.3 * true_variance
+  expect found.without_jitter() is some(variance) and (variance / true_variance - 1.0).abs() < 0.1
+}
+
 test "pure bounce has no variance without jitter" {
   found = estimate([series_with([0, 1, 0, 1, 0, 1])], none)
   expect found.realized == 5.0
@@ -59,4 +113,9 @@ test "a series shorter than the slow scale has no two-scale estimate" {
 test "the slow scale is the cube root of the changes, and at least 2" {
   scales = [0, 26, 27, 999, 1000].map(n => default_slow_scale([jittery_walk(1, n, 1e-4, 0.0)]))
   expect scales == [2, 2, 3, 9, 10]
+}
+
+test "the slow scale goes by the longest stretch alone" {
+  stretches = [60, 64, 63].map(changes => jittery_walk(1, changes, 1e-4, 0.0))
+  expect default_slow_scale(stretches) == 4
 }
