@@ -1,7 +1,8 @@
 #!/usr/bin/env python3
 """Compares the built program's JSON with a slow reference, on small and dirty random feeds.
 
-The reference follows README.md's words, in plain floats, and tries every pair of intervals.
+The reference follows README.md's words, in plain floats, and tries every pair of intervals. Each
+case is run with the files in both orders.
 """
 import json
 import math
@@ -16,6 +17,7 @@ SESSIONS = [(BASE + 20, BASE + 300), (BASE + 300, BASE + 500), (BASE + 600, BASE
 SHIFTS = range(-12, 13, 3)
 SLOW_SCALE = 3
 FACTOR = 8
+UNCERTAINTY = 5
 
 
 def random_feed():
@@ -75,15 +77,43 @@ def assert_near(found, expected, scale):
     assert abs(found - expected) <= 1e-6 * scale, (found, expected)
 
 
+def check_lead(figures):
+    strongest = max(abs(point["covariance"]) for point in figures["curve"])
+    best = [point for point in figures["curve"] if abs(point["covariance"]) == strongest]
+    shifts = [point["shift_ns"] for point in best]
+    assert figures["best"] == min(best, key=lambda point: abs(point["shift_ns"]))
+    if min(shifts) >= UNCERTAINTY:
+        expected = ("a_leads", None)
+    elif max(shifts) <= -UNCERTAINTY:
+        expected = ("b_leads", None)
+    elif 0 in shifts:
+        expected = ("unresolved", "no_shift")
+    else:
+        expected = ("unresolved", "within_uncertainty" if min(map(abs, shifts)) < UNCERTAINTY else "tied")
+    assert (figures["lead"], figures.get("unresolved_because")) == expected
+
+
+def check_consistency(report):
+    estimates = [session["estimate"] for session in report["sessions"]]
+    leads = Counter(figures["lead"] for figures in estimates)
+    shifts = [figures["best"]["shift_ns"] for figures in estimates]
+    assert report["consistency"] == {
+        **{name: leads[name] for name in ["a_leads", "b_leads", "unresolved"]},
+        "best_shifts": {"lowest": min(shifts), "median": median(shifts), "highest": max(shifts)},
+    }
+
+
 def check(figures, a, b):
-    realized = []
+    realized, without_jitter = [], []
     for name, (fast, slow, _) in [("a", a), ("b", b)]:
         fast_sum, slow_sum = (sum(change[3] ** 2 for change in changes) for changes in (fast, slow))
         two_scale = (slow_sum / len(slow) * len(fast) - fast_sum) / (SLOW_SCALE - 1)
         assert figures[name]["changes"] == len(fast)
         assert_near(figures[name]["realized"], fast_sum, fast_sum)
         assert_near(figures[name]["two_scale"]["variance"], two_scale, fast_sum)
+        assert_near(figures[name]["two_scale"]["jitter"] * 2 * len(fast), fast_sum - two_scale, fast_sum)
         realized.append(fast_sum)
+        without_jitter.append(two_scale)
     scale = math.sqrt(math.prod(realized))
     assert [point["shift_ns"] for point in figures["curve"]] == list(SHIFTS)
     for shift, point in zip(SHIFTS, figures["curve"]):
@@ -95,8 +125,35 @@ def check(figures, a, b):
         )
         assert_near(point["covariance"], covariance, scale)
         assert_near(point["plain"], covariance / scale, 1)
+        assert ("without_jitter" in point) == (min(without_jitter) > 0)
+        if "without_jitter" in point:
+            assert_near(point["without_jitter"] * math.sqrt(math.prod(without_jitter)), covariance, scale)
+    assert figures["unshifted"] == figures["curve"][SHIFTS.index(0)]
     assert abs(figures["best"]["plain"]) == max(abs(point["plain"]) for point in figures["curve"])
-    assert figures["lead"] == "unresolved" or abs(figures["best"]["shift_ns"]) >= 5
+    assert figures["lead"] == "unresolved" or abs(figures["best"]["shift_ns"]) >= UNCERTAINTY
+    check_lead(figures)
+
+
+def check_run(names, feeds, halts):
+    """Runs the program on the two feeds that are named, and gives its overall verdict."""
+    arguments = (
+        f"{names[0]} {names[1]} --sessions sessions.csv --halts halts.csv --clock-uncertainty {UNCERTAINTY}ns "
+        f"--json --step 3ns --shifts 4 --slow-scale {SLOW_SCALE} --outlier-factor {FACTOR}"
+    )
+    report = json.loads(subprocess.check_output([os.environ["PROGRAM"], *arguments.split()]))
+    assert (report["step_ns"], report["widest_shift_ns"], report["clock_uncertainty_ns"]) == (3, 12, UNCERTAINTY)
+    changes = []
+    for summary, name in zip([report["a"], report["b"]], names):
+        quotes, tally = feeds[name], Counter()
+        changes.append(changes_by_session(quotes, halts, tally))
+        assert Counter(summary["tally"]) == tally, (summary["tally"], tally)
+        assert summary["quotes"] == len(quotes)
+        assert summary["out_of_order"] == sum(below[0] < above[0] for above, below in zip(quotes, quotes[1:]))
+    for session, a, b in zip(report["sessions"], *changes, strict=True):
+        check(session["estimate"], a, b)
+    check(report["overall"], *([sum(scale, []) for scale in zip(*feed)] for feed in changes))
+    check_consistency(report)
+    return report["overall"]["lead"]
 
 
 def write(name, header, rows):
@@ -104,24 +161,17 @@ def write(name, header, rows):
         file.write(header + "\n" + "".join(",".join(map(str, row)) + "\n" for row in rows))
 
 
+verdicts = set()
 for seed in range(20):
+    print("seed", seed)
     random.seed(seed)
-    feeds = {"a": random_feed(), "b": random_feed()}
+    feeds = {"a.csv": random_feed(), "b.csv": random_feed()}
     halts = [(BASE + start, BASE + start + random.randint(1, 25)) for start in random.sample(range(900), 4)]
-    write("sessions.csv", "start,end", SESSIONS)
+    write("sessions.csv", "start,end", random.sample(SESSIONS, len(SESSIONS)))
     write("halts.csv", "start,end", halts)
     for name, quotes in feeds.items():
-        write(f"{name}.csv", "time,bid,ask", quotes)
-    arguments = (
-        "a.csv b.csv --sessions sessions.csv --halts halts.csv --clock-uncertainty 5ns --json "
-        f"--step 3ns --shifts 4 --slow-scale {SLOW_SCALE} --outlier-factor {FACTOR}"
-    )
-    report = json.loads(subprocess.check_output([os.environ["PROGRAM"], *arguments.split()]))
-    changes = []
-    for name, quotes in feeds.items():
-        tally = Counter()
-        changes.append(changes_by_session(quotes, halts, tally))
-        assert +Counter(report[name]["tally"]) == +tally, (seed, report[name]["tally"], tally)
-    for session, a, b in zip(report["sessions"], *changes, strict=True):
-        check(session["estimate"], a, b)
-    check(report["overall"], *([sum(scale, []) for scale in zip(*feed)] for feed in changes))
+        write(name, "time,bid,ask", quotes)
+    verdicts.add(check_run(["a.csv", "b.csv"], feeds, halts))
+    verdicts.add(check_run(["b.csv", "a.csv"], feeds, halts))
+
+assert verdicts == {"a_leads", "b_leads", "unresolved"}, "the cases no longer reach every verdict"
