@@ -250,3 +250,21 @@ test "the time that a feed covers includes its repeats" {
   market.b.push(Quote { ..market.b[market.b.size - 1], time: market.a[market.a.size - 1].time })
   expect market.analyze().cautions == []
 }
+
+test "a correlation below -1 is flagged, and one of -1 isn't" {
+  two_rises = quotes_showing([:sound(1), :sound(2), :sound(3)])
+  one_rise = quotes_showing([:sound(1), :nothing, :sound(3)])
+  one_fall = quotes_showing([:sound(3), :nothing, :sound(1)])
+  market = Market { a: two_rises, b: one_fall, sessions: [Period { start: 0, end: second }] }
+  expect market.analyze().cautions.has(:correlation_beyond_one)
+  expect not Market { ..market, a: one_rise }.analyze().cautions.has(:correlation_beyond_one)
+}
+
+test "a session whose changes never overlap is unresolved, and has no best shift" {
+  early = quotes_showing([:sound(1), :sound(2)])
+  late = early.map(quote => Quote { ..quote, time: quote.time + 1_000_000 })
+  analysis = Market { a: early, b: late, sessions: [Period { start: 0, end: second }] }.analyze()
+  expect analysis.found().lead.verdict == :unresolved(:no_covariance)
+  expect analysis.consistency()
+    == Consistency { a_leads: 0, b_leads: 0, unresolved: 1, best_shifts: none }
+}

@@ -38,3 +38,38 @@ test "a feed that stops early is flagged" {
   expect cautions_for(a, copy b[..b.size * 8 / 10]) == [:uneven_coverage]
   expect cautions_for(a, []) == [:uneven_coverage]
 }
+
+test "coverage is uneven below 90%" {
+  whole = series_of([(0, 0), (1000, 5)])
+  for (start, end, is_uneven) in [(100, 1000, false), (101, 1000, true), (0, 899, true)] {
+    shorter = series_of([(start, 0), (end, 5)])
+    expect has_uneven_coverage([whole], [shorter]) == is_uneven
+    expect has_uneven_coverage([shorter], [whole]) == is_uneven
+  }
+}
+
+// A rises now and then, and B follows in two halves, 5 microseconds later.
+fn echoed_rises(count: Int) -> (Series, Series) {
+  var a = List<(Int, Int)>(), b = List<(Int, Int)>()
+  for i in 0..count {
+    (time, price) = (i * 100_000, 2 * i)
+    a.extend([(time, price), (time + 1000, price + 2)])
+    b.extend([(time + 5000, price), (time + 5500, price + 1), (time + 6000, price + 2)])
+  }
+
+  (series_of(a), series_of(b))
+}
+
+// With 16 other shifts, n equal rises are significant at 5% once n passes 2 ln(32 / 0.05), or 12.9.
+test "twelve echoed rises could be chance, and thirteen couldn't, whichever feed is first" {
+  count = each(12, 13)
+  (a, b) = echoed_rises(count)
+  expect cautions_for(a, b).has(:could_be_chance) == (count == 12)
+  expect cautions_for(b, a).has(:could_be_chance) == (count == 12)
+}
+
+test "a step is too coarse unless the lead is a whole step clear of the uncertainty" {
+  found = lead.decide([Point { shift: each(-30, 30), covariance: 1 }], 0)
+  expect not is_step_too_coarse(found, 10, 20)
+  expect is_step_too_coarse(found, 10, 21)
+}
