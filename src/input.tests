@@ -63,6 +63,35 @@ test "columns are found by name, among others" {
     == [Quote { time: 7, bid: 1.5, ask: 2.5 }, Quote { time: 8, bid: 3.0, ask: 4.0 }]
 }
 
+type LineEnd = lf | crlf | blank_line
+
+table text_of(end: LineEnd) -> Str {
+  :lf         => "\n"
+  :crlf       => "\r\n"
+  :blank_line => "\n\n"
+}
+
+test "every row becomes one quote, even a repeated one or the last" (
+  rows: List<(Instant, u8, u8, LineEnd)>,
+  last_end: LineEnd?,
+) {
+  var text = "time,bid,ask", expected = List<Quote>()
+  for (instant, bid, ask, end) in rows + rows.reversed() {
+    text.add("{text_of(end)} {instant} , {bid} , {ask} ")
+    expected.push(Quote { time: instant, bid: F64(bid), ask: F64(ask) })
+  }
+
+  if last_end is some(end) { text.add(text_of(end)) }
+  expect quotes_in(text) == expected
+}
+
+test "a row with no time is refused, and not skipped" {
+  expect quotes_in("time,bid,ask\n{each(",,", ",1,2", "#1,1,2")}\n") fails BadLine {
+    line: 2,
+    problem: :not_a_time,
+  }
+}
+
 test "a missing side is left for cleaning" {
   quote = quotes_in("time,bid,ask\n1,,NaN\n")[0]
   expect quote.bid.is_nan() and quote.ask.is_nan()

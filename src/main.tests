@@ -121,6 +121,44 @@ test "a bad file is named, and nothing is reported" with scenarios {
   })
 }
 
+test "a time that would have to be rounded stops the run, in any file" with scenarios {
+  inexact = "2027-01-04T14:30:00.0000000001Z"
+  name = each("early.csv", "late.csv", "day.csv", "halts.csv")
+  with_tool(() => {
+    scenarios.write_file("halts.csv", "start,end\n")
+    scenarios.write_file(name, "time,bid,ask,start,end\n{inexact},1,2,0,{inexact}\n")
+    expect compare("early.csv late.csv", "--clock-uncertainty 5ns --halts halts.csv")
+      == refusal("{name}: line 2: a time can't be finer than a nanosecond, or in a leap second")
+  })
+}
+
+test "a spread is wide above 50 times the median, unless an option says otherwise" with scenarios {
+  with_tool(() => {
+    wide_rows = "{open + 90},100,150\n{open + 100},100,150.5\n{open + 110},100,100000\n"
+    scenarios.write_file("early.csv", quotes_from(open) + wide_rows)
+    for (option, dropped) in [("", 2), ("--outlier-factor 51", 1), ("--keep-outliers", 0)] {
+      result = compare("early.csv late.csv", "--clock-uncertainty 5ns --json {option}")
+      expect json.parse(result.stdout).at("a").at("tally").at("wide_spread").int() == dropped
+    }
+  })
+}
+
+test "by default it tries 100 steps of a millisecond each way" with scenarios {
+  with_tool(() => {
+    result = run_command("early.csv late.csv --sessions day.csv --clock-uncertainty 0")
+    expect result.stdout.contains("Shifts of up to 100ms each way were tried, in steps of 1ms.")
+  })
+}
+
+test "JSON names the leader, and has the report's cautions" with scenarios {
+  with_tool(() => {
+    document = json.parse(compare("early.csv late.csv", "--clock-uncertainty 5ns --json").stdout)
+    expect document.at("overall").at("lead").text() == "a_leads"
+    expect document.at("cautions").json()
+      == `["could_be_chance","uneven_coverage","correlation_beyond_one"]`
+  })
+}
+
 test "a bad option is refused" with scenarios {
   with_tool(() => {
     for (options, message) in [

@@ -26,3 +26,9 @@ expect_line unsure '^Likely lead: unresolved'
 # A feed can come through a pipe, as it would from a compressed file.
 cat fund.csv | compare future.csv /dev/stdin --clock-uncertainty 500us > piped
 sed '1s|fund\.csv|/dev/stdin|' out | diff - piped
+
+# A report that couldn't be written isn't a success.
+status=0
+compare future.csv fund.csv --clock-uncertainty 500us > /dev/full 2> lost || status=$?
+[ "$status" = 3 ] || { echo "expected exit code 3 for lost output, but got $status"; exit 1; }
+expect_line lost '^leadlag: the output is incomplete'
