@@ -14,9 +14,10 @@ import ./input
 import ./json_report
 import ./lead { Grid }
 import ./report
+import ./uncertainty
 import ./volatility { SlowScale }
 
-type Uncertainty = NanoDuration where it.ns >= 0, "can't be negative"
+type Uncertainty = uncertainty.Uncertainty where it.ns >= 0, "can't be negative"
 type Step = NanoDuration where it.ns > 0, "has to be at least 1ns"
 
 // Estimates the volatility and correlation of two markets, and which of them moves first.

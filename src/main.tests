@@ -96,6 +96,14 @@ test "the market that moves first is named, down to the clock uncertainty" with 
   })
 }
 
+test "a lead is unresolved if the uncertainty is larger by any part of a nanosecond"
+    with scenarios {
+  with_tool(() => {
+    expect lead_line(compare("early.csv late.csv", "--clock-uncertainty 30.1ns"))
+      == "Likely lead: unresolved, because the best shift is smaller than the clock uncertainty."
+  })
+}
+
 test "with nothing to estimate, it shows where the quotes went" with scenarios {
   with_tool(() => {
     scenarios.write_file("halts.csv", "start,end\n{open + 10},{open + 100}\n")
