@@ -149,10 +149,7 @@ pub fn analyze(
     a_series = a.clean_session(period, halts, settings.outlier_factor, edit a_summary.tally)
     b_series = b.clean_session(period, halts, settings.outlier_factor, edit b_summary.tally)
     spec stretches = calendar.stretches(period, halts)
-    prove are_series_of(a_series, a, stretches, settings.outlier_factor)
-    prove are_series_of(b_series, b, stretches, settings.outlier_factor)
     if not (has_change(a_series) and has_change(b_series)) {
-      prove measures(none, a, b, stretches, settings)
       results.push(SessionResult { period, estimate: none })
       continue
     }
@@ -160,10 +157,6 @@ pub fn analyze(
     curve = lead.scan(a_series, b_series, settings.grid)
     prove every point in curve {
       point.covariance == covariance_in(a, b, stretches, settings.outlier_factor, point.shift)
-    } by {
-      series_give_the_covariance(
-        a_series, b_series, a, b, stretches, settings.outlier_factor, stretches.size, point.shift,
-      )
     }
 
     for i, point in curve { pooled[i].covariance += point.covariance }

@@ -89,34 +89,3 @@ spec fn is_counted_up_to(
     and tally.total() == tally.outside_sessions + done.sum(session => feed.quotes_in(session).size)
     and tally.in_halt == done.sum(session => feed.count_halted([session], halts))
 }
-
-spec fn are_series_of(
-  all_series: [Series],
-  feed: Feed,
-  stretches: [Period],
-  factor: OutlierFactor?,
-) -> Bool {
-  all_series.size == stretches.size
-    and every i, stretch in stretches { changes_in(all_series[i]) == feed.changes(stretch, factor) }
-}
-
-proof fn series_give_the_covariance(
-  a_series: [Series],
-  b_series: [Series],
-  a: Feed,
-  b: Feed,
-  stretches: [Period],
-  factor: OutlierFactor?,
-  end: Int,
-  shift: Int,
-) {
-  require are_series_of(a_series, a, stretches, factor),
-    are_series_of(b_series, b, stretches, factor)
-  require 0 <= end <= stretches.size
-  claim lead.stretch_sum(a_series, b_series, end, shift)
-    == covariance_in(a, b, stretches[..end], factor, shift)
-
-  if end > 0 {
-    series_give_the_covariance(a_series, b_series, a, b, stretches, factor, end - 1, shift)
-  }
-}

@@ -164,9 +164,10 @@ fn merge_repeats(ticks: [Tick]) -> List<Tick> {
 
   var kept = List<Tick>()
   for at, tick in ticks {
-    invariant at == 0 or (kept.last() is some(latest) and not is_change(latest, ticks[at - 1]))
     invariant kept.last()?.time == ticks[..at].last()?.time
     invariant at == 0 or kept.last()?.log_price == standing_price(ticks[..at])
+
+    // What's kept so far has exactly the changes of the quotes so far.
     invariant changes_in(kept) == quoted_changes(ticks[..at])
 
     if kept.last() is some(previous) and not is_change(previous, tick) {
@@ -248,7 +249,6 @@ pub fn clean(quotes: [Quote], factor: OutlierFactor?, edit tally: Tally) -> Seri
   ticks = apply_rules(quotes, factor, edit tally)
   series = merge_repeats(ticks)
   prove every tick in ticks { quotes.any(quote => quote.time == tick.time) }
-  prove every tick in series { ticks.any(given => given.time == tick.time) }
   price_count = count_prices(series)
   tally.unchanged += ticks.size - price_count
   tally.used += price_count

@@ -1,5 +1,6 @@
 // Cleaning as README.md defines it, for claims to compare the code with. It shares only the medians
-// and the test for a spike with the code.
+// and the test for a spike with the code. Those can't take a list of over `1 << 48` items, which no
+// real list has.
 part of cleaning
 
 spec fn Quote.is_priced(self) -> Bool {

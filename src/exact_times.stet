@@ -54,8 +54,6 @@ proof fn nine_places_hold(fraction: [u8]) {
   padded = fraction + "000000000"
   zeros_multiply(padded, 9)
   zeros_multiply(padded, fraction.size)
-  prove padded[..fraction.size] == fraction
-  prove pow10(9) == 1_000_000_000
 }
 
 proof fn zeros_multiply(digits: [u8], from: Int) {

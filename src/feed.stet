@@ -96,7 +96,6 @@ pub fn Feed.clean_session(
 
     spec cleaned = stretches[..at].sum(done => @quotes_in(done).size)
 
-    invariant in_halt == @quotes_in(session).size - cleaned
     invariant tally.total() == old tally.total() + cleaned
 
     quotes = @during(stretch)
@@ -148,7 +147,7 @@ proof fn rest_are_halted(quotes: [Quote], session: Period, halts: [Period], stre
       + quotes.count(quote => is_within([session], quote.time) and is_within(halts, quote.time))
 }
 
-proof fn last_period_adds(quotes: [Quote], periods: [Period], is_counted: fn(Quote) -> Bool) {
+proof fn last_period_adds(quotes: [Quote], periods: [Period]) {
   require periods.size > 0
 
   spec earlier = periods[..periods.size - 1]
@@ -156,9 +155,9 @@ proof fn last_period_adds(quotes: [Quote], periods: [Period], is_counted: fn(Quo
 
   require every period in earlier { period.end <= last.start }
 
-  claim quotes.count(quote => is_within(periods, quote.time) and is_counted(quote))
-    == quotes.count(quote => is_within(earlier, quote.time) and is_counted(quote))
-      + quotes.count(quote => last.holds(quote.time) and is_counted(quote))
+  claim quotes.count(quote => is_within(periods, quote.time))
+    == quotes.count(quote => is_within(earlier, quote.time))
+      + quotes.count(quote => last.holds(quote.time))
 }
 
 // No quote is in two periods that don't overlap.
@@ -168,7 +167,7 @@ pub proof fn counts_add_up(feed: Feed, periods: [Period]) {
 
   if periods.size > 0 {
     counts_add_up(feed, periods[..periods.size - 1])
-    last_period_adds(feed.quotes, periods, _ => true)
+    last_period_adds(feed.quotes, periods)
   }
 }
 
@@ -179,6 +178,5 @@ pub proof fn halted_counts_add_up(feed: Feed, sessions: [Period], halts: [Period
 
   if sessions.size > 0 {
     halted_counts_add_up(feed, sessions[..sessions.size - 1], halts)
-    last_period_adds(feed.quotes, sessions, quote => is_within(halts, quote.time))
   }
 }

@@ -89,10 +89,6 @@ pub fn chance_variance(a: Series, b: Series, shift: Int) -> F64 {
 pub proof fn swapping_negates_the_shift(a: [Change], b: [Change], shift: Int) {
   claim overlap_sum(b, a, -shift) == overlap_sum(a, b, shift)
 
-  prove every y in b {
-    a.sum(x => overlap_product(y, x, -shift)) == a.sum(x => overlap_product(x, y, shift))
-  }
-
   sum_by_rows_or_columns(
     a,
     b,

@@ -111,23 +111,4 @@ proof fn totals_are_mirrored(
   }
 
   claim lead.are_mirrored(first, second)
-
-  prove every i, point in first { point.mirrors(second[first.size - 1 - i]) } by {
-    equal_terms_add_up_alike(forward, backward, i, first.size - 1 - i)
-  }
-}
-
-proof fn equal_terms_add_up_alike(
-  forward: [SessionResult],
-  backward: [SessionResult],
-  i: Int,
-  j: Int,
-) {
-  require forward.size == backward.size
-  require every at, session in forward {
-    covariance_at(session, i) == covariance_at(backward[at], j)
-  }
-
-  claim forward.sum(session => covariance_at(session, i))
-    == backward.sum(session => covariance_at(session, j))
 }

@@ -50,8 +50,6 @@ pub fn count_prices(ticks: [Tick]) -> Int {
 
   var count = 0
   for i, tick in ticks {
-    invariant count == min(i, 1) + changes_in(ticks[..i]).size
-
     if i == 0 or tick.log_price != ticks[i - 1].log_price { count += 1 }
   }
 
