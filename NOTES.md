@@ -1,7 +1,7 @@
 # Notes
 
 ## Open questions about the spec
-None.
+- Should a session whose best shift ties with its opposite count toward the range and median of best shifts? Today it does, with the negative shift whichever file is first, so swapping the files doesn't mirror those figures. Its verdict is unresolved either way.
 
 ## Rules that must always hold
 1. My timestamps stay exact whole nanoseconds. None is rounded, and one that can't be kept exactly is refused.
@@ -22,7 +22,7 @@ None.
 - Log prices are rounded to 1e-11, and a mid within one such unit of the last used one is a repeat.
 - Two intervals that only touch don't overlap.
 - A lead that equals the clock uncertainty is resolved, unless both are zero.
-- Of shifts that fit equally well, the one nearest zero is reported.
+- Of shifts that fit equally well, the one nearest zero is reported, and of two that are equally near, the negative one.
 - A session in which either feed's price never changes is skipped, and stays out of the overall figures and the consistency counts. Its quotes are still in the cleaning counts.
 - The overall two-scale variance is estimated from all sessions' changes together, so it can differ a little from the sum of the sessions' own.
 - A lead "could be chance" unless its gain over no shift is significant at 5%, allowing for the number of shifts tried. Coverage is uneven if the feeds share under 90% of the time that the longer one covers.

@@ -94,22 +94,38 @@ A figure that couldn't be estimated is left out.
 
 ## What's proved
 
-- The covariance of two cleaned series, at any shift, is exactly the sum over overlapping pairs of
-  intervals, each counted once. Adding that up over stretches and sessions is only tested.
-- No cleaned series spans a halt or a session boundary. That no open time is left out is only tested.
-- A best shift that's smaller than the clock uncertainty is unresolved, overall and in each session.
-- Given the covariances, none is further from zero than the best shift's. A market is named as the
-  leader exactly when that covariance isn't zero, and every shift that fits as well puts it ahead by
-  at least the clock uncertainty.
-- Among a stretch's quotes that passed cleaning, a price change's interval starts at the one just
-  before it, even if that repeated the mid. The series runs from the first of them to the last, and
-  has every move that's larger than rounding (2e-11 in the logarithm). Which quotes pass, and that
-  all of those are handed to this step, is only tested.
-- Each cleaned price has the exact time of a quote in its stretch, and cleaning's counts add up to
-  the quotes in that stretch. The counts of those outside sessions and in halts, and the split
-  between unchanged and used, are only tested.
+The proofs cover reading one time, and the analysis from the quotes and the calendar to the curves,
+verdicts and counts. They're about runs that finish, and don't rule out a crash.
 
-Reading the files and their timestamps, which quotes cleaning drops, volatility, correlations,
-consistency, cautions and both reports are only tested: on examples, on simulated markets whose
-truth is known, and in part against a slow reference in test/reference.py. That a cleaned series'
-times strictly rise is checked on every run.
+- **Times.** A time is read exactly or refused. It's refused only if it's malformed, out of range, in
+  a leap second or finer than a nanosecond. What a date and an offset mean is taken from Stet's library.
+- **Stretches.** They hold each open instant of a session once, and nothing else, and are cut only at
+  halts. No cleaned series spans a halt or a session boundary.
+- **Cleaning.** Sorting loses no quote, and keeps those at one instant in their order. The quotes that
+  pass are those that the rules above leave, and each price is its own quote's mid, at its exact time.
+  The medians, the test of whether one quote is a spike, and the accuracy of a mid's logarithm are
+  only tested.
+- **Repeats.** Every quote that passes and moves the mid by more than rounding ends one price change.
+  Its interval starts at the last quote that passed, even if that was a repeat. There are no other
+  changes, and a series runs from the first quote that passed to the last.
+- **Curves.** At each shift that you asked for, a session's covariance is exactly the sum over the
+  overlapping pairs of those changes within each of its stretches, each pair counted once. The overall
+  covariance is the sum of the sessions'. A session is skipped exactly when a feed has no change in it.
+- **Verdicts,** overall and in each session. No covariance on that curve is further from zero than the
+  best shift's, and no shift that ties with it is smaller. A market is named as the leader exactly when
+  that covariance isn't zero, and every shift that fits as well puts it ahead, by at least the clock
+  uncertainty. So a smaller lead is unresolved. The reason that's given for an unresolved lead is true,
+  and the consistency counts are those of the sessions' verdicts.
+- **Swapping the files** reverses each curve, and names the same market with the same lead, or leaves
+  the lead unresolved both ways. That it swaps the volatilities and keeps the cautions is only tested.
+- **Counts.** Each feed's counts add up to its quotes, and "outside sessions" and "in a halt" count
+  exactly the quotes that were. Each of the other counts is proved for the step that makes it, in one
+  stretch. Its total for a whole feed is only tested.
+
+These are only tested: reading options and CSV rows, volatility and its removal of jitter,
+correlations, the range and median of the sessions' best shifts, the count of rows out of order,
+cautions, and writing either report. So is that the best shift is the markets' true lead. The tests
+use examples, generated inputs, simulated markets whose truth is known, and a slow reference in
+test/reference.py.
+
+That a cleaned series' times strictly rise, and that no integer overflows, is checked on every run.
