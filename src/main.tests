@@ -185,6 +185,22 @@ test "a bad option is refused" with scenarios {
   })
 }
 
+test "an option that's given twice is refused, so that neither value is ignored" with scenarios {
+  with_tool(() => {
+    scenarios.write_file("a_halts.csv", "start,end\n{open + 41},{open + 42}\n")
+    scenarios.write_file("b_halts.csv", "start,end\n")
+    options = "--clock-uncertainty 5ns --halts a_halts.csv"
+    for (name, value) in [
+      ("--halts", "b_halts.csv"),
+      ("--sessions", "day.csv"),
+      ("--clock-uncertainty", "0"),
+    ] {
+      expect compare("early.csv late.csv", "{options} {name} {value}")
+        == refusal("{name} was given twice (see --help)")
+    }
+  })
+}
+
 test "JSON has the verdict, the curve and every session" with scenarios {
   with_tool(() => {
     scenarios.write_file(
