@@ -16,6 +16,7 @@
 ## Other rules that a user would notice
 - A row that can't be read stops the run, with its file and line. So does a row of over 1 MiB.
 - A time before 1970 or after 2262-04-11 is refused, as is one in a leap second or finer than a nanosecond.
+- An option that's given twice is refused.
 - `--step` drops any fraction of a nanosecond. Each number in `--clock-uncertainty` is rounded up to a whole one, so that rule 4 holds.
 - Sessions may touch, but overlapping ones are refused. Halts may overlap, and may lie outside sessions.
 - Column names are matched without regard to case, and spaces around a cell are ignored.

@@ -35,7 +35,7 @@ In these simulated markets the future is 4 ms ahead, the correlation is 0.8 and 
 |-|-|
 | `--sessions FILE` | The trading sessions. Required |
 | `--clock-uncertainty TIME` | How far apart the two clocks may be, such as `250ns` or `1.5ms`. Required |
-| `--halts FILE` | Halts. Each applies to both feeds |
+| `--halts FILE` | The halts of both markets, in one file. Each applies to both feeds |
 | `--step TIME`, `--shifts N` | The shifts to try: zero, and N steps to each side. 1ms and 100 by default |
 | `--slow-scale N` | How many ticks the slow scale spans. By default, the cube root of the most changes in any stretch, and at least 2 |
 | `--outlier-factor N`, `--keep-outliers` | The factor in cleaning rules 4 and 6, which is 50 by default, or neither rule |

@@ -94,7 +94,7 @@ fn report_error(exit_code: u8, message: Str) -> u8 {
 }
 
 fn main() -> u8 {
-  options = cli.read<Options>("leadlag") catch e { return cli.report(e) }
+  options = cli.read<Options>("leadlag", reject_repeats: true) catch e { return cli.report(e) }
   found = analyze_files(options) catch e { return report_error(2, e.message) }
   output = if options.json {
     json_report.render(found)

@@ -178,7 +178,7 @@ test "a bad option is refused" with scenarios {
       ("--clock-uncertainty 0 --slow-scale 1", "--slow-scale"),
       ("--clock-uncertainty 0 --outlier-factor 0.5", "has to be at least 1"),
     ] {
-      result = compare("early.csv late.csv", options)
+      result = run_command("early.csv late.csv --sessions day.csv --shifts 5 {options}")
       expect result.exit_code == 2 and result.stdout == ""
       expect result.stderr.contains(message)
     }
