@@ -97,6 +97,13 @@ test "a quote that flickers by a tick among repeats doesn't inflate the two-scal
   expect found.without_jitter() is some(variance) and (variance / true_variance - 1.0).abs() < 0.1
 }
 
+test "a burst between two halts isn't taken for jitter" {
+  calm = jittery_walk(1, 50_000, 3e-5, 0.0)
+  burst = jittery_walk(2, 30, 5e-3, 0.0)
+  found = estimate([calm, burst, calm], none)
+  expect found.without_jitter() is some(variance) and variance > 0.5 * found.realized
+}
+
 test "pure bounce has no variance without jitter" {
   found = estimate([series_with([0, 1, 0, 1, 0, 1])], none)
   expect found.realized == 5.0
