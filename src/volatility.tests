@@ -104,6 +104,41 @@ test "a burst between two halts isn't taken for jitter" {
   expect found.without_jitter() is some(variance) and variance > 0.5 * found.realized
 }
 
+fn two_scale_variance(all_series: [Series]) -> F64 {
+  estimate(all_series, none).two_scale?.variance else panic("a series is long enough")
+}
+
+type FewChanges = Int where 1 <= it <= 7
+type ManyChanges = Int where 27 <= it <= 400
+
+test "over every pattern of rises and falls, a short stretch adds its own variance" (
+  long_changes: ManyChanges,
+  short_changes: FewChanges,
+  seed: Int,
+) {
+  calm = jittery_walk(seed, long_changes, 1e-4, 1e-4)
+  patterns = 1 << short_changes
+  var total = 0.0
+  for signs in 0..patterns {
+    var prices: List<Int> = [0]
+    for i in 0..short_changes { prices.push(prices[i] + 2 * ((signs >> i) & 1) - 1) }
+    total += two_scale_variance([calm, series_with(prices)])
+  }
+
+  added = total / F64(patterns) - two_scale_variance([calm])
+  expect (added - F64(short_changes)).abs() < 1e-6
+}
+
+test "stretches of any length keep their movement, and lose their jitter" {
+  changes = each(1, 2, 5, 19, 20, 21, 60, 399, 400, 2000)
+  jitter = each(0.0, 1e-3)
+  count = 40_000 / changes
+  var stretches = List.filled_by(count, seed => jittery_walk(seed, changes, 1e-3, jitter))
+  stretches.push(jittery_walk(count, 8000, 1e-4, jitter))
+  true_variance = F64(count * changes) * 1e-6 + 8000.0 * 1e-8
+  expect (two_scale_variance(stretches) / true_variance - 1.0).abs() < 0.1
+}
+
 test "pure bounce has no variance without jitter" {
   found = estimate([series_with([0, 1, 0, 1, 0, 1])], none)
   expect found.realized == 5.0
