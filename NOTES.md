@@ -25,6 +25,7 @@
 - A lead that equals the clock uncertainty is resolved, unless both are zero.
 - Of shifts that fit equally well, the one nearest zero is reported, and of two that are equally near, the negative one.
 - A session in which either feed's price never changes is skipped, and stays out of the overall figures and the consistency counts. Its quotes are still in the cleaning counts.
-- The overall two-scale variance is estimated from all sessions' changes together, so it can differ a little from the sum of the sessions' own.
+- The overall two-scale variance is estimated from all sessions' changes together, so it can differ from the sum of the sessions' own.
+- Without `--slow-scale`, a stretch is short if it has fewer changes than 20 slow scales, and its own default scale is smaller. A short stretch of one change is taken to have the long ones' jitter. The jitter and the slow scale that are reported are the long ones'.
 - A lead "could be chance" unless its gain over no shift is significant at 5%, allowing for the number of shifts tried. Coverage is uneven if the feeds share under 90% of the time that the longer one covers.
 - "Out of order" counts the rows whose time is earlier than the row above.

@@ -23,24 +23,19 @@ pub data TwoScale {
   jitter: F64,    // the variance of one quote's error, which can be negative too
 }
 
-data Squares { sum: i128, count: Int }
+data Squares { sum: i128 = 0, count: Int = 0 }
 
-// Adds up the square of every change over `span` ticks that lies within one series.
-fn squared_changes(all_series: [Series], span: Int) -> Squares {
+// Adds the square of each of a series' changes over `span` ticks.
+fn Squares.add(edit self, series: Series, span: Int) {
   require span >= 1
 
-  var squares = Squares { sum: 0, count: 0 }
-  for series in all_series {
-    var prices = series.map(tick => tick.log_price)
-    prices.dedup()
-    for i in span..prices.size {
-      change = prices[i] - prices[i - span]
-      squares.sum += i128(change) * change
-      squares.count += 1
-    }
+  var prices = series.map(tick => tick.log_price)
+  prices.dedup()
+  for i in span..prices.size {
+    change = prices[i] - prices[i - span]
+    @sum += i128(change) * change
+    @count += 1
   }
-
-  squares
 }
 
 fn Squares.mean(self) -> F64 { to_variance(@sum) / F64(@count) }
@@ -54,10 +49,16 @@ fn default_slow_scale(all_series: [Series]) -> SlowScale {
   scale
 }
 
-pub fn estimate(all_series: [Series], chosen_scale: SlowScale?) -> Variance {
-  slow_scale = chosen_scale else default_slow_scale(all_series)
-  fast = squared_changes(all_series, 1)
-  slow = squared_changes(all_series, slow_scale)
+// The changes of any number of series, over one tick and over one slow scale.
+data Scales { slow_scale: SlowScale, fast: Squares = Squares {}, slow: Squares = Squares {} }
+
+fn Scales.add(edit self, series: Series) {
+  @fast.add(series, 1)
+  @slow.add(series, @slow_scale)
+}
+
+fn Scales.solve(self) -> Variance {
+  Scales { slow_scale, fast, slow } = self
   realized = to_variance(fast.sum)
   if slow.count == 0 {
     return Variance { changes: fast.count, realized, two_scale: none }
@@ -67,6 +68,42 @@ pub fn estimate(all_series: [Series], chosen_scale: SlowScale?) -> Variance {
   variance = per_tick * F64(fast.count)
   jitter = (fast.mean() - per_tick) / 2.0
   Variance { changes: fast.count, realized, two_scale: TwoScale { slow_scale, variance, jitter } }
+}
+
+// A series has fewer slow changes than fast ones, so it weighs less on the slow scale. The
+// shortfall is under 5% if it's this many slow scales long.
+const least_slow_scales = 20
+
+// Adds a series that was measured by itself. A single change can't show its own jitter, so it's
+// taken to have that of the others.
+fn Variance.add(edit self, short: Variance) {
+  @changes += short.changes
+  @realized += short.realized
+  if edit @two_scale is some(total) {
+    total.variance += short.two_scale?.variance else (short.realized - 2.0 * total.jitter)
+  }
+}
+
+// Measures the series together. But one that's too short for the default slow scale would have its
+// movement taken for jitter, so it's measured by itself, on its own smaller scale.
+pub fn estimate(all_series: [Series], chosen_scale: SlowScale?) -> Variance {
+  slow_scale = chosen_scale else default_slow_scale(all_series)
+  var together = Scales { slow_scale }, apart = List<Variance>()
+  for i, series in all_series {
+    changes = count_prices(series) - 1
+    own_scale = chosen_scale else default_slow_scale(all_series[i..i + 1])
+    if own_scale < slow_scale and 0 < changes < least_slow_scales * slow_scale {
+      var alone = Scales { slow_scale: own_scale }
+      alone.add(series)
+      apart.push(alone.solve())
+    } else {
+      together.add(series)
+    }
+  }
+
+  var total = together.solve()
+  for short in apart { total.add(short) }
+  total
 }
 
 // Returns the two-scale variance, unless there's no estimate or the jitter has swamped it.
