@@ -68,6 +68,11 @@ test "a spread is wide only above the factor times the median" {
   expect cleaned(quotes, none).1 == Tally { used: 5 }
 }
 
+test "a spread of 50 cents isn't over 50 times one of a cent" {
+  quotes = quotes_of([(1, 50.00, 50.01), (2, 50.00, 50.01), (3, 50.00, 50.50)])
+  expect cleaned(quotes).1 == Tally { unchanged: 1, used: 2 }
+}
+
 test "a feed that's mostly locked keeps its other quotes" {
   expect cleaned(quotes_of([(1, 1.0, 1.0), (2, 2.0, 2.0), (3, 3.0, 4.0)])).1 == Tally { used: 3 }
 }
