@@ -152,3 +152,29 @@ test "the same mid is a repeat at any spread, and half a cent more is a change" 
     quotes_of(in_cents.map(((time, low, high)) => (time, F64(low) / 100.0, F64(high) / 100.0)))
   expect cleaned(quotes, none) == ([0, 1, 2], Tally { unchanged: 1, used: 2 })
 }
+
+type UpTo100 = Int where 1 <= it <= 100
+
+test "at any price, a spread at the limit is kept, and one that's a tick wider is dropped" (
+  usual_bid: Cents,
+  bid: Cents,
+  usual: UpTo100,
+  factor: UpTo100,
+) {
+  in_ticks = [
+    (0, usual_bid, usual),
+    (1, usual_bid, usual),
+    (2, usual_bid, usual),
+    (3, bid, factor * usual),
+    (4, bid, factor * usual + 1),
+  ]
+  for per_dollar in [100.0, 1e5, 1e8] {
+    quotes = in_ticks.map(((time, low, spread)) => Quote {
+      time,
+      bid: F64(low) / per_dollar,
+      ask: F64(low + spread) / per_dollar,
+    })
+
+    expect without_wide_spreads(quotes, OutlierFactor(F64(factor))) == quotes[..4]
+  }
+}
