@@ -21,6 +21,7 @@
 - Sessions may touch, but overlapping ones are refused. Halts may overlap, and may lie outside sessions.
 - Column names are matched without regard to case, and spaces around a cell are ignored.
 - Log prices are rounded to 1e-11, and a mid within one such unit of the last used one is a repeat.
+- A spread is wide only if it passes the limit by over a millionth of it, so that rounding never drops one that equals it.
 - Two intervals that only touch don't overlap.
 - A lead that equals the clock uncertainty is resolved, unless both are zero.
 - Of shifts that fit equally well, the one nearest zero is reported, and of two that are equally near, the negative one.

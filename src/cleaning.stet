@@ -59,11 +59,15 @@ fn median_spread(quotes: [Quote]) -> F64? {
   median(quotes.map(quote => quote.spread()).filter(spread => spread > 0.0))
 }
 
+// Floats don't hold decimal prices exactly, so a spread that's at the limit can come out above it.
+// This is enough for a price of up to a billion spreads.
+const rounding_margin = 1.000_001
+
 fn without_wide_spreads(take quotes: List<Quote>, factor: OutlierFactor) -> List<Quote> {
   claim identical(result, narrow_quotes(old quotes, factor))
 
   usual = median_spread(quotes) else return quotes
-  quotes.retain(quote => quote.spread() <= factor * usual)
+  quotes.retain(quote => quote.spread() <= factor * usual * rounding_margin)
   quotes
 }
 

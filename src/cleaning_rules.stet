@@ -21,7 +21,7 @@ spec fn narrow_quotes(quotes: [Quote], factor: OutlierFactor?) -> [Quote] {
 
   times = factor else return quotes
   usual = median_spread(quotes) else return quotes
-  quotes.filter(quote => quote.ask - quote.bid <= times * usual)
+  quotes.filter(quote => quote.ask - quote.bid <= times * usual * 1.000_001)
 }
 
 // The quotes before `end` that the next doesn't supersede.
