@@ -229,6 +229,17 @@ test "a shift that ties with its opposite is unresolved, and negative whichever 
   expect found.lead.verdict == :unresolved(:tied) and found.lead.peak.shift == -1000
 }
 
+test "a session whose best shift ties with its opposite puts neither feed ahead in the median" {
+  market = Market {
+    a: quotes_showing([:sound(1), :sound(1), :sound(2), :sound(2)]),
+    b: quotes_showing([:sound(1), :sound(2), :sound(2), :sound(1)]),
+    sessions: [Period { start: 0, end: second }],
+  }
+
+  expect market.analyze().consistency()
+    == Consistency { a_leads: 0, b_leads: 0, unresolved: 1, best_shifts: none }
+}
+
 fn only_changes(quotes: [Quote]) -> List<Quote> {
   var sound = quotes.filter(quote => quote.bid < quote.ask)
   sound.dedup_by(quote => quote.bid.bits())
