@@ -240,6 +240,37 @@ test "a session whose best shift ties with its opposite puts neither feed ahead 
     == Consistency { a_leads: 0, b_leads: 0, unresolved: 1, best_shifts: none }
 }
 
+// There are few values, so that shifts often tie.
+type Covariance = Int where -2 <= it <= 2
+
+// Each session has its covariances at the shifts from -2 to 2.
+fn consistency_of(curves: [[Covariance; 5]]) -> Consistency {
+  variance = Variance { changes: 1, realized: 1.0, two_scale: none }
+  sessions = curves.map(covariances => {
+    curve = List.filled_by(5, i => Point { shift: i - 2, covariance: covariances[i] })
+    estimate = Estimate { a: variance, b: variance, lead: lead.decide(curve, 2), curve }
+    SessionResult { period: Period { start: 0, end: second }, estimate }
+  })
+
+  Analysis { ..Market {}.analyze(), sessions }.consistency()
+}
+
+test "reversing any sessions' curves mirrors their consistency" (curves: List<[Covariance; 5]>) {
+  forward = consistency_of(curves)
+  var reversed = copy curves
+  for edit curve in reversed { curve.reverse() }
+  expect consistency_of(reversed) == Consistency {
+    a_leads: forward.b_leads,
+    b_leads: forward.a_leads,
+    unresolved: forward.unresolved,
+    best_shifts: forward.best_shifts.map(range => ShiftRange {
+      lowest: -range.highest,
+      median: -range.median,
+      highest: -range.lowest,
+    }),
+  }
+}
+
 fn only_changes(quotes: [Quote]) -> List<Quote> {
   var sound = quotes.filter(quote => quote.bid < quote.ask)
   sound.dedup_by(quote => quote.bid.bits())
