@@ -1,7 +1,7 @@
 # Notes
 
 ## Open questions about the spec
-- Should a session whose best shift ties with its opposite count toward the range and median of best shifts? Today it does, with the negative shift whichever file is first, so swapping the files doesn't mirror those figures. Its verdict is unresolved either way.
+None.
 
 ## Rules that must always hold
 1. My timestamps stay exact whole nanoseconds. None is rounded, and one that can't be kept exactly is refused.
@@ -25,6 +25,7 @@
 - Two intervals that only touch don't overlap.
 - A lead that equals the clock uncertainty is resolved, unless both are zero.
 - Of shifts that fit equally well, the one nearest zero is reported, and of two that are equally near, the negative one.
+- A session stays out of the range and median of best shifts if its best shift ties with its opposite, or its covariance is zero throughout. It still counts as unresolved.
 - A session in which either feed's price never changes is skipped, and stays out of the overall figures and the consistency counts. Its quotes are still in the cleaning counts.
 - The overall two-scale variance is estimated from all sessions' changes together, so it can differ from the sum of the sessions' own.
 - Without `--slow-scale`, a stretch is short if it has fewer changes than 20 slow scales, and its own default scale is smaller. A short stretch of one change is taken to have the long ones' jitter. The jitter and the slow scale that are reported are the long ones'.

@@ -22,6 +22,15 @@ pub data Estimate { a: Variance, b: Variance, curve: List<Point>, lead: Lead }
 
 pub fn Estimate.unshifted(self) -> Point { lead.unshifted(@curve) }
 
+// No shift is the best if the covariance is zero throughout, or if the opposite one fits as well.
+fn Estimate.best_shift(self) -> Shift? {
+  peak = @lead.peak
+  as_good = @curve.count(
+    point => point.shift.abs() == peak.shift.abs() and point.strength() == peak.strength()
+  )
+  if peak.covariance == 0 or as_good > 1 { none } else { peak.shift }
+}
+
 // The estimator isn't bounded by 1 in a small sample, and this doesn't hide that.
 pub fn Estimate.correlation(self, point: Point) -> F64 {
   to_variance(point.covariance) / (@a.realized * @b.realized).sqrt()
@@ -204,13 +213,10 @@ pub fn Analysis.consistency(self) -> Consistency {
   claim result.unresolved == @sessions.count(session => session.verdict() is some(:unresolved(_)))
 
   leads = @sessions.filter_map(session => session.estimate?.lead)
-
-  // Where the covariance is zero throughout, no shift is the best.
-  peaks = leads.map(found => found.peak).filter(peak => peak.covariance != 0)
   Consistency {
     a_leads: leads.count(found => found.verdict == :a_leads),
     b_leads: leads.count(found => found.verdict == :b_leads),
     unresolved: leads.count(found => found.verdict is :unresolved(_)),
-    best_shifts: range_of(peaks.map(peak => peak.shift)),
+    best_shifts: range_of(@sessions.filter_map(session => session.estimate?.best_shift())),
   }
 }
