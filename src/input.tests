@@ -63,6 +63,11 @@ test "columns are found by name, among others" {
     == [Quote { time: 7, bid: 1.5, ask: 2.5 }, Quote { time: 8, bid: 3.0, ask: 4.0 }]
 }
 
+test "other columns may share a name, and a quoted cell may have spaces around it" {
+  text = each("time,bid,size,ask,size\n7,1,100,2,300\n", "time,bid,ask\n7, \"1\" ,2\n")
+  expect quotes_in(text) == [Quote { time: 7, bid: 1.0, ask: 2.0 }]
+}
+
 type LineEnd = lf | crlf | blank_line
 
 table text_of(end: LineEnd) -> Str {
