@@ -68,6 +68,31 @@ test "other columns may share a name, and a quoted cell may have spaces around i
   expect quotes_in(text) == [Quote { time: 7, bid: 1.0, ask: 2.0 }]
 }
 
+table OtherCell     | written: Str {
+  empty             | ""
+  word              | "size"
+  padded            | " size\t"
+  quoted            | `"a,""b"""`
+  padded_and_quoted | ` "size" `
+}
+
+// Each other column has its place, its name and its cell.
+test "other columns make no difference, wherever they are" (
+  others: List<(u8, OtherCell, OtherCell)>,
+) {
+  var header: List<Text> = ["time", "bid", "ask", "start", "end"]
+  var row: List<Text> = ["7", "1", "2", "3", "4"]
+  for (place, name, cell) in others {
+    at = Int(place) % (header.size + 1)
+    header.insert(at, name.written)
+    row.insert(at, cell.written)
+  }
+
+  text = "{header.join(",")}\n{row.join(",")}\n"
+  expect quotes_in(text) == [Quote { time: 7, bid: 1.0, ask: 2.0 }]
+  expect periods_in(text) == [Period { start: 3, end: 4 }]
+}
+
 type LineEnd = lf | crlf | blank_line
 
 table text_of(end: LineEnd) -> Str {
