@@ -78,6 +78,12 @@ fn find_column(header: [Text], name: Str) -> Int {
   names.find_where(each => each == name) else fail Problem.missing_column(name)
 }
 
+// Only a column that's needed has to have a name of its own, which `find_column` checks.
+const dialect = csv.Options {
+  leniency: csv.Leniency { trim_around_quotes: true },
+  header_rules: csv.HeaderRules { duplicate_names: :first },
+}
+
 // Parses each row after the header. `parse` gets the row's cells, and the position among them of
 // each of `columns`.
 fn read_rows<T: Owned>(
@@ -85,7 +91,7 @@ fn read_rows<T: Owned>(
   columns: [Str],
   parse: fn([Text], [Int]) -> T fails Problem,
 ) -> List<T> {
-  var rows = csv.named_line_reader(','), positions = List<Int>(), parsed = List<T>()
+  var rows = csv.named_line_reader_with(dialect), positions = List<Int>(), parsed = List<T>()
   io.reader(path).each_line(line => {
     outcome = rows.add_line(line)
     if outcome is :invalid(kind) {

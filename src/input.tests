@@ -130,7 +130,11 @@ test "a missing side is left for cleaning" {
 test "a mistake is reported with its line" {
   expect quotes_in("") fails BadLine { line: 1, problem: :no_header }
   expect quotes_in("time,bid\n") fails BadLine { line: 1, problem: :missing_column("ask") }
-  expect quotes_in("time,bid,ask,Bid\n") fails BadLine { line: 1, problem: :repeated_column("bid") }
+  expect quotes_in("time,bid,ask,{each("bid", "Bid")}\n") fails BadLine {
+    line: 1,
+    problem: :repeated_column("bid"),
+  }
+
   expect quotes_in("time,bid,ask\n1,2,3\n\n2,x,3\n") fails BadLine {
     line: 4,
     problem: :not_a_price,
