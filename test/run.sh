@@ -32,3 +32,11 @@ status=0
 compare future.csv fund.csv --clock-uncertainty 500us > /dev/full 2> lost || status=$?
 [ "$status" = 3 ] || { echo "expected exit code 3 for lost output, but got $status"; exit 1; }
 expect_line lost '^leadlag: the output is incomplete'
+
+# A row of over 1 MiB is refused without reading the rest of it, so its writer is cut off.
+status=0
+{ head -c 50000000 /dev/zero || touch cut_off; } |
+  compare /dev/stdin fund.csv --clock-uncertainty 500us 2> refused || status=$?
+[ "$status" = 2 ] || { echo "expected exit code 2 for a long row, but got $status"; exit 1; }
+expect_line refused '^leadlag: /dev/stdin: line 1: a row is too long$'
+[ -e cut_off ] || { echo "all of a row that's too long was read"; exit 1; }
