@@ -78,10 +78,13 @@ fn find_column(header: [Text], name: Str) -> Int {
   names.find_where(each => each == name) else fail Problem.missing_column(name)
 }
 
+const max_row_bytes = 1 << 20
+
 // Only a column that's needed has to have a name of its own, which `find_column` checks.
 const dialect = csv.Options {
   leniency: csv.Leniency { trim_around_quotes: true },
   header_rules: csv.HeaderRules { duplicate_names: :first },
+  max_row_bytes,
 }
 
 // Parses each row after the header. `parse` gets the row's cells, and the position among them of
@@ -92,7 +95,7 @@ fn read_rows<T: Owned>(
   parse: fn([Text], [Int]) -> T fails Problem,
 ) -> List<T> {
   var rows = csv.named_line_reader_with(dialect), positions = List<Int>(), parsed = List<T>()
-  io.reader(path).each_line(line => {
+  io.reader(path).each_line(max_row_bytes + "\r\n".size, line => {
     outcome = rows.add_line(line)
     if outcome is :invalid(kind) {
       fail BadLine { line: rows.error_line(), problem: :not_csv(kind) }
@@ -107,7 +110,9 @@ fn read_rows<T: Owned>(
     } catch problem {
       fail BadLine { line: rows.line, problem }
     }
-  })
+  }) catch io.Error { reason: :too_large, line_number, .. } {
+    fail BadLine { line: line_number, problem: :not_csv(:row_too_long) }
+  }
 
   if rows.end() is :invalid(kind) {
     fail BadLine { line: rows.error_line(), problem: :not_csv(kind) }

@@ -151,6 +151,16 @@ test "a mistake is reported with its line" {
   }
 }
 
+test "a row may take 1 MiB, besides its line break" {
+  row = "1,2,3".pad_end(1 << 20)
+  end = each("\n", "\r\n")
+  expect quotes_in("time,bid,ask\n{row}{end}").size == 1
+  expect quotes_in("time,bid,ask\n{row} {end}") fails BadLine {
+    line: 2,
+    problem: :not_csv(:row_too_long),
+  }
+}
+
 test "a period has to have some length" {
   expect periods_in("start,end\n") == []
   expect periods_in("start,end\n1,2\n") == [Period { start: 1, end: 2 }]
