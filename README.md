@@ -102,7 +102,8 @@ verdicts and counts. They're about runs that finish, and don't rule out a crash.
 - **Times.** A time is read exactly or refused. It's refused only if it's malformed, out of range, in
   a leap second or finer than a nanosecond. What a date and an offset mean is taken from Stet's library.
 - **Stretches.** They hold each open instant of a session once, and nothing else, and are cut only at
-  halts. No cleaned series spans a halt or a session boundary.
+  halts. No cleaned series spans a halt or a session boundary. Sorting the sessions loses none, and
+  refuses them only if two overlap.
 - **Cleaning.** Sorting loses no quote, and keeps those at one instant in their order. The quotes that
   pass are those that the rules above leave, and each price is its own quote's mid, at its exact time.
   The medians, the test of whether one quote is a spike, and the accuracy of a mid's logarithm are

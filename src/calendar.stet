@@ -24,8 +24,14 @@ OverlappingSessions is Shown {
 
 pub fn show(instant: Instant) -> Text { "{time.Timestamp.from_nanos(instant)}" }
 
+// No period starts inside another.
+spec fn are_apart(periods: [Period]) -> Bool {
+  every period in periods { periods.count(other => other.holds(period.start)) == 1 }
+}
+
 pub fn in_order(periods: [Period]) -> Sessions {
   claim if succeeds { is_permutation(result, periods) }
+  claim if are_apart(periods) { succeeds }
 
   sessions = periods.sorted_by(period => period.start)
   for i in 1..sessions.size {
