@@ -115,6 +115,11 @@ test "a lead that the grid rounds up past the clock uncertainty is flagged" {
   expect market.analyze().cautions == []
 }
 
+test "a lead of several steps is flagged if it's within one of the clock uncertainty" {
+  expect market_with([2000], 100_000).analyze().cautions == [:step_too_coarse]
+  expect market_with([3000], 100_000).analyze().cautions == []
+}
+
 // What a feed shows in one microsecond. There are few mids, so they often repeat.
 type Mid = Int where 1 <= it <= 3
 type Showing = nothing | sound(Mid) | crossed(Mid)

@@ -68,6 +68,15 @@ test "twelve echoed rises could be chance, and thirteen couldn't, whichever feed
   expect cautions_for(b, a).has(:could_be_chance) == (count == 12)
 }
 
+test "chance is judged on all the stretches together" {
+  count = each(12, 13)
+  (a_early, b_early) = echoed_rises(6)
+  (a_late, b_late) = echoed_rises(count - 6)
+  (a, b) = each(([a_early, a_late], [b_early, b_late]), ([b_early, b_late], [a_early, a_late]))
+  curve = lead.scan(a, b, Grid { step: 1000, each_way: 8 })
+  expect about_scan(a, b, curve, lead.decide(curve, 0)).has(:could_be_chance) == (count == 12)
+}
+
 test "a step is too coarse unless the lead is a whole step clear of the uncertainty" {
   found = lead.decide([Point { shift: each(-30, 30), covariance: 1 }], 0)
   expect not is_step_too_coarse(found, 10, 20)

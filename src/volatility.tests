@@ -1,5 +1,5 @@
 import random
-import ./samples { series_of }
+import ./samples { Move, series_of, series_of_moves }
 import ./ticks { Tick, log_price_of }
 
 const one = 100_000_000_000  // a log return of 1
@@ -127,6 +127,14 @@ test "over every pattern of rises and falls, a short stretch adds its own varian
 
   added = total / F64(patterns) - two_scale_variance([calm])
   expect (added - F64(short_changes)).abs() < 1e-6
+}
+
+test "every stretch counts in the changes and the realized variance" (moves: List<List<Move>>) {
+  stretches = moves.map(own => series_of_moves(own)) + [jittery_walk(1, 200, 1e-9, 0.0)]
+  alone = stretches.map(series => estimate([series], none))
+  found = estimate(stretches, none)
+  expect found.changes == alone.sum(own => own.changes)
+  expect (found.realized / alone.sum(own => own.realized)).is_near(1.0, 1e-12)
 }
 
 test "stretches of any length keep their movement, and lose their jitter" {

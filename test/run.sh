@@ -16,6 +16,9 @@ compare future.csv fund.csv --clock-uncertainty 500us > out
 expect_line out '^Likely lead: A leads B by 4ms\.$'
 expect_line out '^Consistency: of 5 sessions, A leads in 5,'
 expect_line out '^at the best shift .* 0\.797$'
+expect_line out '^Their best shifts run from 4ms to 5ms, with a median of 4ms\.$'
+expect_line out '^A  *0\.370%  *0\.199% '
+expect_line out '^B  *0\.322%  *0\.200% '
 
 compare fund.csv future.csv --clock-uncertainty 500us > swapped
 expect_line swapped '^Likely lead: B leads A by 4ms\.$'
