@@ -19,7 +19,7 @@ None.
 - An option that's given twice is refused.
 - `--step` drops any fraction of a nanosecond. Each number in `--clock-uncertainty` is rounded up to a whole one, so that rule 4 holds.
 - Sessions may touch, but overlapping ones are refused. Halts may overlap, and may lie outside sessions.
-- Column names are matched without regard to case, and spaces around a cell are ignored.
+- Column names are matched without regard to case, and spaces around a cell are ignored. Outside a quoted cell's quotes they're refused, as in standard CSV.
 - Log prices are rounded to 1e-11, and a mid within one such unit of the last used one is a repeat.
 - A spread is wide only if it passes the limit by over a millionth of it, so that rounding never drops one that equals it.
 - Two intervals that only touch don't overlap.

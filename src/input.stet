@@ -82,7 +82,6 @@ const max_row_bytes = 1 << 20
 
 // Only a column that's needed has to have a name of its own, which `find_column` checks.
 const dialect = csv.Options {
-  leniency: csv.Leniency { trim_around_quotes: true },
   header_rules: csv.HeaderRules { duplicate_names: :first },
   max_row_bytes,
 }

@@ -63,17 +63,23 @@ test "columns are found by name, among others" {
     == [Quote { time: 7, bid: 1.5, ask: 2.5 }, Quote { time: 8, bid: 3.0, ask: 4.0 }]
 }
 
-test "other columns may share a name, and a quoted cell may have spaces around it" {
-  text = each("time,bid,size,ask,size\n7,1,100,2,300\n", "time,bid,ask\n7, \"1\" ,2\n")
-  expect quotes_in(text) == [Quote { time: 7, bid: 1.0, ask: 2.0 }]
+test "other columns may share a name" {
+  expect quotes_in("time,bid,size,ask,size\n7,1,100,2,300\n")
+    == [Quote { time: 7, bid: 1.0, ask: 2.0 }]
 }
 
-table OtherCell     | written: Str {
-  empty             | ""
-  word              | "size"
-  padded            | " size\t"
-  quoted            | `"a,""b"""`
-  padded_and_quoted | ` "size" `
+test "a space before a quoted cell is refused" {
+  expect quotes_in("time,bid,ask\n7, \"1\" ,2\n") fails BadLine {
+    line: 2,
+    problem: :not_csv(:bare_quote),
+  }
+}
+
+table OtherCell | written: Str {
+  empty         | ""
+  word          | "size"
+  padded        | " size\t"
+  quoted        | `"a,""b"""`
 }
 
 // Each other column has its place, its name and its cell.
