@@ -1,13 +1,17 @@
 # Notes
 
 ## Open questions about the spec
-None.
+- Should a lead be unresolved until it's a whole step clear of the clock uncertainty? Today the best shift only has to equal it. So a true lead of 700us, under an uncertainty of 900us and the default step, is reported as a lead of 1ms, with a caution.
+- Should the default slow scale be larger where ticks are coarse? For a price near 5000 with a volatility of 0.277% a session, the two-scale figure is 0.269% with a tick of 0.25, but 0.194% with a tick of 1, which overstates the correlation without jitter. `--slow-scale 100` gives 0.269% there.
+- Should a stretch that's too short for a chosen `--slow-scale` be measured on a smaller one? Today the option is obeyed, and that stretch's movement is removed as jitter, with no caution. So is that of a stretch with one change, if no stretch has 27.
+- Should consistency leave out a session's lead that could be chance? Today it counts, so thin sessions of markets with no lead often name a leader. Only the overall lead is tested for chance.
+- Should `--shifts` have a limit? Today any number up to 4,294,967,295 is tried, and a huge one exhausts memory.
 
 ## Rules that must always hold
 1. My timestamps stay exact whole nanoseconds. None is rounded, and one that can't be kept exactly is refused.
 2. Each overlapping pair of intervals counts once, at every shift, and no other pair counts.
 3. No interval, and so no price change, spans a halt or a session boundary.
-4. A lead smaller than my clock uncertainty is reported as unresolved.
+4. A lead smaller than my clock uncertainty is reported as unresolved. The lead here is the best of the shifts that were tried.
 5. The market that's named as the leader is the one that moved first, whichever file I give first. README.md gives the limit for a feed that was cut down to its price changes.
 6. Quote jitter doesn't inflate the two-scale volatility.
 7. No quote vanishes: each is counted as used, as unchanged, or under the reason that it was dropped.

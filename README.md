@@ -42,8 +42,10 @@ In these simulated markets the future is 4 ms ahead, the correlation is 0.8 and 
 | `--json` | Prints JSON, which also has the correlation at every shift |
 
 It exits with 1 if there's no session in which both prices change, with 2 for a mistake in an option
-or a file, and with 3 if output was lost. Both feeds are held in memory: 19 million quotes took
-13 seconds on four cores, and 0.8 GB, with the default shifts.
+or a file, and with 3 if output was lost, or quietly with 141 if that was to a closed pipe. Both feeds
+are held in memory: 19 million quotes took 13 seconds on four cores, and 0.8 GB, with the default
+shifts. So is each session's curve: with one session, `--shifts 1000000` takes 0.2 GB, or 1 GB with
+`--json`.
 
 ## Input
 
@@ -61,7 +63,8 @@ Cleaning drops these quotes in turn, and the report counts each kind:
 4. **Wide spread:** over 50 times the stretch's median nonzero spread.
 5. **Superseded:** a later row has the same time.
 6. **Spike:** the mid is further from the median of the 11 nearest than 50 times the stretch's median
-   nonzero change. So a jump that lasts six quotes is kept. A stretch with fewer than 11 has no spikes.
+   nonzero change. So a jump is kept if six quotes come before it in its stretch, and it lasts for six.
+   A stretch with fewer than 11 has no spikes.
 
 A quote that passes those rules and repeats the mid is counted as **unchanged**, and the rest as
 **used**. A repeat shows that the price hadn't moved yet. In the covariance it ends one interval, with
@@ -79,13 +82,17 @@ All changes are in the logarithm of the mid price.
 
 - **The likely lead** is the shift at which the covariance, summed over sessions, is furthest from
   zero. It's unresolved if that shift is zero, is smaller than the clock uncertainty, or ties with
-  one in the other direction. **Consistency** counts the same verdict for each session by itself.
+  one in the other direction. **Consistency** counts the same verdict for each session by itself,
+  even one that could be chance. The best shift is a whole number of steps, so a true lead just under
+  the uncertainty can be rounded up past it and resolved. A caution says when that may be so.
 - **Realized** volatility comes from tick-to-tick changes, so quote jitter inflates it. **Two-scale**
   volatility compares those with changes over the slow scale to remove the **jitter**, which is the
   size of one quote's error. Neither is annualized. A `-` means that there were too few quotes, or
   that the estimated variance wasn't positive. A stretch that's too short for the default slow scale
   is measured on the cube root of its own changes. A `--slow-scale` applies to every stretch, so keep
   it far below the changes in any that matters, or that stretch's movement is removed as jitter.
+  If a price only crosses a few dozen ticks in a session, the default scale understates its
+  volatility, and a larger one does better.
 - The **plain** correlation divides the covariance by the realized volatilities, and the one
   **without jitter** by the two-scale ones. Either can exceed 1 in a small sample.
 - **Cautions** say when the overall figures are doubtful, such as when the lead could be chance. Some
@@ -106,8 +113,8 @@ verdicts and counts. They're about runs that finish, and don't rule out a crash.
   refuses them only if two overlap.
 - **Cleaning.** Sorting loses no quote, and keeps those at one instant in their order. The quotes that
   pass are those that the rules above leave, and each price is its own quote's mid, at its exact time.
-  The medians, the test of whether one quote is a spike, and the accuracy of a mid's logarithm are
-  only tested.
+  The medians, the test of whether one quote is a spike, the accuracy of a mid's logarithm, and that
+  rounding doesn't decide whether a spread is wide are only tested.
 - **Repeats.** Every quote that passes and moves the mid by more than rounding ends one price change.
   Its interval starts at the last quote that passed, even if that was a repeat. There are no other
   changes, and a series runs from the first quote that passed to the last.
@@ -117,10 +124,11 @@ verdicts and counts. They're about runs that finish, and don't rule out a crash.
 - **Verdicts,** overall and in each session. No covariance on that curve is further from zero than the
   best shift's, and no shift that ties with it is smaller. A market is named as the leader exactly when
   that covariance isn't zero, and every shift that fits as well puts it ahead, by at least the clock
-  uncertainty. So a smaller lead is unresolved. The reason that's given for an unresolved lead is true,
-  and the consistency counts are those of the sessions' verdicts.
+  uncertainty. So a smaller best shift is unresolved. The reason that's given for an unresolved lead
+  is true, and the consistency counts are those of the sessions' verdicts.
 - **Swapping the files** reverses each curve, and names the same market with the same lead, or leaves
-  the lead unresolved both ways. That it swaps the volatilities and keeps the cautions is only tested.
+  the lead unresolved both ways. That it swaps the volatilities, mirrors the range and median of the
+  best shifts, and keeps the cautions is only tested.
 - **Counts.** Each feed's counts add up to its quotes, and "outside sessions" and "in a halt" count
   exactly the quotes that were. Each of the other counts is proved for the step that makes it, in one
   stretch. Its total for a whole feed is only tested.
