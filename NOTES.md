@@ -11,7 +11,7 @@
 1. My timestamps stay exact whole nanoseconds. None is rounded, and one that can't be kept exactly is refused.
 2. Each overlapping pair of intervals counts once, at every shift, and no other pair counts.
 3. No interval, and so no price change, spans a halt or a session boundary.
-4. A lead smaller than my clock uncertainty is reported as unresolved. The lead here is the best of the shifts that were tried.
+4. A lead smaller than my clock uncertainty is reported as unresolved.
 5. The market that's named as the leader is the one that moved first, whichever file I give first. README.md gives the limit for a feed that was cut down to its price changes.
 6. Quote jitter doesn't inflate the two-scale volatility.
 7. No quote vanishes: each is counted as used, as unchanged, or under the reason that it was dropped.
