@@ -239,7 +239,7 @@ test "any prices give a report" (a: List<(Offset, F64)>, b: List<(Offset, F64)>,
   })
 }
 
-// The rest of these tests are of prices that move in ticks, so that most quotes repeat the mid.
+// The next tests are of prices that move in ticks, so that most quotes repeat the mid.
 
 fn at_ms(ms: Int) -> Int { open + ms * 1_000_000 }
 
@@ -264,11 +264,12 @@ fn compare_rows(
   b: Str,
   options: Str = "--clock-uncertainty 500us",
   sessions: [(Int, Int)] = [(0, 100)],
+  shifts: Int = 5,
 ) -> CommandResult {
   scenarios.write_file("a.csv", "time,bid,ask\n{a}")
   scenarios.write_file("b.csv", "time,bid,ask\n{b}")
   scenarios.write_file("sessions.csv", periods_csv(sessions))
-  run_command("a.csv b.csv --sessions sessions.csv --shifts 5 {options}")
+  run_command("a.csv b.csv --sessions sessions.csv --shifts {shifts} {options}")
 }
 
 const reports = embed "reports/"
@@ -343,5 +344,86 @@ test "a session in which a feed only repeats its mid is skipped" with scenarios 
   b = rise_at_3ms() + quote_rows([(10, 5050), (12, 5060), (19, 5060)], 1)
   with_tool(() => {
     expect compare_rows(a, b, sessions: [(0, 10), (10, 20)]) == saved_report("only_repeats.txt")
+  })
+}
+
+// The rest of these tests compare a feed with its own copy.
+
+// Each quote's time since the first, and its bid's distance from $100.
+data Walk { micros: List<Int>, cents: List<Int> }
+
+const first_walk = Walk {
+  micros: [
+    0, 1734, 2297, 4094, 5791, 6839, 7843, 10062, 12208, 12608, 13515, 15727, 17006, 17143, 19101,
+    21051, 23074, 25224, 26655, 26990, 28295, 29294, 31101, 31927, 34082, 34364, 35943, 37529,
+    39551, 40797, 40987,
+  ],
+  cents: [
+    0, -3, -4, -3, -6, -9, -12, -15, -16, -14, -15, -12, -15, -13, -11, -12, -11, -9, -10, -13, -14,
+    -11, -14, -13, -10, -9, -10, -8, -6, -3, -4,
+  ],
+}
+
+const second_walk = Walk {
+  micros: [
+    0, 1465, 3621, 5417, 5649, 6572, 7867, 9566, 10079, 11845, 13300, 13706, 15497, 16242, 18254,
+    20407, 21172,
+  ],
+  cents: [0, 3, 1, -2, -3, -5, -6, -4, -3, -4, -3, -4, -5, -8, -9, -11, -9],
+}
+
+const third_walk = Walk {
+  micros: [
+    0, 1834, 3600, 4034, 4960, 6136, 8141, 9478, 11333, 12178, 14027, 15658, 17149, 19324, 21415,
+    22647, 23548, 24440, 25640, 27074, 28747, 29348, 30596, 30753, 32827, 33762, 34156, 34676,
+    36915, 38962, 40775,
+  ],
+  cents: [
+    0, -2, -3, 0, -2, -5, -6, -3, -5, -7, -5, -8, -7, -10, -9, -12, -10, -11, -12, -10, -8, -11,
+    -12, -9, -7, -5, -4, -3, -4, -2, -1,
+  ],
+}
+
+fn walk_rows(walk: Walk, start_micros: Int) -> Text {
+  var rows = ""
+  for i, micros in walk.micros {
+    bid = 10_000 + walk.cents[i]
+    rows.add("{open + (start_micros + micros) * 1000},{dollars(bid)},{dollars(bid + 2)}\n")
+  }
+
+  rows
+}
+
+test "a clock difference isn't rounded up into a lead" with scenarios {
+  (a, b) = (walk_rows(first_walk, 5000), walk_rows(first_walk, 5700))
+  with_tool(() => {
+    expect compare_rows(a, b, "--clock-uncertainty 1000us") == saved_report("clock_difference.txt")
+  })
+}
+
+test "the clock uncertainty plus a step is enough for a lead, and no less is" with scenarios {
+  (a, b) = (walk_rows(first_walk, 7000), walk_rows(first_walk, 5000))
+  with_tool(() => {
+    expect compare_rows(a, b, "--clock-uncertainty 1000us") == saved_report("a_step_clear.txt")
+    expect compare_rows(a, b, "--clock-uncertainty 1001us")
+      == saved_report("just_within_a_step.txt")
+  })
+}
+
+test "a session within a step of the uncertainty is unresolved, and stays in the range"
+    with scenarios {
+  a = walk_rows(first_walk, 5000) + walk_rows(second_walk, 105_000) + walk_rows(third_walk, 205_000)
+  b = walk_rows(first_walk, 8000) + walk_rows(second_walk, 104_000) + walk_rows(third_walk, 208_000)
+  with_tool(() => {
+    expect compare_rows(a, b, sessions: [(0, 100), (100, 200), (200, 300)])
+      == saved_report("one_session_within_a_step.txt")
+  })
+}
+
+test "a finer step resolves a smaller lead" with scenarios {
+  (a, b) = (walk_rows(first_walk, 5000), walk_rows(first_walk, 6000))
+  with_tool(() => {
+    expect compare_rows(a, b, "--step 250us --clock-uncertainty 500us", shifts: 8)
+      == saved_report("finer_step.txt")
   })
 }
