@@ -69,7 +69,7 @@ fn estimate_from(
   take curve: List<Point>,
   settings: Settings,
 ) -> Estimate {
-  claim respects_clocks(result, settings.clock_uncertainty)
+  claim respects_clocks(result, settings)
   claim has_right_lead(result, settings.clock_uncertainty)
   claim result.curve == old curve
 
@@ -104,11 +104,9 @@ pub fn analyze(
   halts: [Period],
   settings: Settings,
 ) -> Analysis {
-  // No lead that's smaller than the clock uncertainty is resolved, overall or in any session.
-  claim respects_clocks(result.overall, settings.clock_uncertainty)
-  claim every session in result.sessions {
-    respects_clocks(session.estimate, settings.clock_uncertainty)
-  }
+  // No difference between the clocks is rounded up into a lead, overall or in any session.
+  claim respects_clocks(result.overall, settings)
+  claim every session in result.sessions { respects_clocks(session.estimate, settings) }
 
   // Every session is reported, with the covariance of all its stretches at each shift.
   claim result.sessions.size == sessions.size

@@ -120,6 +120,21 @@ test "a lead of several steps is flagged if it's within one of the clock uncerta
   expect market_with([3000], 100_000).analyze().cautions == []
 }
 
+type Step = Int where 1000 <= it <= 5000
+type ClockDifference = Int where -8000 <= it <= 8000
+
+test "a feed never leads its own copy on a clock that's within the uncertainty" (
+  difference: ClockDifference,
+  step: Step,
+) {
+  market = market_with([0, 0], 2000)
+  restamped = market.a.map(quote => Quote { ..quote, time: quote.time + difference })
+  settings = Settings { grid: Grid { step, each_way: 10 }, clock_uncertainty: difference.abs() + 1 }
+  analysis = analyze(Feed(market.a), Feed(restamped), market.sessions, [], settings)
+  expect analysis.found().lead.verdict is :unresolved(_)
+  expect analysis.consistency().unresolved == 2
+}
+
 // What a feed shows in one microsecond. There are few mids, so they often repeat.
 type Mid = Int where 1 <= it <= 3
 type Showing = nothing | sound(Mid) | crossed(Mid)

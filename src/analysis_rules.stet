@@ -2,9 +2,16 @@
 // these words.
 part of analysis
 
-spec fn respects_clocks(estimate: Estimate?, uncertainty: Int) -> Bool {
+// The grid can round a difference between the clocks to the shift on either side of it. This says
+// that no market is named if the best shift could be such a difference.
+spec fn respects_clocks(estimate: Estimate?, settings: Settings) -> Bool {
   some(found) = estimate else return true
-  if -uncertainty < found.lead.peak.shift < uncertainty { found.lead.verdict is :unresolved(_) }
+  every difference: Int {
+    if -settings.clock_uncertainty < difference < settings.clock_uncertainty
+        and -settings.grid.step <= found.lead.peak.shift - difference <= settings.grid.step {
+      found.lead.verdict is :unresolved(_)
+    }
+  }
 }
 
 spec fn has_right_lead(estimate: Estimate?, uncertainty: Int) -> Bool {
