@@ -1,7 +1,6 @@
 # Notes
 
 ## Open questions about the spec
-- Should a lead be unresolved until it's a whole step clear of the clock uncertainty? Today the best shift only has to equal it. So a true lead of 700us, under an uncertainty of 900us and the default step, is reported as a lead of 1ms, with a caution.
 - Should the default slow scale be larger where ticks are coarse? For a price near 5000 with a volatility of 0.277% a session, the two-scale figure is 0.269% with a tick of 0.25, but 0.194% with a tick of 1, which overstates the correlation without jitter. `--slow-scale 100` gives 0.269% there.
 - Should a stretch that's too short for a chosen `--slow-scale` be measured on a smaller one? Today the option is obeyed, and that stretch's movement is removed as jitter, with no caution. So is that of a stretch with one change, if no stretch has 27.
 - Should consistency leave out a session's lead that could be chance? Today it counts, so thin sessions of markets with no lead often name a leader. Only the overall lead is tested for chance.
@@ -11,8 +10,8 @@
 1. My timestamps stay exact whole nanoseconds. None is rounded, and one that can't be kept exactly is refused.
 2. Each overlapping pair of intervals counts once, at every shift, and no other pair counts.
 3. No interval, and so no price change, spans a halt or a session boundary.
-4. A lead smaller than my clock uncertainty is reported as unresolved.
-5. The market that's named as the leader is the one that moved first, whichever file I give first. README.md gives the limit for a feed that was cut down to its price changes.
+4. A lead smaller than my clock uncertainty is reported as unresolved. A market is named as the leader only if every shift that fits best puts it ahead by at least my clock uncertainty plus a step. README.md gives the limit that noise sets.
+5. The market that's named as the leader is the one that moved first, whichever file I give first. Swapping my files names the same market with the same lead, or leaves it unresolved both ways. README.md gives the limit for a feed that was cut down to its price changes.
 6. Quote jitter doesn't inflate the two-scale volatility.
 7. No quote vanishes: each is counted as used, as unchanged, or under the reason that it was dropped.
 8. A price change's interval starts at the last quote that passed cleaning, even one that repeated the mid.
@@ -27,9 +26,9 @@
 - Log prices are rounded to 1e-11, and a mid within one such unit of the last used one is a repeat.
 - A spread is wide only if it passes the limit by over a millionth of it, so that rounding never drops one that equals it.
 - Two intervals that only touch don't overlap.
-- A lead that equals the clock uncertainty is resolved, unless both are zero.
+- Of the reasons for an unresolved lead, the first that applies is given: `no_covariance`, `no_shift`, `within_uncertainty`, `tied`, `within_a_step`.
 - Of shifts that fit equally well, the one nearest zero is reported, and of two that are equally near, the negative one.
-- A session stays out of the range and median of best shifts if its best shift ties with its opposite, or its covariance is zero throughout. It still counts as unresolved.
+- A session stays out of the range and median of best shifts if its best shift ties with its opposite, or its covariance is zero throughout. It still counts as unresolved. Any other unresolved session stays in them.
 - A session in which either feed's price never changes is skipped, and stays out of the overall figures and the consistency counts. Its quotes are still in the cleaning counts.
 - The overall two-scale variance is estimated from all sessions' changes together, so it can differ from the sum of the sessions' own.
 - Without `--slow-scale`, a stretch is short if it has fewer changes than 20 slow scales, and its own default scale is smaller. A short stretch of one change is taken to have the long ones' jitter. The jitter and the slow scale that are reported are the long ones'.

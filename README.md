@@ -82,9 +82,12 @@ All changes are in the logarithm of the mid price.
 
 - **The likely lead** is the shift at which the covariance, summed over sessions, is furthest from
   zero. It's unresolved if that shift is zero, is smaller than the clock uncertainty, or ties with
-  one in the other direction. **Consistency** counts the same verdict for each session by itself,
-  even one that could be chance. The best shift is a whole number of steps, so a true lead just under
-  the uncertainty can be rounded up past it and resolved. A caution says when that may be so.
+  one in the other direction. The best shift is a whole number of steps, so it can round a clock
+  difference up. A leader is therefore named only if it's at least the uncertainty plus one step. If
+  that alone leaves the overall lead unresolved, a caution says to lower `--step`. The best shift is
+  still an estimate, which noise can put more than a step from the true lead.
+- **Consistency** counts the same verdict for each session by itself, even one that could be chance.
+  So thin sessions of markets with no lead often name a leader.
 - **Realized** volatility comes from tick-to-tick changes, so quote jitter inflates it. **Two-scale**
   volatility compares those with changes over the slow scale to remove the **jitter**, which is the
   size of one quote's error. Neither is annualized. A `-` means that there were too few quotes, or
@@ -124,8 +127,9 @@ verdicts and counts. They're about runs that finish, and don't rule out a crash.
 - **Verdicts,** overall and in each session. No covariance on that curve is further from zero than the
   best shift's, and no shift that ties with it is smaller. A market is named as the leader exactly when
   that covariance isn't zero, and every shift that fits as well puts it ahead, by at least the clock
-  uncertainty. So a smaller best shift is unresolved. The reason that's given for an unresolved lead
-  is true, and the consistency counts are those of the sessions' verdicts.
+  uncertainty plus a step. So a difference that's under the uncertainty is unresolved whenever the
+  best shift is within a step of it. The reason that's given for an unresolved lead is true, and is
+  "within a step" only if no other applies. The consistency counts are those of the sessions' verdicts.
 - **Swapping the files** reverses each curve, and names the same market with the same lead, or leaves
   the lead unresolved both ways. That it swaps the volatilities, mirrors the range and median of the
   best shifts, and keeps the cautions is only tested.

@@ -70,13 +70,13 @@ fn estimate_from(
   settings: Settings,
 ) -> Estimate {
   claim respects_clocks(result, settings)
-  claim has_right_lead(result, settings.clock_uncertainty)
+  claim has_right_lead(result, settings)
   claim result.curve == old curve
 
   Estimate {
     a: volatility.estimate(a, settings.slow_scale),
     b: volatility.estimate(b, settings.slow_scale),
-    lead: lead.decide(curve, settings.clock_uncertainty),
+    lead: lead.decide(curve, settings.clock_uncertainty, settings.grid.step),
     curve,
   }
 }
@@ -122,10 +122,8 @@ pub fn analyze(
   }
 
   // A market is named exactly when its lead is clear on the curve that's reported.
-  claim has_right_lead(result.overall, settings.clock_uncertainty)
-  claim every session in result.sessions {
-    has_right_lead(session.estimate, settings.clock_uncertainty)
-  }
+  claim has_right_lead(result.overall, settings)
+  claim every session in result.sessions { has_right_lead(session.estimate, settings) }
 
   // No quote vanishes, and none is written off as outside sessions or halted unless it was.
   claim accounts_for(result.a, a, sessions, halts) by {
@@ -180,10 +178,7 @@ pub fn analyze(
   var doubts = List<Caution>()
   if overall is some(found) {
     doubts = cautions.about_scan(all_a, all_b, found.curve, found.lead)
-    if cautions.is_step_too_coarse(found.lead, settings.grid.step, settings.clock_uncertainty) {
-      doubts.push(:step_too_coarse)
-    }
-
+    if found.lead.verdict == :unresolved(:within_a_step) { doubts.push(:step_too_coarse) }
     if found.has_correlation_beyond_one() { doubts.push(:correlation_beyond_one) }
     if results.any(session => session.estimate is none) { doubts.push(:sessions_skipped) }
   }

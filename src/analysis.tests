@@ -106,11 +106,12 @@ test "with no quotes there's no estimate" {
     == Consistency { a_leads: 0, b_leads: 0, unresolved: 0, best_shifts: none }
 }
 
-test "a lead that the grid rounds up past the clock uncertainty is flagged" {
+test "a lead that the grid rounds up past the clock uncertainty is unresolved and flagged" {
   market = market_with([each(4000, -4000)])
   settings = Settings { grid: Grid { step: 5000, each_way: 4 }, clock_uncertainty: 4500 }
   analysis = analyze(Feed(market.a), Feed(market.b), market.sessions, [], settings)
   expect analysis.found().lead.peak.shift.abs() == 5000
+  expect analysis.found().lead.verdict == :unresolved(:within_a_step)
   expect analysis.cautions == [:step_too_coarse]
   expect market.analyze().cautions == []
 }
@@ -210,6 +211,18 @@ test "every quote that passes cleaning ends one interval and starts the next" (
 
 type Uncertainty = Int where 0 <= it <= 3
 
+test "the step is flagged exactly when it leaves the overall lead unresolved" (
+  steps: List<(Showing, Showing)>,
+  uncertain_steps: Uncertainty,
+) {
+  market = market_showing(steps)
+  sessions = [Period { start: 0, end: 12_000 }, Period { start: 12_000, end: second }]
+  settings = Settings { ..usual, clock_uncertainty: uncertain_steps * 1000 }
+  analysis = analyze(Feed(market.a), Feed(market.b), sessions, [], settings)
+  expect analysis.cautions.has(:step_too_coarse)
+    == (analysis.overall?.lead.verdict == :unresolved(:within_a_step))
+}
+
 // The curves and the verdicts are proved to mirror. This covers the rest of the analysis too.
 test "swapping any feeds swaps their figures, and keeps the doubts" (
   steps: List<(Showing, Showing)>,
@@ -268,7 +281,7 @@ fn consistency_of(curves: [[Covariance; 5]]) -> Consistency {
   variance = Variance { changes: 1, realized: 1.0, two_scale: none }
   sessions = curves.map(covariances => {
     curve = List.filled_by(5, i => Point { shift: i - 2, covariance: covariances[i] })
-    estimate = Estimate { a: variance, b: variance, lead: lead.decide(curve, 2), curve }
+    estimate = Estimate { a: variance, b: variance, lead: lead.decide(curve, 1, 1), curve }
     SessionResult { period: Period { start: 0, end: second }, estimate }
   })
 

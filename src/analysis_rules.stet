@@ -14,9 +14,11 @@ spec fn respects_clocks(estimate: Estimate?, settings: Settings) -> Bool {
   }
 }
 
-spec fn has_right_lead(estimate: Estimate?, uncertainty: Int) -> Bool {
+spec fn has_right_lead(estimate: Estimate?, settings: Settings) -> Bool {
   opaque
-  if estimate is some(found) { found.lead.is_right_for(found.curve, uncertainty) }
+  if estimate is some(found) {
+    found.lead.is_right_for(found.curve, settings.clock_uncertainty, settings.grid.step)
+  }
 }
 
 spec fn accounts_for(

@@ -30,11 +30,6 @@ fn could_be_chance(a: [Series], b: [Series], peak: Point, unshifted: Point, trie
   gain * gain < max(from_a, from_b) * 2.0 * (2.0 * F64(tries) / false_alarm_rate).ln()
 }
 
-// The true lead lies between grid points, so one under the uncertainty can be rounded up past it.
-pub fn is_step_too_coarse(found: Lead, step: Int, uncertainty: Int) -> Bool {
-  found.verdict is :a_leads | :b_leads and found.peak.shift.abs() - step < uncertainty
-}
-
 // A change that falls where the other feed has no prices adds to a variance, but not to the
 // covariance.
 fn has_uneven_coverage(a: [Series], b: [Series]) -> Bool {

@@ -7,7 +7,7 @@ fn cautions_for(
   grid: Grid = Grid { step: 1000, each_way: 8 },
 ) -> List<Caution> {
   curve = lead.scan([a], [b], grid)
-  about_scan([a], [b], curve, lead.decide(curve, 0))
+  about_scan([a], [b], curve, lead.decide(curve, 0, grid.step))
 }
 
 test "a real lead needs no caution" {
@@ -19,7 +19,7 @@ test "a real lead needs no caution" {
 test "unrelated markets never get a lead without a caution" {
   (a, b) = simulated_feeds(each(0..30), 2000, 0.0, 0)
   curve = lead.scan([a], [b], Grid { step: 1000, each_way: 8 })
-  found = lead.decide(curve, 0)
+  found = lead.decide(curve, 0, 1000)
   expect found.verdict is :unresolved(_) or about_scan([a], [b], curve, found).has(:could_be_chance)
 }
 
@@ -74,11 +74,5 @@ test "chance is judged on all the stretches together" {
   (a_late, b_late) = echoed_rises(count - 6)
   (a, b) = each(([a_early, a_late], [b_early, b_late]), ([b_early, b_late], [a_early, a_late]))
   curve = lead.scan(a, b, Grid { step: 1000, each_way: 8 })
-  expect about_scan(a, b, curve, lead.decide(curve, 0)).has(:could_be_chance) == (count == 12)
-}
-
-test "a step is too coarse unless the lead is a whole step clear of the uncertainty" {
-  found = lead.decide([Point { shift: each(-30, 30), covariance: 1 }], 0)
-  expect not is_step_too_coarse(found, 10, 20)
-  expect is_step_too_coarse(found, 10, 21)
+  expect about_scan(a, b, curve, lead.decide(curve, 0, 1000)).has(:could_be_chance) == (count == 12)
 }

@@ -74,6 +74,7 @@ pub table Doubt      | explanation: Str {
   no_shift           | "the feeds fit best with no shift"
   within_uncertainty | "the best shift is smaller than the clock uncertainty"
   tied               | "shifts in both directions fit equally well"
+  within_a_step      | "the best shift is within a step of the clock uncertainty"
 }
 
 pub data Lead { peak: Point, verdict: Verdict }
@@ -102,7 +103,7 @@ fn find_peak(curve: [Point]) -> Point {
   peak
 }
 
-fn judge(curve: [Point], peak: Point, uncertainty: Int) -> Verdict {
+fn judge(curve: [Point], peak: Point, uncertainty: Int, step: Int) -> Verdict {
   if peak.covariance == 0 { return :unresolved(:no_covariance) }
   if peak.shift == 0 { return :unresolved(:no_shift) }
   if peak.shift.abs() < uncertainty { return :unresolved(:within_uncertainty) }
@@ -110,17 +111,26 @@ fn judge(curve: [Point], peak: Point, uncertainty: Int) -> Verdict {
   best = curve.filter(point => point.strength() == peak.strength())
   if best.any(point => point.shift.sign() != peak.shift.sign()) { return :unresolved(:tied) }
 
+  // The true lead lies between grid points, so one under the uncertainty can be rounded up past it.
+  if peak.shift.abs() - uncertainty < step { return :unresolved(:within_a_step) }
+
   if peak.shift > 0 { :a_leads } else { :b_leads }
 }
 
-// Whether every best shift is on the side that `direction` gives, and clear of the uncertainty.
-spec fn is_clear_lead(curve: [Point], peak: Point, direction: Int, uncertainty: Int) -> Bool {
+// Whether every best shift is on the side that `direction` gives, by at least `margin`.
+spec fn is_clear_lead(curve: [Point], peak: Point, direction: Int, margin: Int) -> Bool {
   peak.covariance != 0 and every point in curve {
-    if magnitude(point) == magnitude(peak) { point.shift * direction >= max(uncertainty, 1) }
+    if magnitude(point) == magnitude(peak) { point.shift * direction >= max(margin, 1) }
   }
 }
 
-spec fn is_true_doubt(doubt: Doubt, curve: [Point], peak: Point, uncertainty: Int) -> Bool {
+spec fn is_true_doubt(
+  doubt: Doubt,
+  curve: [Point],
+  peak: Point,
+  uncertainty: Int,
+  step: Int,
+) -> Bool {
   match doubt {
     :no_covariance => every point in curve { point.covariance == 0 }
     :no_shift => peak.shift == 0
@@ -129,28 +139,32 @@ spec fn is_true_doubt(doubt: Doubt, curve: [Point], peak: Point, uncertainty: In
       magnitude(point) == magnitude(peak)
         and (point.shift < 0 < peak.shift or peak.shift < 0 < point.shift)
     }
+    // This is only given if none of the others applies.
+    :within_a_step => peak.shift.abs() < uncertainty + step
+      and (is_clear_lead(curve, peak, 1, uncertainty)
+        or is_clear_lead(curve, peak, -1, uncertainty))
   }
 }
 
 // Whether the peak is the curve's best, a market is named exactly when its lead is clear, and the
 // reason that's given otherwise is true.
-pub spec fn Lead.is_right_for(self, curve: [Point], uncertainty: Int) -> Bool {
+pub spec fn Lead.is_right_for(self, curve: [Point], uncertainty: Int, step: Int) -> Bool {
   curve.has(@peak)
     and (every point in curve { is_as_good(@peak, point) })
-    and (@verdict == :a_leads) == is_clear_lead(curve, @peak, 1, uncertainty)
-    and (@verdict == :b_leads) == is_clear_lead(curve, @peak, -1, uncertainty)
-    and if @verdict is :unresolved(doubt) { is_true_doubt(doubt, curve, @peak, uncertainty) }
+    and (@verdict == :a_leads) == is_clear_lead(curve, @peak, 1, uncertainty + step)
+    and (@verdict == :b_leads) == is_clear_lead(curve, @peak, -1, uncertainty + step)
+    and if @verdict is :unresolved(doubt) { is_true_doubt(doubt, curve, @peak, uncertainty, step) }
 }
 
-pub fn decide(curve: [Point], uncertainty: Int) -> Lead {
-  require curve.size > 0
-  claim result.is_right_for(curve, uncertainty)
+pub fn decide(curve: [Point], uncertainty: Int, step: Int) -> Lead {
+  require curve.size > 0, step > 0
+  claim result.is_right_for(curve, uncertainty, step)
 
   // A difference between the clocks is never passed off as a lead.
   claim if -uncertainty < result.peak.shift < uncertainty { result.verdict is :unresolved(_) }
 
   peak = find_peak(curve)
-  Lead { peak, verdict: judge(curve, peak, uncertainty) }
+  Lead { peak, verdict: judge(curve, peak, uncertainty, step) }
 }
 
 pub spec fn Point.mirrors(self, other: Point) -> Bool {
@@ -182,7 +196,8 @@ pub proof fn mirrored_curves_give_mirrored_leads(
   uncertainty: Int,
 ) {
   require follows_grid(forward, grid), are_mirrored(forward, backward)
-  require first.is_right_for(forward, uncertainty), second.is_right_for(backward, uncertainty)
+  require first.is_right_for(forward, uncertainty, grid.step)
+  require second.is_right_for(backward, uncertainty, grid.step)
   claim first.mirrors(second)
 
   prove every point in forward {

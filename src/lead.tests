@@ -3,15 +3,30 @@ import ./samples { series_of, simulated_feeds }
 // The covariances are for shifts of -20, -10, 0, 10 and 20.
 fn decide_on(covariances: [Int], uncertainty: Int) -> (Int, Verdict) {
   curve = List.filled_by(5, i => Point { shift: (i - 2) * 10, covariance: covariances[i] })
-  lead = decide(curve, uncertainty)
+  lead = decide(curve, uncertainty, 10)
   (lead.peak.shift, lead.verdict)
 }
 
-test "a lead is resolved from the clock uncertainty up" {
-  expect decide_on([1, 2, 3, 9, 4], each(0, 9, 10)) == (10, :a_leads)
-  expect decide_on([1, 9, 3, 2, 4], each(0, 9, 10)) == (-10, :b_leads)
+test "a lead is resolved from the clock uncertainty plus a step up" {
+  expect decide_on([1, 2, 3, 4, 9], each(0, 9, 10)) == (20, :a_leads)
+  expect decide_on([9, 1, 3, 2, 4], each(0, 9, 10)) == (-20, :b_leads)
+  expect decide_on([1, 2, 3, 4, 9], each(11, 20)) == (20, :unresolved(:within_a_step))
+  expect decide_on([9, 1, 3, 2, 4], each(11, 20)) == (-20, :unresolved(:within_a_step))
+}
+
+test "a lead of one step is resolved only by perfect clocks" {
+  expect decide_on([1, 2, 3, 9, 4], 0) == (10, :a_leads)
+  expect decide_on([1, 9, 3, 2, 4], 0) == (-10, :b_leads)
+  expect decide_on([1, 2, 3, 9, 4], each(1, 9, 10)) == (10, :unresolved(:within_a_step))
+  expect decide_on([1, 9, 3, 2, 4], each(1, 9, 10)) == (-10, :unresolved(:within_a_step))
   expect decide_on([1, 2, 3, 9, 4], 11) == (10, :unresolved(:within_uncertainty))
   expect decide_on([1, 9, 3, 2, 4], 11) == (-10, :unresolved(:within_uncertainty))
+}
+
+test "the uncertainty plus a step may be more than an Int holds" {
+  most = Int.max_value()
+  curve = [Point { shift: each(most, -most), covariance: 1 }]
+  expect decide(curve, each(1, most), most).verdict == :unresolved(:within_a_step)
 }
 
 test "perfect clocks don't turn a zero shift into a lead" {
@@ -21,17 +36,18 @@ test "perfect clocks don't turn a zero shift into a lead" {
 
 test "a tie never strengthens a lead" {
   expect decide_on([1, 2, 3, 9, 9], 15) == (10, :unresolved(:within_uncertainty))
-  expect decide_on([9, 9, 3, 2, 1], 5) == (-10, :b_leads)
+  expect decide_on([9, 9, 3, 2, 1], 5) == (-10, :unresolved(:within_a_step))
+  expect decide_on([9, 9, 3, 2, 1], 0) == (-10, :b_leads)
   expect decide_on([1, 2, 9, 9, 9], 0) == (0, :unresolved(:no_shift))
-  expect decide_on([-9, 2, 3, 9, 1], 0) == (10, :unresolved(:tied))
+  expect decide_on([-9, 2, 3, 9, 1], each(0, 5)) == (10, :unresolved(:tied))
 }
 
 test "a planted lead is found, whichever feed is first and whatever the correlation's sign" {
   delay = each(-7000, 0, 3000)
   (a, b) = simulated_feeds(1, 30_000, each(0.8, -0.8), delay)
   grid = Grid { step: 1000, each_way: 10 }
-  expect decide(scan([a], [b], grid), 0).peak.shift == delay
-  expect decide(scan([b], [a], grid), 0).peak.shift == -delay
+  expect decide(scan([a], [b], grid), 0, grid.step).peak.shift == delay
+  expect decide(scan([b], [a], grid), 0, grid.step).peak.shift == -delay
 }
 
 test "no shift pairs a change with one in another stretch" {

@@ -84,11 +84,16 @@ test "the whole report" with scenarios {
   })
 }
 
-test "the market that moves first is named, down to the clock uncertainty" with scenarios {
+test "the market that moves first is named, down to the uncertainty plus a step" with scenarios {
   with_tool(() => {
     expect lead_line(compare("late.csv early.csv")) == "Likely lead: B leads A by 30ns."
-    expect lead_line(compare("early.csv late.csv", "--clock-uncertainty 30ns"))
+    expect lead_line(compare("early.csv late.csv", "--clock-uncertainty 20ns"))
       == "Likely lead: A leads B by 30ns."
+    for uncertain in ["20.1ns", "21ns", "30ns"] {
+      expect lead_line(compare("early.csv late.csv", "--clock-uncertainty {uncertain}"))
+        == "Likely lead: unresolved, because the best shift is within a step of the clock uncertainty."
+    }
+
     expect lead_line(compare("early.csv late.csv", "--clock-uncertainty 31ns"))
       == "Likely lead: unresolved, because the best shift is smaller than the clock uncertainty."
     expect lead_line(compare("early.csv early.csv", "--clock-uncertainty 0"))
@@ -164,6 +169,20 @@ test "JSON names the leader, and has the report's cautions" with scenarios {
     expect document.at("overall").at("lead").text() == "a_leads"
     expect document.at("cautions").json()
       == `["could_be_chance","uneven_coverage","correlation_beyond_one"]`
+  })
+}
+
+test "JSON says when a lead is within a step, with that caution and not the one on chance"
+    with scenarios {
+  with_tool(() => {
+    document = json.parse(compare("early.csv late.csv", "--clock-uncertainty 21ns --json").stdout)
+    for figures in [document.at("overall"), document.at("sessions").item(0).at("estimate")] {
+      expect figures.at("lead").text() == "unresolved"
+      expect figures.at("unresolved_because").text() == "within_a_step"
+    }
+
+    expect document.at("cautions").json()
+      == `["uneven_coverage","step_too_coarse","correlation_beyond_one"]`
   })
 }
 

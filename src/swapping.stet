@@ -79,8 +79,8 @@ proof fn session_is_mirrored(
 ) {
   require measures(forward, a, b, stretches, settings),
     measures(backward, b, a, stretches, settings)
-  require has_right_lead(forward, settings.clock_uncertainty)
-  require has_right_lead(backward, settings.clock_uncertainty)
+  require has_right_lead(forward, settings)
+  require has_right_lead(backward, settings)
   claim are_mirrored(forward, backward)
 
   if forward is some(first) and backward is some(second) {

@@ -14,7 +14,8 @@ from statistics import median
 
 BASE = 1_799_073_000_000_000_001  # Floats can't tell instants near this one apart.
 SESSIONS = [(BASE + 20, BASE + 300), (BASE + 300, BASE + 500), (BASE + 600, BASE + 880)]
-SHIFTS = range(-12, 13, 3)
+STEP = 3
+SHIFTS = range(-12, 13, STEP)
 SLOW_SCALE = 3
 FACTOR = 8
 UNCERTAINTY = 5
@@ -82,14 +83,16 @@ def check_lead(figures):
     best = [point for point in figures["curve"] if abs(point["covariance"]) == strongest]
     shifts = [point["shift_ns"] for point in best]
     assert figures["best"] == min(best, key=lambda point: abs(point["shift_ns"]))
-    if min(shifts) >= UNCERTAINTY:
+    if min(shifts) >= UNCERTAINTY + STEP:
         expected = ("a_leads", None)
-    elif max(shifts) <= -UNCERTAINTY:
+    elif max(shifts) <= -(UNCERTAINTY + STEP):
         expected = ("b_leads", None)
     elif 0 in shifts:
         expected = ("unresolved", "no_shift")
+    elif min(map(abs, shifts)) < UNCERTAINTY:
+        expected = ("unresolved", "within_uncertainty")
     else:
-        expected = ("unresolved", "within_uncertainty" if min(map(abs, shifts)) < UNCERTAINTY else "tied")
+        expected = ("unresolved", "tied" if min(shifts) < 0 < max(shifts) else "within_a_step")
     assert (figures["lead"], figures.get("unresolved_because")) == expected
 
 
@@ -130,7 +133,7 @@ def check(figures, a, b):
             assert_near(point["without_jitter"] * math.sqrt(math.prod(without_jitter)), covariance, scale)
     assert figures["unshifted"] == figures["curve"][SHIFTS.index(0)]
     assert abs(figures["best"]["plain"]) == max(abs(point["plain"]) for point in figures["curve"])
-    assert figures["lead"] == "unresolved" or abs(figures["best"]["shift_ns"]) >= UNCERTAINTY
+    assert figures["lead"] == "unresolved" or abs(figures["best"]["shift_ns"]) >= UNCERTAINTY + STEP
     check_lead(figures)
 
 
@@ -138,10 +141,10 @@ def check_run(names, feeds, halts):
     """Runs the program on the two feeds that are named, and gives its overall verdict."""
     arguments = (
         f"{names[0]} {names[1]} --sessions sessions.csv --halts halts.csv --clock-uncertainty {UNCERTAINTY}ns "
-        f"--json --step 3ns --shifts 4 --slow-scale {SLOW_SCALE} --outlier-factor {FACTOR}"
+        f"--json --step {STEP}ns --shifts 4 --slow-scale {SLOW_SCALE} --outlier-factor {FACTOR}"
     )
     report = json.loads(subprocess.check_output([os.environ["PROGRAM"], *arguments.split()]))
-    assert (report["step_ns"], report["widest_shift_ns"], report["clock_uncertainty_ns"]) == (3, 12, UNCERTAINTY)
+    assert (report["step_ns"], report["widest_shift_ns"], report["clock_uncertainty_ns"]) == (STEP, 12, UNCERTAINTY)
     changes = []
     for summary, name in zip([report["a"], report["b"]], names):
         quotes, tally = feeds[name], Counter()
