@@ -446,3 +446,48 @@ test "a finer step resolves a smaller lead" with scenarios {
       == saved_report("finer_step.txt")
   })
 }
+
+// This has 100 changes, which is 20 slow scales of 5.
+const long_walk = Walk {
+  micros: [
+    0, 211, 910, 1368, 1595, 2352, 2994, 3494, 3991, 4042, 4628, 5230, 5698, 6305, 6869, 7542, 7680,
+    8415, 9071, 9711, 10172, 10703, 11457, 12117, 12629, 12759, 13512, 14128, 14182, 14850, 15332,
+    15889, 16563, 16773, 16818, 17244, 17494, 18031, 18330, 18641, 19305, 20045, 20542, 20897,
+    21155, 21763, 22074, 22570, 22864, 23413, 23877, 24098, 24565, 24867, 25515, 26122, 26861,
+    27261, 27537, 28080, 28352, 28992, 29090, 29455, 29519, 30140, 30425, 30714, 30964, 31253,
+    31595, 32298, 32341, 33065, 33642, 33928, 34586, 35209, 35900, 36355, 36932, 37188, 37615,
+    37737, 38477, 38770, 39195, 39407, 40040, 40533, 41118, 41603, 41983, 42581, 42657, 43312,
+    43714, 43980, 44486, 44717, 44846,
+  ],
+  cents: [
+    0, -2, 1, -1, -2, 1, 3, 2, 5, 4, 2, 4, 7, 9, 10, 9, 7, 10, 13, 16, 14, 12, 9, 6, 8, 11, 9, 10,
+    12, 9, 7, 10, 13, 11, 8, 6, 7, 9, 7, 10, 7, 9, 7, 10, 11, 12, 11, 13, 16, 17, 15, 17, 18, 20,
+    22, 21, 19, 20, 23, 20, 23, 24, 21, 20, 18, 16, 13, 11, 13, 15, 16, 15, 18, 17, 20, 19, 20, 19,
+    17, 15, 12, 9, 6, 4, 5, 4, 3, 4, 2, 3, 1, 2, 1, 0, 1, -2, -1, 1, 3, 5, 2,
+  ],
+}
+
+fn compare_after_halt(walk: Walk, options: Str) -> CommandResult {
+  scenarios.write_file("halts.csv", periods_csv([(50, 58)]))
+  a = walk_rows(long_walk, 1000) + walk_rows(walk, 60_000)
+  b = walk_rows(long_walk, 4000) + walk_rows(walk, 63_000)
+  compare_rows(a, b, "--halts halts.csv --clock-uncertainty 500us {options}")
+}
+
+test "a stretch that's short for the chosen slow scale gets a caution" with scenarios {
+  burst = Walk { micros: [0, 933, 1282, 2287, 3385], cents: [0, 18, -4, -26, -51] }
+  with_tool(() => {
+    expect compare_after_halt(burst, "--slow-scale 5") == saved_report("short_stretch.txt")
+    expect json.parse(compare_after_halt(burst, "--slow-scale 5 --json").stdout)
+        .at("cautions")
+        .json()
+      == `["could_be_chance","uneven_coverage","correlation_beyond_one","slow_scale_too_long"]`
+  })
+}
+
+test "a stretch of 20 slow scales isn't short, and nor is one with no change" with scenarios {
+  with_tool(() => {
+    expect compare_after_halt(Walk { micros: [0], cents: [0] }, "--slow-scale 5")
+      == saved_report("no_short_stretch.txt")
+  })
+}
