@@ -343,3 +343,73 @@ test "a session whose changes never overlap is unresolved, and has no best shift
   expect analysis.consistency()
     == Consistency { a_leads: 0, b_leads: 0, unresolved: 1, best_shifts: none }
 }
+
+type Changes = Int where 1 <= it <= 150
+type Activity = silent | still | moving(Changes)
+
+fn Activity.changes(self) -> Int {
+  if self is :moving(count) { count } else { 0 }
+}
+
+// Each price is quoted twice, so that a count of quotes can't pass for one of changes.
+fn Activity.quotes(self, start: Int) -> List<Quote> {
+  if self is :silent { return [] }
+  List.filled_by(2 * (@changes() + 1), i => {
+    price = F64(100 + i / 2)
+    Quote { time: start + i * 1000, bid: price, ask: price }
+  })
+}
+
+// A session has two stretches, each with A's activity and B's.
+type HaltedSession = [(Activity, Activity); 2]
+
+fn caution_names(sessions: [HaltedSession], slow_scale: SlowScale?) -> List<Text> {
+  var market = Market {}, halts = List<Period>()
+  for day, stretches in sessions {
+    market.sessions.push(Period { start: 2 * day * second, end: 2 * (day + 1) * second })
+    for i, (a, b) in stretches {
+      start = (2 * day + i) * second
+      market.a.append(a.quotes(start))
+      market.b.append(b.quotes(start))
+      halts.push(Period { start: start + second / 2, end: start + second })
+    }
+  }
+
+  settings = Settings { ..usual, slow_scale }
+  analysis = analyze(Feed(market.a), Feed(market.b), market.sessions, halts, settings)
+  analysis.cautions.map(caution => Text(caution.name))
+}
+
+type ChosenScale = Int where 2 <= it <= 7
+
+test "a chosen slow scale is flagged, once and last, exactly when a stretch that counts is short" (
+  sessions: [HaltedSession; 2],
+  chosen: ChosenScale?,
+) {
+  var counted = List<Int>()
+  for stretches in sessions {
+    a = stretches.map(both => both.0.changes())
+    b = stretches.map(both => both.1.changes())
+    if a.sum() > 0 and b.sum() > 0 { counted.append(a + b) }
+  }
+
+  // A default scale is a cube root, and at least 2.
+  is_due = chosen is some(n)
+    and counted.any(changes => 1 <= changes < 20 * n and changes < n * n * n and 2 < n)
+  names = caution_names(sessions, chosen)
+  expect names.find("slow_scale_too_long") == if is_due { names.size - 1 } else { none }
+}
+
+test "a stretch in either feed is short up to 20 slow scales, or its cube if that's less" {
+  (scale, least) = each((3, 27), (4, 64), (5, 100), (7, 140))
+  changes = each(1, least - 1, least)
+  (long, other) = (Activity.moving(150), Activity.moving(changes))
+  after_halt = each((long, other), (other, long))
+  expect caution_names([[(long, long), after_halt]], scale).has("slow_scale_too_long")
+    == (changes < least)
+}
+
+test "the largest slow scale is flagged too" {
+  both = (Activity.moving(150), Activity.moving(150))
+  expect caution_names([[both, both]], Int.max_value()).has("slow_scale_too_long")
+}
