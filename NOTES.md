@@ -2,7 +2,6 @@
 
 ## Open questions about the spec
 - Should the default slow scale be larger where ticks are coarse? For a price near 5000 with a volatility of 0.277% a session, the two-scale figure is 0.269% with a tick of 0.25, but 0.194% with a tick of 1, which overstates the correlation without jitter. `--slow-scale 100` gives 0.269% there.
-- Should a stretch that's too short for a chosen `--slow-scale` be measured on a smaller one? Today the option is obeyed, and that stretch's movement is removed as jitter, with no caution. So is that of a stretch with one change, if no stretch has 27.
 - Should consistency leave out a session's lead that could be chance? Today it counts, so thin sessions of markets with no lead often name a leader. Only the overall lead is tested for chance.
 - Should `--shifts` have a limit? Today any number up to 4,294,967,295 is tried, and a huge one exhausts memory.
 
@@ -31,6 +30,7 @@
 - A session stays out of the range and median of best shifts if its best shift ties with its opposite, or its covariance is zero throughout. It still counts as unresolved. Any other unresolved session stays in them.
 - A session in which either feed's price never changes is skipped, and stays out of the overall figures and the consistency counts. Its quotes are still in the cleaning counts.
 - The overall two-scale variance is estimated from all sessions' changes together, so it can differ from the sum of the sessions' own.
-- Without `--slow-scale`, a stretch is short if it has fewer changes than 20 slow scales, and its own default scale is smaller. A short stretch of one change is taken to have the long ones' jitter. The jitter and the slow scale that are reported are the long ones'.
+- Without `--slow-scale`, a short stretch of one change is taken to have the long ones' jitter. The jitter and the slow scale that are reported are the long ones'.
+- The caution on a chosen slow scale comes once, after all others. `--slow-scale 2` never gets it, since no default scale is smaller.
 - A lead "could be chance" unless its gain over no shift is significant at 5%, allowing for the number of shifts tried. Coverage is uneven if the feeds share under 90% of the time that the longer one covers.
 - "Out of order" counts the rows whose time is earlier than the row above.

@@ -63,6 +63,10 @@ fn has_change(all_series: [Series]) -> Bool {
   all_series.any(series => count_prices(series) >= 2)
 }
 
+fn has_short(all_series: [Series], slow_scale: SlowScale) -> Bool {
+  all_series.any(series => volatility.is_short(series, slow_scale))
+}
+
 fn estimate_from(
   a: [Series],
   b: [Series],
@@ -181,6 +185,9 @@ pub fn analyze(
     if found.lead.verdict == :unresolved(:within_a_step) { doubts.push(:step_too_coarse) }
     if found.has_correlation_beyond_one() { doubts.push(:correlation_beyond_one) }
     if results.any(session => session.estimate is none) { doubts.push(:sessions_skipped) }
+    if settings.slow_scale is some(scale) and (has_short(all_a, scale) or has_short(all_b, scale)) {
+      doubts.push(:slow_scale_too_long)
+    }
   }
 
   Analysis { settings, a: a_summary, b: b_summary, sessions: results, overall, cautions: doubts }

@@ -40,13 +40,17 @@ fn Squares.add(edit self, series: Series, span: Int) {
 
 fn Squares.mean(self) -> F64 { to_variance(@sum) / F64(@count) }
 
-// The cube root of the longest series' changes. It grows with the data, so that it outlasts jitter
-// that lingers for a few ticks, and slowly, so that the estimate stays precise.
-fn default_slow_scale(all_series: [Series]) -> SlowScale {
-  price_counts = all_series.map(series => count_prices(series))
+// The cube root of a series' changes. It grows with the data, so that it outlasts jitter that
+// lingers for a few ticks, and slowly, so that the estimate stays precise.
+fn own_slow_scale(series: Series) -> SlowScale {
+  prices = count_prices(series)
   var scale: SlowScale = 2
-  while price_counts.any(count => (scale + 1).pow(3) < count) { scale += 1 }
+  while (scale + 1).pow(3) < prices { scale += 1 }
   scale
+}
+
+fn default_slow_scale(all_series: [Series]) -> SlowScale {
+  all_series.map(own_slow_scale).max() else 2
 }
 
 // The changes of any number of series, over one tick and over one slow scale.
@@ -74,6 +78,12 @@ fn Scales.solve(self) -> Variance {
 // shortfall is under 5% if it's this many slow scales long.
 const least_slow_scales = 20
 
+// Whether this scale would take some of the series' movement for jitter.
+pub fn is_short(series: Series, slow_scale: SlowScale) -> Bool {
+  changes = count_prices(series) - 1
+  0 < changes < i128(slow_scale) * least_slow_scales and own_slow_scale(series) < slow_scale
+}
+
 // Adds a series that was measured by itself. A single change can't show its own jitter, so it's
 // taken to have that of the others.
 fn Variance.add(edit self, short: Variance) {
@@ -89,11 +99,9 @@ fn Variance.add(edit self, short: Variance) {
 pub fn estimate(all_series: [Series], chosen_scale: SlowScale?) -> Variance {
   slow_scale = chosen_scale else default_slow_scale(all_series)
   var together = Scales { slow_scale }, apart = List<Variance>()
-  for i, series in all_series {
-    changes = count_prices(series) - 1
-    own_scale = chosen_scale else default_slow_scale(all_series[i..i + 1])
-    if own_scale < slow_scale and 0 < changes < least_slow_scales * slow_scale {
-      var alone = Scales { slow_scale: own_scale }
+  for series in all_series {
+    if chosen_scale is none and is_short(series, slow_scale) {
+      var alone = Scales { slow_scale: own_slow_scale(series) }
       alone.add(series)
       apart.push(alone.solve())
     } else {

@@ -106,6 +106,14 @@ def check_consistency(report):
     }
 
 
+def check_cautions(report, changes):
+    counts = [n for feed in changes for fast, _, _ in feed for n in Counter(change[0] for change in fast).values()]
+    has_short = any(n < 20 * SLOW_SCALE and max(n, 2**3) < SLOW_SCALE**3 for n in counts)
+    assert report["cautions"].count("slow_scale_too_long") == has_short
+    is_within_a_step = report["overall"].get("unresolved_because") == "within_a_step"
+    assert report["cautions"].count("step_too_coarse") == is_within_a_step
+
+
 def check(figures, a, b):
     realized, without_jitter = [], []
     for name, (fast, slow, _) in [("a", a), ("b", b)]:
@@ -156,6 +164,7 @@ def check_run(names, feeds, halts):
         check(session["estimate"], a, b)
     check(report["overall"], *([sum(scale, []) for scale in zip(*feed)] for feed in changes))
     check_consistency(report)
+    check_cautions(report, changes)
     return report["overall"]["lead"]
 
 
