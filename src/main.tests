@@ -491,3 +491,21 @@ test "a stretch of 20 slow scales isn't short, and nor is one with no change" wi
       == saved_report("no_short_stretch.txt")
   })
 }
+
+fn compare_with_shifts(shifts: Int) -> CommandResult {
+  walk = Walk { micros: [0, 1734, 2297], cents: [0, -3, -4] }
+  compare_rows(walk_rows(walk, 5000), walk_rows(walk, 8000), shifts: shifts)
+}
+
+const too_many_shifts = "--shifts must be from 0 to 100000 (see --help)"
+
+test "up to 100000 shifts are tried, and no more" with scenarios {
+  with_tool(() => {
+    for (shifts, widest) in [(0, "0s"), (100_000, "1m40s")] {
+      result = compare_with_shifts(shifts)
+      expect result.exit_code == 0 and result.stdout.contains("Shifts of up to {widest} each way")
+    }
+
+    expect compare_with_shifts(100_001) == refusal(too_many_shifts)
+  })
+}
