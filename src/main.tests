@@ -509,3 +509,13 @@ test "up to 100000 shifts are tried, and no more" with scenarios {
     expect compare_with_shifts(100_001) == refusal(too_many_shifts)
   })
 }
+
+// The files are missing, and the step makes the grid too wide, but neither is what's reported.
+test "too many shifts are refused first, however many digits they have" with scenarios {
+  with_tool(() => {
+    for digits in 6..=45 {
+      options = "--sessions day.csv --clock-uncertainty 0 --step 24h --shifts {"9".repeat(digits)}"
+      expect run_command("x.csv y.csv {options}") == refusal(too_many_shifts)
+    }
+  })
+}
