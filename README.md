@@ -36,7 +36,7 @@ In these simulated markets the future is 4 ms ahead, the correlation is 0.8 and 
 | `--sessions FILE` | The trading sessions. Required |
 | `--clock-uncertainty TIME` | How far apart the two clocks may be, such as `250ns` or `1.5ms`. Required |
 | `--halts FILE` | The halts of both markets, in one file. Each applies to both feeds |
-| `--step TIME`, `--shifts N` | The shifts to try: zero, and N steps to each side. 1ms and 100 by default |
+| `--step TIME`, `--shifts N` | The shifts to try: zero, and N steps to each side, for an N from 0 to 100000. 1ms and 100 by default |
 | `--slow-scale N` | How many ticks the slow scale spans. By default, the cube root of the most changes in any stretch, and at least 2 |
 | `--outlier-factor N`, `--keep-outliers` | The factor in cleaning rules 4 and 6, which is 50 by default, or neither rule |
 | `--json` | Prints JSON, which also has the correlation at every shift |
@@ -44,8 +44,8 @@ In these simulated markets the future is 4 ms ahead, the correlation is 0.8 and 
 It exits with 1 if there's no session in which both prices change, with 2 for a mistake in an option
 or a file, and with 3 if output was lost, or quietly with 141 if that was to a closed pipe. Both feeds
 are held in memory: 19 million quotes took 13 seconds on four cores, and 0.8 GB, with the default
-shifts. So is each session's curve: with one session, `--shifts 1000000` takes 0.2 GB, or 1 GB with
-`--json`.
+shifts. So is each session's curve: with five sessions, `--shifts 100000` takes 40 MB, or 0.3 GB with
+`--json`, and more sessions take more. That many shifts took 86 seconds on 400,000 quotes.
 
 ## Input
 

@@ -7,10 +7,15 @@ import ./ticks { Series, changes_in }
 // Nanoseconds by which A is ahead of B. Every Shift can be negated.
 pub type Shift = Int where it > Int.min_value()
 
-// The shifts to try: zero, and `each_way` steps to either side of it.
-pub data Grid { step: Int, each_way: u32 } where fits_in_shift(step, each_way)
+// Every session's curve is held in memory, with a point for each shift.
+pub const most_shifts = 100_000
 
-pub fn fits_in_shift(step: Int, each_way: u32) -> Bool {
+pub type ShiftCount = Int where 0 <= it <= most_shifts
+
+// The shifts to try: zero, and `each_way` steps to either side of it.
+pub data Grid { step: Int, each_way: ShiftCount } where fits_in_shift(step, each_way)
+
+pub fn fits_in_shift(step: Int, each_way: ShiftCount) -> Bool {
   step > 0 and i128(step) * each_way <= Int.max_value()
 }
 
@@ -20,7 +25,7 @@ pub fn Grid.shifts(self) -> List<Shift> {
   claim result.size == 2 * @each_way + 1
   claim every i, shift in result { shift == (i - @each_way) * @step }
 
-  List.filled_by(2 * Int(@each_way) + 1, i => Shift((i - @each_way) * @step))
+  List.filled_by(2 * @each_way + 1, i => Shift((i - @each_way) * @step))
 }
 
 pub data Point { shift: Shift, covariance: i128 }

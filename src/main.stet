@@ -12,7 +12,7 @@ import ./cleaning { OutlierFactor }
 import ./feed { Feed }
 import ./input
 import ./json_report
-import ./lead { Grid }
+import ./lead { Grid, ShiftCount }
 import ./report
 import ./uncertainty
 import ./volatility { SlowScale }
@@ -28,7 +28,7 @@ data Options {
   halts: cli.File?,  // the halts in either market, in the same form
   clock_uncertainty: Uncertainty,  // how far apart the feeds' clocks may be, such as 50us
   step: Step = NanoDuration { ns: 1_000_000 },  // the time from one shift to the next
-  shifts: u32 = 100,  // how many shifts to try on each side of zero
+  shifts: ShiftCount = 100,  // how many shifts to try on each side of zero
   slow_scale: SlowScale?,  // the ticks in the slow scale, in place of the cube root of their number
   outlier_factor: OutlierFactor = 50.0,  // drop spreads and spikes over N times their median
   keep_outliers: Bool,  // keep wide spreads and spikes
@@ -93,8 +93,17 @@ fn report_error(exit_code: u8, message: Str) -> u8 {
   io.report(exit_code, "leadlag: {system.unquoted_line(message)}")
 }
 
+// The library doesn't name an option's range if the number is too long for an Int.
+fn report_usage(mistake: cli.Error) -> u8 {
+  if mistake.name == "--shifts" and mistake.reason is :invalid {
+    return cli.report(cli.invalid("leadlag", "--shifts must be from 0 to {lead.most_shifts}"))
+  }
+
+  cli.report(mistake)
+}
+
 fn main() -> u8 {
-  options = cli.read<Options>("leadlag", reject_repeats: true) catch e { return cli.report(e) }
+  options = cli.read<Options>("leadlag", reject_repeats: true) catch e { return report_usage(e) }
   found = analyze_files(options) catch e { return report_error(2, e.message) }
   output = if options.json {
     json_report.render(found)

@@ -213,6 +213,7 @@ test "an option that's given twice is refused, so that neither value is ignored"
       ("--halts", "b_halts.csv"),
       ("--sessions", "day.csv"),
       ("--clock-uncertainty", "0"),
+      ("--shifts", "6"),
     ] {
       expect compare("early.csv late.csv", "{options} {name} {value}")
         == refusal("{name} was given twice (see --help)")
@@ -507,6 +508,7 @@ test "up to 100000 shifts are tried, and no more" with scenarios {
     }
 
     expect compare_with_shifts(100_001) == refusal(too_many_shifts)
+    expect compare_with_shifts(-1) == refusal(too_many_shifts)
   })
 }
 

@@ -26,6 +26,11 @@ expect_line swapped '^Likely lead: B leads A by 4ms\.$'
 compare future.csv fund.csv --clock-uncertainty 4000001ns > unsure
 expect_line unsure '^Likely lead: unresolved'
 
+# The most shifts that are allowed, on one quote in a hundred.
+awk 'NR % 100 == 1' future.csv > thin.csv
+compare thin.csv thin.csv --clock-uncertainty 500us --shifts 100000 --json > widest
+grep -q '"shift_ns":100000000000,' widest || { echo "the widest shift wasn't tried"; exit 1; }
+
 # A feed can come through a pipe, as it would from a compressed file.
 cat fund.csv | compare future.csv /dev/stdin --clock-uncertainty 500us > piped
 sed '1s|fund\.csv|/dev/stdin|' out | diff - piped
