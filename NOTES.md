@@ -1,8 +1,7 @@
 # Notes
 
 ## Open questions about the spec
-- Should the default slow scale be larger where ticks are coarse? For a price near 5000 with a volatility of 0.277% a session, the two-scale figure is 0.269% with a tick of 0.25, but 0.194% with a tick of 1, which overstates the correlation without jitter. `--slow-scale 100` gives 0.269% there.
-- Should consistency leave out a session's lead that could be chance? Today it counts, so thin sessions of markets with no lead often name a leader. Only the overall lead is tested for chance.
+None.
 
 ## Rules that must always hold
 1. My timestamps stay exact whole nanoseconds. None is rounded, and one that can't be kept exactly is refused.

@@ -91,12 +91,15 @@ All changes are in the logarithm of the mid price.
 - **Realized** volatility comes from tick-to-tick changes, so quote jitter inflates it. **Two-scale**
   volatility compares those with changes over the slow scale to remove the **jitter**, which is the
   size of one quote's error. Neither is annualized. A `-` means that there were too few quotes, or
-  that the estimated variance wasn't positive. If a price only crosses a few dozen ticks in a
-  session, the default scale understates its volatility, and a larger one does better.
+  that the estimated variance wasn't positive.
 - A stretch is **short** for a slow scale of N if it has at least one change, fewer than 20 times N,
   and its own default scale is under N. One that's short for the default scale is measured on its own.
   A `--slow-scale` applies to every stretch, so a short one's movement can be removed as jitter. A
   caution says when either feed has one, in a session that isn't skipped.
+- **The default slow scale** has two limits, and no caution points to either. If a price only crosses
+  a few dozen ticks in a session, it understates the volatility: 0.194% for a true 0.277% in one
+  simulation, where `--slow-scale 100` gave 0.269%. And if a feed has under 27 changes in every
+  stretch, none counts as short, so the movement of one with a single change is removed as jitter.
 - The **plain** correlation divides the covariance by the realized volatilities, and the one
   **without jitter** by the two-scale ones. Either can exceed 1 in a small sample.
 - **Cautions** say when the overall figures are doubtful, such as when the lead could be chance. Some
