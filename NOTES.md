@@ -12,12 +12,15 @@ None.
 6. Quote jitter doesn't inflate the two-scale volatility.
 7. No quote vanishes: each is counted as used, as unchanged, or under the reason that it was dropped.
 8. A price change's interval starts at the last quote that passed cleaning, even one that repeated the mid.
+9. With `--max-gap`, no interval is longer than TIME, and no price change, on either scale, spans any part of an outage in either feed. No shift pairs changes from opposite sides of one.
+10. A quote is counted as in an outage exactly when it passed cleaning and lies strictly inside one.
+11. Swapping my files finds the same outages.
 
 ## Other rules that a user would notice
 - A row that can't be read stops the run, with its file and line. So does a row of over 1 MiB.
 - A time before 1970 or after 2262-04-11 is refused, as is one in a leap second or finer than a nanosecond.
 - An option that's given twice is refused.
-- `--step` drops any fraction of a nanosecond. Each number in `--clock-uncertainty` is rounded up to a whole one, so that rule 4 holds.
+- `--step` and `--max-gap` drop any fraction of a nanosecond. Each number in `--clock-uncertainty` is rounded up to a whole one, so that rule 4 holds.
 - Sessions may touch, but overlapping ones are refused. Halts may overlap, and may lie outside sessions.
 - Column names are matched without regard to case, and spaces around a cell are ignored. Outside a quoted cell's quotes they're refused, as in standard CSV.
 - Log prices are rounded to 1e-11, and a mid within one such unit of the last used one is a repeat.
@@ -29,6 +32,9 @@ None.
 - A session in which either feed's price never changes is skipped, and stays out of the overall figures and the consistency counts. Its quotes are still in the cleaning counts.
 - The overall two-scale variance is estimated from all sessions' changes together, so it can differ from the sum of the sessions' own.
 - Without `--slow-scale`, a short stretch of one change is taken to have the long ones' jitter. The jitter and the slow scale that are reported are the long ones'.
-- The caution on a chosen slow scale comes once, after all others. `--slow-scale 2` never gets it, since no default scale is smaller.
+- The caution on a chosen slow scale comes once, after all others but the one on outages, which is last. `--slow-scale 2` never gets it, since no default scale is smaller.
 - A lead "could be chance" unless its gain over no shift is significant at 5%, allowing for the number of shifts tried. Coverage is uneven if the feeds share under 90% of the time that the longer one covers.
+- A quote at an outage's start or end stays even if nothing else is left around it, as where two outages touch. It's then a piece by itself, and counts as used.
+- A skipped session's outages are listed, and count towards the time that outages took.
+- Of outages that are equally long, the table shows the earliest first, and then A's before B's.
 - "Out of order" counts the rows whose time is earlier than the row above.
