@@ -7,6 +7,7 @@ import ./cleaning { OutlierFactor, Tally }
 import ./feed { Feed }
 import ./hayashi_yoshida { overlap_sum }
 import ./lead { Grid, Lead, Point, Shift, follows_grid }
+import ./pieces { Pieces }
 import ./ticks { Series, changes_in, count_prices, to_variance }
 import ./volatility { SlowScale, Variance }
 
@@ -155,8 +156,15 @@ pub fn analyze(
     invariant all_a.is_empty() == every session in results { session.estimate is none }
     invariant adds_up(pooled, results, settings.grid)
 
-    a_series = a.clean_session(period, halts, settings.outlier_factor, edit a_summary.tally)
-    b_series = b.clean_session(period, halts, settings.outlier_factor, edit b_summary.tally)
+    Pieces { a: a_series, b: b_series } = take pieces.of_session(
+      a,
+      b,
+      period,
+      halts,
+      settings.outlier_factor,
+      edit a_summary.tally,
+      edit b_summary.tally,
+    )
     spec stretches = calendar.stretches(period, halts)
     if not (has_change(a_series) and has_change(b_series)) {
       results.push(SessionResult { period, estimate: none })

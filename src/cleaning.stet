@@ -201,7 +201,10 @@ fn without_unsound(quotes: [Quote], edit tally: Tally) -> List<Quote> {
 }
 
 // Applies the rules in turn, and counts each quote that's dropped under the first that drops it.
-fn apply_rules(quotes: [Quote], factor: OutlierFactor?, edit tally: Tally) -> List<Tick> {
+// Takes quotes in time order. With no factor, it keeps outliers.
+pub fn apply_rules(quotes: [Quote], factor: OutlierFactor?, edit tally: Tally) -> List<Tick> {
+  proved require every i in 1..quotes.size { quotes[i - 1].time <= quotes[i].time }
+
   spec narrow = narrow_quotes(sound_quotes(quotes), factor)
   spec latest = latest_quotes(narrow, narrow.size)
   claim result == passing(quotes, factor)
@@ -228,15 +231,13 @@ fn apply_rules(quotes: [Quote], factor: OutlierFactor?, edit tally: Tally) -> Li
   ticks
 }
 
-// Takes quotes in time order. With no factor, it keeps outliers.
-pub fn clean(quotes: [Quote], factor: OutlierFactor?, edit tally: Tally) -> Series {
-  proved require every i in 1..quotes.size { quotes[i - 1].time <= quotes[i].time }
-  claim every tick in result { quotes.any(quote => quote.time == tick.time) }
-  claim tally.total() == old tally.total() + quotes.size
+// Takes the quotes that passed the rules, and counts each as used or unchanged.
+pub fn to_series(passed: [Tick], edit tally: Tally) -> Series {
+  claim every tick in result { passed.any(given => given.time == tick.time) }
+  claim tally.total() == old tally.total() + passed.size
   claim tally.used == old tally.used + count_prices(result)
 
   // The first price and each new one is the mid of a quote that passed, at that quote's time.
-  spec passed = passing(quotes, factor)
   claim every i, tick in result {
     if i == 0 or tick.log_price != result[i - 1].log_price { passed.has(tick) }
   }
@@ -250,11 +251,9 @@ pub fn clean(quotes: [Quote], factor: OutlierFactor?, edit tally: Tally) -> Seri
   claim tally.used == old tally.used + used
   claim tally.unchanged == old tally.unchanged + passed.size - used
 
-  ticks = apply_rules(quotes, factor, edit tally)
-  series = merge_repeats(ticks)
-  prove every tick in ticks { quotes.any(quote => quote.time == tick.time) }
+  series = merge_repeats(passed)
   price_count = count_prices(series)
-  tally.unchanged += ticks.size - price_count
+  tally.unchanged += passed.size - price_count
   tally.used += price_count
   series  // allow(slow-guard): checking the order takes one pass, and the scan takes hundreds
 }

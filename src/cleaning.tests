@@ -1,5 +1,10 @@
 import ./samples { Move, series_of, series_of_moves }
 
+fn clean(quotes: [Quote], factor: OutlierFactor?, edit tally: Tally) -> Series {
+  passed = apply_rules(quotes, factor, edit tally)
+  to_series(passed, edit tally)
+}
+
 // Returns the times of the series' ticks, and the tally.
 fn cleaned(quotes: [Quote], factor: OutlierFactor? = 50.0) -> (List<Int>, Tally) {
   var tally = Tally {}

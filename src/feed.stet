@@ -1,7 +1,7 @@
-// One market's quotes, and the series that they give for each session.
+// One market's quotes, and which of them pass cleaning in each stretch.
 import ./calendar { Period, is_within }
 import ./cleaning { OutlierFactor, Quote, Tally }
-import ./ticks { Change, Series, Tick, changes_in }
+import ./ticks { Change, Series }
 
 pub type Feed {
   pub readonly quotes: List<Quote>,
@@ -56,65 +56,24 @@ fn Feed.during(self, period: Period) -> [Quote] {
   @quotes[first..end]
 }
 
-// Whether the market was open at every instant from a series' first tick to its last.
-spec fn is_unbroken(series: [Tick], session: Period, halts: [Period]) -> Bool {
-  every from in series {
-    every to in series {
-      session.start <= from.time
-        and to.time < session.end
-        and every halt in halts { to.time < halt.start or halt.end <= from.time }
-    }
-  }
+// Returns the quotes of one stretch that pass cleaning, and counts the rest.
+pub fn Feed.clean(self, stretch: Period, factor: OutlierFactor?, edit tally: Tally) -> Series {
+  claim result == cleaning.passing(@quotes_in(stretch), factor)
+  claim every tick in result { stretch.holds(tick.time) }
+  claim tally.total() == old tally.total() + @quotes_in(stretch).size - result.size
+
+  passed = cleaning.apply_rules(@during(stretch), factor, edit tally)
+  passed  // allow(slow-guard): checking the order takes one pass, and the scan takes hundreds
 }
 
-// Returns a series for each of the session's stretches. They're the same stretches for every feed.
-pub fn Feed.clean_session(
-  self,
-  session: Period,
-  halts: [Period],
-  factor: OutlierFactor?,
-  edit tally: Tally,
-) -> List<Series> {
-  // No price change, over one tick or many, spans a halt or a session boundary.
-  claim every series in result { is_unbroken(series, session, halts) }
+// Counts the session's quotes that none of its stretches holds.
+pub fn Feed.count_between(self, stretches: [Period], session: Period) -> Int {
+  claim result == @quotes_in(session).size - stretches.sum(stretch => @quotes_in(stretch).size)
 
-  // Every stretch has its series, with all of its changes.
-  claim result.size == calendar.stretches(session, halts).size
-  claim every i, stretch in calendar.stretches(session, halts) {
-    changes_in(result[i]) == @changes(stretch, factor)
-  }
-
-  // Each of the session's quotes is counted once, and as halted only if a halt holds it.
-  claim tally.total() == old tally.total() + @quotes_in(session).size
-  claim tally.in_halt == old tally.in_halt + @count_halted([session], halts)
-
-  stretches = calendar.stretches(session, halts)
-  var all_series = List<Series>(), in_halt = @during(session).size
-  for at, stretch in stretches {
-    invariant all_series.size == at
-    invariant every i in 0..at { changes_in(all_series[i]) == @changes(stretches[i], factor) }
-
-    spec cleaned = stretches[..at].sum(done => @quotes_in(done).size)
-
-    invariant tally.total() == old tally.total() + cleaned
-
-    quotes = @during(stretch)
-    in_halt -= quotes.size
-    all_series.push(cleaning.clean(quotes, factor, edit tally))
-  }
-
-  proof counts_add_up(self, stretches)
-  prove every quote in @quotes {
-    is_within(stretches, quote.time)
-      == (session.holds(quote.time) and not is_within(halts, quote.time))
-  }
-
-  proof rest_are_halted(@quotes, session, halts, stretches)
-  tally.in_halt += in_halt
-  all_series
+  @during(session).size - stretches.sum(stretch => @during(stretch).size)
 }
 
-// Returns a tally of the quotes that no session holds, to which `clean_session` adds the rest.
+// Returns a tally of the quotes that no session holds, to which cleaning adds the rest.
 pub fn Feed.start_tally(self, sessions: calendar.Sessions) -> Tally {
   claim result.outside_sessions == @quotes.size - @count_within(sessions)
   claim result == Tally { outside_sessions: result.outside_sessions }
@@ -136,15 +95,17 @@ proof fn filter_is_a_slice(quotes: [Quote], period: Period, first: Int, end: Int
   }
 }
 
-proof fn rest_are_halted(quotes: [Quote], session: Period, halts: [Period], stretches: [Period]) {
-  require every quote in quotes {
+pub proof fn rest_are_halted(feed: Feed, session: Period, halts: [Period], stretches: [Period]) {
+  require every i in 1..stretches.size { stretches[i - 1].end <= stretches[i].start }
+  require every quote in feed.quotes {
     is_within(stretches, quote.time)
       == (session.holds(quote.time) and not is_within(halts, quote.time))
   }
 
-  claim quotes.count(quote => session.holds(quote.time))
-    == quotes.count(quote => is_within(stretches, quote.time))
-      + quotes.count(quote => is_within([session], quote.time) and is_within(halts, quote.time))
+  claim feed.quotes_in(session).size
+    == stretches.sum(stretch => feed.quotes_in(stretch).size) + feed.count_halted([session], halts)
+
+  counts_add_up(feed, stretches)
 }
 
 proof fn last_period_adds(quotes: [Quote], periods: [Period]) {
