@@ -5,6 +5,8 @@ import ./ticks { Instant }
 // A session, a halt or a stretch. It includes its start and not its end.
 pub data Period { start: Instant, end: Instant } where start < end
 
+pub fn Period.length(self) -> Int { @end - @start }
+
 pub spec fn Period.holds(self, now: Int) -> Bool { @start <= now < @end }
 
 pub spec fn is_within(periods: [Period], now: Int) -> Bool {

@@ -1,0 +1,39 @@
+// Finds where a feed was silent for too long, and what that leaves of a stretch.
+import ./calendar { Period }
+import ./ticks { Instant, Series }
+
+// The longest silence that isn't an outage, in nanoseconds.
+pub type MaxGap = Int where it >= 1
+
+// Unlike a halt, it includes neither its start nor its end, so a quote at either is kept. It's
+// longer than some MaxGap, so there's always an instant between them.
+pub data Outage { start: Instant, end: Instant } where end - start > 1
+
+pub fn Outage.length(self) -> Int { @end - @start }
+
+// Returns one feed's outages in time order, given its quotes that passed cleaning.
+pub fn find(passed: Series, stretch: Period, max_gap: MaxGap?) -> List<Outage> {
+  limit = max_gap else return []
+  var found = List<Outage>()
+  var start: Instant = stretch.start
+  for tick in passed {
+    if tick.time - start > limit { found.push(Outage { start, end: tick.time }) }
+    start = tick.time
+  }
+
+  if stretch.end - start > limit { found.push(Outage { start, end: stretch.end }) }
+  found
+}
+
+// Returns the pieces of a stretch that the outages leave, in time order. One may be a single
+// instant.
+pub fn pieces_left(stretch: Period, outages: [Outage]) -> List<Period> {
+  insides = outages.map(outage => Period { start: outage.start + 1, end: outage.end })
+  calendar.stretches(stretch, insides)
+}
+
+// Returns how much of a stretch the outages took, counting time that they share once.
+pub fn time_taken(stretch: Period, outages: [Outage]) -> Int {
+  spans = outages.map(outage => Period { start: outage.start, end: outage.end })
+  stretch.length() - calendar.stretches(stretch, spans).sum(rest => rest.length())
+}
