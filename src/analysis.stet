@@ -7,7 +7,8 @@ import ./cleaning { OutlierFactor, Tally }
 import ./feed { Feed }
 import ./hayashi_yoshida { overlap_sum }
 import ./lead { Grid, Lead, Point, Shift, follows_grid }
-import ./pieces { Pieces }
+import ./outages { MaxGap, Outage }
+import ./pieces { Piece }
 import ./ticks { Series, changes_in, count_prices, to_variance }
 import ./volatility { SlowScale, Variance }
 
@@ -16,6 +17,7 @@ pub data Settings {
   clock_uncertainty: Int,  // in nanoseconds
   slow_scale: SlowScale? = none,
   outlier_factor: OutlierFactor? = none,  // none keeps outliers
+  max_gap: MaxGap? = none,                // none looks for no outages
 }
 
 // What was found in one session or several. Both feeds' prices changed in it.
@@ -42,12 +44,13 @@ pub fn Estimate.corrected_correlation(self, point: Point) -> F64? {
   to_variance(point.covariance) / ((try @a.without_jitter()) * (try @b.without_jitter())).sqrt()
 }
 
-// A session has no estimate if either feed's price never changed in it.
-pub data SessionResult { period: Period, estimate: Estimate? }
+// A session has no estimate if either feed's price never changed in it. Its open time is what
+// halts leave, and includes the time that outages took. Both are in nanoseconds.
+pub data SessionResult { period: Period, open_time: Int, outage_time: Int, estimate: Estimate? }
 
 spec fn SessionResult.verdict(self) -> lead.Verdict? { @estimate?.lead.verdict }
 
-pub data FeedSummary { quotes: Int, out_of_order: Int, tally: Tally }
+pub data FeedSummary { quotes: Int, out_of_order: Int, tally: Tally, outages: List<Outage> = [] }
 
 pub data Analysis {
   settings: Settings,
@@ -113,11 +116,11 @@ pub fn analyze(
   claim respects_clocks(result.overall, settings)
   claim every session in result.sessions { respects_clocks(session.estimate, settings) }
 
-  // Every session is reported, with the covariance of all its stretches at each shift.
+  // Every session is reported, with the covariance of all its pieces at each shift.
   claim result.sessions.size == sessions.size
   claim every i, session in result.sessions {
     session.period == sessions[i]
-      and measures(session.estimate, a, b, calendar.stretches(sessions[i], halts), settings)
+      and measures(session.estimate, a, b, pieces_of(sessions[i], a, b, halts, settings), settings)
   }
 
   // The overall curve is the sum of the sessions', and is missing only if all of them were skipped.
@@ -150,35 +153,48 @@ pub fn analyze(
     invariant results.size == at
     invariant every i, session in results {
       session.period == sessions[i]
-        and measures(session.estimate, a, b, calendar.stretches(sessions[i], halts), settings)
+        and measures(
+          session.estimate,
+          a,
+          b,
+          pieces_of(sessions[i], a, b, halts, settings),
+          settings,
+        )
     }
 
     invariant all_a.is_empty() == every session in results { session.estimate is none }
     invariant adds_up(pooled, results, settings.grid)
 
-    Pieces { a: a_series, b: b_series } = take pieces.of_session(
+    cut = pieces.of_session(
       a,
       b,
       period,
       halts,
       settings.outlier_factor,
+      settings.max_gap,
       edit a_summary.tally,
       edit b_summary.tally,
     )
-    spec stretches = calendar.stretches(period, halts)
+    a_summary.outages.append(cut.a.outages)
+    b_summary.outages.append(cut.b.outages)
+    (a_series, b_series) = (cut.a.series, cut.b.series)
+    (open_time, outage_time) = (cut.open_time, cut.outage_time)
+    spec its_pieces = pieces_of(period, a, b, halts, settings)
     if not (has_change(a_series) and has_change(b_series)) {
-      results.push(SessionResult { period, estimate: none })
+      results.push(SessionResult { period, open_time, outage_time, estimate: none })
       continue
     }
 
     curve = lead.scan(a_series, b_series, settings.grid)
     prove every point in curve {
-      point.covariance == covariance_in(a, b, stretches, settings.outlier_factor, point.shift)
+      point.covariance == covariance_in(a, b, its_pieces, settings.outlier_factor, point.shift)
     }
 
     for i, point in curve { pooled[i].covariance += point.covariance }
     results.push(SessionResult {
       period,
+      open_time,
+      outage_time,
       estimate: estimate_from(a_series, b_series, curve, settings),
     })
 

@@ -282,7 +282,12 @@ fn consistency_of(curves: [[Covariance; 5]]) -> Consistency {
   sessions = curves.map(covariances => {
     curve = List.filled_by(5, i => Point { shift: i - 2, covariance: covariances[i] })
     estimate = Estimate { a: variance, b: variance, lead: lead.decide(curve, 1, 1), curve }
-    SessionResult { period: Period { start: 0, end: second }, estimate }
+    SessionResult {
+      period: Period { start: 0, end: second },
+      open_time: second,
+      outage_time: 0,
+      estimate,
+    }
   })
 
   Analysis { ..Market {}.analyze(), sessions }.consistency()

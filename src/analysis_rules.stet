@@ -34,21 +34,31 @@ spec fn accounts_for(
     and summary.tally.in_halt == feed.count_halted(sessions, halts)
 }
 
-// Each overlapping pair of changes counts once, if both are in the same stretch.
+spec fn pieces_of(
+  session: Period,
+  a: Feed,
+  b: Feed,
+  halts: [Period],
+  settings: Settings,
+) -> [Piece] {
+  opaque
+  stretches = calendar.open_runs(session, halts)
+  pieces.pieces_in(a, b, stretches, settings.outlier_factor, settings.max_gap)
+}
+
+// Each overlapping pair of changes counts once, if both are in the same piece.
 spec fn covariance_in(
   a: Feed,
   b: Feed,
-  stretches: [Period],
+  pieces: [Piece],
   factor: OutlierFactor?,
   shift: Int,
 ) -> Int {
-  stretches.sum(
-    stretch => overlap_sum(a.changes(stretch, factor), b.changes(stretch, factor), shift)
-  )
+  pieces.sum(piece => overlap_sum(piece.changes(a, factor), piece.changes(b, factor), shift))
 }
 
-spec fn moves_in(feed: Feed, stretches: [Period], factor: OutlierFactor?) -> Bool {
-  any stretch in stretches { feed.changes(stretch, factor).size > 0 }
+spec fn moves_in(feed: Feed, pieces: [Piece], factor: OutlierFactor?) -> Bool {
+  any piece in pieces { piece.changes(feed, factor).size > 0 }
 }
 
 // Whether a session is skipped just when a price never changes, and otherwise has the right curve.
@@ -56,15 +66,15 @@ spec fn measures(
   estimate: Estimate?,
   a: Feed,
   b: Feed,
-  stretches: [Period],
+  pieces: [Piece],
   settings: Settings,
 ) -> Bool {
   opaque
   factor = settings.outlier_factor
-  both_move = moves_in(a, stretches, factor) and moves_in(b, stretches, factor)
+  both_move = moves_in(a, pieces, factor) and moves_in(b, pieces, factor)
   found = estimate else return not both_move
   both_move and follows_grid(found.curve, settings.grid) and every point in found.curve {
-    point.covariance == covariance_in(a, b, stretches, factor, point.shift)
+    point.covariance == covariance_in(a, b, pieces, factor, point.shift)
   }
 }
 

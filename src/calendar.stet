@@ -49,6 +49,25 @@ pub spec fn is_clear_of(stretch: Period, halts: [Period]) -> Bool {
   every halt in halts { halt.end <= stretch.start or stretch.end <= halt.start }
 }
 
+// The longest runs of a session's instants before `end` that no halt holds.
+spec fn runs_before(end: Int, session: Period, halts: [Period]) -> [Period] {
+  require end <= session.end
+
+  if end <= session.start { return [] }
+  earlier = runs_before(end - 1, session, halts)
+  if is_within(halts, end - 1) { return earlier }
+  if earlier.last() is some(last) and last.end == end - 1 {
+    return earlier[..earlier.size - 1] + [Period { start: last.start, end }]
+  }
+
+  earlier + [Period { start: end - 1, end }]
+}
+
+pub spec fn open_runs(session: Period, halts: [Period]) -> [Period] {
+  opaque
+  runs_before(session.end, session, halts)
+}
+
 // Returns what's left of a session without its halts, in time order. The halts may be in any order,
 // overlap one another, and lie outside the session.
 pub fn stretches(session: Period, halts: [Period]) -> List<Period> {

@@ -19,6 +19,7 @@ pub data Tally {
   wide_spread: Int = 0,
   superseded: Int = 0,
   spike: Int = 0,
+  in_outage: Int = 0,
   unchanged: Int = 0,
   used: Int = 0,
 }
@@ -31,6 +32,7 @@ pub spec fn Tally.total(self) -> Int {
     + @wide_spread
     + @superseded
     + @spike
+    + @in_outage
     + @unchanged
     + @used
 }

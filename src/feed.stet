@@ -1,7 +1,7 @@
 // One market's quotes, and which of them pass cleaning in each stretch.
 import ./calendar { Period, is_within }
 import ./cleaning { OutlierFactor, Quote, Tally }
-import ./ticks { Change, Series }
+import ./ticks { Series, Tick }
 
 pub type Feed {
   pub readonly quotes: List<Quote>,
@@ -40,10 +40,10 @@ pub spec fn Feed.count_halted(self, sessions: [Period], halts: [Period]) -> Int 
   @quotes.count(quote => is_within(sessions, quote.time) and is_within(halts, quote.time))
 }
 
-// The price changes between the quotes of one stretch that pass cleaning.
-pub spec fn Feed.changes(self, stretch: Period, factor: OutlierFactor?) -> [Change] {
+// The quotes of one stretch that pass cleaning.
+pub spec fn Feed.passed(self, stretch: Period, factor: OutlierFactor?) -> [Tick] {
   opaque
-  cleaning.quoted_changes(cleaning.passing(@quotes_in(stretch), factor))
+  cleaning.passing(@quotes_in(stretch), factor)
 }
 
 fn Feed.during(self, period: Period) -> [Quote] {
@@ -58,7 +58,7 @@ fn Feed.during(self, period: Period) -> [Quote] {
 
 // Returns the quotes of one stretch that pass cleaning, and counts the rest.
 pub fn Feed.clean(self, stretch: Period, factor: OutlierFactor?, edit tally: Tally) -> Series {
-  claim result == cleaning.passing(@quotes_in(stretch), factor)
+  claim result == @passed(stretch, factor)
   claim every tick in result { stretch.holds(tick.time) }
   claim tally.total() == old tally.total() + @quotes_in(stretch).size - result.size
 

@@ -15,8 +15,22 @@ data Report {
   consistency: Consistency,
   overall: Figures?,
   sessions: List<Session>,
-  a: FeedSummary,
-  b: FeedSummary,
+  a: Quotes,
+  b: Quotes,
+}
+
+data Quotes { quotes: Int, out_of_order: Int, tally: Counts }
+
+data Counts {
+  outside_sessions: Int,
+  in_halt: Int,
+  bad_price: Int,
+  crossed: Int,
+  wide_spread: Int,
+  superseded: Int,
+  spike: Int,
+  unchanged: Int,
+  used: Int,
 }
 
 data Session { start: Text, end: Text, estimate: Figures? }
@@ -70,6 +84,25 @@ fn session_of(session: SessionResult) -> Session {
   }
 }
 
+fn quotes_of(summary: FeedSummary) -> Quotes {
+  tally = summary.tally
+  Quotes {
+    quotes: summary.quotes,
+    out_of_order: summary.out_of_order,
+    tally: Counts {
+      outside_sessions: tally.outside_sessions,
+      in_halt: tally.in_halt,
+      bad_price: tally.bad_price,
+      crossed: tally.crossed,
+      wide_spread: tally.wide_spread,
+      superseded: tally.superseded,
+      spike: tally.spike,
+      unchanged: tally.unchanged,
+      used: tally.used,
+    },
+  }
+}
+
 pub fn render(analysis: Analysis) -> Text {
   report = Report {
     step_ns: analysis.settings.grid.step,
@@ -79,8 +112,8 @@ pub fn render(analysis: Analysis) -> Text {
     consistency: analysis.consistency(),
     overall: analysis.overall.map(figures_of),
     sessions: analysis.sessions.map(session_of),
-    a: analysis.a,
-    b: analysis.b,
+    a: quotes_of(analysis.a),
+    b: quotes_of(analysis.b),
   }
 
   "{json.encode(report)}\n"

@@ -1,6 +1,8 @@
 // Finds where a feed was silent for too long, and what that leaves of a stretch.
+part outage_rules
+
 import ./calendar { Period }
-import ./ticks { Instant, Series }
+import ./ticks { Instant, Series, Tick }
 
 // The longest silence that isn't an outage, in nanoseconds.
 pub type MaxGap = Int where it >= 1

@@ -1,85 +1,112 @@
-// Cleans both feeds in one session, and gives each a series for every piece of it.
+// Cleans both feeds in one session, and gives each a series for every piece of it. Halts cut a
+// session into stretches, and an outage in either feed cuts a stretch into pieces.
+part piece_rules
+
 import ./calendar { Period }
 import ./cleaning { OutlierFactor, Tally }
 import ./feed { Feed }
-import ./ticks { Series, Tick, changes_in }
+import ./outages { MaxGap, Outage }
+import ./ticks { Change, Series, Tick, changes_in }
 
-// The series at one position are from the same piece.
-pub data Pieces { a: List<Series> = [], b: List<Series> = [] }
+// One feed's series for each piece, and its own outages, both in time order.
+pub data CutFeed { series: List<Series> = [], outages: List<Outage> = [] }
 
-// Whether the market was open at every instant from a series' first tick to its last.
-spec fn is_unbroken(series: [Tick], session: Period, halts: [Period]) -> Bool {
-  every from in series {
-    every to in series {
-      session.start <= from.time
-        and to.time < session.end
-        and every halt in halts { to.time < halt.start or halt.end <= from.time }
-    }
+// The two feeds' series at one position are from the same piece. Times are in nanoseconds.
+pub data CutSession {
+  a: CutFeed = CutFeed {},
+  b: CutFeed = CutFeed {},
+  open_time: Int = 0,
+  outage_time: Int = 0,
+}
+
+fn ticks_during(passed: Series, piece: Period) -> [Tick] {
+  first = passed.partition_point(tick => tick.time < piece.start)
+  end = passed.partition_point(tick => tick.time < piece.end)
+  passed[first..end]
+}
+
+// Returns a series for each piece, and counts the quotes that none of them holds.
+fn split(passed: Series, pieces: [Period], edit tally: Tally) -> List<Series> {
+  var all_series = List<Series>(), in_outage = passed.size
+  for piece in pieces {
+    kept = ticks_during(passed, piece)
+    in_outage -= kept.size
+    all_series.push(cleaning.to_series(kept, edit tally))
+  }
+
+  tally.in_outage += in_outage
+  all_series
+}
+
+fn of_stretch(
+  a: Feed,
+  b: Feed,
+  stretch: Period,
+  factor: OutlierFactor?,
+  max_gap: MaxGap?,
+  edit a_tally: Tally,
+  edit b_tally: Tally,
+) -> CutSession {
+  a_passed = a.clean(stretch, factor, edit a_tally)
+  b_passed = b.clean(stretch, factor, edit b_tally)
+  a_outages = outages.find(a_passed, stretch, max_gap)
+  b_outages = outages.find(b_passed, stretch, max_gap)
+  both = a_outages + b_outages
+  pieces = outages.pieces_left(stretch, both)
+  CutSession {
+    a: CutFeed { series: split(a_passed, pieces, edit a_tally), outages: a_outages },
+    b: CutFeed { series: split(b_passed, pieces, edit b_tally), outages: b_outages },
+    open_time: stretch.length(),
+    outage_time: outages.time_taken(stretch, both),
   }
 }
 
-spec fn has_changes_of(
-  all_series: [Series],
-  feed: Feed,
-  stretches: [Period],
-  factor: OutlierFactor?,
-) -> Bool {
-  all_series.size == stretches.size
-    and every i, stretch in stretches { changes_in(all_series[i]) == feed.changes(stretch, factor) }
+fn CutSession.append(edit self, take later: CutSession) {
+  @a.series.append(later.a.series)
+  @b.series.append(later.b.series)
+  @a.outages.append(later.a.outages)
+  @b.outages.append(later.b.outages)
+  @open_time += later.open_time
+  @outage_time += later.outage_time
 }
 
-// Whether each of the session's quotes was counted once, and as halted only if a halt holds it.
-spec fn counts_session(
-  before: Tally,
-  after: Tally,
-  feed: Feed,
-  session: Period,
-  halts: [Period],
-) -> Bool {
-  after.total() == before.total() + feed.quotes_in(session).size
-    and after.in_halt == before.in_halt + feed.count_halted([session], halts)
-    and after.outside_sessions == before.outside_sessions
-}
-
+// With no `max_gap` there are no outages, so each stretch is one piece.
 pub fn of_session(
   a: Feed,
   b: Feed,
   session: Period,
   halts: [Period],
   factor: OutlierFactor?,
+  max_gap: MaxGap?,
   edit a_tally: Tally,
   edit b_tally: Tally,
-) -> Pieces {
+) -> CutSession {
   // No price change, over one tick or many, spans a halt or a session boundary.
-  claim every series in result.a { is_unbroken(series, session, halts) }
-  claim every series in result.b { is_unbroken(series, session, halts) }
+  claim every series in result.a.series { is_unbroken(series, session, halts) }
+  claim every series in result.b.series { is_unbroken(series, session, halts) }
 
-  // Every stretch has its series, with all of its changes.
-  claim has_changes_of(result.a, a, calendar.stretches(session, halts), factor)
-  claim has_changes_of(result.b, b, calendar.stretches(session, halts), factor)
+  // Every piece has its series, with all of its changes.
+  spec pieces = pieces_in(a, b, calendar.open_runs(session, halts), factor, max_gap)
+  claim has_changes_of(result.a.series, a, pieces, factor)
+  claim has_changes_of(result.b.series, b, pieces, factor)
 
   claim counts_session(old a_tally, a_tally, a, session, halts)
   claim counts_session(old b_tally, b_tally, b, session, halts)
 
   stretches = calendar.stretches(session, halts)
-  var found = Pieces {}
+  var cut = CutSession {}
   for at, stretch in stretches {
-    invariant has_changes_of(found.a, a, stretches[..at], factor)
-    invariant has_changes_of(found.b, b, stretches[..at], factor)
     invariant a_tally.total()
       == old a_tally.total() + stretches[..at].sum(done => a.quotes_in(done).size)
     invariant b_tally.total()
       == old b_tally.total() + stretches[..at].sum(done => b.quotes_in(done).size)
 
-    a_passed = a.clean(stretch, factor, edit a_tally)
-    b_passed = b.clean(stretch, factor, edit b_tally)
-    found.a.push(cleaning.to_series(a_passed, edit a_tally))
-    found.b.push(cleaning.to_series(b_passed, edit b_tally))
+    cut.append(of_stretch(a, b, stretch, factor, max_gap, edit a_tally, edit b_tally))
   }
 
   proof feed.rest_are_halted(a, session, halts, stretches)
   proof feed.rest_are_halted(b, session, halts, stretches)
   a_tally.in_halt += a.count_between(stretches, session)
   b_tally.in_halt += b.count_between(stretches, session)
-  found
+  cut
 }

@@ -34,7 +34,7 @@ pub proof fn swapping_mirrors_the_answer(
       backward.sessions[i].estimate,
       a,
       b,
-      calendar.stretches(sessions[i], halts),
+      pieces_of(sessions[i], a, b, halts, settings),
       settings,
     )
   }
@@ -52,18 +52,17 @@ pub proof fn swapping_mirrors_the_answer(
 proof fn covariance_is_mirrored(
   a: Feed,
   b: Feed,
-  stretches: [Period],
+  pieces: [Piece],
   factor: OutlierFactor?,
   shift: Int,
 ) {
-  claim covariance_in(b, a, stretches, factor, -shift)
-    == covariance_in(a, b, stretches, factor, shift)
+  claim covariance_in(b, a, pieces, factor, -shift) == covariance_in(a, b, pieces, factor, shift)
 
-  if stretches.last() is some(last) {
-    covariance_is_mirrored(a, b, stretches[..stretches.size - 1], factor, shift)
+  if pieces.last() is some(last) {
+    covariance_is_mirrored(a, b, pieces[..pieces.size - 1], factor, shift)
     hayashi_yoshida.swapping_negates_the_shift(
-      a.changes(last, factor),
-      b.changes(last, factor),
+      last.changes(a, factor),
+      last.changes(b, factor),
       shift,
     )
   }
@@ -74,11 +73,10 @@ proof fn session_is_mirrored(
   backward: Estimate?,
   a: Feed,
   b: Feed,
-  stretches: [Period],
+  pieces: [Piece],
   settings: Settings,
 ) {
-  require measures(forward, a, b, stretches, settings),
-    measures(backward, b, a, stretches, settings)
+  require measures(forward, a, b, pieces, settings), measures(backward, b, a, pieces, settings)
   require has_right_lead(forward, settings)
   require has_right_lead(backward, settings)
   claim are_mirrored(forward, backward)
@@ -87,7 +85,7 @@ proof fn session_is_mirrored(
     prove every i, point in first.curve {
       point.mirrors(second.curve[first.curve.size - 1 - i])
     } by {
-      covariance_is_mirrored(a, b, stretches, settings.outlier_factor, point.shift)
+      covariance_is_mirrored(a, b, pieces, settings.outlier_factor, point.shift)
     }
 
     lead.mirrored_curves_give_mirrored_leads(

@@ -1,0 +1,71 @@
+// What the pieces have to be, in terms of the quotes and the calendar.
+part of pieces
+
+// Part of a stretch. Its quotes are cleaned with all of the stretch's, and not by themselves.
+pub spec data Piece { stretch: Period, period: Period }
+
+spec fn own_outages(
+  feed: Feed,
+  stretch: Period,
+  factor: OutlierFactor?,
+  max_gap: MaxGap?,
+) -> [Outage] {
+  outages.outages_in(feed.passed(stretch, factor), stretch, max_gap)
+}
+
+pub spec fn pieces_in(
+  a: Feed,
+  b: Feed,
+  stretches: [Period],
+  factor: OutlierFactor?,
+  max_gap: MaxGap?,
+) -> [Piece] {
+  stretch = stretches.last() else return []
+  both = own_outages(a, stretch, factor, max_gap) + own_outages(b, stretch, factor, max_gap)
+  pieces_in(a, b, stretches[..stretches.size - 1], factor, max_gap)
+    + outages.pieces_around(both, stretch).map(period => Piece { stretch, period })
+}
+
+spec fn ticks_in(passed: [Tick], period: Period) -> [Tick] {
+  passed.filter(tick => period.holds(tick.time))
+}
+
+// The price changes between the piece's quotes that pass cleaning.
+pub spec fn Piece.changes(self, feed: Feed, factor: OutlierFactor?) -> [Change] {
+  opaque
+  cleaning.quoted_changes(ticks_in(feed.passed(@stretch, factor), @period))
+}
+
+spec fn has_changes_of(
+  all_series: [Series],
+  feed: Feed,
+  pieces: [Piece],
+  factor: OutlierFactor?,
+) -> Bool {
+  all_series.size == pieces.size
+    and every i, piece in pieces { changes_in(all_series[i]) == piece.changes(feed, factor) }
+}
+
+// Whether the market was open at every instant from a series' first tick to its last.
+spec fn is_unbroken(series: [Tick], session: Period, halts: [Period]) -> Bool {
+  every from in series {
+    every to in series {
+      session.start <= from.time
+        and to.time < session.end
+        and every halt in halts { to.time < halt.start or halt.end <= from.time }
+    }
+  }
+}
+
+// Whether each of the session's quotes was counted once, and as halted only if a halt holds it.
+spec fn counts_session(
+  before: Tally,
+  after: Tally,
+  feed: Feed,
+  session: Period,
+  halts: [Period],
+) -> Bool {
+  after.total() == before.total() + feed.quotes_in(session).size
+    and after.in_halt == before.in_halt + feed.count_halted([session], halts)
+    and after.outside_sessions == before.outside_sessions
+}
