@@ -50,6 +50,14 @@ pub data SessionResult { period: Period, open_time: Int, outage_time: Int, estim
 
 spec fn SessionResult.verdict(self) -> lead.Verdict? { @estimate?.lead.verdict }
 
+pub fn total_open_time(sessions: [SessionResult]) -> Int {
+  sessions.sum(session => session.open_time)
+}
+
+pub fn total_outage_time(sessions: [SessionResult]) -> Int {
+  sessions.sum(session => session.outage_time)
+}
+
 pub data FeedSummary { quotes: Int, out_of_order: Int, tally: Tally, outages: List<Outage> = [] }
 
 pub data Analysis {
@@ -212,9 +220,28 @@ pub fn analyze(
     if settings.slow_scale is some(scale) and (has_short(all_a, scale) or has_short(all_b, scale)) {
       doubts.push(:slow_scale_too_long)
     }
+
+    if i128(total_outage_time(results)) * 10 > total_open_time(results) {
+      doubts.push(:much_outage)
+    }
   }
 
   Analysis { settings, a: a_summary, b: b_summary, sessions: results, overall, cautions: doubts }
+}
+
+pub table Side | label: Str {
+  a            | "A"
+  b            | "B"
+}
+
+pub data FeedOutage { feed: Side, outage: Outage }
+
+// Returns both feeds' outages, earliest first, and then A's before B's.
+pub fn Analysis.outages(self) -> List<FeedOutage> {
+  var both = @a.outages.map(outage => FeedOutage { feed: :a, outage })
+  both.append(@b.outages.map(outage => FeedOutage { feed: :b, outage }))
+  both.sort_by_int(listed => listed.outage.start)
+  both
 }
 
 // How the sessions that have an estimate compare with one another.

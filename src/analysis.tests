@@ -227,15 +227,23 @@ test "the step is flagged exactly when it leaves the overall lead unresolved" (
 test "swapping any feeds swaps their figures, and keeps the doubts" (
   steps: List<(Showing, Showing)>,
   uncertain_steps: Uncertainty,
+  gap: Step?,
 ) {
   market = market_showing(steps)
   sessions = [Period { start: 0, end: 12_000 }, Period { start: 12_000, end: second }]
   halts = [Period { start: 6000, end: 7000 }]
-  settings = Settings { ..usual, clock_uncertainty: uncertain_steps * 1000, outlier_factor: 1.0 }
+  settings = Settings {
+    ..usual,
+    clock_uncertainty: uncertain_steps * 1000,
+    outlier_factor: 1.0,
+    max_gap: gap,
+  }
+
   forward = analyze(Feed(market.a), Feed(market.b), sessions, halts, settings)
   backward = analyze(Feed(market.b), Feed(market.a), sessions, halts, settings)
   expect backward.a == forward.b and backward.b == forward.a
   expect backward.cautions == forward.cautions
+  expect total_outage_time(backward.sessions) == total_outage_time(forward.sessions)
   expect backward.consistency().a_leads == forward.consistency().b_leads
   expect_swapped(forward.overall, backward.overall)
   for i, session in forward.sessions {
@@ -417,4 +425,45 @@ test "a stretch in either feed is short up to 20 slow scales, or its cube if tha
 test "the largest slow scale is flagged too" {
   both = (Activity.moving(150), Activity.moving(150))
   expect caution_names([[both, both]], Int.max_value()).has("slow_scale_too_long")
+}
+
+test "outages are flagged, last of all, once they take over a tenth of the open time" {
+  extra = each(0, 1)
+  busy = Activity.moving(4).quotes(0)
+  sessions = [Period { start: 0, end: 9900 }, Period { start: second, end: second + 1100 + extra }]
+  settings = Settings { ..usual, slow_scale: 3, max_gap: 1000 }
+  cautions = analyze(Feed(busy), Feed(busy), sessions, [], settings).cautions
+  expect cautions.has(:slow_scale_too_long)
+  expect cautions.find(:much_outage) == if extra == 1 { cautions.size - 1 } else { none }
+}
+
+test "a jump across an outage in either feed changes nothing, on either scale" {
+  var market = market_with([5000])
+  market.sessions = [Period { start: 1_000_000, end: 11_000_000 }]
+  market.b.retain(quote => not (5_000_000 < quote.time < 5_500_000))
+  settings = Settings { ..usual, max_gap: 100_000 }
+  before = analyze(Feed(market.a), Feed(market.b), market.sessions, [], settings).found()
+  edit jumping = if each(true, false) { market.a } else { market.b }
+  for edit quote in jumping {
+    if quote.time > 5_250_000 {
+      quote = Quote { ..quote, bid: quote.bid * 2.0, ask: quote.ask * 2.0 }
+    }
+  }
+
+  after = analyze(Feed(market.a), Feed(market.b), market.sessions, [], settings).found()
+  expect after.correlation(after.lead.peak).is_near(before.correlation(before.lead.peak), 1e-6)
+  expect (after.corrected_correlation(after.lead.peak) else 0.0).is_near(
+    before.corrected_correlation(before.lead.peak) else 1.0,
+    1e-6,
+  )
+}
+
+test "no shift pairs changes from opposite sides of an outage" {
+  a = quotes_showing([:sound(1), :sound(2), :nothing, :sound(2), :sound(2)])
+  b = quotes_showing([:sound(1), :sound(1), :sound(1), :sound(1), :sound(2)])
+  (max_gap, verdict) =
+    each((2000, lead.Verdict.a_leads), (1999, lead.Verdict.unresolved(:no_covariance)))
+  sessions = [Period { start: 0, end: 5000 }]
+  found = analyze(Feed(a), Feed(b), sessions, [], Settings { ..usual, max_gap }).found()
+  expect found.lead.verdict == verdict
 }

@@ -12,6 +12,7 @@ pub table Caution        | advice: Str {
   correlation_beyond_one | "A correlation is beyond 1 in size. There may be too few quotes to estimate it."
   sessions_skipped       | "Some sessions were skipped, because a feed's price never changed in them."
   slow_scale_too_long    | "A stretch is short for the slow scale, so the figures without jitter may be far off. Lower --slow-scale."
+  much_outage            | "Outages took over a tenth of the open time. The figures cover only the rest."
 }
 
 const false_alarm_rate = 0.05

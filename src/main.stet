@@ -18,7 +18,7 @@ import ./uncertainty
 import ./volatility { SlowScale }
 
 type Uncertainty = uncertainty.Uncertainty where it.ns >= 0, "can't be negative"
-type Step = NanoDuration where it.ns > 0, "has to be at least 1ns"
+type PositiveTime = NanoDuration where it.ns > 0, "has to be at least 1ns"
 
 // Estimates the volatility and correlation of two markets, and which of them moves first.
 data Options {
@@ -27,11 +27,12 @@ data Options {
   sessions: cli.File,  // the trading sessions, as CSV with the columns start and end
   halts: cli.File?,  // the halts in either market, in the same form
   clock_uncertainty: Uncertainty,  // how far apart the feeds' clocks may be, such as 50us
-  step: Step = NanoDuration { ns: 1_000_000 },  // the time from one shift to the next
+  step: PositiveTime = NanoDuration { ns: 1_000_000 },  // the time from one shift to the next
   shifts: ShiftCount = 100,  // how many shifts to try on each side of zero
   slow_scale: SlowScale?,  // the ticks in the slow scale, in place of the cube root of their number
   outlier_factor: OutlierFactor = 50.0,  // drop spreads and spikes over N times their median
   keep_outliers: Bool,  // keep wide spreads and spikes
+  max_gap: PositiveTime?,  // leave out any longer silence in either feed, as an outage
   json: Bool,  // print JSON, which has the correlation at every shift
 } where lead.fits_in_shift(step.ns, shifts), "--shifts times --step is over 292 years"
 
@@ -41,6 +42,7 @@ Options is cli.Cli {
   clock_uncertainty as "--clock-uncertainty TIME"
   step as "--step TIME"
   outlier_factor as "--outlier-factor N"
+  max_gap as "--max-gap TIME"
 }
 
 fn Options.settings(self) -> Settings {
@@ -49,6 +51,7 @@ fn Options.settings(self) -> Settings {
     clock_uncertainty: @clock_uncertainty.ns,
     slow_scale: @slow_scale,
     outlier_factor: if @keep_outliers { none } else { @outlier_factor },
+    max_gap: @max_gap?.ns,
   }
 }
 

@@ -367,7 +367,7 @@ test "a session in which a feed only repeats its mid is skipped" with scenarios 
   })
 }
 
-// The rest of these tests compare a feed with its own copy.
+// The next tests compare a feed with its own copy.
 
 // Each quote's time since the first, and its bid's distance from $100.
 data Walk { micros: List<Int>, cents: List<Int> }
@@ -518,6 +518,102 @@ test "too many shifts are refused first, however many digits they have" with sce
     for digits in 6..=45 {
       options = "--sessions day.csv --clock-uncertainty 0 --step 24h --shifts {"9".repeat(digits)}"
       expect run_command("x.csv y.csv {options}") == refusal(too_many_shifts)
+    }
+  })
+}
+
+// The rest of these tests are of outages.
+
+// B's bid every 2 ms, in cents from $100. A shows each one 2 ms earlier.
+const drift = [
+  -3, -6, -9, -27, -15, -33, -45, -51, -51, -69, -54, -60, -75, -81, -69, -72, -84, -72, -78, -66,
+  -72, -78, -63, -66, -54, -57, -66, -60, -60, -39, -39, -51, -45, -54, -60, -45, -48, -54, -48,
+  -63, -81, -84, -90, -90, -93, -87, -99, -102, -90, -90, -81, -96, -93, -93, -117, -114, -123,
+  -129, -123, -117, -132, -123, -123, -141, -135, -132, -111, -117, -132, -135,
+]
+
+// Each span is the time of its first quote and of its last, in milliseconds.
+fn drift_rows(spans: [(Int, Int)], steps_ahead: Int) -> Text {
+  var quotes = List<(Int, Int)>()
+  for (first, last) in spans {
+    for ms in first..=last by 2 { quotes.push((ms, 10_000 + drift[ms / 2 + steps_ahead])) }
+  }
+
+  quote_rows(quotes, 2)
+}
+
+fn a_rows(spans: [(Int, Int)]) -> Text { drift_rows(spans, 1) }
+
+fn b_rows(spans: [(Int, Int)]) -> Text { drift_rows(spans, 0) }
+
+fn with_gap(time: Str) -> Text { "--clock-uncertainty 500us --max-gap {time}" }
+
+test "a silence that's longer than --max-gap is left out, and one of exactly that isn't"
+    with scenarios {
+  (a, b) = (a_rows([(0, 58)]), b_rows([(0, 20), (40, 58)]))
+  with_tool(() => {
+    expect compare_rows(a, b, with_gap("10000us"), [(0, 60)]) == saved_report("one_outage.txt")
+    expect compare_rows(a, b, with_gap("20000us"), [(0, 60)]) == saved_report("exactly_max_gap.txt")
+  })
+}
+
+test "a repeat ends a silence, and a quote that's dropped doesn't" with scenarios {
+  b = b_rows([(0, 10)])
+    + quote_rows([(16, 9967), (22, 9967)], 2)
+    + b_rows([(26, 34)])
+    + "{at_ms(38)},100.10,100.00\n{at_ms(42)},0.00,100.00\n"
+    + quote_rows([(46, 9928)], 2)
+    + b_rows([(48, 58)])
+  with_tool(() => {
+    expect compare_rows(a_rows([(0, 58)]), b, with_gap("10000us"), [(0, 60)])
+      == saved_report("unsound_quotes_outage.txt")
+  })
+}
+
+test "outages that overlap or touch are listed separately, and their time is taken once"
+    with scenarios {
+  (a, b) = (a_rows([(0, 16), (32, 98)]), b_rows([(0, 22), (40, 40), (54, 98)]))
+  with_tool(() => {
+    expect compare_rows(a, b, with_gap("10000us")) == saved_report("overlapping_outages.txt")
+  })
+}
+
+test "a halt is no outage, and a tenth of the open time gets no caution" with scenarios {
+  (a, b) = (a_rows([(0, 56), (70, 70), (84, 134)]), b_rows([(6, 56), (84, 138)]))
+  with_tool(() => {
+    scenarios.write_file("halts.csv", periods_csv([(60, 80)]))
+    expect compare_rows(a, b, "--halts halts.csv {with_gap("5000us")}", [(0, 140)])
+      == saved_report("outages_and_halt.txt")
+  })
+}
+
+test "a session that's skipped still has its outage and its open time" with scenarios {
+  (a, b) = (a_rows([(0, 28), (100, 128)]), b_rows([(0, 28)]))
+  with_tool(() => {
+    expect compare_rows(a, b, with_gap("10000us"), [(0, 30), (100, 130)])
+      == saved_report("silent_session.txt")
+  })
+}
+
+test "with nothing left to estimate, the ten longest outages are still shown" with scenarios {
+  a = quote_rows([(0, 9994), (4, 9973), (8, 9967), (14, 9949), (18, 9946), (21, 9937)], 2)
+  b = quote_rows([(0, 9997), (4, 9991), (10, 9967), (13, 9961), (17, 9940), (21, 9934)], 2)
+  with_tool(() => {
+    expect compare_rows(a, b, with_gap("2000us"), [(0, 25)]) == CommandResult {
+      ..saved_report("all_outage.txt"),
+      exit_code: 1,
+      stderr: "leadlag: there's no session in which both feeds' prices change\n",
+    }
+  })
+}
+
+test "--max-gap drops any fraction of a nanosecond, and has to be at least one" with scenarios {
+  (a, b) = (a_rows([(0, 4)]), b_rows([(0, 4)]))
+  with_tool(() => {
+    expect compare_rows(a, b, with_gap("1.9ns")).stdout.contains("Outages of over 1ns: 3 in A")
+    for time in ["0s", "0.9ns", "-1ns"] {
+      expect compare_rows(a, b, "--clock-uncertainty 500us --max-gap={time}")
+        == refusal("--max-gap: has to be at least 1ns (see --help)")
     }
   })
 }

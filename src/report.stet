@@ -2,7 +2,10 @@
 import printf
 import time
 import unicode
-import ./analysis { Analysis, Consistency, Estimate, FeedSummary, SessionResult, Settings }
+import ./analysis {
+  total_open_time, total_outage_time, Analysis, Consistency, Estimate, FeedOutage, FeedSummary,
+  SessionResult, Settings,
+}
 import ./calendar
 import ./lead { Lead, Point, Verdict }
 import ./volatility { Variance }
@@ -119,8 +122,28 @@ fn session_table(sessions: [SessionResult]) -> Text {
   as_table([header] + sessions.map(session_row))
 }
 
-fn quote_table(a: FeedSummary, b: FeedSummary) -> Text {
-  counts = [
+fn outage_line(analysis: Analysis, max_gap: Int) -> Text {
+  (in_a, in_b) = (analysis.a.outages.size.with_commas(), analysis.b.outages.size.with_commas())
+  taken = duration(total_outage_time(analysis.sessions))
+  open = duration(total_open_time(analysis.sessions))
+  "Outages of over {duration(max_gap)}: {in_a} in A and {in_b} in B, taking {taken} of {open} of open time.\n"
+}
+
+const most_outages_shown = 10
+
+// Outages that are equally long keep their order.
+fn outage_table(outages: [FeedOutage]) -> Text {
+  longest_first = outages.sorted_by(listed => -listed.outage.length())
+  var rows: List<List<Text>> = [["Longest outages", "feed", "length"]]
+  for FeedOutage { feed, outage } in longest_first.first_items(most_outages_shown) {
+    rows.push([calendar.show(outage.start), feed.label, duration(outage.length())])
+  }
+
+  as_table(rows)
+}
+
+fn quote_table(a: FeedSummary, b: FeedSummary, shows_outages: Bool) -> Text {
+  var counts: List<(Str, Int, Int)> = [
     ("read", a.quotes, b.quotes),
     ("  outside sessions", a.tally.outside_sessions, b.tally.outside_sessions),
     ("  in a halt", a.tally.in_halt, b.tally.in_halt),
@@ -129,10 +152,16 @@ fn quote_table(a: FeedSummary, b: FeedSummary) -> Text {
     ("  wide spread", a.tally.wide_spread, b.tally.wide_spread),
     ("  superseded", a.tally.superseded, b.tally.superseded),
     ("  spike", a.tally.spike, b.tally.spike),
+  ]
+  if shows_outages {
+    counts.push(("  in an outage", a.tally.in_outage, b.tally.in_outage))
+  }
+
+  counts.extend([
     ("  unchanged", a.tally.unchanged, b.tally.unchanged),
     ("  used", a.tally.used, b.tally.used),
     ("out of order", a.out_of_order, b.out_of_order),
-  ]
+  ])
 
   var rows: List<List<Text>> = [["Quotes", "A", "B"]]
   for (label, in_a, in_b) in counts { rows.push([label, in_a.with_commas(), in_b.with_commas()]) }
@@ -155,6 +184,12 @@ pub fn render(analysis: Analysis, a_name: Str, b_name: Str) -> Text {
     sections.push(session_table(analysis.sessions))
   }
 
-  sections.push(quote_table(analysis.a, analysis.b))
+  if analysis.settings.max_gap is some(max_gap) {
+    sections.push(outage_line(analysis, max_gap))
+    outages = analysis.outages()
+    if not outages.is_empty() { sections.push(outage_table(outages)) }
+  }
+
+  sections.push(quote_table(analysis.a, analysis.b, analysis.settings.max_gap is not none))
   sections.join("\n")
 }

@@ -18,7 +18,7 @@ fn summary_times(scale: Int) -> FeedSummary {
 }
 
 test "each count is shown under its own reason and feed" {
-  expect quote_table(summary_times(1), summary_times(100)) == """
+  expect quote_table(summary_times(1), summary_times(100), false) == """
     Quotes               A      B
     read                45  4,500
       outside sessions   1    100
