@@ -1,20 +1,28 @@
 // The report for programs to read. Instants are text, since many JSON readers would round a number
 // of nanoseconds since 1970.
 import json { Json }
-import ./analysis { Analysis, Consistency, Estimate, FeedSummary, SessionResult }
+import ./analysis {
+  Analysis, Consistency, Estimate, FeedOutage, FeedSummary, SessionResult, total_open_time,
+  total_outage_time,
+}
 import ./calendar
 import ./lead { Point, Verdict }
 import ./ticks { to_variance }
 import ./volatility { Variance }
 
+// Without --max-gap, everything about outages is none, and so is left out.
 data Report {
   step_ns: Int,
   widest_shift_ns: Int,
   clock_uncertainty_ns: Int,
+  max_gap_ns: Int?,
+  open_ns: Int?,
+  outage_ns: Int?,
   cautions: List<Text>,
   consistency: Consistency,
   overall: Figures?,
   sessions: List<Session>,
+  outages: List<Outage>?,
   a: Quotes,
   b: Quotes,
 }
@@ -29,11 +37,14 @@ data Counts {
   wide_spread: Int,
   superseded: Int,
   spike: Int,
+  in_outage: Int?,
   unchanged: Int,
   used: Int,
 }
 
-data Session { start: Text, end: Text, estimate: Figures? }
+data Session { start: Text, end: Text, outage_ns: Int?, estimate: Figures? }
+
+data Outage { feed: Text, start: Text, end: Text }
 
 data Figures {
   lead: Text,
@@ -76,15 +87,24 @@ fn figures_of(estimate: Estimate) -> Figures {
   }
 }
 
-fn session_of(session: SessionResult) -> Session {
+fn session_of(session: SessionResult, shows_outages: Bool) -> Session {
   Session {
     start: calendar.show(session.period.start),
     end: calendar.show(session.period.end),
+    outage_ns: if shows_outages { session.outage_time } else { none },
     estimate: session.estimate.map(figures_of),
   }
 }
 
-fn quotes_of(summary: FeedSummary) -> Quotes {
+fn outage_of(listed: FeedOutage) -> Outage {
+  Outage {
+    feed: listed.feed.name,
+    start: calendar.show(listed.outage.start),
+    end: calendar.show(listed.outage.end),
+  }
+}
+
+fn quotes_of(summary: FeedSummary, shows_outages: Bool) -> Quotes {
   tally = summary.tally
   Quotes {
     quotes: summary.quotes,
@@ -97,6 +117,7 @@ fn quotes_of(summary: FeedSummary) -> Quotes {
       wide_spread: tally.wide_spread,
       superseded: tally.superseded,
       spike: tally.spike,
+      in_outage: if shows_outages { tally.in_outage } else { none },
       unchanged: tally.unchanged,
       used: tally.used,
     },
@@ -104,16 +125,21 @@ fn quotes_of(summary: FeedSummary) -> Quotes {
 }
 
 pub fn render(analysis: Analysis) -> Text {
+  shows_outages = analysis.settings.max_gap is not none
   report = Report {
     step_ns: analysis.settings.grid.step,
     widest_shift_ns: analysis.settings.grid.widest(),
     clock_uncertainty_ns: analysis.settings.clock_uncertainty,
+    max_gap_ns: analysis.settings.max_gap,
+    open_ns: if shows_outages { total_open_time(analysis.sessions) } else { none },
+    outage_ns: if shows_outages { total_outage_time(analysis.sessions) } else { none },
     cautions: analysis.cautions.map(caution => Text(caution.name)),
     consistency: analysis.consistency(),
     overall: analysis.overall.map(figures_of),
-    sessions: analysis.sessions.map(session_of),
-    a: quotes_of(analysis.a),
-    b: quotes_of(analysis.b),
+    sessions: analysis.sessions.map(session => session_of(session, shows_outages)),
+    outages: if shows_outages { analysis.outages().map(outage_of) } else { none },
+    a: quotes_of(analysis.a, shows_outages),
+    b: quotes_of(analysis.b, shows_outages),
   }
 
   "{json.encode(report)}\n"

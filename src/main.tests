@@ -617,3 +617,48 @@ test "--max-gap drops any fraction of a nanosecond, and has to be at least one" 
     }
   })
 }
+
+test "JSON lists every outage, earliest first and then A's, with the time that they took"
+    with scenarios {
+  (a, b) = (a_rows([(0, 16), (32, 40), (54, 98)]), b_rows([(0, 12), (40, 40), (52, 98)]))
+  with_tool(() => {
+    document =
+      json.parse(compare_rows(a, b, "--json {with_gap("10ms")}", [(0, 100), (200, 205)]).stdout)
+    expect document.at("max_gap_ns").int() == 10_000_000
+    expect document.at("open_ns").int() == 105_000_000
+    expect document.at("outage_ns").int() == 42_000_000
+    expect document.at("sessions").item(0).at("outage_ns").int() == 42_000_000
+    expect document.at("sessions").item(1).at("outage_ns").int() == 0
+    expect document.at("a").at("tally").at("in_outage").int() == 6
+    expect document.at("b").at("tally").at("in_outage").int() == 1
+    expect document.at("cautions").json().ends_with(`"sessions_skipped","much_outage"]`)
+    listed: List<Text> = [
+      `{"feed":"b","start":"2027-01-04T14:30:00.012Z","end":"2027-01-04T14:30:00.04Z"}`,
+      `{"feed":"a","start":"2027-01-04T14:30:00.016Z","end":"2027-01-04T14:30:00.032Z"}`,
+      `{"feed":"a","start":"2027-01-04T14:30:00.04Z","end":"2027-01-04T14:30:00.054Z"}`,
+      `{"feed":"b","start":"2027-01-04T14:30:00.04Z","end":"2027-01-04T14:30:00.052Z"}`,
+    ]
+    expect document.at("outages").json() == "[{listed.join(",")}]"
+  })
+}
+
+test "JSON has the fields for outages exactly when --max-gap is given, even if there are none"
+    with scenarios {
+  (a, b) = (a_rows([(0, 98)]), b_rows([(0, 98)]))
+  with_tool(() => {
+    without = compare_rows(a, b, "--json --clock-uncertainty 500us").stdout
+    var given = compare_rows(a, b, "--json {with_gap("2ms")}").stdout
+    for field in [
+      `"max_gap_ns":2000000,`,
+      `"open_ns":100000000,`,
+      `"outage_ns":0,`,
+      `"outages":[],`,
+      `"in_outage":0,`,
+    ] {
+      expect given.contains(field)
+      given = given.replace(field, "")
+    }
+
+    expect given == without
+  })
+}

@@ -2,7 +2,7 @@
 """Compares the built program's JSON with a slow reference, on small and dirty random feeds.
 
 The reference follows README.md's words, in plain floats, and tries every pair of intervals. Each
-case is run with the files in both orders.
+case is run with the files in both orders, and with and without --max-gap.
 """
 import json
 import math
@@ -10,6 +10,7 @@ import os
 import random
 import subprocess
 from collections import Counter
+from datetime import datetime
 from statistics import median
 
 BASE = 1_799_073_000_000_000_001  # Floats can't tell instants near this one apart.
@@ -46,31 +47,61 @@ def clean(quotes, tally):
     if len(ticks) >= 11 and moves:
         windows = [prices[min(max(i - 5, 0), len(prices) - 11) :][:11] for i in range(len(prices))]
         ticks = keep("spike", ticks, [t for t, w in zip(ticks, windows) if abs(t[1] - median(w)) <= FACTOR * median(moves)])
-    new_prices = keep("unchanged", ticks, [t for i, t in enumerate(ticks) if i == 0 or t[1] != ticks[i - 1][1]])
-    tally["used"] += len(new_prices)
-    return ticks, new_prices
+    return ticks
 
 
-def changes_by_session(quotes, halts, tally):
-    """Gives three lists of each session's changes, as (stretch, from, to, size).
+def stretches_of(halts):
+    """Gives each stretch as (session, start, end)."""
+    found = []
+    for session, bounds in enumerate(SESSIONS):
+        is_open = {now for now in range(*bounds) if not any(start <= now < end for start, end in halts)}
+        starts = sorted(now for now in is_open if now - 1 not in is_open)
+        ends = sorted(now + 1 for now in is_open if now + 1 not in is_open)
+        found += [(session, start, end) for start, end in zip(starts, ends)]
+    return found
 
-    Volatility takes those over one new price, and over the slow scale. The covariance takes those
-    from each quote to the next, repeats included.
-    """
-    stretches = {}
+
+def passed_by_stretch(quotes, halts, tally):
+    stretches = {stretch: [] for stretch in stretches_of(halts)}
     for quote in quotes:
-        session = next((i for i, (start, end) in enumerate(SESSIONS) if start <= quote[0] < end), None)
-        if session is None:
+        if not any(start <= quote[0] < end for start, end in SESSIONS):
             tally["outside_sessions"] += 1
         elif any(start <= quote[0] < end for start, end in halts):
             tally["in_halt"] += 1
         else:
-            stretches.setdefault((session, sum(end <= quote[0] for _, end in halts)), []).append(quote)
+            next(its_quotes for (_, start, end), its_quotes in stretches.items() if start <= quote[0] < end).append(quote)
+    return {stretch: clean(its_quotes, tally) for stretch, its_quotes in stretches.items()}
+
+
+def outages_of(passed, feed, max_gap):
+    """Gives each of a feed's outages as (start, feed, end)."""
+    found = []
+    for (_, start, end), ticks in passed.items():
+        times = [start, *(time for time, _ in ticks), end]
+        found += [(x, feed, y) for x, y in zip(times, times[1:]) if max_gap and y - x > max_gap]
+    return found
+
+
+def changes_by_session(passed, outages, tally):
+    """Gives three lists of each session's changes, as (piece, from, to, size).
+
+    Volatility takes those over one new price, and over the slow scale. The covariance takes those
+    from each quote to the next, repeats included.
+    """
+    pieces = {}
+    for stretch, ticks in passed.items():
+        for tick in ticks:
+            if any(start < tick[0] < end for start, _, end in outages):
+                tally["in_outage"] += 1
+            else:
+                pieces.setdefault((*stretch, sum(end <= tick[0] for _, _, end in outages)), []).append(tick)
     found = [([], [], []) for _ in SESSIONS]
-    for stretch, its_quotes in stretches.items():
-        passed, new_prices = clean(its_quotes, tally)
-        for changes, ticks, span in zip(found[stretch[0]], [new_prices, new_prices, passed], [1, SLOW_SCALE, 1]):
-            changes += [(stretch, x[0], y[0], y[1] - x[1]) for x, y in zip(ticks, ticks[span:])]
+    for piece, kept in pieces.items():
+        new_prices = [t for i, t in enumerate(kept) if i == 0 or t[1] != kept[i - 1][1]]
+        tally["used"] += len(new_prices)
+        tally["unchanged"] += len(kept) - len(new_prices)
+        for changes, ticks, span in zip(found[piece[0]], [new_prices, new_prices, kept], [1, SLOW_SCALE, 1]):
+            changes += [(piece, x[0], y[0], y[1] - x[1]) for x, y in zip(ticks, ticks[span:])]
     return found
 
 
@@ -114,6 +145,21 @@ def check_cautions(report, changes):
     assert report["cautions"].count("step_too_coarse") == is_within_a_step
 
 
+def nanoseconds(timestamp):
+    seconds, _, fraction = timestamp.removesuffix("Z").partition(".")
+    return int(datetime.fromisoformat(seconds + "+00:00").timestamp()) * 10**9 + int(fraction.ljust(9, "0"))
+
+
+def check_outages(report, outages, halts, max_gap):
+    assert [(nanoseconds(each["start"]), each["feed"], nanoseconds(each["end"])) for each in report["outages"]] == outages
+    taken = {now for start, _, end in outages for now in range(start, end)}
+    open_time = sum(end - start for _, start, end in stretches_of(halts))
+    assert (report["max_gap_ns"], report["open_ns"], report["outage_ns"]) == (max_gap, open_time, len(taken))
+    for session, (start, end) in zip(report["sessions"], SESSIONS):
+        assert session["outage_ns"] == sum(start <= now < end for now in taken)
+    assert (report["cautions"][-1:] == ["much_outage"]) == (10 * len(taken) > open_time)
+
+
 def check(figures, a, b):
     realized, without_jitter = [], []
     for name, (fast, slow, _) in [("a", a), ("b", b)]:
@@ -130,9 +176,9 @@ def check(figures, a, b):
     for shift, point in zip(SHIFTS, figures["curve"]):
         covariance = sum(
             x * y
-            for a_stretch, a_from, a_to, x in a[2]
-            for b_stretch, b_from, b_to, y in b[2]
-            if a_stretch == b_stretch and a_from + shift < b_to and b_from < a_to + shift
+            for a_piece, a_from, a_to, x in a[2]
+            for b_piece, b_from, b_to, y in b[2]
+            if a_piece == b_piece and a_from + shift < b_to and b_from < a_to + shift
         )
         assert_near(point["covariance"], covariance, scale)
         assert_near(point["plain"], covariance / scale, 1)
@@ -145,18 +191,22 @@ def check(figures, a, b):
     check_lead(figures)
 
 
-def check_run(names, feeds, halts):
+def check_run(names, feeds, halts, max_gap):
     """Runs the program on the two feeds that are named, and gives its overall verdict."""
     arguments = (
         f"{names[0]} {names[1]} --sessions sessions.csv --halts halts.csv --clock-uncertainty {UNCERTAINTY}ns "
         f"--json --step {STEP}ns --shifts 4 --slow-scale {SLOW_SCALE} --outlier-factor {FACTOR}"
     )
+    if max_gap:
+        arguments += f" --max-gap {max_gap}ns"
     report = json.loads(subprocess.check_output([os.environ["PROGRAM"], *arguments.split()]))
     assert (report["step_ns"], report["widest_shift_ns"], report["clock_uncertainty_ns"]) == (STEP, 12, UNCERTAINTY)
-    changes = []
-    for summary, name in zip([report["a"], report["b"]], names):
-        quotes, tally = feeds[name], Counter()
-        changes.append(changes_by_session(quotes, halts, tally))
+    tallies = [Counter(), Counter()]
+    passed = [passed_by_stretch(feeds[name], halts, tally) for name, tally in zip(names, tallies)]
+    outages = sorted(outages_of(passed[0], "a", max_gap) + outages_of(passed[1], "b", max_gap))
+    changes = [changes_by_session(its_passed, outages, tally) for its_passed, tally in zip(passed, tallies)]
+    for summary, name, tally in zip([report["a"], report["b"]], names, tallies):
+        quotes = feeds[name]
         assert Counter(summary["tally"]) == tally, (summary["tally"], tally)
         assert summary["quotes"] == len(quotes)
         assert summary["out_of_order"] == sum(below[0] < above[0] for above, below in zip(quotes, quotes[1:]))
@@ -165,6 +215,8 @@ def check_run(names, feeds, halts):
     check(report["overall"], *([sum(scale, []) for scale in zip(*feed)] for feed in changes))
     check_consistency(report)
     check_cautions(report, changes)
+    if max_gap:
+        check_outages(report, outages, halts, max_gap)
     return report["overall"]["lead"]
 
 
@@ -173,7 +225,7 @@ def write(name, header, rows):
         file.write(header + "\n" + "".join(",".join(map(str, row)) + "\n" for row in rows))
 
 
-verdicts = set()
+verdicts, verdicts_with_gap = set(), set()
 for seed in range(20):
     print("seed", seed)
     random.seed(seed)
@@ -183,7 +235,8 @@ for seed in range(20):
     write("halts.csv", "start,end", halts)
     for name, quotes in feeds.items():
         write(name, "time,bid,ask", quotes)
-    verdicts.add(check_run(["a.csv", "b.csv"], feeds, halts))
-    verdicts.add(check_run(["b.csv", "a.csv"], feeds, halts))
+    for names in [["a.csv", "b.csv"], ["b.csv", "a.csv"]]:
+        verdicts.add(check_run(names, feeds, halts, None))
+        verdicts_with_gap.add(check_run(names, feeds, halts, 7 + seed // 2))
 
-assert verdicts == {"a_leads", "b_leads", "unresolved"}, "the cases no longer reach every verdict"
+assert verdicts == verdicts_with_gap == {"a_leads", "b_leads", "unresolved"}, "the cases no longer reach every verdict"
