@@ -467,3 +467,20 @@ test "no shift pairs changes from opposite sides of an outage" {
   found = analyze(Feed(a), Feed(b), sessions, [], Settings { ..usual, max_gap }).found()
   expect found.lead.verdict == verdict
 }
+
+test "outages give the figures that listing them as halts would" (
+  steps: List<(Showing, Showing)>,
+  gap: Step,
+) {
+  market = market_showing(steps)
+  cut = analyze(Feed(market.a), Feed(market.b), market.sessions, [], Settings {
+    ..usual,
+    max_gap: gap,
+  })
+
+  halts =
+    cut.outages().map(listed => Period { start: listed.outage.start + 1, end: listed.outage.end })
+  halted = market.analyze(halts)
+  expect cut.overall == halted.overall
+  expect cut.cautions.filter(caution => caution != :much_outage) == halted.cautions
+}

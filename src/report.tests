@@ -1,4 +1,5 @@
 import ./cleaning { Tally }
+import ./outages { Outage }
 
 // Every count is different, so that one in the wrong place shows.
 fn summary_times(scale: Int) -> FeedSummary {
@@ -33,4 +34,20 @@ test "each count is shown under its own reason and feed" {
     out of order        10  1,000
 
     """
+}
+
+test "counts of outages have commas" {
+  outages = List.filled_by(1234, i => Outage { start: 2 * i, end: 2 * i + 2 })
+  summary = FeedSummary { ..summary_times(1), outages }
+  settings = Settings { grid: lead.Grid { step: 1, each_way: 0 }, clock_uncertainty: 0 }
+  analysis = Analysis {
+    settings,
+    a: summary,
+    b: summary,
+    sessions: [],
+    overall: none,
+    cautions: [],
+  }
+
+  expect outage_line(analysis, 1).starts_with("Outages of over 1ns: 1,234 in A and 1,234 in B, ")
 }

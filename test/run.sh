@@ -26,6 +26,19 @@ expect_line swapped '^Likely lead: B leads A by 4ms\.$'
 compare future.csv fund.csv --clock-uncertainty 4000001ns > unsure
 expect_line unsure '^Likely lead: unresolved'
 
+# The fund drops out for a third of each session. What's left has the true correlation, and two
+# thirds of the variance.
+awk 'NR % 32000 < 18000 || NR % 32000 > 28500' fund.csv > patchy.csv
+compare future.csv patchy.csv --clock-uncertainty 500us --max-gap 1s > mended
+expect_line mended '^Likely lead: A leads B by 4ms\.$'
+expect_line mended '^Outages of over 1s: 0 in A and 5 in B, '
+expect_line mended '^Caution: Outages took over a tenth'
+awk '
+  /^at the best shift/ && $7 > 0.78 && $7 < 0.82 { right += 1 }
+  /^[AB]  / && $3 + 0 > 0.160 && $3 + 0 < 0.168 { right += 1 }
+  END { exit right != 3 }
+' mended
+
 # The most shifts that are allowed, on one quote in a hundred.
 awk 'NR % 100 == 1' future.csv > thin.csv
 compare thin.csv thin.csv --clock-uncertainty 500us --shifts 100000 --json > widest
