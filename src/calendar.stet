@@ -83,6 +83,10 @@ pub fn stretches(session: Period, halts: [Period]) -> List<Period> {
   // No time is in two stretches, and none is cut where there's no halt.
   claim every i in 1..result.size { result[i - 1].end < result[i].start }
 
+  claim result == open_runs(session, halts) by {
+    only_the_runs_fit(result, session.end, session, halts)
+  }
+
   var found = List<Period>()
   var start: Instant = session.start
   by_start = halts.sorted_by(halt => halt.start)
@@ -100,4 +104,48 @@ pub fn stretches(session: Period, halts: [Period]) -> List<Period> {
 
   if start < session.end { found.push(Period { start, end: session.end }) }
   found
+}
+
+// The rest of this file is only for proofs.
+
+proof fn only_the_runs_fit(found: [Period], end: Int, session: Period, halts: [Period]) {
+  require session.start <= end <= session.end
+  require every run in found { session.start <= run.start and run.end <= end }
+  require every i in 1..found.size { found[i - 1].end < found[i].start }
+  require every now in session.start..end { is_within(found, now) != is_within(halts, now) }
+  claim found == runs_before(end, session, halts)
+  decreases end - session.start
+
+  if end == session.start { return }
+  if found.last() is some(last) and last.end == end {
+    spec earlier = found[..found.size - 1]
+    prove every run in earlier { run.end < last.start }
+    if last.start == end - 1 {
+      only_the_runs_fit(earlier, end - 1, session, halts)
+    } else {
+      spec shorter = found.with_item_at(found.size - 1, Period { start: last.start, end: end - 1 })
+      prove every now in session.start..end - 1 { is_within(shorter, now) == is_within(found, now) }
+      only_the_runs_fit(shorter, end - 1, session, halts)
+    }
+  } else {
+    only_the_runs_fit(found, end - 1, session, halts)
+  }
+}
+
+proof fn runs_go_by_instants(end: Int, session: Period, halts: [Period], others: [Period]) {
+  require end <= session.end
+  require every now in session.start..session.end {
+    is_within(halts, now) == is_within(others, now)
+  }
+
+  claim runs_before(end, session, halts) == runs_before(end, session, others)
+  decreases end - session.start
+
+  if end > session.start { runs_go_by_instants(end - 1, session, halts, others) }
+}
+
+pub proof fn order_of_halts_is_ignored(session: Period, some_halts: [Period], others: [Period]) {
+  claim open_runs(session, some_halts + others) == open_runs(session, others + some_halts)
+
+  runs_go_by_instants(session.end, session, some_halts + others, others + some_halts)
 }

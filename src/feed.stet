@@ -52,7 +52,7 @@ fn Feed.during(self, period: Period) -> [Quote] {
 
   first = @quotes.partition_point(quote => quote.time < period.start)
   end = @quotes.partition_point(quote => quote.time < period.end)
-  proof filter_is_a_slice(@quotes, period, first, end)
+  proof filter_is_a_slice(@quotes, quote => period.holds(quote.time), first, end)
   @quotes[first..end]
 }
 
@@ -84,14 +84,14 @@ pub fn Feed.start_tally(self, sessions: calendar.Sessions) -> Tally {
 
 // The rest of this file proves the claims above.
 
-proof fn filter_is_a_slice(quotes: [Quote], period: Period, first: Int, end: Int) {
-  require 0 <= first <= end <= quotes.size
-  require every i, quote in quotes { period.holds(quote.time) == (first <= i < end) }
-  claim identical(quotes.filter(quote => period.holds(quote.time)), quotes[first..end])
+pub proof fn filter_is_a_slice<T: Exact>(items: [T], is_kept: fn(T) -> Bool, first: Int, end: Int) {
+  require 0 <= first <= end <= items.size
+  require every i, item in items { is_kept(item) == (first <= i < end) }
+  claim identical(items.filter(is_kept), items[first..end])
 
-  last = quotes.size - 1
+  last = items.size - 1
   if last >= 0 {
-    filter_is_a_slice(quotes[..last], period, min(first, last), min(end, last))
+    filter_is_a_slice(items[..last], is_kept, min(first, last), min(end, last))
   }
 }
 

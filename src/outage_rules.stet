@@ -21,9 +21,21 @@ pub spec fn outages_in(passed: [Tick], stretch: Period, max_gap: MaxGap?) -> [Ou
   long_silences(stretch.start, passed, stretch.end, limit)
 }
 
+spec fn insides_of(outages: [Outage]) -> [Period] {
+  outages.map(outage => Period { start: outage.start + 1, end: outage.end })
+}
+
 // The longest runs of a stretch's instants that are inside no outage.
 pub spec fn pieces_around(outages: [Outage], stretch: Period) -> [Period] {
   opaque
-  insides = outages.map(outage => Period { start: outage.start + 1, end: outage.end })
-  calendar.open_runs(stretch, insides)
+  calendar.open_runs(stretch, insides_of(outages))
+}
+
+pub proof fn order_of_feeds_is_ignored(a: [Outage], b: [Outage], stretch: Period) {
+  claim pieces_around(a + b, stretch) == pieces_around(b + a, stretch)
+
+  prove insides_of(a + b) == insides_of(a) + insides_of(b)
+  prove insides_of(b + a) == insides_of(b) + insides_of(a)
+
+  calendar.order_of_halts_is_ignored(stretch, insides_of(a), insides_of(b))
 }

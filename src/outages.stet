@@ -15,10 +15,16 @@ pub fn Outage.length(self) -> Int { @end - @start }
 
 // Returns one feed's outages in time order, given its quotes that passed cleaning.
 pub fn find(passed: Series, stretch: Period, max_gap: MaxGap?) -> List<Outage> {
+  claim result == outages_in(passed, stretch, max_gap)
+
   limit = max_gap else return []
   var found = List<Outage>()
   var start: Instant = stretch.start
-  for tick in passed {
+  for at, tick in passed {
+    invariant start == if at == 0 { stretch.start } else { passed[at - 1].time }
+    invariant found
+      == if at == 0 { [] } else { long_silences(stretch.start, passed[..at - 1], start, limit) }
+
     if tick.time - start > limit { found.push(Outage { start, end: tick.time }) }
     start = tick.time
   }
@@ -30,6 +36,10 @@ pub fn find(passed: Series, stretch: Period, max_gap: MaxGap?) -> List<Outage> {
 // Returns the pieces of a stretch that the outages leave, in time order. One may be a single
 // instant.
 pub fn pieces_left(stretch: Period, outages: [Outage]) -> List<Period> {
+  claim result == pieces_around(outages, stretch)
+  claim every piece in result { stretch.start <= piece.start and piece.end <= stretch.end }
+  claim every i in 1..result.size { result[i - 1].end < result[i].start }
+
   insides = outages.map(outage => Period { start: outage.start + 1, end: outage.end })
   calendar.stretches(stretch, insides)
 }

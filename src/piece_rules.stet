@@ -13,6 +13,18 @@ spec fn own_outages(
   outages.outages_in(feed.passed(stretch, factor), stretch, max_gap)
 }
 
+spec fn pieces_of_stretch(
+  a: Feed,
+  b: Feed,
+  stretch: Period,
+  factor: OutlierFactor?,
+  max_gap: MaxGap?,
+) -> [Piece] {
+  opaque
+  both = own_outages(a, stretch, factor, max_gap) + own_outages(b, stretch, factor, max_gap)
+  outages.pieces_around(both, stretch).map(period => Piece { stretch, period })
+}
+
 pub spec fn pieces_in(
   a: Feed,
   b: Feed,
@@ -20,10 +32,11 @@ pub spec fn pieces_in(
   factor: OutlierFactor?,
   max_gap: MaxGap?,
 ) -> [Piece] {
-  stretch = stretches.last() else return []
-  both = own_outages(a, stretch, factor, max_gap) + own_outages(b, stretch, factor, max_gap)
-  pieces_in(a, b, stretches[..stretches.size - 1], factor, max_gap)
-    + outages.pieces_around(both, stretch).map(period => Piece { stretch, period })
+  stretches.flat_map(stretch => pieces_of_stretch(a, b, stretch, factor, max_gap))
+}
+
+spec fn lies_in(series: [Tick], start: Int, end: Int) -> Bool {
+  every tick in series { start <= tick.time < end }
 }
 
 spec fn ticks_in(passed: [Tick], period: Period) -> [Tick] {
@@ -68,4 +81,23 @@ spec fn counts_session(
   after.total() == before.total() + feed.quotes_in(session).size
     and after.in_halt == before.in_halt + feed.count_halted([session], halts)
     and after.outside_sessions == before.outside_sessions
+}
+
+pub proof fn swapping_keeps_the_pieces(
+  a: Feed,
+  b: Feed,
+  stretches: [Period],
+  factor: OutlierFactor?,
+  max_gap: MaxGap?,
+) {
+  claim pieces_in(a, b, stretches, factor, max_gap) == pieces_in(b, a, stretches, factor, max_gap)
+
+  if stretches.last() is some(last) {
+    swapping_keeps_the_pieces(a, b, stretches[..stretches.size - 1], factor, max_gap)
+    outages.order_of_feeds_is_ignored(
+      own_outages(a, last, factor, max_gap),
+      own_outages(b, last, factor, max_gap),
+      last,
+    )
+  }
 }

@@ -2,7 +2,7 @@
 // session into stretches, and an outage in either feed cuts a stretch into pieces.
 part piece_rules
 
-import ./calendar { Period }
+import ./calendar { Period, is_within }
 import ./cleaning { OutlierFactor, Tally }
 import ./feed { Feed }
 import ./outages { MaxGap, Outage }
@@ -20,15 +20,34 @@ pub data CutSession {
 }
 
 fn ticks_during(passed: Series, piece: Period) -> [Tick] {
+  claim result == ticks_in(passed, piece)
+
   first = passed.partition_point(tick => tick.time < piece.start)
   end = passed.partition_point(tick => tick.time < piece.end)
+  proof feed.filter_is_a_slice(passed, tick => piece.holds(tick.time), first, end)
   passed[first..end]
 }
 
 // Returns a series for each piece, and counts the quotes that none of them holds.
 fn split(passed: Series, pieces: [Period], edit tally: Tally) -> List<Series> {
+  claim result.size == pieces.size
+  claim every i, piece in pieces {
+    changes_in(result[i]) == cleaning.quoted_changes(ticks_in(passed, piece))
+  }
+
+  claim every i, piece in pieces { lies_in(result[i], piece.start, piece.end) }
+  claim tally.total() == old tally.total() + passed.size
+
   var all_series = List<Series>(), in_outage = passed.size
-  for piece in pieces {
+  for at, piece in pieces {
+    invariant all_series.size == at
+    invariant every i in 0..at {
+      changes_in(all_series[i]) == cleaning.quoted_changes(ticks_in(passed, pieces[i]))
+    }
+
+    invariant every i in 0..at { lies_in(all_series[i], pieces[i].start, pieces[i].end) }
+    invariant tally.total() + in_outage == old tally.total() + passed.size
+
     kept = ticks_during(passed, piece)
     in_outage -= kept.size
     all_series.push(cleaning.to_series(kept, edit tally))
@@ -47,6 +66,14 @@ fn of_stretch(
   edit a_tally: Tally,
   edit b_tally: Tally,
 ) -> CutSession {
+  spec its_pieces = pieces_of_stretch(a, b, stretch, factor, max_gap)
+  claim has_changes_of(result.a.series, a, its_pieces, factor)
+  claim has_changes_of(result.b.series, b, its_pieces, factor)
+  claim every series in result.a.series { lies_in(series, stretch.start, stretch.end) }
+  claim every series in result.b.series { lies_in(series, stretch.start, stretch.end) }
+  claim a_tally.total() == old a_tally.total() + a.quotes_in(stretch).size
+  claim b_tally.total() == old b_tally.total() + b.quotes_in(stretch).size
+
   a_passed = a.clean(stretch, factor, edit a_tally)
   b_passed = b.clean(stretch, factor, edit b_tally)
   a_outages = outages.find(a_passed, stretch, max_gap)
@@ -96,6 +123,10 @@ pub fn of_session(
   stretches = calendar.stretches(session, halts)
   var cut = CutSession {}
   for at, stretch in stretches {
+    spec pieces_done = pieces_in(a, b, stretches[..at], factor, max_gap)
+
+    invariant has_changes_of(cut.a.series, a, pieces_done, factor)
+    invariant has_changes_of(cut.b.series, b, pieces_done, factor)
     invariant a_tally.total()
       == old a_tally.total() + stretches[..at].sum(done => a.quotes_in(done).size)
     invariant b_tally.total()

@@ -29,6 +29,13 @@ pub proof fn swapping_mirrors_the_answer(
   prove every i in 0..sessions.size {
     are_mirrored(forward.sessions[i].estimate, backward.sessions[i].estimate)
   } by {
+    pieces.swapping_keeps_the_pieces(
+      a,
+      b,
+      calendar.open_runs(sessions[i], halts),
+      settings.outlier_factor,
+      settings.max_gap,
+    )
     session_is_mirrored(
       forward.sessions[i].estimate,
       backward.sessions[i].estimate,
