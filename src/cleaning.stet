@@ -125,7 +125,7 @@ fn without_spikes(take ticks: List<Tick>, factor: OutlierFactor) -> List<Tick> {
   kept
 }
 
-spec fn are_consecutive(ticks: [Tick], from: Int, to: Int) -> Bool {
+pub spec fn are_consecutive(ticks: [Tick], from: Int, to: Int) -> Bool {
   any i in 1..ticks.size { ticks[i - 1].time == from and ticks[i].time == to }
 }
 
@@ -248,6 +248,11 @@ pub fn to_series(passed: [Tick], edit tally: Tally) -> Series {
 
   // The series has exactly those quotes' changes, and each starts at the last quote that passed.
   claim changes_in(result) == quoted_changes(passed)
+  claim every i in 1..result.size {
+    if result[i - 1].log_price != result[i].log_price {
+      are_consecutive(passed, result[i - 1].time, result[i].time)
+    }
+  }
 
   spec used = min(passed.size, 1) + quoted_changes(passed).size
   claim tally.used == old tally.used + used

@@ -5,6 +5,10 @@ pub spec fn is_inside(outages: [Outage], now: Int) -> Bool {
   any outage in outages { outage.start < now < outage.end }
 }
 
+pub spec fn is_listed(outages: [Outage], start: Int, end: Int) -> Bool {
+  any outage in outages { outage.start == start and outage.end == end }
+}
+
 spec fn if_too_long(start: Instant, end: Instant, max_gap: MaxGap) -> [Outage] {
   if end - start > max_gap { [Outage { start, end }] } else { [] }
 }

@@ -1,7 +1,7 @@
 // Finds where a feed was silent for too long, and what that leaves of a stretch.
 part outage_rules
 
-import ./calendar { Period }
+import ./calendar { Period, is_within }
 import ./ticks { Instant, Series, Tick }
 
 // The longest silence that isn't an outage, in nanoseconds.
@@ -15,7 +15,21 @@ pub fn Outage.length(self) -> Int { @end - @start }
 
 // Returns one feed's outages in time order, given its quotes that passed cleaning.
 pub fn find(passed: Series, stretch: Period, max_gap: MaxGap?) -> List<Outage> {
+  proved require every tick in passed { stretch.holds(tick.time) }
   claim result == outages_in(passed, stretch, max_gap)
+
+  // Each is listed once, and holds none of the feed's own quotes.
+  claim every outage in result { stretch.start <= outage.start and outage.end <= stretch.end }
+  claim every i in 1..result.size { result[i - 1].end <= result[i].start }
+  claim every tick in passed { not is_inside(result, tick.time) }
+
+  // No long silence between two quotes is missed.
+  claim if max_gap is some(longest) {
+    every i in 1..passed.size {
+      passed[i].time - passed[i - 1].time <= longest
+        or is_listed(result, passed[i - 1].time, passed[i].time)
+    }
+  }
 
   limit = max_gap else return []
   var found = List<Outage>()
@@ -24,6 +38,13 @@ pub fn find(passed: Series, stretch: Period, max_gap: MaxGap?) -> List<Outage> {
     invariant start == if at == 0 { stretch.start } else { passed[at - 1].time }
     invariant found
       == if at == 0 { [] } else { long_silences(stretch.start, passed[..at - 1], start, limit) }
+
+    invariant every outage in found { stretch.start <= outage.start and outage.end <= start }
+    invariant every earlier in passed { not is_inside(found, earlier.time) }
+    invariant every i in 1..at {
+      passed[i].time - passed[i - 1].time <= limit
+        or is_listed(found, passed[i - 1].time, passed[i].time)
+    }
 
     if tick.time - start > limit { found.push(Outage { start, end: tick.time }) }
     start = tick.time
@@ -39,6 +60,15 @@ pub fn pieces_left(stretch: Period, outages: [Outage]) -> List<Period> {
   claim result == pieces_around(outages, stretch)
   claim every piece in result { stretch.start <= piece.start and piece.end <= stretch.end }
   claim every i in 1..result.size { result[i - 1].end < result[i].start }
+
+  // A piece spans no part of an outage, and nothing is cut out but their insides.
+  claim every piece in result {
+    every outage in outages { piece.end - 1 <= outage.start or outage.end <= piece.start }
+  }
+
+  claim every now in stretch.start..stretch.end {
+    is_within(result, now) != is_inside(outages, now)
+  }
 
   insides = outages.map(outage => Period { start: outage.start + 1, end: outage.end })
   calendar.stretches(stretch, insides)

@@ -70,6 +70,41 @@ spec fn is_unbroken(series: [Tick], session: Period, halts: [Period]) -> Bool {
   }
 }
 
+// Whether each price change runs from one quote that passed to the next.
+spec fn joins_neighbors(series: [Tick], passed: [Tick]) -> Bool {
+  every i in 1..series.size {
+    series[i].log_price == series[i - 1].log_price
+      or cleaning.are_consecutive(passed, series[i - 1].time, series[i].time)
+  }
+}
+
+// A series merges a run of repeats into one interval, which may be of any length.
+spec fn has_no_long_change(series: [Tick], max_gap: MaxGap?) -> Bool {
+  limit = max_gap else return true
+  every i in 1..series.size {
+    series[i].log_price == series[i - 1].log_price or series[i].time - series[i - 1].time <= limit
+  }
+}
+
+// Whether both series are wholly before the outage, or both wholly after it.
+spec fn are_on_one_side(a: [Tick], b: [Tick], outage: Outage) -> Bool {
+  ((every tick in a { tick.time <= outage.start })
+      and (every tick in b { tick.time <= outage.start }))
+    or ((every tick in a { outage.end <= tick.time })
+      and (every tick in b { outage.end <= tick.time }))
+}
+
+spec fn CutSession.avoids(self, outages: [Outage]) -> Bool {
+  @a.series.size == @b.series.size and every i in 0..@a.series.size {
+    every outage in outages { are_on_one_side(@a.series[i], @b.series[i], outage) }
+  }
+}
+
+spec fn CutFeed.lies_in(self, start: Int, end: Int) -> Bool {
+  (every series in @series { lies_in(series, start, end) })
+    and every outage in @outages { start <= outage.start and outage.end <= end }
+}
+
 // Whether each of the session's quotes was counted once, and as halted only if a halt holds it.
 spec fn counts_session(
   before: Tally,

@@ -21,6 +21,9 @@ pub data CutSession {
 
 fn ticks_during(passed: Series, piece: Period) -> [Tick] {
   claim result == ticks_in(passed, piece)
+  claim every i in 1..result.size {
+    cleaning.are_consecutive(passed, result[i - 1].time, result[i].time)
+  }
 
   first = passed.partition_point(tick => tick.time < piece.start)
   end = passed.partition_point(tick => tick.time < piece.end)
@@ -36,6 +39,7 @@ fn split(passed: Series, pieces: [Period], edit tally: Tally) -> List<Series> {
   }
 
   claim every i, piece in pieces { lies_in(result[i], piece.start, piece.end) }
+  claim every series in result { joins_neighbors(series, passed) }
   claim tally.total() == old tally.total() + passed.size
 
   var all_series = List<Series>(), in_outage = passed.size
@@ -46,6 +50,7 @@ fn split(passed: Series, pieces: [Period], edit tally: Tally) -> List<Series> {
     }
 
     invariant every i in 0..at { lies_in(all_series[i], pieces[i].start, pieces[i].end) }
+    invariant every series in all_series { joins_neighbors(series, passed) }
     invariant tally.total() + in_outage == old tally.total() + passed.size
 
     kept = ticks_during(passed, piece)
@@ -69,8 +74,12 @@ fn of_stretch(
   spec its_pieces = pieces_of_stretch(a, b, stretch, factor, max_gap)
   claim has_changes_of(result.a.series, a, its_pieces, factor)
   claim has_changes_of(result.b.series, b, its_pieces, factor)
-  claim every series in result.a.series { lies_in(series, stretch.start, stretch.end) }
-  claim every series in result.b.series { lies_in(series, stretch.start, stretch.end) }
+  claim result.a.lies_in(stretch.start, stretch.end)
+  claim result.b.lies_in(stretch.start, stretch.end)
+  claim result.avoids(result.a.outages)
+  claim result.avoids(result.b.outages)
+  claim every series in result.a.series { has_no_long_change(series, max_gap) }
+  claim every series in result.b.series { has_no_long_change(series, max_gap) }
   claim a_tally.total() == old a_tally.total() + a.quotes_in(stretch).size
   claim b_tally.total() == old b_tally.total() + b.quotes_in(stretch).size
 
@@ -112,6 +121,14 @@ pub fn of_session(
   claim every series in result.a.series { is_unbroken(series, session, halts) }
   claim every series in result.b.series { is_unbroken(series, session, halts) }
 
+  // No price change spans any part of either feed's outage, and none can be paired across one.
+  claim result.avoids(result.a.outages)
+  claim result.avoids(result.b.outages)
+
+  // No price change takes longer than the longest gap.
+  claim every series in result.a.series { has_no_long_change(series, max_gap) }
+  claim every series in result.b.series { has_no_long_change(series, max_gap) }
+
   // Every piece has its series, with all of its changes.
   spec pieces = pieces_in(a, b, calendar.open_runs(session, halts), factor, max_gap)
   claim has_changes_of(result.a.series, a, pieces, factor)
@@ -123,6 +140,13 @@ pub fn of_session(
   stretches = calendar.stretches(session, halts)
   var cut = CutSession {}
   for at, stretch in stretches {
+    spec reached = if at == 0 { session.start } else { stretches[at - 1].end }
+
+    invariant cut.a.lies_in(session.start, reached)
+    invariant cut.b.lies_in(session.start, reached)
+    invariant cut.avoids(cut.a.outages)
+    invariant cut.avoids(cut.b.outages)
+
     spec pieces_done = pieces_in(a, b, stretches[..at], factor, max_gap)
 
     invariant has_changes_of(cut.a.series, a, pieces_done, factor)
