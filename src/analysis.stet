@@ -152,12 +152,17 @@ pub fn analyze(
     feed.halted_counts_add_up(b, sessions, halts)
   }
 
+  claim reports_outages(result.a, a, b, sessions, halts, settings)
+  claim reports_outages(result.b, b, a, sessions, halts, settings)
+
   var a_summary = summary_of(a, sessions), b_summary = summary_of(b, sessions)
   var results = List<SessionResult>(), all_a = List<Series>(), all_b = List<Series>()
   var pooled = settings.grid.shifts().map(shift => Point { shift, covariance: 0 })
   for at, period in sessions {
     invariant is_counted_up_to(a_summary.tally, a, sessions, at, halts)
     invariant is_counted_up_to(b_summary.tally, b, sessions, at, halts)
+    invariant reports_outages(a_summary, a, b, sessions[..at], halts, settings)
+    invariant reports_outages(b_summary, b, a, sessions[..at], halts, settings)
     invariant results.size == at
     invariant every i, session in results {
       session.period == sessions[i]

@@ -46,6 +46,30 @@ spec fn pieces_of(
   pieces.pieces_in(a, b, stretches, settings.outlier_factor, settings.max_gap)
 }
 
+// Whether a feed's summary lists just its outages, and counts just the quotes inside either feed's.
+spec fn reports_outages(
+  summary: FeedSummary,
+  feed: Feed,
+  other: Feed,
+  sessions: [Period],
+  halts: [Period],
+  settings: Settings,
+) -> Bool {
+  (factor, max_gap) = (settings.outlier_factor, settings.max_gap)
+  summary.outages == sessions.flat_map(
+    session => pieces.outages_in(feed, calendar.open_runs(session, halts), factor, max_gap)
+  )
+    and summary.tally.in_outage == sessions.sum(
+      session => pieces.count_in_outages(
+        feed,
+        other,
+        calendar.open_runs(session, halts),
+        factor,
+        max_gap,
+      )
+    )
+}
+
 // Each overlapping pair of changes counts once, if both are in the same piece.
 spec fn covariance_in(
   a: Feed,

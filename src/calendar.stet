@@ -149,3 +149,9 @@ pub proof fn order_of_halts_is_ignored(session: Period, some_halts: [Period], ot
 
   runs_go_by_instants(session.end, session, some_halts + others, others + some_halts)
 }
+
+pub proof fn no_halts_leave_one_run(session: Period) {
+  claim open_runs(session, []) == [session]
+
+  only_the_runs_fit([session], session.end, session, [])
+}

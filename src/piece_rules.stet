@@ -13,6 +13,41 @@ spec fn own_outages(
   outages.outages_in(feed.passed(stretch, factor), stretch, max_gap)
 }
 
+// A feed's outages in some stretches, which the other feed has no part in.
+pub spec fn outages_in(
+  feed: Feed,
+  stretches: [Period],
+  factor: OutlierFactor?,
+  max_gap: MaxGap?,
+) -> [Outage] {
+  stretches.flat_map(stretch => own_outages(feed, stretch, factor, max_gap))
+}
+
+spec fn count_out(
+  feed: Feed,
+  other: Feed,
+  stretch: Period,
+  factor: OutlierFactor?,
+  max_gap: MaxGap?,
+) -> Int {
+  opaque
+  feed.passed(stretch, factor).count(
+    tick => outages.is_inside(own_outages(feed, stretch, factor, max_gap), tick.time)
+      or outages.is_inside(own_outages(other, stretch, factor, max_gap), tick.time)
+  )
+}
+
+// Counts a feed's quotes that passed cleaning, and lie strictly inside an outage of either feed.
+pub spec fn count_in_outages(
+  feed: Feed,
+  other: Feed,
+  stretches: [Period],
+  factor: OutlierFactor?,
+  max_gap: MaxGap?,
+) -> Int {
+  stretches.sum(stretch => count_out(feed, other, stretch, factor, max_gap))
+}
+
 spec fn pieces_of_stretch(
   a: Feed,
   b: Feed,
@@ -118,6 +153,16 @@ spec fn counts_session(
     and after.outside_sessions == before.outside_sessions
 }
 
+// Without a longest gap, the pieces are the stretches, and have all of their changes.
+pub proof fn no_gap_cuts_nothing(a: Feed, b: Feed, stretch: Period, factor: OutlierFactor?) {
+  spec whole = Piece { stretch, period: stretch }
+  claim pieces_of_stretch(a, b, stretch, factor, none) == [whole]
+  claim whole.changes(a, factor) == cleaning.quoted_changes(a.passed(stretch, factor))
+
+  calendar.no_halts_leave_one_run(stretch)
+  filter_all(a.passed(stretch, factor), tick => stretch.holds(tick.time))
+}
+
 pub proof fn swapping_keeps_the_pieces(
   a: Feed,
   b: Feed,
@@ -135,4 +180,29 @@ pub proof fn swapping_keeps_the_pieces(
       last,
     )
   }
+}
+
+// No tick is in two pieces.
+proof fn sizes_add_up(passed: [Tick], pieces: [Period]) {
+  require every i in 1..pieces.size { pieces[i - 1].end < pieces[i].start }
+  claim pieces.sum(piece => ticks_in(passed, piece).size)
+      + passed.count(tick => not is_within(pieces, tick.time))
+    == passed.size
+
+  if pieces.size > 0 {
+    sizes_add_up(passed, pieces[..pieces.size - 1])
+    last_piece_adds(passed, pieces)
+  }
+}
+
+proof fn last_piece_adds(passed: [Tick], pieces: [Period]) {
+  require pieces.size > 0
+
+  spec earlier = pieces[..pieces.size - 1]
+  spec last = pieces[pieces.size - 1]
+
+  require every piece in earlier { piece.end <= last.start }
+
+  claim passed.count(tick => not is_within(earlier, tick.time))
+    == passed.count(tick => not is_within(pieces, tick.time)) + ticks_in(passed, last).size
 }

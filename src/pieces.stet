@@ -33,6 +33,7 @@ fn ticks_during(passed: Series, piece: Period) -> [Tick] {
 
 // Returns a series for each piece, and counts the quotes that none of them holds.
 fn split(passed: Series, pieces: [Period], edit tally: Tally) -> List<Series> {
+  proved require every i in 1..pieces.size { pieces[i - 1].end < pieces[i].start }
   claim result.size == pieces.size
   claim every i, piece in pieces {
     changes_in(result[i]) == cleaning.quoted_changes(ticks_in(passed, piece))
@@ -41,6 +42,10 @@ fn split(passed: Series, pieces: [Period], edit tally: Tally) -> List<Series> {
   claim every i, piece in pieces { lies_in(result[i], piece.start, piece.end) }
   claim every series in result { joins_neighbors(series, passed) }
   claim tally.total() == old tally.total() + passed.size
+  claim tally.in_outage
+      == old tally.in_outage + passed.count(tick => not is_within(pieces, tick.time)) by {
+    sizes_add_up(passed, pieces)
+  }
 
   var all_series = List<Series>(), in_outage = passed.size
   for at, piece in pieces {
@@ -51,6 +56,7 @@ fn split(passed: Series, pieces: [Period], edit tally: Tally) -> List<Series> {
 
     invariant every i in 0..at { lies_in(all_series[i], pieces[i].start, pieces[i].end) }
     invariant every series in all_series { joins_neighbors(series, passed) }
+    invariant in_outage == passed.size - pieces[..at].sum(done => ticks_in(passed, done).size)
     invariant tally.total() + in_outage == old tally.total() + passed.size
 
     kept = ticks_during(passed, piece)
@@ -82,6 +88,10 @@ fn of_stretch(
   claim every series in result.b.series { has_no_long_change(series, max_gap) }
   claim a_tally.total() == old a_tally.total() + a.quotes_in(stretch).size
   claim b_tally.total() == old b_tally.total() + b.quotes_in(stretch).size
+  claim a_tally.in_outage == old a_tally.in_outage + count_out(a, b, stretch, factor, max_gap)
+  claim b_tally.in_outage == old b_tally.in_outage + count_out(b, a, stretch, factor, max_gap)
+  claim result.a.outages == own_outages(a, stretch, factor, max_gap)
+  claim result.b.outages == own_outages(b, stretch, factor, max_gap)
 
   a_passed = a.clean(stretch, factor, edit a_tally)
   b_passed = b.clean(stretch, factor, edit b_tally)
@@ -130,12 +140,20 @@ pub fn of_session(
   claim every series in result.b.series { has_no_long_change(series, max_gap) }
 
   // Every piece has its series, with all of its changes.
-  spec pieces = pieces_in(a, b, calendar.open_runs(session, halts), factor, max_gap)
+  spec runs = calendar.open_runs(session, halts)
+  spec pieces = pieces_in(a, b, runs, factor, max_gap)
   claim has_changes_of(result.a.series, a, pieces, factor)
   claim has_changes_of(result.b.series, b, pieces, factor)
 
   claim counts_session(old a_tally, a_tally, a, session, halts)
   claim counts_session(old b_tally, b_tally, b, session, halts)
+
+  // Every outage is listed, and a quote is counted as in one exactly when it passed and lies
+  // inside.
+  claim result.a.outages == outages_in(a, runs, factor, max_gap)
+  claim result.b.outages == outages_in(b, runs, factor, max_gap)
+  claim a_tally.in_outage == old a_tally.in_outage + count_in_outages(a, b, runs, factor, max_gap)
+  claim b_tally.in_outage == old b_tally.in_outage + count_in_outages(b, a, runs, factor, max_gap)
 
   stretches = calendar.stretches(session, halts)
   var cut = CutSession {}
@@ -151,6 +169,12 @@ pub fn of_session(
 
     invariant has_changes_of(cut.a.series, a, pieces_done, factor)
     invariant has_changes_of(cut.b.series, b, pieces_done, factor)
+    invariant cut.a.outages == outages_in(a, stretches[..at], factor, max_gap)
+    invariant cut.b.outages == outages_in(b, stretches[..at], factor, max_gap)
+    invariant a_tally.in_outage
+      == old a_tally.in_outage + count_in_outages(a, b, stretches[..at], factor, max_gap)
+    invariant b_tally.in_outage
+      == old b_tally.in_outage + count_in_outages(b, a, stretches[..at], factor, max_gap)
     invariant a_tally.total()
       == old a_tally.total() + stretches[..at].sum(done => a.quotes_in(done).size)
     invariant b_tally.total()

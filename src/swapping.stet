@@ -8,7 +8,8 @@ spec fn are_mirrored(forward: Estimate?, backward: Estimate?) -> Bool {
     and first.lead.mirrors(second.lead)
 }
 
-// Swapping the feeds reverses each curve, and names the same market with the same lead.
+// Swapping the feeds finds the same outages, reverses each curve, and names the same market with
+// the same lead.
 pub proof fn swapping_mirrors_the_answer(
   a: Feed,
   b: Feed,
@@ -21,6 +22,7 @@ pub proof fn swapping_mirrors_the_answer(
 
   spec forward = analyze(a, b, sessions, halts, settings)
   spec backward = analyze(b, a, sessions, halts, settings)
+  claim forward.a.outages == backward.b.outages and forward.b.outages == backward.a.outages
   claim are_mirrored(forward.overall, backward.overall)
   claim every i in 0..sessions.size {
     are_mirrored(forward.sessions[i].estimate, backward.sessions[i].estimate)
