@@ -152,6 +152,7 @@ pub fn analyze(
     feed.halted_counts_add_up(b, sessions, halts)
   }
 
+  // Every outage is listed, and just the quotes that passed and lie inside one are counted there.
   claim reports_outages(result.a, a, b, sessions, halts, settings)
   claim reports_outages(result.b, b, a, sessions, halts, settings)
 
@@ -161,8 +162,6 @@ pub fn analyze(
   for at, period in sessions {
     invariant is_counted_up_to(a_summary.tally, a, sessions, at, halts)
     invariant is_counted_up_to(b_summary.tally, b, sessions, at, halts)
-    invariant reports_outages(a_summary, a, b, sessions[..at], halts, settings)
-    invariant reports_outages(b_summary, b, a, sessions[..at], halts, settings)
     invariant results.size == at
     invariant every i, session in results {
       session.period == sessions[i]

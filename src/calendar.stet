@@ -119,35 +119,15 @@ proof fn only_the_runs_fit(found: [Period], end: Int, session: Period, halts: [P
   if end == session.start { return }
   if found.last() is some(last) and last.end == end {
     spec earlier = found[..found.size - 1]
-    prove every run in earlier { run.end < last.start }
     if last.start == end - 1 {
       only_the_runs_fit(earlier, end - 1, session, halts)
     } else {
       spec shorter = found.with_item_at(found.size - 1, Period { start: last.start, end: end - 1 })
-      prove every now in session.start..end - 1 { is_within(shorter, now) == is_within(found, now) }
       only_the_runs_fit(shorter, end - 1, session, halts)
     }
   } else {
     only_the_runs_fit(found, end - 1, session, halts)
   }
-}
-
-proof fn runs_go_by_instants(end: Int, session: Period, halts: [Period], others: [Period]) {
-  require end <= session.end
-  require every now in session.start..session.end {
-    is_within(halts, now) == is_within(others, now)
-  }
-
-  claim runs_before(end, session, halts) == runs_before(end, session, others)
-  decreases end - session.start
-
-  if end > session.start { runs_go_by_instants(end - 1, session, halts, others) }
-}
-
-pub proof fn order_of_halts_is_ignored(session: Period, some_halts: [Period], others: [Period]) {
-  claim open_runs(session, some_halts + others) == open_runs(session, others + some_halts)
-
-  runs_go_by_instants(session.end, session, some_halts + others, others + some_halts)
 }
 
 pub proof fn no_halts_leave_one_run(session: Period) {

@@ -67,6 +67,7 @@ const rounding_margin = 1.000_001
 
 fn without_wide_spreads(take quotes: List<Quote>, factor: OutlierFactor) -> List<Quote> {
   claim identical(result, narrow_quotes(old quotes, factor))
+  claim median_spread(old quotes) returns _  // A proof about `passing` needs to know this.
 
   usual = median_spread(quotes) else return quotes
   quotes.retain(quote => quote.spread() <= factor * usual * rounding_margin)
@@ -112,6 +113,7 @@ fn is_spike(ticks: [Tick], at: Int, limit: F64) -> Bool {
 
 fn without_spikes(take ticks: List<Tick>, factor: OutlierFactor) -> List<Tick> {
   claim result == steady_ticks(old ticks, factor)
+  claim if (old ticks).size >= spike_window { median_change(old ticks) returns _ }
 
   if ticks.size < spike_window { return ticks }
   usual = median_change(ticks) else return ticks
@@ -221,10 +223,8 @@ pub fn apply_rules(quotes: [Quote], factor: OutlierFactor?, edit tally: Tally) -
   sound_count = sound.size
   if factor is some(limit) { sound = without_wide_spreads(sound, limit) }
   tally.wide_spread += sound_count - sound.size
-  prove identical(sound, narrow)
 
   var ticks = last_at_each_instant(sound)
-  prove ticks.size == latest.size
   tally.superseded += sound.size - ticks.size
 
   tick_count = ticks.size

@@ -39,7 +39,4 @@ pub proof fn order_of_feeds_is_ignored(a: [Outage], b: [Outage], stretch: Period
   claim pieces_around(a + b, stretch) == pieces_around(b + a, stretch)
 
   prove insides_of(a + b) == insides_of(a) + insides_of(b)
-  prove insides_of(b + a) == insides_of(b) + insides_of(a)
-
-  calendar.order_of_halts_is_ignored(stretch, insides_of(a), insides_of(b))
 }

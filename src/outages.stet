@@ -40,11 +40,6 @@ pub fn find(passed: Series, stretch: Period, max_gap: MaxGap?) -> List<Outage> {
       == if at == 0 { [] } else { long_silences(stretch.start, passed[..at - 1], start, limit) }
 
     invariant every outage in found { stretch.start <= outage.start and outage.end <= start }
-    invariant every earlier in passed { not is_inside(found, earlier.time) }
-    invariant every i in 1..at {
-      passed[i].time - passed[i - 1].time <= limit
-        or is_listed(found, passed[i - 1].time, passed[i].time)
-    }
 
     if tick.time - start > limit { found.push(Outage { start, end: tick.time }) }
     start = tick.time

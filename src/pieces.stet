@@ -50,14 +50,7 @@ fn split(passed: Series, pieces: [Period], edit tally: Tally) -> List<Series> {
   var all_series = List<Series>(), in_outage = passed.size
   for at, piece in pieces {
     invariant all_series.size == at
-    invariant every i in 0..at {
-      changes_in(all_series[i]) == cleaning.quoted_changes(ticks_in(passed, pieces[i]))
-    }
-
-    invariant every i in 0..at { lies_in(all_series[i], pieces[i].start, pieces[i].end) }
-    invariant every series in all_series { joins_neighbors(series, passed) }
     invariant in_outage == passed.size - pieces[..at].sum(done => ticks_in(passed, done).size)
-    invariant tally.total() + in_outage == old tally.total() + passed.size
 
     kept = ticks_during(passed, piece)
     in_outage -= kept.size
@@ -148,8 +141,7 @@ pub fn of_session(
   claim counts_session(old a_tally, a_tally, a, session, halts)
   claim counts_session(old b_tally, b_tally, b, session, halts)
 
-  // Every outage is listed, and a quote is counted as in one exactly when it passed and lies
-  // inside.
+  // Every outage is listed, and just the quotes that passed and lie inside one are counted there.
   claim result.a.outages == outages_in(a, runs, factor, max_gap)
   claim result.b.outages == outages_in(b, runs, factor, max_gap)
   claim a_tally.in_outage == old a_tally.in_outage + count_in_outages(a, b, runs, factor, max_gap)
@@ -162,13 +154,16 @@ pub fn of_session(
 
     invariant cut.a.lies_in(session.start, reached)
     invariant cut.b.lies_in(session.start, reached)
-    invariant cut.avoids(cut.a.outages)
-    invariant cut.avoids(cut.b.outages)
 
+    // Each stretch's series and outages come after all that's been cut so far.
+    invariant cut.avoids(cut.a.outages) and cut.avoids(cut.b.outages)
+
+    // Each piece so far has its series in both feeds.
     spec pieces_done = pieces_in(a, b, stretches[..at], factor, max_gap)
 
     invariant has_changes_of(cut.a.series, a, pieces_done, factor)
-    invariant has_changes_of(cut.b.series, b, pieces_done, factor)
+      and has_changes_of(cut.b.series, b, pieces_done, factor)
+
     invariant cut.a.outages == outages_in(a, stretches[..at], factor, max_gap)
     invariant cut.b.outages == outages_in(b, stretches[..at], factor, max_gap)
     invariant a_tally.in_outage
