@@ -36,5 +36,5 @@ None.
 - A lead "could be chance" unless its gain over no shift is significant at 5%, allowing for the number of shifts tried. Coverage is uneven if the feeds share under 90% of the time that the longer one covers.
 - A quote at an outage's start or end stays even if nothing else is left around it, as where two outages touch. It's then a piece by itself, and counts as used.
 - A skipped session's outages are listed, and count towards the time that outages took.
-- Of outages that are equally long, the table shows the earliest first, and then A's before B's.
+- Of outages that are equally long, the table shows the earliest first, and then A's before B's. JSON lists them all by their starts, and then A's before B's.
 - "Out of order" counts the rows whose time is earlier than the row above.

@@ -39,6 +39,7 @@ In these simulated markets the future is 4 ms ahead, the correlation is 0.8 and 
 | `--step TIME`, `--shifts N` | The shifts to try: zero, and N steps to each side, for an N from 0 to 100000. 1ms and 100 by default |
 | `--slow-scale N` | How many ticks the slow scale spans. By default, the cube root of the most changes in any stretch, and at least 2 |
 | `--outlier-factor N`, `--keep-outliers` | The factor in cleaning rules 4 and 6, which is 50 by default, or neither rule |
+| `--max-gap TIME` | Leaves out any longer silence in either feed, as an outage. By default, none is looked for |
 | `--json` | Prints JSON, which also has the correlation at every shift |
 
 It exits with 1 if there's no session in which both prices change, with 2 for a mistake in an option
@@ -75,6 +76,41 @@ number of changes and the slow scale go by the used quotes alone.
 **Give it every quote, repeats included.** A feed that was already cut down to its price changes can
 show a false lead when the markets' ticks differ in size, and no caution detects that. Each change
 then seems to start at the one before, so the market whose price changes less often looks early.
+
+## Outages
+
+When a feed drops out, its silence becomes one long price change, which can distort the figures with
+no caution. `--max-gap TIME` finds such silences and leaves them out.
+
+The six rules are applied first, once, to each whole stretch. A feed is then silent from each quote
+that passed, repeats included, to the next, and between either end of the stretch and the nearest one,
+or throughout if none passed. A silence longer than TIME is an **outage**, and exactly TIME isn't.
+
+An outage in either feed cuts the stretch for both. Quotes that passed, and lie strictly inside one,
+are counted as **in an outage**, and one exactly at its start or end stays unless it's inside another.
+Each *piece* that's left then counts as a stretch for every figure, verdict and caution, and for
+skipping sessions. A feed's first quote in a piece is used, even if it repeats the mid.
+
+The report counts each feed's outages, and lists the ten longest by when they began. It gives the time
+that they took, with any that both feeds lost taken once, out of the open time, which is all sessions
+less halts. A caution says if that's over a tenth. JSON lists every one in `outages`, and has
+`max_gap_ns`, `open_ns`, `outage_ns`, each session's `outage_ns` and each tally's `in_outage`.
+
+**Choose a TIME** well above the longest lull that the slower feed has when it's healthy, and below the
+dropouts that you want to catch. A few times its heartbeat will do, if it has one. Otherwise start at
+about 20 times its usual gap between quotes at the quietest time of day, and look at what's listed. A
+few long outages are likely to be real. If there are many that are barely over TIME, raise it.
+
+- **A quiet market looks like an outage.** Cutting at ordinary lulls leaves short pieces, whose ends
+  lose pairs. That understates the correlation, and can pull the lead towards zero. On a simulated day
+  whose slower feed was quoted every 12ms on average, a TIME of 1s gave the true 0.80 at 4ms, 38ms gave
+  0.76, and 10ms gave 0.31 at 3ms.
+- **A frozen feed that keeps repeating its last quote doesn't.** It's never silent, so its catching up
+  is still one price change. List such times as halts.
+- **Volatility isn't scaled up for lost time.** It covers only the pieces, so losing a third of each
+  session showed a true 0.200% as 0.164%.
+
+A hundred thousand outages among 4.7 million quotes took 5 seconds, as that day did without the option.
 
 ## Reading the report
 
@@ -122,11 +158,18 @@ verdicts and counts. They're about runs that finish, and don't rule out a crash.
   pass are those that the rules above leave, and each price is its own quote's mid, at its exact time.
   The medians, the test of whether one quote is a spike, the accuracy of a mid's logarithm, and that
   rounding doesn't decide whether a spread is wide are only tested.
-- **Repeats.** Every quote that passes and moves the mid by more than rounding ends one price change.
-  Its interval starts at the last quote that passed, even if that was a repeat. There are no other
-  changes, and a series runs from the first quote that passed to the last.
+- **Repeats.** In each piece, every quote after the first that passes and moves the mid by more than
+  rounding ends one price change. Its interval starts at the last quote that passed, even if that was
+  a repeat. There are no other changes, and a series runs from the piece's first quote that passed
+  to its last.
+- **Outages.** Each feed's outages are exactly its silences of over TIME. The pieces are the longest
+  runs of a stretch's instants that are inside no outage, and without `--max-gap` they're the stretches.
+  No price change's interval is longer than TIME. In each piece, both feeds' series are wholly on the
+  same side of each of the session's outages, so no change spans any part of one, and no shift pairs
+  changes across one. That the slow scale stays within a series is only tested, and so are the open
+  time, the time that outages took, and the order in which they're reported.
 - **Curves.** At each shift that you asked for, a session's covariance is exactly the sum over the
-  overlapping pairs of those changes within each of its stretches, each pair counted once. The overall
+  overlapping pairs of those changes within each of its pieces, each pair counted once. The overall
   covariance is the sum of the sessions'. A session is skipped exactly when a feed has no change in it.
 - **Verdicts,** overall and in each session. No covariance on that curve is further from zero than the
   best shift's, and no shift that ties with it is smaller. A market is named as the leader exactly when
@@ -134,12 +177,13 @@ verdicts and counts. They're about runs that finish, and don't rule out a crash.
   uncertainty plus a step. So a difference that's under the uncertainty is unresolved whenever the
   best shift is within a step of it. The reason that's given for an unresolved lead is true, and is
   "within a step" only if no other applies. The consistency counts are those of the sessions' verdicts.
-- **Swapping the files** reverses each curve, and names the same market with the same lead, or leaves
-  the lead unresolved both ways. That it swaps the volatilities, mirrors the range and median of the
-  best shifts, and keeps the cautions is only tested.
+- **Swapping the files** finds the same outages, reverses each curve, and names the same market with the
+  same lead, or leaves the lead unresolved both ways. That it swaps the volatilities, mirrors the range
+  and median of the best shifts, and keeps the cautions is only tested.
 - **Counts.** Each feed's counts add up to its quotes, and "outside sessions" and "in a halt" count
-  exactly the quotes that were. Each of the other counts is proved for the step that makes it, in one
-  stretch. Its total for a whole feed is only tested.
+  exactly the quotes that were. "In an outage" counts exactly those that passed cleaning and lie strictly
+  inside one. Each of the other counts is proved for the step that makes it, in one stretch or piece.
+  Its total for a whole feed is only tested.
 
 These are only tested: reading options and CSV rows, volatility and its removal of jitter,
 correlations, the range and median of the sessions' best shifts, the count of rows out of order,
