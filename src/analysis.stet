@@ -1,7 +1,7 @@
 // Runs the estimators on each session, and on all of them together.
 part analysis_rules, swapping
 
-import ./calendar { Period, Sessions, is_within }
+import ./calendar { Period, Sessions, is_within, periods_of }
 import ./cautions { Caution }
 import ./cleaning { OutlierFactor, Tally }
 import ./feed { Feed }
@@ -109,7 +109,7 @@ fn summary_of(feed: Feed, sessions: Sessions) -> FeedSummary {
   FeedSummary {
     quotes: feed.size(),
     out_of_order: feed.out_of_order,
-    tally: feed.start_tally(sessions),
+    tally: feed.start_tally(periods_of(sessions)),
   }
 }
 
@@ -120,6 +120,8 @@ pub fn analyze(
   halts: [Period],
   settings: Settings,
 ) -> Analysis {
+  spec periods = periods_of(sessions)
+
   // No difference between the clocks is rounded up into a lead, overall or in any session.
   claim respects_clocks(result.overall, settings)
   claim every session in result.sessions { respects_clocks(session.estimate, settings) }
@@ -127,8 +129,8 @@ pub fn analyze(
   // Every session is reported, with the covariance of all its pieces at each shift.
   claim result.sessions.size == sessions.size
   claim every i, session in result.sessions {
-    session.period == sessions[i]
-      and measures(session.estimate, a, b, pieces_of(sessions[i], a, b, halts, settings), settings)
+    session.period == periods[i]
+      and measures(session.estimate, a, b, pieces_of(periods[i], a, b, halts, settings), settings)
   }
 
   // The overall curve is the sum of the sessions', and is missing only if all of them were skipped.
@@ -142,41 +144,36 @@ pub fn analyze(
   claim every session in result.sessions { has_right_lead(session.estimate, settings) }
 
   // No quote vanishes, and none is written off as outside sessions or halted unless it was.
-  claim accounts_for(result.a, a, sessions, halts) by {
-    feed.counts_add_up(a, sessions)
-    feed.halted_counts_add_up(a, sessions, halts)
+  claim accounts_for(result.a, a, periods, halts) by {
+    feed.counts_add_up(a, periods)
+    feed.halted_counts_add_up(a, periods, halts)
   }
 
-  claim accounts_for(result.b, b, sessions, halts) by {
-    feed.counts_add_up(b, sessions)
-    feed.halted_counts_add_up(b, sessions, halts)
+  claim accounts_for(result.b, b, periods, halts) by {
+    feed.counts_add_up(b, periods)
+    feed.halted_counts_add_up(b, periods, halts)
   }
 
   // Every outage is listed, and just the quotes that passed and lie inside one are counted there.
-  claim reports_outages(result.a, a, b, sessions, halts, settings)
-  claim reports_outages(result.b, b, a, sessions, halts, settings)
+  claim reports_outages(result.a, a, b, periods, halts, settings)
+  claim reports_outages(result.b, b, a, periods, halts, settings)
 
   var a_summary = summary_of(a, sessions), b_summary = summary_of(b, sessions)
   var results = List<SessionResult>(), all_a = List<Series>(), all_b = List<Series>()
   var pooled = settings.grid.shifts().map(shift => Point { shift, covariance: 0 })
-  for at, period in sessions {
-    invariant is_counted_up_to(a_summary.tally, a, sessions, at, halts)
-    invariant is_counted_up_to(b_summary.tally, b, sessions, at, halts)
+  for at, listed in sessions {
+    invariant is_counted_up_to(a_summary.tally, a, periods, at, halts)
+    invariant is_counted_up_to(b_summary.tally, b, periods, at, halts)
     invariant results.size == at
     invariant every i, session in results {
-      session.period == sessions[i]
-        and measures(
-          session.estimate,
-          a,
-          b,
-          pieces_of(sessions[i], a, b, halts, settings),
-          settings,
-        )
+      session.period == periods[i]
+        and measures(session.estimate, a, b, pieces_of(periods[i], a, b, halts, settings), settings)
     }
 
     invariant all_a.is_empty() == every session in results { session.estimate is none }
     invariant adds_up(pooled, results, settings.grid)
 
+    period = listed.period
     cut = pieces.of_session(
       a,
       b,

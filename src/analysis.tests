@@ -1,11 +1,14 @@
 import random
+import ./calendar { Session }
 import ./cleaning { Quote }
 import ./samples { simulated_feeds }
 
 const second = 1_000_000_000
 const usual = Settings { grid: Grid { step: 1000, each_way: 8 }, clock_uncertainty: 2000 }
 
-data Market { a: List<Quote> = [], b: List<Quote> = [], sessions: List<Period> = [] }
+data Market { a: List<Quote> = [], b: List<Quote> = [], sessions: List<Session> = [] }
+
+fn session_from(start: Int, end: Int) -> Session { Session { period: Period { start, end } } }
 
 fn quotes_of(series: Series, start: Int, scale: F64) -> List<Quote> {
   series.map(tick => {
@@ -21,7 +24,7 @@ fn market_with(delays: [Int], steps: Size = 10_000) -> Market {
     (a, b) = simulated_feeds(day, steps, 0.8, delay)
     market.a.append(quotes_of(a, day * second, F64(day + 1)))
     market.b.append(quotes_of(b, day * second, F64(day + 1)))
-    market.sessions.push(Period { start: day * second, end: (day + 1) * second })
+    market.sessions.push(session_from(day * second, (day + 1) * second))
   }
 
   market
@@ -100,7 +103,7 @@ test "a session in which one feed is silent stays out of the overall figures" {
 }
 
 test "with no quotes there's no estimate" {
-  analysis = Market { sessions: [Period { start: 0, end: 1 }] }.analyze()
+  analysis = Market { sessions: [session_from(0, 1)] }.analyze()
   expect analysis.overall is none
   expect analysis.consistency()
     == Consistency { a_leads: 0, b_leads: 0, unresolved: 0, best_shifts: none }
@@ -158,7 +161,7 @@ fn market_showing(steps: [(Showing, Showing)]) -> Market {
   Market {
     a: quotes_showing(steps.map(step => step.0)),
     b: quotes_showing(steps.map(step => step.1)),
-    sessions: [Period { start: 0, end: second }],
+    sessions: [session_from(0, second)],
   }
 }
 
@@ -216,7 +219,7 @@ test "the step is flagged exactly when it leaves the overall lead unresolved" (
   uncertain_steps: Uncertainty,
 ) {
   market = market_showing(steps)
-  sessions = [Period { start: 0, end: 12_000 }, Period { start: 12_000, end: second }]
+  sessions = [session_from(0, 12_000), session_from(12_000, second)]
   settings = Settings { ..usual, clock_uncertainty: uncertain_steps * 1000 }
   analysis = analyze(Feed(market.a), Feed(market.b), sessions, [], settings)
   expect analysis.cautions.has(:step_too_coarse)
@@ -230,7 +233,7 @@ test "swapping any feeds swaps their figures, and keeps the doubts" (
   gap: Step?,
 ) {
   market = market_showing(steps)
-  sessions = [Period { start: 0, end: 12_000 }, Period { start: 12_000, end: second }]
+  sessions = [session_from(0, 12_000), session_from(12_000, second)]
   halts = [Period { start: 6000, end: 7000 }]
   settings = Settings {
     ..usual,
@@ -266,7 +269,7 @@ test "a shift that ties with its opposite is unresolved, and negative whichever 
   rise_and_fall = quotes_showing([:sound(1), :sound(2), :sound(2), :sound(1)])
   (a, b) = each((one_rise, rise_and_fall), (rise_and_fall, one_rise))
   settings = Settings { ..usual, clock_uncertainty: 0 }
-  found = analyze(Feed(a), Feed(b), [Period { start: 0, end: second }], [], settings).found()
+  found = analyze(Feed(a), Feed(b), [session_from(0, second)], [], settings).found()
   expect found.lead.verdict == :unresolved(:tied) and found.lead.peak.shift == -1000
 }
 
@@ -274,7 +277,7 @@ test "a session whose best shift ties with its opposite puts neither feed ahead 
   market = Market {
     a: quotes_showing([:sound(1), :sound(1), :sound(2), :sound(2)]),
     b: quotes_showing([:sound(1), :sound(2), :sound(2), :sound(1)]),
-    sessions: [Period { start: 0, end: second }],
+    sessions: [session_from(0, second)],
   }
 
   expect market.analyze().consistency()
@@ -343,7 +346,7 @@ test "a correlation below -1 is flagged, and one of -1 isn't" {
   two_rises = quotes_showing([:sound(1), :sound(2), :sound(3)])
   one_rise = quotes_showing([:sound(1), :nothing, :sound(3)])
   one_fall = quotes_showing([:sound(3), :nothing, :sound(1)])
-  market = Market { a: two_rises, b: one_fall, sessions: [Period { start: 0, end: second }] }
+  market = Market { a: two_rises, b: one_fall, sessions: [session_from(0, second)] }
   expect market.analyze().cautions.has(:correlation_beyond_one)
   expect not Market { ..market, a: one_rise }.analyze().cautions.has(:correlation_beyond_one)
 }
@@ -351,7 +354,7 @@ test "a correlation below -1 is flagged, and one of -1 isn't" {
 test "a session whose changes never overlap is unresolved, and has no best shift" {
   early = quotes_showing([:sound(1), :sound(2)])
   late = early.map(quote => Quote { ..quote, time: quote.time + 1_000_000 })
-  analysis = Market { a: early, b: late, sessions: [Period { start: 0, end: second }] }.analyze()
+  analysis = Market { a: early, b: late, sessions: [session_from(0, second)] }.analyze()
   expect analysis.found().lead.verdict == :unresolved(:no_covariance)
   expect analysis.consistency()
     == Consistency { a_leads: 0, b_leads: 0, unresolved: 1, best_shifts: none }
@@ -379,7 +382,7 @@ type HaltedSession = [(Activity, Activity); 2]
 fn caution_names(sessions: [HaltedSession], slow_scale: SlowScale?) -> List<Text> {
   var market = Market {}, halts = List<Period>()
   for day, stretches in sessions {
-    market.sessions.push(Period { start: 2 * day * second, end: 2 * (day + 1) * second })
+    market.sessions.push(session_from(2 * day * second, 2 * (day + 1) * second))
     for i, (a, b) in stretches {
       start = (2 * day + i) * second
       market.a.append(a.quotes(start))
@@ -430,7 +433,7 @@ test "the largest slow scale is flagged too" {
 test "outages are flagged, last of all, once they take over a tenth of the open time" {
   extra = each(0, 1)
   busy = Activity.moving(4).quotes(0)
-  sessions = [Period { start: 0, end: 9900 }, Period { start: second, end: second + 1100 + extra }]
+  sessions = [session_from(0, 9900), session_from(second, second + 1100 + extra)]
   settings = Settings { ..usual, slow_scale: 3, max_gap: 1000 }
   cautions = analyze(Feed(busy), Feed(busy), sessions, [], settings).cautions
   expect cautions.has(:slow_scale_too_long)
@@ -439,7 +442,7 @@ test "outages are flagged, last of all, once they take over a tenth of the open 
 
 test "a jump across an outage in either feed changes nothing, on either scale" {
   var market = market_with([5000])
-  market.sessions = [Period { start: 1_000_000, end: 11_000_000 }]
+  market.sessions = [session_from(1_000_000, 11_000_000)]
   market.b.retain(quote => not (5_000_000 < quote.time < 5_500_000))
   settings = Settings { ..usual, max_gap: 100_000 }
   before = analyze(Feed(market.a), Feed(market.b), market.sessions, [], settings).found()
@@ -463,7 +466,7 @@ test "no shift pairs changes from opposite sides of an outage" {
   b = quotes_showing([:sound(1), :sound(1), :sound(1), :sound(1), :sound(2)])
   (max_gap, verdict) =
     each((2000, lead.Verdict.a_leads), (1999, lead.Verdict.unresolved(:no_covariance)))
-  sessions = [Period { start: 0, end: 5000 }]
+  sessions = [session_from(0, 5000)]
   found = analyze(Feed(a), Feed(b), sessions, [], Settings { ..usual, max_gap }).found()
   expect found.lead.verdict == verdict
 }

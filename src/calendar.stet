@@ -13,8 +13,14 @@ pub spec fn is_within(periods: [Period], now: Int) -> Bool {
   any period in periods { period.holds(now) }
 }
 
+// A session may have a clock uncertainty of its own, in nanoseconds.
+pub data Session { period: Period, clock_uncertainty: Int? = none }
+
 // Sessions in time order, no two of which overlap.
-pub type Sessions = List<Period> where every i in 1..it.size { it[i - 1].end <= it[i].start }
+pub type Sessions = List<Session>
+  where every i in 1..it.size { it[i - 1].period.end <= it[i].period.start }
+
+pub fn periods_of(sessions: [Session]) -> List<Period> { sessions.map(session => session.period) }
 
 pub data OverlappingSessions { first: Period, second: Period }
 
@@ -26,20 +32,21 @@ OverlappingSessions is Shown {
 
 pub fn show(instant: Instant) -> Text { "{time.Timestamp.from_nanos(instant)}" }
 
-// No period starts inside another.
-spec fn are_apart(periods: [Period]) -> Bool {
-  every period in periods { periods.count(other => other.holds(period.start)) == 1 }
+// No session starts inside another.
+spec fn are_apart(sessions: [Session]) -> Bool {
+  every session in sessions {
+    sessions.count(other => other.period.holds(session.period.start)) == 1
+  }
 }
 
-pub fn in_order(periods: [Period]) -> Sessions {
-  claim if succeeds { is_permutation(result, periods) }
-  claim if are_apart(periods) { succeeds }
+pub fn in_order(listed: [Session]) -> Sessions {
+  claim if succeeds { is_permutation(result, listed) }
+  claim if are_apart(listed) { succeeds }
 
-  sessions = periods.sorted_by(period => period.start)
+  sessions = listed.sorted_by(session => session.period.start)
   for i in 1..sessions.size {
-    if sessions[i - 1].end > sessions[i].start {
-      fail OverlappingSessions { first: sessions[i - 1], second: sessions[i] }
-    }
+    (first, second) = (sessions[i - 1].period, sessions[i].period)
+    if first.end > second.start { fail OverlappingSessions { first, second } }
   }
 
   sessions

@@ -25,8 +25,18 @@ test "the stretches are the longest runs of open instants" (drawn: List<(Start, 
   expect stretches(Period { start: 5, end: 25 }, halts) == expected
 }
 
+fn sessions(bounds: [(Int, Int)]) -> List<Session> {
+  periods(bounds).map(period => Session { period })
+}
+
 test "sessions are sorted, and may touch but not overlap" {
-  expect in_order(periods([(10, 20), (0, 10)])) == periods([(0, 10), (10, 20)])
-  expect in_order(periods([(10, 20), (0, 11)])) fails OverlappingSessions { .. }
-  expect in_order(periods([(0, 10), (0, 10)])) fails OverlappingSessions { .. }
+  expect in_order(sessions([(10, 20), (0, 10)])) == sessions([(0, 10), (10, 20)])
+  expect in_order(sessions([(10, 20), (0, 11)])) fails OverlappingSessions { .. }
+  expect in_order(sessions([(0, 10), (0, 10)])) fails OverlappingSessions { .. }
+}
+
+test "a session keeps its clock uncertainty when it's sorted" {
+  early = Session { period: Period { start: 0, end: 10 } }
+  late = Session { period: Period { start: 10, end: 20 }, clock_uncertainty: 3 }
+  expect in_order([late, early]) == [early, late]
 }

@@ -74,7 +74,8 @@ pub fn Feed.count_between(self, stretches: [Period], session: Period) -> Int {
 }
 
 // Returns a tally of the quotes that no session holds, to which cleaning adds the rest.
-pub fn Feed.start_tally(self, sessions: calendar.Sessions) -> Tally {
+pub fn Feed.start_tally(self, sessions: [Period]) -> Tally {
+  proved require every i in 1..sessions.size { sessions[i - 1].end <= sessions[i].start }
   claim result.outside_sessions == @quotes.size - @count_within(sessions)
   claim result == Tally { outside_sessions: result.outside_sessions }
 

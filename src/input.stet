@@ -4,9 +4,10 @@ part exact_times
 import csv
 import io
 import time
-import ./calendar { Period }
+import ./calendar { Period, Session }
 import ./cleaning { Quote }
 import ./ticks { Instant }
+import ./uncertainty { Uncertainty }
 
 pub type Problem =
   | not_csv(csv.ErrorKind)
@@ -18,6 +19,8 @@ pub type Problem =
   | time_out_of_range
   | not_a_price
   | empty_period
+  | not_an_uncertainty
+  | negative_uncertainty
 
 Problem is Shown {
   fn text(self) -> Text {
@@ -32,6 +35,9 @@ Problem is Shown {
       :time_out_of_range => "a time has to be from 1970-01-01 to 2262-04-11"
       :not_a_price => "a bid or an ask has to be a number, or empty"
       :empty_period => "the end has to be after the start"
+      :not_an_uncertainty =>
+        "a clock uncertainty has to be a length of time, such as 50us, or empty"
+      :negative_uncertainty => "a clock uncertainty can't be negative"
     }
   }
 }
@@ -72,26 +78,48 @@ fn parse_price(text: Str) -> F64 {
   text.to_float() else text.to_inf_or_nan() else fail Problem.not_a_price
 }
 
-fn find_column(header: [Text], name: Str) -> Int {
+fn parse_period(start_text: Str, end_text: Str) -> Period {
+  start = parse_instant(start_text)
+  end = parse_instant(end_text)
+  if end <= start { fail Problem.empty_period }
+  Period { start, end }
+}
+
+fn parse_uncertainty(text: Str) -> Int? {
+  if text.is_empty() { return none }
+  uncertain = Uncertainty.read(text) else fail Problem.not_an_uncertainty
+  if uncertain.ns < 0 { fail Problem.negative_uncertainty }
+  uncertain.ns
+}
+
+fn find_column(header: [Text], name: Str) -> Int? {
   names = header.map(cell => cell.trim().lower_ascii())
   if names.count(each => each == name) > 1 { fail Problem.repeated_column(name) }
-  names.find_where(each => each == name) else fail Problem.missing_column(name)
+  names.find_where(each => each == name)
+}
+
+fn find_columns(header: [Text], needed: [Str], optional: Str?) -> List<Int> {
+  var positions =
+    needed.map(name => find_column(header, name) else fail Problem.missing_column(name))
+  if optional is some(name) and find_column(header, name) is some(at) { positions.push(at) }
+  positions
 }
 
 const max_row_bytes = 1 << 20
 
-// Only a column that's needed has to have a name of its own, which `find_column` checks.
+// Only a column that's read has to have a name of its own, which `find_column` checks.
 const dialect = csv.Options {
   header_rules: csv.HeaderRules { duplicate_names: :first },
   max_row_bytes,
 }
 
 // Parses each row after the header. `parse` gets the row's cells, and the position among them of
-// each of `columns`.
+// each of `columns`, and then of `optional_column` if the header has it.
 fn read_rows<T: Owned>(
   path: Path,
   columns: [Str],
   parse: fn([Text], [Int]) -> T fails Problem,
+  optional_column: Str? = none,
 ) -> List<T> {
   var rows = csv.named_line_reader_with(dialect), positions = List<Int>(), parsed = List<T>()
   io.reader(path).each_line(max_row_bytes + "\r\n".size, line => {
@@ -102,7 +130,7 @@ fn read_rows<T: Owned>(
 
     {
       if positions.is_empty() and not rows.names.is_empty() {
-        positions = columns.map(name => find_column(rows.names, name))
+        positions = find_columns(rows.names, columns, optional_column)
       }
 
       if outcome is :row { parsed.push(parse(rows.row, positions)) }
@@ -129,12 +157,26 @@ pub fn read_quotes(path: Path) -> List<Quote> {
   })
 }
 
-// Reads a file of sessions or of halts.
-pub fn read_periods(path: Path) -> List<Period> {
-  read_rows(path, ["start", "end"], (cells, at) => {
-    start = parse_instant(cells[at[0]].trim())
-    end = parse_instant(cells[at[1]].trim())
-    if end <= start { fail Problem.empty_period }
-    Period { start, end }
-  })
+pub fn read_halts(path: Path) -> List<Period> {
+  read_rows(
+    path,
+    ["start", "end"],
+    (cells, at) => parse_period(cells[at[0]].trim(), cells[at[1]].trim()),
+  )
+}
+
+pub fn read_sessions(path: Path) -> List<Session> {
+  read_rows(
+    path,
+    ["start", "end"],
+    (cells, at) => Session {
+      period: parse_period(cells[at[0]].trim(), cells[at[1]].trim()),
+      clock_uncertainty: if at.get(2) is some(own) {
+        parse_uncertainty(cells[own].trim())
+      } else {
+        none
+      },
+    },
+    optional_column: "clock_uncertainty",
+  )
 }

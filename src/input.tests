@@ -7,9 +7,19 @@ fn quotes_in(text: [u8]) -> List<Quote> {
   read_quotes("in.csv")
 }
 
-fn periods_in(text: Str) -> List<Period> {
+fn halts_in(text: Str) -> List<Period> {
   io.save("in.csv", text)
-  read_periods("in.csv")
+  read_halts("in.csv")
+}
+
+fn sessions_in(text: Str) -> List<Session> {
+  io.save("in.csv", text)
+  read_sessions("in.csv")
+}
+
+// Reads the text as either kind of file.
+fn periods_in(text: Str) -> List<Period> {
+  if each(true, false) { halts_in(text) } else { calendar.periods_of(sessions_in(text)) }
 }
 
 test "a time keeps its last nanosecond, in either form" {
@@ -178,4 +188,42 @@ test "a damaged file is read or refused" (position: u16, new_byte: u8?) {
   at = Int(position) % text.size
   if new_byte is some(byte) { text[at] = byte } else { text.truncate(at) }
   _ = quotes_in(text) catch BadLine(bad) { expect 1 <= bad.line <= 4 }
+}
+
+fn uncertainties_in(text: Str) -> List<Int?> {
+  sessions_in(text).map(session => session.clock_uncertainty)
+}
+
+test "a session's clock uncertainty is rounded up, and may be zero, empty or missing" {
+  rows = "3ms,1,2\n 1.0000001ms ,2,3\n0,3,4\n\"0ns\",4,5\n,5,6\n ,6,7\n"
+  expect uncertainties_in("{each("clock_uncertainty", " Clock_UNCERTAINTY ")},start,end\n{rows}")
+    == [3_000_000, 1_000_001, 0, 0, none, none]
+  expect uncertainties_in("start,end,uncertainty\n1,2,3ms\n") == [none]
+}
+
+test "a session's clock uncertainty is refused if it's negative or can't be read" {
+  above = "start,end,clock_uncertainty\n1,2,1ms\n"
+  for cell in ["-1ms", "-0.1ns"] {
+    expect sessions_in("{above}2,3,{cell}\n") fails BadLine {
+      line: 3,
+      problem: :negative_uncertainty,
+    }
+  }
+
+  for cell in ["soon", "5", "1 ms", "NaN", "9223372036854775807.5ns"] {
+    expect sessions_in("{above}2,3,{cell}\n") fails BadLine {
+      line: 3,
+      problem: :not_an_uncertainty,
+    }
+  }
+}
+
+test "the column of clock uncertainties can't be there twice, except among halts, which ignore it" {
+  header = "start,end,clock_uncertainty,{each("clock_uncertainty", " Clock_Uncertainty")}\n"
+  expect sessions_in(header) fails BadLine {
+    line: 1,
+    problem: :repeated_column("clock_uncertainty"),
+  }
+
+  expect halts_in("{header}1,2,unknown,-1ms\n") == [Period { start: 1, end: 2 }]
 }

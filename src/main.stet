@@ -76,7 +76,7 @@ fn reading<T: Owned>(
 fn analyze_files(options: Options) -> Analysis {
   sessions = reading(
     options.sessions.text(),
-    () => calendar.in_order(input.read_periods(options.sessions.path())),
+    () => calendar.in_order(input.read_sessions(options.sessions.path())),
   )
   if sessions.is_empty() {
     fail BadFile { message: "{options.sessions.text()}: there are no sessions" }
@@ -84,7 +84,7 @@ fn analyze_files(options: Options) -> Analysis {
 
   var halts = List<Period>()
   if options.halts is some(file) {
-    halts = reading(file.text(), () => input.read_periods(file.path()))
+    halts = reading(file.text(), () => input.read_halts(file.path()))
   }
 
   a = Feed(reading(options.a.text(), () => input.read_quotes(options.a.path())))

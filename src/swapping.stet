@@ -34,7 +34,7 @@ pub proof fn swapping_mirrors_the_answer(
     pieces.swapping_keeps_the_pieces(
       a,
       b,
-      calendar.open_runs(sessions[i], halts),
+      calendar.open_runs(sessions[i].period, halts),
       settings.outlier_factor,
       settings.max_gap,
     )
@@ -43,7 +43,7 @@ pub proof fn swapping_mirrors_the_answer(
       backward.sessions[i].estimate,
       a,
       b,
-      pieces_of(sessions[i], a, b, halts, settings),
+      pieces_of(sessions[i].period, a, b, halts, settings),
       settings,
     )
   }
