@@ -1,7 +1,7 @@
 // Runs the estimators on each session, and on all of them together.
 part analysis_rules, swapping
 
-import ./calendar { Period, Sessions, is_within, periods_of }
+import ./calendar { Period, Session, Sessions, is_within, periods_of }
 import ./cautions { Caution }
 import ./cleaning { OutlierFactor, Tally }
 import ./feed { Feed }
@@ -14,7 +14,7 @@ import ./volatility { SlowScale, Variance }
 
 pub data Settings {
   grid: Grid,
-  clock_uncertainty: Int,  // in nanoseconds
+  clock_uncertainty: Int,  // in nanoseconds, for any session that doesn't have its own
   slow_scale: SlowScale? = none,
   outlier_factor: OutlierFactor? = none,  // none keeps outliers
   max_gap: MaxGap? = none,                // none looks for no outages
@@ -46,7 +46,18 @@ pub fn Estimate.corrected_correlation(self, point: Point) -> F64? {
 
 // A session has no estimate if either feed's price never changed in it. Its open time is what
 // halts leave, and includes the time that outages took. Both are in nanoseconds.
-pub data SessionResult { period: Period, open_time: Int, outage_time: Int, estimate: Estimate? }
+pub data SessionResult {
+  period: Period,
+  own_uncertainty: Int? = none,
+  open_time: Int,
+  outage_time: Int,
+  estimate: Estimate?,
+}
+
+// The clock uncertainty that a session goes by.
+pub fn SessionResult.uncertainty(self, settings: Settings) -> Int {
+  @own_uncertainty else settings.clock_uncertainty
+}
 
 spec fn SessionResult.verdict(self) -> lead.Verdict? { @estimate?.lead.verdict }
 
@@ -83,16 +94,17 @@ fn estimate_from(
   a: [Series],
   b: [Series],
   take curve: List<Point>,
+  uncertainty: Int,
   settings: Settings,
 ) -> Estimate {
-  claim respects_clocks(result, settings)
-  claim has_right_lead(result, settings)
+  claim respects_clocks(result, uncertainty, settings.grid)
+  claim has_right_lead(result, uncertainty, settings.grid)
   claim result.curve == old curve
 
   Estimate {
     a: volatility.estimate(a, settings.slow_scale),
     b: volatility.estimate(b, settings.slow_scale),
-    lead: lead.decide(curve, settings.clock_uncertainty, settings.grid.step),
+    lead: lead.decide(curve, uncertainty, settings.grid.step),
     curve,
   }
 }
@@ -123,8 +135,10 @@ pub fn analyze(
   spec periods = periods_of(sessions)
 
   // No difference between the clocks is rounded up into a lead, overall or in any session.
-  claim respects_clocks(result.overall, settings)
-  claim every session in result.sessions { respects_clocks(session.estimate, settings) }
+  claim respects_clocks(result.overall, settings.clock_uncertainty, settings.grid)
+  claim every i, session in result.sessions {
+    respects_clocks(session.estimate, uncertainty_in(sessions[i], settings), settings.grid)
+  }
 
   // Every session is reported, with the covariance of all its pieces at each shift.
   claim result.sessions.size == sessions.size
@@ -140,8 +154,16 @@ pub fn analyze(
   }
 
   // A market is named exactly when its lead is clear on the curve that's reported.
-  claim has_right_lead(result.overall, settings)
-  claim every session in result.sessions { has_right_lead(session.estimate, settings) }
+  claim has_right_lead(result.overall, settings.clock_uncertainty, settings.grid)
+  claim every i, session in result.sessions {
+    has_right_lead(session.estimate, uncertainty_in(sessions[i], settings), settings.grid)
+  }
+
+  // Each session is reported with its own clock uncertainty, and with the one that it went by.
+  claim every i, session in result.sessions {
+    session.own_uncertainty == sessions[i].clock_uncertainty
+      and session.uncertainty(settings) == uncertainty_in(sessions[i], settings)
+  }
 
   // No quote vanishes, and none is written off as outside sessions or halted unless it was.
   claim accounts_for(result.a, a, periods, halts) by {
@@ -187,10 +209,17 @@ pub fn analyze(
     a_summary.outages.append(cut.a.outages)
     b_summary.outages.append(cut.b.outages)
     (a_series, b_series) = (cut.a.series, cut.b.series)
-    (open_time, outage_time) = (cut.open_time, cut.outage_time)
+    var session = SessionResult {
+      period,
+      own_uncertainty: listed.clock_uncertainty,
+      open_time: cut.open_time,
+      outage_time: cut.outage_time,
+      estimate: none,
+    }
+
     spec its_pieces = pieces_of(period, a, b, halts, settings)
     if not (has_change(a_series) and has_change(b_series)) {
-      results.push(SessionResult { period, open_time, outage_time, estimate: none })
+      results.push(session)
       continue
     }
 
@@ -200,18 +229,19 @@ pub fn analyze(
     }
 
     for i, point in curve { pooled[i].covariance += point.covariance }
-    results.push(SessionResult {
-      period,
-      open_time,
-      outage_time,
-      estimate: estimate_from(a_series, b_series, curve, settings),
-    })
-
+    session.estimate =
+      estimate_from(a_series, b_series, curve, session.uncertainty(settings), settings)
+    results.push(session)
     all_a.append(a_series)
     all_b.append(b_series)
   }
 
-  overall = if all_a.is_empty() { none } else { estimate_from(all_a, all_b, pooled, settings) }
+  overall = if all_a.is_empty() {
+    none
+  } else {
+    estimate_from(all_a, all_b, pooled, settings.clock_uncertainty, settings)
+  }
+
   var doubts = List<Caution>()
   if overall is some(found) {
     doubts = cautions.about_scan(all_a, all_b, found.curve, found.lead)

@@ -1,5 +1,4 @@
 import random
-import ./calendar { Session }
 import ./cleaning { Quote }
 import ./samples { simulated_feeds }
 
@@ -486,4 +485,63 @@ test "outages give the figures that listing them as halts would" (
   halted = market.analyze(halts)
   expect cut.overall == halted.overall
   expect cut.cautions.filter(caution => caution != :much_outage) == halted.cautions
+}
+
+// The rest of these tests are of sessions that have their own clock uncertainty.
+
+fn Market.with_own(self, uncertainties: [Int?]) -> Market {
+  var market = copy self
+  for i, own in uncertainties { market.sessions[i].clock_uncertainty = own }
+  market
+}
+
+fn Analysis.verdicts(self) -> List<lead.Verdict?> {
+  @sessions.map(session => session.estimate?.lead.verdict)
+}
+
+test "a session goes by its own clock uncertainty, larger or smaller, and the counts follow" {
+  market = market_with([5000, 5000, 5000, -2000, -2000])
+  analysis = market.with_own([4000, 4001, 5001, none, 0]).analyze()
+  expect analysis.verdicts() == [
+    :a_leads,
+    :unresolved(:within_a_step),
+    :unresolved(:within_uncertainty),
+    :unresolved(:within_a_step),
+    :b_leads,
+  ]
+
+  expect analysis.consistency()
+    == Consistency { ..market.analyze().consistency(), a_leads: 1, b_leads: 1, unresolved: 3 }
+}
+
+// Two sessions, the first of 12 steps. Their own uncertainties are in steps.
+fn two_sessions(steps: [(Showing, Showing)], own: [Uncertainty?; 2]) -> Market {
+  sessions = [session_from(0, 12_000), session_from(12_000, second)]
+  Market { ..market_showing(steps), sessions }.with_own(own.map(given => given.map(n => n * 1000)))
+}
+
+fn Market.analyze_under(self, clock_uncertainty: Int) -> Analysis {
+  analyze(Feed(@a), Feed(@b), @sessions, [], Settings { ..usual, clock_uncertainty })
+}
+
+fn without_verdict(estimate: Estimate?) -> Estimate? {
+  found = try estimate
+  Estimate { ..found, lead: Lead { ..found.lead, verdict: :a_leads } }
+}
+
+test "a session's own uncertainty does for it what the option would, and changes no figure" (
+  steps: List<(Showing, Showing)>,
+  own: [Uncertainty?; 2],
+  option: Uncertainty,
+) {
+  plain = two_sessions(steps, [none, none])
+  analysis = two_sessions(steps, own).analyze_under(option * 1000)
+  for i, session in analysis.sessions {
+    expect session.estimate == plain.analyze_under((own[i] else option) * 1000).sessions[i].estimate
+  }
+
+  before = plain.analyze_under(option * 1000)
+  expect analysis.a == before.a and analysis.b == before.b
+  expect without_verdict(analysis.overall) == without_verdict(before.overall)
+  expect analysis.consistency().best_shifts == before.consistency().best_shifts
 }

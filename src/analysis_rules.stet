@@ -2,23 +2,25 @@
 // these words.
 part of analysis
 
+spec fn uncertainty_in(session: Session, settings: Settings) -> Int {
+  if session.clock_uncertainty is some(own) { own } else { settings.clock_uncertainty }
+}
+
 // The grid can round a difference between the clocks to the shift on either side of it. This says
 // that no market is named if the best shift could be such a difference.
-spec fn respects_clocks(estimate: Estimate?, settings: Settings) -> Bool {
+spec fn respects_clocks(estimate: Estimate?, uncertainty: Int, grid: Grid) -> Bool {
   some(found) = estimate else return true
   every difference: Int {
-    if -settings.clock_uncertainty < difference < settings.clock_uncertainty
-        and -settings.grid.step <= found.lead.peak.shift - difference <= settings.grid.step {
+    if -uncertainty < difference < uncertainty
+        and -grid.step <= found.lead.peak.shift - difference <= grid.step {
       found.lead.verdict is :unresolved(_)
     }
   }
 }
 
-spec fn has_right_lead(estimate: Estimate?, settings: Settings) -> Bool {
+spec fn has_right_lead(estimate: Estimate?, uncertainty: Int, grid: Grid) -> Bool {
   opaque
-  if estimate is some(found) {
-    found.lead.is_right_for(found.curve, settings.clock_uncertainty, settings.grid.step)
-  }
+  if estimate is some(found) { found.lead.is_right_for(found.curve, uncertainty, grid.step) }
 }
 
 spec fn accounts_for(

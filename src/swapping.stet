@@ -44,6 +44,7 @@ pub proof fn swapping_mirrors_the_answer(
       a,
       b,
       pieces_of(sessions[i].period, a, b, halts, settings),
+      uncertainty_in(sessions[i], settings),
       settings,
     )
   }
@@ -83,11 +84,12 @@ proof fn session_is_mirrored(
   a: Feed,
   b: Feed,
   pieces: [Piece],
+  uncertainty: Int,
   settings: Settings,
 ) {
   require measures(forward, a, b, pieces, settings), measures(backward, b, a, pieces, settings)
-  require has_right_lead(forward, settings)
-  require has_right_lead(backward, settings)
+  require has_right_lead(forward, uncertainty, settings.grid)
+  require has_right_lead(backward, uncertainty, settings.grid)
   claim are_mirrored(forward, backward)
 
   if forward is some(first) and backward is some(second) {
@@ -98,7 +100,7 @@ proof fn session_is_mirrored(
     }
 
     lead.mirrored_curves_give_mirrored_leads(
-      first.curve, second.curve, first.lead, second.lead, settings.grid, settings.clock_uncertainty,
+      first.curve, second.curve, first.lead, second.lead, settings.grid, uncertainty,
     )
   }
 }
