@@ -109,6 +109,18 @@ fn estimate_from(
   }
 }
 
+// The overall curve mixes the clocks of all the sessions that weren't skipped. So a leader that the
+// option would name has to clear the worst of those too.
+fn overall_uncertainty(curve: [Point], sessions: [SessionResult], settings: Settings) -> Int {
+  var largest = settings.clock_uncertainty
+  if lead.decide(curve, largest, settings.grid.step).verdict is :unresolved(_) { return largest }
+  for session in sessions {
+    if session.estimate is not none { largest = max(largest, session.uncertainty(settings)) }
+  }
+
+  largest
+}
+
 // A feed's correlation with itself can come out a last bit above 1.
 fn Estimate.has_correlation_beyond_one(self) -> Bool {
   peak = @lead.peak
@@ -140,6 +152,13 @@ pub fn analyze(
     respects_clocks(session.estimate, uncertainty_in(sessions[i], settings), settings.grid)
   }
 
+  // Nor is one that's within the uncertainty of any session that the overall curve draws on.
+  claim every i, session in result.sessions {
+    if session.estimate is not none {
+      respects_clocks(result.overall, uncertainty_in(sessions[i], settings), settings.grid)
+    }
+  }
+
   // Every session is reported, with the covariance of all its pieces at each shift.
   claim result.sessions.size == sessions.size
   claim every i, session in result.sessions {
@@ -154,7 +173,7 @@ pub fn analyze(
   }
 
   // A market is named exactly when its lead is clear on the curve that's reported.
-  claim has_right_lead(result.overall, settings.clock_uncertainty, settings.grid)
+  claim has_right_overall_lead(result.overall, result.sessions, settings)
   claim every i, session in result.sessions {
     has_right_lead(session.estimate, uncertainty_in(sessions[i], settings), settings.grid)
   }
@@ -236,10 +255,11 @@ pub fn analyze(
     all_b.append(b_series)
   }
 
+  uncertainty = overall_uncertainty(pooled, results, settings)
   overall = if all_a.is_empty() {
     none
   } else {
-    estimate_from(all_a, all_b, pooled, settings.clock_uncertainty, settings)
+    estimate_from(all_a, all_b, pooled, uncertainty, settings)
   }
 
   var doubts = List<Caution>()

@@ -545,3 +545,53 @@ test "a session's own uncertainty does for it what the option would, and changes
   expect without_verdict(analysis.overall) == without_verdict(before.overall)
   expect analysis.consistency().best_shifts == before.consistency().best_shifts
 }
+
+test "the overall lead has to clear every session's uncertainty, or it could be their clocks" {
+  market = market_with([5000, 5000])
+  other: Int? = each(none, 0)
+  cases: List<(Int, lead.Verdict, List<Caution>)> = [
+    (4000, :a_leads, []),
+    (4001, :unresolved(:within_a_step), [:step_too_coarse]),
+    (5001, :unresolved(:within_uncertainty), []),
+    (Int.max_value(), :unresolved(:within_uncertainty), []),
+  ]
+  for (own, verdict, doubts) in cases {
+    for analysis in [
+      market.with_own([own, other]).analyze(),
+      market.with_own([other, own]).analyze(),
+    ] {
+      expect analysis.found().lead.verdict == verdict and analysis.cautions == doubts
+    }
+  }
+}
+
+test "a skipped session's uncertainty has no effect on the overall lead" {
+  var market = market_with([5000, 5000]).with_own([none, second])
+  market.b.retain(quote => quote.time < second)
+  expect market.analyze().found().lead.verdict == :a_leads
+}
+
+test "the overall lead goes by the option, unless that names a leader whom a session's clocks may explain" (
+  steps: List<(Showing, Showing)>,
+  own: [Uncertainty?; 2],
+  option: Uncertainty,
+) {
+  analysis = two_sessions(steps, own).analyze_under(option * 1000)
+  before = two_sessions(steps, [none, none]).analyze_under(option * 1000)
+  found = before.overall else return
+  is_in_doubt = analysis.sessions.any(
+    session => session.estimate is not none
+      and session.own_uncertainty is some(larger)
+      and found.lead.peak.shift.abs() < larger + 1000
+  )
+  if found.lead.verdict is :a_leads | :b_leads and is_in_doubt {
+    expect analysis.found().lead.verdict is :unresolved(:within_uncertainty | :within_a_step)
+  } else {
+    expect analysis.overall == before.overall and analysis.cautions == before.cautions
+  }
+}
+
+test "an overall lead that the option leaves unresolved keeps its reason" {
+  analysis = market_with([2000, 2000]).with_own([each(0, 9000), each(0, 9000)]).analyze()
+  expect analysis.found().lead.verdict == :unresolved(:within_a_step)
+}

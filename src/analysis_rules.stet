@@ -23,6 +23,27 @@ spec fn has_right_lead(estimate: Estimate?, uncertainty: Int, grid: Grid) -> Boo
   if estimate is some(found) { found.lead.is_right_for(found.curve, uncertainty, grid.step) }
 }
 
+// The largest of the option's uncertainty and those of the sessions that weren't skipped.
+spec fn largest_uncertainty(sessions: [SessionResult], settings: Settings) -> Int {
+  last = sessions.last() else return settings.clock_uncertainty
+  earlier = largest_uncertainty(sessions[..sessions.size - 1], settings)
+  if last.estimate is none { earlier } else { max(earlier, last.uncertainty(settings)) }
+}
+
+// The leader goes by the largest uncertainty, and the reason for there being none may go by the
+// option's.
+spec fn has_right_overall_lead(
+  overall: Estimate?,
+  sessions: [SessionResult],
+  settings: Settings,
+) -> Bool {
+  found = overall else return true
+  largest = largest_uncertainty(sessions, settings)
+  found.lead.has_right_leader(found.curve, largest, settings.grid.step)
+    and (has_right_lead(overall, largest, settings.grid)
+      or has_right_lead(overall, settings.clock_uncertainty, settings.grid))
+}
+
 spec fn accounts_for(
   summary: FeedSummary,
   feed: Feed,

@@ -151,13 +151,17 @@ spec fn is_true_doubt(
   }
 }
 
-// Whether the peak is the curve's best, a market is named exactly when its lead is clear, and the
-// reason that's given otherwise is true.
-pub spec fn Lead.is_right_for(self, curve: [Point], uncertainty: Int, step: Int) -> Bool {
+// Whether the peak is the curve's best, and a market is named exactly when its lead is clear.
+pub spec fn Lead.has_right_leader(self, curve: [Point], uncertainty: Int, step: Int) -> Bool {
   curve.has(@peak)
     and (every point in curve { is_as_good(@peak, point) })
     and (@verdict == :a_leads) == is_clear_lead(curve, @peak, 1, uncertainty + step)
     and (@verdict == :b_leads) == is_clear_lead(curve, @peak, -1, uncertainty + step)
+}
+
+// Whether the leader is right, and the reason that's given if there's none is true.
+pub spec fn Lead.is_right_for(self, curve: [Point], uncertainty: Int, step: Int) -> Bool {
+  @has_right_leader(curve, uncertainty, step)
     and if @verdict is :unresolved(doubt) { is_true_doubt(doubt, curve, @peak, uncertainty, step) }
 }
 
@@ -201,8 +205,8 @@ pub proof fn mirrored_curves_give_mirrored_leads(
   uncertainty: Int,
 ) {
   require follows_grid(forward, grid), are_mirrored(forward, backward)
-  require first.is_right_for(forward, uncertainty, grid.step)
-  require second.is_right_for(backward, uncertainty, grid.step)
+  require first.has_right_leader(forward, uncertainty, grid.step)
+  require second.has_right_leader(backward, uncertainty, grid.step)
   claim first.mirrors(second)
 
   prove every point in forward {

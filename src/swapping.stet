@@ -54,7 +54,12 @@ pub proof fn swapping_mirrors_the_answer(
       first.curve, second.curve, forward.sessions, backward.sessions, settings.grid,
     )
     lead.mirrored_curves_give_mirrored_leads(
-      first.curve, second.curve, first.lead, second.lead, settings.grid, settings.clock_uncertainty,
+      first.curve,
+      second.curve,
+      first.lead,
+      second.lead,
+      settings.grid,
+      largest_uncertainty(forward.sessions, settings),
     )
   }
 }
