@@ -280,6 +280,10 @@ pub fn analyze(
   Analysis { settings, a: a_summary, b: b_summary, sessions: results, overall, cautions: doubts }
 }
 
+pub fn Analysis.has_own_uncertainties(self) -> Bool {
+  @sessions.any(session => session.own_uncertainty is not none)
+}
+
 pub table Side | label: Str {
   a            | "A"
   b            | "B"

@@ -24,8 +24,9 @@ type PositiveTime = NanoDuration where it.ns > 0, "has to be at least 1ns"
 data Options {
   a: cli.File,  // the first market's quotes, as CSV with the columns time, bid and ask
   b: cli.File,  // the second market's quotes
-  sessions: cli.File,  // the trading sessions, as CSV with the columns start and end
-  halts: cli.File?,  // the halts in either market, in the same form
+  // the trading sessions, as CSV with the columns start, end and optionally clock_uncertainty
+  sessions: cli.File,
+  halts: cli.File?,  // the halts in either market, as CSV with the columns start and end
   clock_uncertainty: Uncertainty,  // how far apart the feeds' clocks may be, such as 50us
   step: PositiveTime = NanoDuration { ns: 1_000_000 },  // the time from one shift to the next
   shifts: ShiftCount = 100,  // how many shifts to try on each side of zero

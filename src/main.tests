@@ -522,7 +522,7 @@ test "too many shifts are refused first, however many digits they have" with sce
   })
 }
 
-// The rest of these tests are of outages.
+// The next tests are of outages.
 
 // B's bid every 2 ms, in cents from $100. A shows each one 2 ms earlier.
 const drift = [
@@ -660,5 +660,155 @@ test "JSON has the fields for outages exactly when --max-gap is given, even if t
     }
 
     expect given == without
+  })
+}
+
+// The rest of these tests are of sessions that have their own clock uncertainty.
+
+// One session's bids, a millisecond apart, in cents from $100.
+type Bids = [Int; 24]
+
+const wide_swings: Bids = [
+  -9, -27, -18, -36, -18, 0, 18, 36, 27, 9, 27, 9, 27, 45, 27, 45, 54, 45, 27, 36, 18, 0, -18, -36,
+]
+
+const small_swings: Bids = [
+  -6, -12, -18, -15, -18, -15, -12, -15, -21, -24, -18, -12, -9, -3, 0, -6, -12, -9, -3, 0, 6, 12,
+  9, 6,
+]
+
+// B shows the same bids as A, `delay` milliseconds later. Days are 100 ms apart.
+data Day { number: Int, bids: Bids, delay: Int }
+
+fn day_rows(day: Day, delay: Int) -> Text {
+  first = 100 * day.number + 10 + delay
+  quote_rows(List.filled_by(day.bids.size, i => (first + i, 10_000 + day.bids[i])), 2)
+}
+
+// Each session is a day's number, and the rest of its row.
+fn compare_days(
+  days: [Day],
+  sessions: [(Int, Str)],
+  options: Str = "--clock-uncertainty 500us",
+  column: Str = "clock_uncertainty",
+) -> CommandResult {
+  rows = sessions.map(((day, rest)) => "{at_ms(100 * day)},{at_ms(100 * day + 50)},{rest}\n")
+  scenarios.write_file("sessions.csv", "start,end,{column}\n" + rows.join(""))
+  scenarios.write_file("a.csv", "time,bid,ask\n" + days.map(day => day_rows(day, 0)).join(""))
+  scenarios.write_file(
+    "b.csv",
+    "time,bid,ask\n" + days.map(day => day_rows(day, day.delay)).join(""),
+  )
+  run_command("a.csv b.csv --sessions sessions.csv --shifts 6 {options}")
+}
+
+fn two_days(first_delay: Int) -> List<Day> {
+  [
+    Day { number: 0, bids: wide_swings, delay: first_delay },
+    Day { number: 1, bids: small_swings, delay: 2 },
+  ]
+}
+
+test "a session's own uncertainty can leave its lead unresolved" with scenarios {
+  with_tool(() => {
+    expect compare_days(two_days(5), [(0, ""), (1, "3ms")]) == saved_report("own_larger.txt")
+  })
+}
+
+test "a session's own uncertainty can be zero, and resolve its lead" with scenarios {
+  first: Bids = [
+    -9, -18, -9, 9, -9, -27, -9, 0, -9, -18, 0, 18, 36, 27, 18, 9, 27, 9, -9, -18, -36, -27, -45,
+    -36,
+  ]
+  second: Bids = [
+    -3, 0, -6, 0, 6, 3, -3, -9, -15, -9, -6, -12, -15, -12, -9, -12, -18, -15, -18, -24, -21, -18,
+    -21, -24,
+  ]
+  days = [Day { number: 0, bids: first, delay: -4 }, Day { number: 1, bids: second, delay: -1 }]
+  with_tool(() => {
+    expect compare_days(days, [(0, ""), (1, "0ns")], "--clock-uncertainty 2000us")
+      == saved_report("own_zero.txt")
+  })
+}
+
+test "a session's own uncertainty is rounded up, and stays with it in any order" with scenarios {
+  first: Bids = [
+    3, 6, 0, 6, 3, -3, -6, -12, -9, -3, -6, 0, -6, -9, -15, -18, -12, -9, -12, -6, -9, -15, -18,
+    -12,
+  ]
+  second: Bids = [
+    -6, 0, 3, -3, -9, -12, -6, -3, 0, -6, -3, 3, 0, 6, 0, -3, 0, -6, 0, 3, -3, 0, 6, 9,
+  ]
+  third: Bids = [
+    12, 0, 24, 0, -24, -48, -36, -60, -72, -96, -120, -96, -72, -96, -108, -132, -108, -132, -156,
+    -168, -192, -168, -192, -204,
+  ]
+  days = [
+    Day { number: 0, bids: first, delay: 2 },
+    Day { number: 1, bids: second, delay: 2 },
+    Day { number: 2, bids: third, delay: 5 },
+  ]
+  cells: [Str] = ["1ms", " 1.0000001ms ", " "]
+  order = each([0, 1, 2], [0, 2, 1], [1, 0, 2], [1, 2, 0], [2, 0, 1], [2, 1, 0])
+  with_tool(() => {
+    expect compare_days(days, order.map(day => (day, cells[day])), column: "Clock_Uncertainty")
+      == saved_report("own_unsorted.txt")
+  })
+}
+
+test "a skipped session's own uncertainty brings in the column, but isn't shown there"
+    with scenarios {
+  last: Bids = [
+    -3, 0, 6, 3, 0, -6, -12, -15, -18, -21, -15, -21, -15, -9, -3, 3, 9, 6, 12, 6, 12, 9, 3, 6,
+  ]
+  days = [Day { number: 0, bids: wide_swings, delay: 4 }, Day { number: 2, bids: last, delay: -2 }]
+  with_tool(() => {
+    for own in ["250us", "1h"] {
+      expect compare_days(days, [(0, ""), (1, own), (2, "")]) == saved_report("own_skipped.txt")
+    }
+  })
+}
+
+test "a column of empty cells changes nothing, and nor does one among the halts" with scenarios {
+  with_tool(() => {
+    scenarios.write_file(
+      "halts.csv",
+      "start,end,clock_uncertainty\n{at_ms(45)},{at_ms(48)},unknown\n",
+    )
+    expect compare_days(
+      two_days(4),
+      [(0, ""), (1, "")],
+      "--halts halts.csv --clock-uncertainty 500us",
+    ) == saved_report("own_all_empty.txt")
+  })
+}
+
+test "a mistake in the column is refused with its file and line, and the option is still needed"
+    with scenarios {
+  days = two_days(4)
+  with_tool(() => {
+    expect compare_days(days, [(0, "1ms"), (1, "soon")]) == refusal(
+      "sessions.csv: line 3: a clock uncertainty has to be a length of time, such as 50us, or empty"
+    )
+    expect compare_days(days, [(0, "-1ms"), (1, "")])
+      == refusal("sessions.csv: line 2: a clock uncertainty can't be negative")
+    expect compare_days(
+      days,
+      [(0, "1ms,1ms"), (1, ",")],
+      column: "clock_uncertainty,clock_uncertainty",
+    )
+      == refusal(
+        "sessions.csv: line 1: the header has more than one column named clock_uncertainty"
+      )
+    expect compare_days(days, [(0, "1ms"), (1, "1ms")], "")
+      == refusal("--clock-uncertainty is needed (see --help)")
+  })
+}
+
+test "clocks that differ by less than the sessions' own uncertainty give no overall lead"
+    with scenarios {
+  with_tool(() => {
+    expect lead_line(compare_days(two_days(2), [(0, "3ms"), (1, "3ms")]))
+      == "Likely lead: unresolved, because the best shift is smaller than the clock uncertainty."
   })
 }

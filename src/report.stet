@@ -52,10 +52,12 @@ fn consistency_lines(consistency: Consistency) -> Text {
   lines
 }
 
-fn settings_lines(settings: Settings) -> Text {
+fn settings_lines(analysis: Analysis) -> Text {
+  settings = analysis.settings
+  exception = if analysis.has_own_uncertainties() { ", unless a session has its own" } else { "" }
   widest = duration(settings.grid.widest())
   "Shifts of up to {widest} each way were tried, in steps of {duration(settings.grid.step)}. A positive one has A first.\n"
-    + "The clock uncertainty is {duration(settings.clock_uncertainty)}.\n"
+    + "The clock uncertainty is {duration(settings.clock_uncertainty)}{exception}.\n"
 }
 
 fn correlation_row(label: Str, estimate: Estimate, point: Point) -> List<Text> {
@@ -100,10 +102,10 @@ table leader(verdict: Verdict) -> Str {
   :unresolved(_) => "unresolved"
 }
 
-fn session_row(session: SessionResult) -> List<Text> {
+fn session_row(session: SessionResult, settings: Settings, shows_uncertainty: Bool) -> List<Text> {
   start = calendar.show(session.period.start)
   estimate = session.estimate else return [start, "skipped"]
-  [
+  var row: List<Text> = [
     start,
     leader(estimate.lead.verdict),
     duration(estimate.lead.peak.shift),
@@ -112,14 +114,20 @@ fn session_row(session: SessionResult) -> List<Text> {
     percent(estimate.a.without_jitter()),
     percent(estimate.b.without_jitter()),
   ]
+  if shows_uncertainty { row.push(duration(session.uncertainty(settings))) }
+  row
 }
 
-fn session_table(sessions: [SessionResult]) -> Text {
-  header: List<Text> = [
+fn session_table(analysis: Analysis) -> Text {
+  shows_uncertainty = analysis.has_own_uncertainties()
+  var header: List<Text> = [
     "Session", "leader", "best shift", "correlation", "without jitter", "two-scale A",
     "two-scale B",
   ]
-  as_table([header] + sessions.map(session_row))
+  if shows_uncertainty { header.push("clock uncertainty") }
+  rows =
+    analysis.sessions.map(session => session_row(session, analysis.settings, shows_uncertainty))
+  as_table([header] + rows)
 }
 
 fn outage_line(analysis: Analysis, max_gap: Int) -> Text {
@@ -178,10 +186,10 @@ pub fn render(analysis: Analysis, a_name: Str, b_name: Str) -> Text {
       sections.push(analysis.cautions.map(caution => "Caution: {caution.advice}\n").join(""))
     }
 
-    sections.push(settings_lines(analysis.settings))
+    sections.push(settings_lines(analysis))
     sections.push(correlation_table(overall))
     sections.push(volatility_table(overall, consistency.sessions()))
-    sections.push(session_table(analysis.sessions))
+    sections.push(session_table(analysis))
   }
 
   if analysis.settings.max_gap is some(max_gap) {
