@@ -42,7 +42,13 @@ data Counts {
   used: Int,
 }
 
-data Session { start: Text, end: Text, outage_ns: Int?, estimate: Figures? }
+data Session {
+  start: Text,
+  end: Text,
+  clock_uncertainty_ns: Int?,
+  outage_ns: Int?,
+  estimate: Figures?,
+}
 
 data Outage { feed: Text, start: Text, end: Text }
 
@@ -91,6 +97,7 @@ fn session_of(session: SessionResult, shows_outages: Bool) -> Session {
   Session {
     start: calendar.show(session.period.start),
     end: calendar.show(session.period.end),
+    clock_uncertainty_ns: session.own_uncertainty,
     outage_ns: if shows_outages { session.outage_time } else { none },
     estimate: session.estimate.map(figures_of),
   }

@@ -812,3 +812,19 @@ test "clocks that differ by less than the sessions' own uncertainty give no over
       == "Likely lead: unresolved, because the best shift is smaller than the clock uncertainty."
   })
 }
+
+test "JSON gains a field for just the sessions that have a value, skipped or not" with scenarios {
+  options = "--clock-uncertainty 500us --json"
+  with_tool(() => {
+    empty = [(0, ""), (1, ""), (2, "")]
+    without = compare_days(two_days(4), empty, options, column: "notes").stdout
+    expect compare_days(two_days(4), empty, options).stdout == without
+
+    given = compare_days(two_days(4), [(2, "1h"), (1, ""), (0, "0")], options).stdout
+    expect given
+      == without
+        .replace(`14:30:00.05Z"`, `14:30:00.05Z","clock_uncertainty_ns":0`)
+        .replace(`14:30:00.25Z"`, `14:30:00.25Z","clock_uncertainty_ns":3600000000000`)
+    expect given.count("clock_uncertainty_ns") == 3
+  })
+}

@@ -2,7 +2,8 @@
 """Compares the built program's JSON with a slow reference, on small and dirty random feeds.
 
 The reference follows README.md's words, in plain floats, and tries every pair of intervals. Each
-case is run with the files in both orders, and with and without --max-gap.
+case is run with the files in both orders, with and without --max-gap, and with and without clock
+uncertainties for the sessions.
 """
 import json
 import math
@@ -109,22 +110,20 @@ def assert_near(found, expected, scale):
     assert abs(found - expected) <= 1e-6 * scale, (found, expected)
 
 
-def check_lead(figures):
+def verdict_of(figures, uncertainty):
     strongest = max(abs(point["covariance"]) for point in figures["curve"])
     best = [point for point in figures["curve"] if abs(point["covariance"]) == strongest]
     shifts = [point["shift_ns"] for point in best]
     assert figures["best"] == min(best, key=lambda point: abs(point["shift_ns"]))
-    if min(shifts) >= UNCERTAINTY + STEP:
-        expected = ("a_leads", None)
-    elif max(shifts) <= -(UNCERTAINTY + STEP):
-        expected = ("b_leads", None)
-    elif 0 in shifts:
-        expected = ("unresolved", "no_shift")
-    elif min(map(abs, shifts)) < UNCERTAINTY:
-        expected = ("unresolved", "within_uncertainty")
-    else:
-        expected = ("unresolved", "tied" if min(shifts) < 0 < max(shifts) else "within_a_step")
-    assert (figures["lead"], figures.get("unresolved_because")) == expected
+    if min(shifts) >= uncertainty + STEP:
+        return ("a_leads", None)
+    if max(shifts) <= -(uncertainty + STEP):
+        return ("b_leads", None)
+    if 0 in shifts:
+        return ("unresolved", "no_shift")
+    if min(map(abs, shifts)) < uncertainty:
+        return ("unresolved", "within_uncertainty")
+    return ("unresolved", "tied" if min(shifts) < 0 < max(shifts) else "within_a_step")
 
 
 def check_consistency(report):
@@ -160,7 +159,8 @@ def check_outages(report, outages, halts, max_gap):
     assert (report["cautions"][-1:] == ["much_outage"]) == (10 * len(taken) > open_time)
 
 
-def check(figures, a, b):
+def check(figures, a, b, uncertainties):
+    """A leader has to clear all of `uncertainties`. The first gives the reason if it alone leaves none."""
     realized, without_jitter = [], []
     for name, (fast, slow, _) in [("a", a), ("b", b)]:
         fast_sum, slow_sum = (sum(change[3] ** 2 for change in changes) for changes in (fast, slow))
@@ -187,12 +187,21 @@ def check(figures, a, b):
             assert_near(point["without_jitter"] * math.sqrt(math.prod(without_jitter)), covariance, scale)
     assert figures["unshifted"] == figures["curve"][SHIFTS.index(0)]
     assert abs(figures["best"]["plain"]) == max(abs(point["plain"]) for point in figures["curve"])
-    assert figures["lead"] == "unresolved" or abs(figures["best"]["shift_ns"]) >= UNCERTAINTY + STEP
-    check_lead(figures)
+    assert figures["lead"] == "unresolved" or abs(figures["best"]["shift_ns"]) >= max(uncertainties) + STEP
+    expected = verdict_of(figures, uncertainties[0])
+    if expected[0] != "unresolved":
+        expected = verdict_of(figures, max(uncertainties))
+    assert (figures["lead"], figures.get("unresolved_because")) == expected
 
 
-def check_run(names, feeds, halts, max_gap):
-    """Runs the program on the two feeds that are named, and gives its overall verdict."""
+def check_run(names, feeds, halts, max_gap, own=None):
+    """Runs the program on the two feeds that are named, and gives its overall verdict.
+
+    `own` has each session's own clock uncertainty, or None for an empty cell.
+    """
+    rows = [(*bounds, "" if ns is None else f"{ns}ns") for bounds, ns in zip(SESSIONS, own)] if own else SESSIONS
+    write("sessions.csv", "start,end,clock_uncertainty" if own else "start,end", random.sample(rows, len(rows)))
+    own = own or [None] * len(SESSIONS)
     arguments = (
         f"{names[0]} {names[1]} --sessions sessions.csv --halts halts.csv --clock-uncertainty {UNCERTAINTY}ns "
         f"--json --step {STEP}ns --shifts 4 --slow-scale {SLOW_SCALE} --outlier-factor {FACTOR}"
@@ -210,9 +219,11 @@ def check_run(names, feeds, halts, max_gap):
         assert Counter(summary["tally"]) == tally, (summary["tally"], tally)
         assert summary["quotes"] == len(quotes)
         assert summary["out_of_order"] == sum(below[0] < above[0] for above, below in zip(quotes, quotes[1:]))
-    for session, a, b in zip(report["sessions"], *changes, strict=True):
-        check(session["estimate"], a, b)
-    check(report["overall"], *([sum(scale, []) for scale in zip(*feed)] for feed in changes))
+    assert [session.get("clock_uncertainty_ns") for session in report["sessions"]] == own
+    in_force = [UNCERTAINTY if ns is None else ns for ns in own]
+    for session, a, b, uncertainty in zip(report["sessions"], *changes, in_force, strict=True):
+        check(session["estimate"], a, b, [uncertainty])
+    check(report["overall"], *([sum(scale, []) for scale in zip(*feed)] for feed in changes), [UNCERTAINTY, *in_force])
     check_consistency(report)
     check_cautions(report, changes)
     if max_gap:
@@ -225,18 +236,19 @@ def write(name, header, rows):
         file.write(header + "\n" + "".join(",".join(map(str, row)) + "\n" for row in rows))
 
 
-verdicts, verdicts_with_gap = set(), set()
+verdicts, verdicts_with_gap, verdicts_with_own = set(), set(), set()
 for seed in range(20):
     print("seed", seed)
     random.seed(seed)
     feeds = {"a.csv": random_feed(), "b.csv": random_feed()}
     halts = [(BASE + start, BASE + start + random.randint(1, 25)) for start in random.sample(range(900), 4)]
-    write("sessions.csv", "start,end", random.sample(SESSIONS, len(SESSIONS)))
+    own = [random.choice([None, None, 0, 3, 6, 7, 10]) for _ in SESSIONS]
     write("halts.csv", "start,end", halts)
     for name, quotes in feeds.items():
         write(name, "time,bid,ask", quotes)
     for names in [["a.csv", "b.csv"], ["b.csv", "a.csv"]]:
         verdicts.add(check_run(names, feeds, halts, None))
         verdicts_with_gap.add(check_run(names, feeds, halts, 7 + seed // 2))
+        verdicts_with_own.add(check_run(names, feeds, halts, 12 if seed % 2 else None, own))
 
-assert verdicts == verdicts_with_gap == {"a_leads", "b_leads", "unresolved"}, "the cases no longer reach every verdict"
+assert verdicts == verdicts_with_gap == verdicts_with_own == {"a_leads", "b_leads", "unresolved"}, "the cases no longer reach every verdict"
