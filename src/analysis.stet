@@ -111,14 +111,36 @@ fn estimate_from(
 
 // The overall curve mixes the clocks of all the sessions that weren't skipped. So a leader that the
 // option would name has to clear the worst of those too.
-fn overall_uncertainty(curve: [Point], sessions: [SessionResult], settings: Settings) -> Int {
+fn overall_estimate(
+  a: [Series],
+  b: [Series],
+  take curve: List<Point>,
+  sessions: [SessionResult],
+  settings: Settings,
+) -> Estimate {
+  claim respects_clocks(result, settings.clock_uncertainty, settings.grid)
+  claim every session in sessions {
+    if session.estimate is not none {
+      respects_clocks(result, session.uncertainty(settings), settings.grid)
+    }
+  }
+
+  claim has_right_overall_lead(result, sessions, settings)
+  claim result.curve == old curve
+
   var largest = settings.clock_uncertainty
-  if lead.decide(curve, largest, settings.grid.step).verdict is :unresolved(_) { return largest }
-  for session in sessions {
+  for at, session in sessions {
+    invariant largest == largest_uncertainty(sessions[..at], settings)
+
     if session.estimate is not none { largest = max(largest, session.uncertainty(settings)) }
   }
 
-  largest
+  var found = estimate_from(a, b, curve, settings.clock_uncertainty, settings)
+  if found.lead.verdict is :a_leads | :b_leads {
+    found.lead = lead.decide(found.curve, largest, settings.grid.step)
+  }
+
+  found
 }
 
 // A feed's correlation with itself can come out a last bit above 1.
@@ -255,11 +277,10 @@ pub fn analyze(
     all_b.append(b_series)
   }
 
-  uncertainty = overall_uncertainty(pooled, results, settings)
   overall = if all_a.is_empty() {
     none
   } else {
-    estimate_from(all_a, all_b, pooled, uncertainty, settings)
+    overall_estimate(all_a, all_b, pooled, results, settings)
   }
 
   var doubts = List<Caution>()

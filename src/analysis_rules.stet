@@ -37,6 +37,7 @@ spec fn has_right_overall_lead(
   sessions: [SessionResult],
   settings: Settings,
 ) -> Bool {
+  opaque
   found = overall else return true
   largest = largest_uncertainty(sessions, settings)
   found.lead.has_right_leader(found.curve, largest, settings.grid.step)
