@@ -89,6 +89,7 @@ pub fn chance_variance(a: Series, b: Series, shift: Int) -> F64 {
 pub proof fn swapping_negates_the_shift(a: [Change], b: [Change], shift: Int) {
   claim overlap_sum(b, a, -shift) == overlap_sum(a, b, shift)
 
+  // Both sides add up the same table of products, one by its rows and one by its columns.
   sum_by_rows_or_columns(
     a,
     b,

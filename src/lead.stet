@@ -213,7 +213,6 @@ pub proof fn mirrored_curves_give_mirrored_leads(
     any other in backward { point.mirrors(other) }
   }
 
-  prove every i, point in backward { forward[forward.size - 1 - i].mirrors(point) }
   prove every point in backward {
     any other in forward { point.mirrors(other) }
   }

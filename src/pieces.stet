@@ -168,6 +168,8 @@ pub fn of_session(
     invariant cut.b.outages == outages_in(b, stretches[..at], factor, max_gap)
     invariant a_tally.in_outage
       == old a_tally.in_outage + count_in_outages(a, b, stretches[..at], factor, max_gap)
+
+    // B's quotes are counted as A's are, with the feeds swapped.
     invariant b_tally.in_outage
       == old b_tally.in_outage + count_in_outages(b, a, stretches[..at], factor, max_gap)
     invariant a_tally.total()
