@@ -34,7 +34,7 @@ In these simulated markets the future is 4 ms ahead, the correlation is 0.8 and 
 | Option | What it sets |
 |-|-|
 | `--sessions FILE` | The trading sessions. Required |
-| `--clock-uncertainty TIME` | How far apart the two clocks may be, such as `250ns` or `1.5ms`. Required |
+| `--clock-uncertainty TIME` | How far apart the two clocks may be, such as `250ns` or `1.5ms`, unless a session has its own. Required |
 | `--halts FILE` | The halts of both markets, in one file. Each applies to both feeds |
 | `--step TIME`, `--shifts N` | The shifts to try: zero, and N steps to each side, for an N from 0 to 100000. 1ms and 100 by default |
 | `--slow-scale N` | How many ticks the slow scale spans. By default, the cube root of the most changes in any stretch, and at least 2 |
@@ -51,9 +51,10 @@ shifts. So is each session's curve: with five sessions, `--shifts 100000` takes 
 ## Input
 
 Files are CSV with a header. Quotes need the columns `time`, `bid` and `ask`, and sessions and halts
-need `start` and `end`. Other columns are ignored, and rows may be in any order. A time is whole
-nanoseconds since 1970, or RFC 3339 with its offset, as in `2027-01-04T09:30:00.123456789-05:00`.
-A session or a halt includes its start and not its end.
+need `start` and `end`. Sessions may also have `clock_uncertainty`, which is described below. Other
+columns are ignored, and rows may be in any order. A time is whole nanoseconds since 1970, or RFC 3339
+with its offset, as in `2027-01-04T09:30:00.123456789-05:00`. A session or a halt includes its start
+and not its end.
 
 Halts cut each session into *stretches*, and nothing below reaches from one stretch into another.
 Cleaning drops these quotes in turn, and the report counts each kind:
@@ -76,6 +77,28 @@ number of changes and the slow scale go by the used quotes alone.
 **Give it every quote, repeats included.** A feed that was already cut down to its price changes can
 show a false lead when the markets' ticks differ in size, and no caution detects that. Each change
 then seems to start at the one before, so the market whose price changes less often looks early.
+
+## A session's own clock uncertainty
+
+If your clocks aren't equally good every day, give the sessions file a column for that:
+
+    start,end,clock_uncertainty
+    2027-01-04T14:30:00Z,2027-01-04T21:00:00Z,
+    2027-01-05T14:30:00Z,2027-01-05T21:00:00Z,3ms
+
+A session with a value goes by it in place of `--clock-uncertainty`, whether it's larger or smaller,
+and the consistency counts follow. An empty cell means the option's value. A value is written and
+rounded as the option is, and may be zero. One that's negative or can't be read stops the run, as does
+a header with the column twice. In the halts file, the column is ignored. It changes no correlation,
+volatility, best shift or count of quotes.
+
+**The overall lead has to clear the worst of the clocks,** since its curve mixes them all. A market is
+named only if it's ahead by a step more than the option's value, and than that of every session that
+isn't skipped. So one day with bad clocks can leave the overall lead unresolved while the other days
+name a leader. To judge the rest without it, take that day out of the sessions file.
+
+If any session has a value, the table of sessions gains a last column, with the value that each went
+by. In JSON, each session that has one gains `clock_uncertainty_ns`, even if it's skipped.
 
 ## Outages
 
@@ -152,8 +175,8 @@ verdicts and counts. They're about runs that finish, and don't rule out a crash.
 - **Times.** A time is read exactly or refused. It's refused only if it's malformed, out of range, in
   a leap second or finer than a nanosecond. What a date and an offset mean is taken from Stet's library.
 - **Stretches.** They hold each open instant of a session once, and nothing else, and are cut only at
-  halts. No cleaned series spans a halt or a session boundary. Sorting the sessions loses none, and
-  refuses them only if two overlap.
+  halts. No cleaned series spans a halt or a session boundary. Sorting the sessions loses none, keeps
+  each one's clock uncertainty with it, and refuses them only if two overlap.
 - **Cleaning.** Sorting loses no quote, and keeps those at one instant in their order. The quotes that
   pass are those that the rules above leave, and each price is its own quote's mid, at its exact time.
   The medians, the test of whether one quote is a spike, the accuracy of a mid's logarithm, and that
@@ -177,6 +200,10 @@ verdicts and counts. They're about runs that finish, and don't rule out a crash.
   uncertainty plus a step. So a difference that's under the uncertainty is unresolved whenever the
   best shift is within a step of it. The reason that's given for an unresolved lead is true, and is
   "within a step" only if no other applies. The consistency counts are those of the sessions' verdicts.
+- **Which uncertainty.** A session's verdict goes by its own, or by the option's if it has none. The
+  overall leader goes by the largest of the option's and those of the sessions that aren't skipped, and
+  the reason for there being none goes by that or by the option's. Which of those two gives the reason
+  is only tested, and so is that the column leaves the other figures and sessions exactly as they were.
 - **Swapping the files** finds the same outages, reverses each curve, and names the same market with the
   same lead, or leaves the lead unresolved both ways. That it swaps the volatilities, mirrors the range
   and median of the best shifts, and keeps the cautions is only tested.
