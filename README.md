@@ -169,53 +169,60 @@ A figure that couldn't be estimated is left out.
 
 ## What's proved
 
-The proofs cover reading one time, and the analysis from the quotes and the calendar to the curves,
-verdicts and counts. They're about runs that finish, and don't rule out a crash.
+The proofs show that the program follows the rules below, from the quotes that it has read to its
+covariances, verdicts and counts. They're about runs that finish, and don't rule out a crash.
+
+**They don't show that an estimate is true of the markets.** That the best shift is the true lead, and
+that the two-scale volatility is free of jitter, are only tested, and each can fail with no caution.
+A complete feed that seldom repeats a quote can get the wrong leader, and jitter that lingers from one
+quote to the next inflates the volatility. REVIEWS.md has an example of each.
 
 - **Times.** A time is read exactly or refused. It's refused only if it's malformed, out of range, in
   a leap second or finer than a nanosecond. What a date and an offset mean is taken from Stet's library.
-- **Stretches.** They hold each open instant of a session once, and nothing else, and are cut only at
-  halts. No cleaned series spans a halt or a session boundary. Sorting the sessions loses none, keeps
-  each one's clock uncertainty with it, and refuses them only if two overlap.
+- **Sessions and halts.** The stretches are exactly what the halts leave of each session, and no price
+  change spans a halt or a session boundary. Sorting the sessions loses none, keeps each one's clock
+  uncertainty with it, and refuses them only if two overlap.
 - **Cleaning.** Sorting loses no quote, and keeps those at one instant in their order. The quotes that
-  pass are those that the rules above leave, and each price is its own quote's mid, at its exact time.
-  The medians, the test of whether one quote is a spike, the accuracy of a mid's logarithm, and that
-  rounding doesn't decide whether a spread is wide are only tested.
-- **Repeats.** In each piece, every quote after the first that passes and moves the mid by more than
-  rounding ends one price change. Its interval starts at the last quote that passed, even if that was
-  a repeat. There are no other changes, and a series runs from the piece's first quote that passed
-  to its last.
-- **Outages.** Each feed's outages are exactly its silences of over TIME. The pieces are the longest
-  runs of a stretch's instants that are inside no outage, and without `--max-gap` they're the stretches.
-  No price change's interval is longer than TIME. In each piece, both feeds' series are wholly on the
-  same side of each of the session's outages, so no change spans any part of one, and no shift pairs
-  changes across one. That the slow scale stays within a series is only tested, and so are the open
-  time, the time that outages took, and the order in which they're reported.
-- **Curves.** At each shift that you asked for, a session's covariance is exactly the sum over the
-  overlapping pairs of those changes within each of its pieces, each pair counted once. The overall
-  covariance is the sum of the sessions'. A session is skipped exactly when a feed has no change in it.
-- **Verdicts,** overall and in each session. No covariance on that curve is further from zero than the
-  best shift's, and no shift that ties with it is smaller. A market is named as the leader exactly when
-  that covariance isn't zero, and every shift that fits as well puts it ahead, by at least the clock
-  uncertainty plus a step. So a difference that's under the uncertainty is unresolved whenever the
-  best shift is within a step of it. The reason that's given for an unresolved lead is true, and is
-  "within a step" only if no other applies. The consistency counts are those of the sessions' verdicts.
-- **Which uncertainty.** A session's verdict goes by its own, or by the option's if it has none. The
-  overall leader goes by the largest of the option's and those of the sessions that aren't skipped, and
-  the reason for there being none goes by that or by the option's. Which of those two gives the reason
-  is only tested, and so is that the column leaves the other figures and sessions exactly as they were.
-- **Swapping the files** finds the same outages, reverses each curve, and names the same market with the
-  same lead, or leaves the lead unresolved both ways. That it swaps the volatilities, mirrors the range
-  and median of the best shifts, and keeps the cautions is only tested.
-- **Counts.** Each feed's counts add up to its quotes, and "outside sessions" and "in a halt" count
-  exactly the quotes that were. "In an outage" counts exactly those that passed cleaning and lie strictly
-  inside one. Each of the other counts is proved for the step that makes it, in one stretch or piece.
-  Its total for a whole feed is only tested.
+  pass are those that the six rules leave, and each gives its own mid at its exact time. That the rules
+  go by the right medians, and pick out the right quotes as spikes, is only tested.
+- **Price changes.** After the first quote in a piece, each one that passes and moves the mid by more
+  than rounding makes one change. Its interval starts at the last quote that passed, even if that was
+  a repeat. There are no other changes. Without `--max-gap`, each stretch is one piece.
+- **Outages.** Each feed's outages are exactly its silences of over TIME, and the pieces are exactly
+  what both feeds' outages leave. No price change takes longer than TIME or spans any part of an outage,
+  and no shift pairs changes from opposite sides of one.
+- **Covariances.** At each shift, a session's covariance counts each overlapping pair of changes in the
+  same piece once, and no other pair. The overall covariance is the sum of the sessions'. A session is
+  skipped exactly when a feed has no change in it.
+- **Verdicts,** overall and in each session. The best shift has the covariance that's furthest from
+  zero, and is the nearest to zero of any that tie. A market is named as the leader exactly when that
+  covariance isn't zero, and every shift that fits as well puts it ahead by at least the clock
+  uncertainty plus a step. So a difference between the clocks that's under the uncertainty is never
+  named as a lead, provided that the best shift lands within a step of that difference. The consistency
+  counts are those of the sessions' verdicts.
+- **Which uncertainty.** A session goes by its own, or by the option's if it has none. An overall leader
+  has to clear the option's, and that of every session that isn't skipped.
+- **Reasons.** The reason for a session's unresolved lead is true, and is "within a step" only if no
+  other applies. The same holds overall, but for just one of two uncertainties: the option's, or the
+  largest that a leader has to clear. So it can say "within a step" of a shift that's well under a
+  session's own uncertainty.
+- **Swapping the files** finds the same outages, gives each covariance at the opposite shift, and names
+  the same market with the same lead, or leaves the lead unresolved both ways.
+- **Counts.** Each feed's counts add up to the quotes that were read. "Outside sessions", "in a halt"
+  and "in an outage" each count exactly the quotes that they should. The others are proved for one
+  stretch or piece, and their totals for a whole feed are only tested.
 
-These are only tested: reading options and CSV rows, volatility and its removal of jitter,
-correlations, the range and median of the sessions' best shifts, the count of rows out of order,
-cautions, and writing either report. So is that the best shift is the markets' true lead. The tests
-use examples, generated inputs, simulated markets whose truth is known, and a slow reference in
-test/reference.py.
+These are only tested too:
 
-That a cleaned series' times strictly rise, and that no integer overflows, is checked on every run.
+- Reading options and CSV rows, including each clock uncertainty and its rounding, and writing either report.
+- That a mid's logarithm is accurate, and that rounding doesn't decide whether a spread is wide.
+- Volatility, jitter and correlations, and that a change on the slow scale stays within one piece.
+- Cautions, the range and median of the sessions' best shifts, and the count of rows out of order.
+- The open time, the time that outages took, and the order in which they're listed.
+- That the `clock_uncertainty` column leaves the other figures and sessions exactly as they were, and
+  which of the two uncertainties gives the overall reason.
+- That swapping the files swaps the volatilities, mirrors the range and median, and keeps the cautions.
+
+The tests use examples, generated inputs, simulated markets whose truth is known, and a slow reference
+in test/reference.py. That the cleaned quotes' times strictly rise, and that no integer overflows, is
+checked on every run.
