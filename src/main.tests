@@ -663,7 +663,7 @@ test "JSON has the fields for outages exactly when --max-gap is given, even if t
   })
 }
 
-// The rest of these tests are of sessions that have their own clock uncertainty.
+// The next tests are of sessions that have their own clock uncertainty.
 
 // One session's bids, a millisecond apart, in cents from $100.
 type Bids = [Int; 24]
@@ -826,5 +826,31 @@ test "JSON gains a field for just the sessions that have a value, skipped or not
         .replace(`14:30:00.05Z"`, `14:30:00.05Z","clock_uncertainty_ns":0`)
         .replace(`14:30:00.25Z"`, `14:30:00.25Z","clock_uncertainty_ns":3600000000000`)
     expect given.count("clock_uncertainty_ns") == 3
+  })
+}
+
+// The rest of these tests are of answers that could mislead. In most, A's price moves at 11 ms into
+// a session, and B's at 14 ms.
+
+// Takes the time that the session starts, in milliseconds.
+fn a_rise(start: Int) -> Text {
+  quote_rows([(start + 5, 9999), (start + 10, 9999), (start + 11, 10_049), (start + 20, 10_049)], 2)
+}
+
+fn b_move(start: Int, from: Int = 4999, to: Int = 5024) -> Text {
+  quote_rows([(start + 5, from), (start + 13, from), (start + 14, to), (start + 20, to)], 2)
+}
+
+test "no finer step is advised for a lead that's under the sessions' own uncertainty"
+    with scenarios {
+  with_tool(() => {
+    scenarios.write_file("a.csv", "time,bid,ask\n{a_rise(0)}{a_rise(100)}")
+    scenarios.write_file("b.csv", "time,bid,ask\n{b_move(0)}{b_move(100)}")
+    scenarios.write_file(
+      "day.csv",
+      "start,end,clock_uncertainty\n{open},{at_ms(100)},10ms\n{at_ms(100)},{at_ms(200)},10ms\n",
+    )
+    expect run_command("a.csv b.csv --sessions day.csv --clock-uncertainty 2500us --shifts 5")
+      == saved_report("own_over_option.txt")
   })
 }
