@@ -125,7 +125,7 @@ fn overall_estimate(
     }
   }
 
-  claim has_right_overall_lead(result, sessions, settings)
+  claim has_right_lead(result, largest_uncertainty(sessions, settings), settings.grid)
   claim result.curve == old curve
 
   var largest = settings.clock_uncertainty
@@ -195,7 +195,11 @@ pub fn analyze(
   }
 
   // A market is named exactly when its lead is clear on the curve that's reported.
-  claim has_right_overall_lead(result.overall, result.sessions, settings)
+  claim has_right_lead(
+    result.overall,
+    largest_uncertainty(result.sessions, settings),
+    settings.grid,
+  )
   claim every i, session in result.sessions {
     has_right_lead(session.estimate, uncertainty_in(sessions[i], settings), settings.grid)
   }

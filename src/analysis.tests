@@ -571,27 +571,23 @@ test "a skipped session's uncertainty has no effect on the overall lead" {
   expect market.analyze().found().lead.verdict == :a_leads
 }
 
-test "the overall lead goes by the option, unless that names a leader whom a session's clocks may explain" (
+test "the overall lead, its reason and the cautions are what the worst clocks alone would give" (
   steps: List<(Showing, Showing)>,
   own: [Uncertainty?; 2],
   option: Uncertainty,
 ) {
   analysis = two_sessions(steps, own).analyze_under(option * 1000)
-  before = two_sessions(steps, [none, none]).analyze_under(option * 1000)
-  found = before.overall else return
-  is_in_doubt = analysis.sessions.any(
-    session => session.estimate is not none
-      and session.own_uncertainty is some(larger)
-      and found.lead.peak.shift.abs() < larger + 1000
-  )
-  if found.lead.verdict is :a_leads | :b_leads and is_in_doubt {
-    expect analysis.found().lead.verdict is :unresolved(:within_uncertainty | :within_a_step)
-  } else {
-    expect analysis.overall == before.overall and analysis.cautions == before.cautions
+  var worst: Int = option
+  for i, session in analysis.sessions {
+    if session.estimate is not none { worst = max(worst, own[i] else option) }
   }
+
+  plain = two_sessions(steps, [none, none]).analyze_under(worst * 1000)
+  expect analysis.overall == plain.overall and analysis.cautions == plain.cautions
 }
 
-test "an overall lead that the option leaves unresolved keeps its reason" {
-  analysis = market_with([2000, 2000]).with_own([each(0, 9000), each(0, 9000)]).analyze()
-  expect analysis.found().lead.verdict == :unresolved(:within_a_step)
+test "a finer step is advised only if the lead reaches every session's uncertainty" {
+  own = [each(0, 2000, 2001), each(0, 2000, 2001)]
+  analysis = market_with([2000, 2000]).with_own([own[0], own[1]]).analyze()
+  expect analysis.cautions.has(:step_too_coarse) == own.all(given => given <= 2000)
 }

@@ -30,21 +30,6 @@ spec fn largest_uncertainty(sessions: [SessionResult], settings: Settings) -> In
   if last.estimate is none { earlier } else { max(earlier, last.uncertainty(settings)) }
 }
 
-// The leader goes by the largest uncertainty, and the reason for there being none may go by the
-// option's.
-spec fn has_right_overall_lead(
-  overall: Estimate?,
-  sessions: [SessionResult],
-  settings: Settings,
-) -> Bool {
-  opaque
-  found = overall else return true
-  largest = largest_uncertainty(sessions, settings)
-  found.lead.has_right_leader(found.curve, largest, settings.grid.step)
-    and (has_right_lead(overall, largest, settings.grid)
-      or has_right_lead(overall, settings.clock_uncertainty, settings.grid))
-}
-
 spec fn accounts_for(
   summary: FeedSummary,
   feed: Feed,

@@ -159,8 +159,7 @@ def check_outages(report, outages, halts, max_gap):
     assert (report["cautions"][-1:] == ["much_outage"]) == (10 * len(taken) > open_time)
 
 
-def check(figures, a, b, uncertainties):
-    """A leader has to clear all of `uncertainties`. The first gives the reason if it alone leaves none."""
+def check(figures, a, b, uncertainty):
     realized, without_jitter = [], []
     for name, (fast, slow, _) in [("a", a), ("b", b)]:
         fast_sum, slow_sum = (sum(change[3] ** 2 for change in changes) for changes in (fast, slow))
@@ -187,11 +186,8 @@ def check(figures, a, b, uncertainties):
             assert_near(point["without_jitter"] * math.sqrt(math.prod(without_jitter)), covariance, scale)
     assert figures["unshifted"] == figures["curve"][SHIFTS.index(0)]
     assert abs(figures["best"]["plain"]) == max(abs(point["plain"]) for point in figures["curve"])
-    assert figures["lead"] == "unresolved" or abs(figures["best"]["shift_ns"]) >= max(uncertainties) + STEP
-    expected = verdict_of(figures, uncertainties[0])
-    if expected[0] != "unresolved":
-        expected = verdict_of(figures, max(uncertainties))
-    assert (figures["lead"], figures.get("unresolved_because")) == expected
+    assert figures["lead"] == "unresolved" or abs(figures["best"]["shift_ns"]) >= uncertainty + STEP
+    assert (figures["lead"], figures.get("unresolved_because")) == verdict_of(figures, uncertainty)
 
 
 def check_run(names, feeds, halts, max_gap, own=None):
@@ -222,8 +218,8 @@ def check_run(names, feeds, halts, max_gap, own=None):
     assert [session.get("clock_uncertainty_ns") for session in report["sessions"]] == own
     in_force = [UNCERTAINTY if ns is None else ns for ns in own]
     for session, a, b, uncertainty in zip(report["sessions"], *changes, in_force, strict=True):
-        check(session["estimate"], a, b, [uncertainty])
-    check(report["overall"], *([sum(scale, []) for scale in zip(*feed)] for feed in changes), [UNCERTAINTY, *in_force])
+        check(session["estimate"], a, b, uncertainty)
+    check(report["overall"], *([sum(scale, []) for scale in zip(*feed)] for feed in changes), max(UNCERTAINTY, *in_force))
     check_consistency(report)
     check_cautions(report, changes)
     if max_gap:
