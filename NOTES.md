@@ -1,13 +1,13 @@
 # Notes
 
 ## Open questions about the spec
-- Which clock uncertainty should the overall lead go by, when sessions have their own? The ticket for that column keeps the rest of both reports as it is, which would leave it to `--clock-uncertainty`. But with 500µs there, and 3ms in every session, a clock difference of 2ms would then be named as a lead, against rule 4. So a leader that the option would name is also held to the largest value of any session that isn't skipped. One such session is enough, however little it adds to the overall curve.
+None.
 
 ## Rules that must always hold
 1. My timestamps stay exact whole nanoseconds. None is rounded, and one that can't be kept exactly is refused.
 2. Each overlapping pair of intervals counts once, at every shift, and no other pair counts.
 3. No interval, and so no price change, spans a halt or a session boundary.
-4. A lead smaller than my clock uncertainty is reported as unresolved. A market is named as the leader only if every shift that fits best puts it ahead by at least my clock uncertainty plus a step. In a session, that's its own value, or else the option's. Overall, it's the option's and that of every session that isn't skipped. README.md gives the limit that noise sets.
+4. A lead smaller than my clock uncertainty is reported as unresolved. A market is named as the leader only if every shift that fits best puts it ahead by at least my clock uncertainty plus a step. In a session, that's its own value, or else the option's. Overall, it's the largest of the option's and those of the sessions that aren't skipped, and the reason and cautions go by that too. README.md gives the limit that noise sets.
 5. The market that's named as the leader is the one that moved first, whichever file I give first. Swapping my files names the same market with the same lead, or leaves it unresolved both ways. README.md gives the limit for a feed that was cut down to its price changes.
 6. Quote jitter doesn't inflate the two-scale volatility.
 7. No quote vanishes: each is counted as used, as unchanged, or under the reason that it was dropped.
@@ -30,7 +30,6 @@
 - A spread is wide only if it passes the limit by over a millionth of it, so that rounding never drops one that equals it.
 - Two intervals that only touch don't overlap.
 - Of the reasons for an unresolved lead, the first that applies is given: `no_covariance`, `no_shift`, `within_uncertainty`, `tied`, `within_a_step`.
-- An overall lead that `--clock-uncertainty` already leaves unresolved keeps that reason and its cautions, whatever values the sessions have.
 - Of shifts that fit equally well, the one nearest zero is reported, and of two that are equally near, the negative one.
 - A session stays out of the range and median of best shifts if its best shift ties with its opposite, or its covariance is zero throughout. It still counts as unresolved. Any other unresolved session stays in them.
 - A session in which either feed's price never changes is skipped, and stays out of the overall figures and the consistency counts. Its quotes are still in the cleaning counts.

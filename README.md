@@ -92,10 +92,10 @@ rounded as the option is, and may be zero. One that's negative or can't be read 
 a header with the column twice. In the halts file, the column is ignored. It changes no correlation,
 volatility, best shift or count of quotes.
 
-**The overall lead has to clear the worst of the clocks,** since its curve mixes them all. A market is
-named only if it's ahead by a step more than the option's value, and than that of every session that
-isn't skipped. So one day with bad clocks can leave the overall lead unresolved while the other days
-name a leader. To judge the rest without it, take that day out of the sessions file.
+**The overall lead goes by the worst of the clocks,** since its curve mixes them all. That's the largest
+of the option's value and those of the sessions that aren't skipped, and its reason and cautions go by
+the same. So one day with bad clocks can leave the overall lead unresolved while the other days name a
+leader. To judge the rest without it, take that day out of the sessions file.
 
 If any session has a value, the table of sessions gains a last column, with the value that each went
 by. In JSON, each session that has one gains `clock_uncertainty_ns`, even if it's skipped.
@@ -200,12 +200,9 @@ quote to the next inflates the volatility. REVIEWS.md has an example of each.
   uncertainty plus a step. So a difference between the clocks that's under the uncertainty is never
   named as a lead, provided that the best shift lands within a step of that difference. The consistency
   counts are those of the sessions' verdicts.
-- **Which uncertainty.** A session goes by its own, or by the option's if it has none. An overall leader
-  has to clear the option's, and that of every session that isn't skipped.
-- **Reasons.** The reason for a session's unresolved lead is true, and is "within a step" only if no
-  other applies. The same holds overall, but for just one of two uncertainties: the option's, or the
-  largest that a leader has to clear. So it can say "within a step" of a shift that's well under a
-  session's own uncertainty.
+- **Which uncertainty.** A session goes by its own, or by the option's if it has none. The overall lead
+  goes by the largest of the option's and those of the sessions that aren't skipped.
+- **Reasons.** The reason for an unresolved lead is true, and is "within a step" only if no other applies.
 - **Swapping the files** finds the same outages, gives each covariance at the opposite shift, and names
   the same market with the same lead, or leaves the lead unresolved both ways.
 - **Counts.** Each feed's counts add up to the quotes that were read. "Outside sessions", "in a halt"
@@ -219,8 +216,7 @@ These are only tested too:
 - Volatility, jitter and correlations, and that a change on the slow scale stays within one piece.
 - Cautions, the range and median of the sessions' best shifts, and the count of rows out of order.
 - The open time, the time that outages took, and the order in which they're listed.
-- That the `clock_uncertainty` column leaves the other figures and sessions exactly as they were, and
-  which of the two uncertainties gives the overall reason.
+- That the `clock_uncertainty` column leaves the other figures and sessions exactly as they were.
 - That swapping the files swaps the volatilities, mirrors the range and median, and keeps the cautions.
 
 The tests use examples, generated inputs, simulated markets whose truth is known, and a slow reference

@@ -109,8 +109,8 @@ fn estimate_from(
   }
 }
 
-// The overall curve mixes the clocks of all the sessions that weren't skipped. So a leader that the
-// option would name has to clear the worst of those too.
+// The overall curve mixes the clocks of all the sessions that weren't skipped. So its lead goes by
+// the worst of those and the option's.
 fn overall_estimate(
   a: [Series],
   b: [Series],
@@ -135,12 +135,7 @@ fn overall_estimate(
     if session.estimate is not none { largest = max(largest, session.uncertainty(settings)) }
   }
 
-  var found = estimate_from(a, b, curve, settings.clock_uncertainty, settings)
-  if found.lead.verdict is :a_leads | :b_leads {
-    found.lead = lead.decide(found.curve, largest, settings.grid.step)
-  }
-
-  found
+  estimate_from(a, b, curve, largest, settings)
 }
 
 // A feed's correlation with itself can come out a last bit above 1.
