@@ -854,3 +854,21 @@ test "no finer step is advised for a lead that's under the sessions' own uncerta
       == saved_report("own_over_option.txt")
   })
 }
+
+// B follows A in each session, but falls in the third.
+fn compare_with_one_fall(count: Size, options: Str = "--clock-uncertainty 500us") -> CommandResult {
+  starts = List.filled_by(count, i => 100 * i)
+  b = starts.map(start => if start == 200 { b_move(start, 5024, 4999) } else { b_move(start) })
+  sessions = starts.map(start => (start, start + 100))
+  compare_rows(starts.map(a_rise).join(""), b.join(""), options, sessions)
+}
+
+test "there's no overall lead if over a fifth as much covariance has the other sign"
+    with scenarios {
+  with_tool(() => {
+    expect compare_with_one_fall(5) == saved_report("mixed_signs.txt")
+    expect compare_with_one_fall(6) == saved_report("a_fifth_opposed.txt")
+    document = json.parse(compare_with_one_fall(5, "--clock-uncertainty 500us --json").stdout)
+    expect document.at("overall").at("unresolved_because").text() == "mixed_signs"
+  })
+}
