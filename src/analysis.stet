@@ -125,6 +125,7 @@ fn overall_estimate(
     }
   }
 
+  claim if signs_disagree(sessions) { result.lead.verdict is :unresolved(_) }
   claim has_right_lead(result, largest_uncertainty(sessions, settings), settings.grid)
   claim result.curve == old curve
 
@@ -187,6 +188,12 @@ pub fn analyze(
   claim (result.overall is none) == every session in result.sessions { session.estimate is none }
   claim if result.overall is some(overall) {
     adds_up(overall.curve, result.sessions, settings.grid)
+  }
+
+  // Sessions whose correlations have opposite signs cancel, and what's left never passes for a
+  // lead.
+  claim if result.overall is some(overall) and signs_disagree(result.sessions) {
+    overall.lead.verdict is :unresolved(_)
   }
 
   // A market is named exactly when its lead is clear on the curve that's reported.

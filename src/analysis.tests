@@ -487,7 +487,7 @@ test "outages give the figures that listing them as halts would" (
   expect cut.cautions.filter(caution => caution != :much_outage) == halted.cautions
 }
 
-// The rest of these tests are of sessions that have their own clock uncertainty.
+// The next tests are of sessions that have their own clock uncertainty.
 
 fn Market.with_own(self, uncertainties: [Int?]) -> Market {
   var market = copy self
@@ -590,4 +590,30 @@ test "a finer step is advised only if the lead reaches every session's uncertain
   own = [each(0, 2000, 2001), each(0, 2000, 2001)]
   analysis = market_with([2000, 2000]).with_own([own[0], own[1]]).analyze()
   expect analysis.cautions.has(:step_too_coarse) == own.all(given => given <= 2000)
+}
+
+// The rest of these tests are of answers that could mislead.
+
+// A quiet day has a third as many quotes.
+data Day { is_inverse: Bool, is_quiet: Bool }
+
+test "whatever sign each session's correlation has, a lead that's named is the true one" (
+  days: [Day; 4],
+  seed: u16,
+) {
+  var market = Market {}
+  for i, day in days {
+    (a, b) = simulated_feeds(Int(seed) + i, 10_000, if day.is_inverse { -0.8 } else { 0.8 }, 10_000)
+    stride = if day.is_quiet { 3 } else { 1 }
+    market.a.append(quotes_of(a, i * second, 1.0).chunks(stride).map(run => run[0]))
+    market.b.append(quotes_of(b, i * second, 1.0).chunks(stride).map(run => run[0]))
+    market.sessions.push(session_from(i * second, (i + 1) * second))
+  }
+
+  settings = Settings { ..usual, grid: Grid { step: 5000, each_way: 6 } }
+  found = analyze(Feed(market.a), Feed(market.b), market.sessions, [], settings).found().lead
+  has_one_sign = days.all(day => day.is_inverse == days[0].is_inverse)
+  if has_one_sign or found.verdict is :a_leads | :b_leads {
+    expect found.verdict == :a_leads and found.peak.shift == 10_000
+  }
 }

@@ -30,6 +30,23 @@ spec fn largest_uncertainty(sessions: [SessionResult], settings: Settings) -> In
   if last.estimate is none { earlier } else { max(earlier, last.uncertainty(settings)) }
 }
 
+// A session's covariance at its own best shift, or zero if it isn't in the range of best shifts.
+spec fn best_covariance(estimate: Estimate?) -> Int {
+  found = estimate else return 0
+  peak = found.lead.peak
+  ties_with_opposite = peak.shift != 0 and any point in found.curve {
+    point.shift == -peak.shift and lead.magnitude(point) == lead.magnitude(peak)
+  }
+
+  if ties_with_opposite { 0 } else { peak.covariance }
+}
+
+spec fn signs_disagree(sessions: [SessionResult]) -> Bool {
+  positive = sessions.sum(session => max(best_covariance(session.estimate), 0))
+  negative = sessions.sum(session => max(-best_covariance(session.estimate), 0))
+  5 * positive > negative and 5 * negative > positive
+}
+
 spec fn accounts_for(
   summary: FeedSummary,
   feed: Feed,

@@ -84,7 +84,7 @@ pub table Doubt      | explanation: Str {
 
 pub data Lead { peak: Point, verdict: Verdict }
 
-spec fn magnitude(point: Point) -> Int { max(point.covariance, -point.covariance) }
+pub spec fn magnitude(point: Point) -> Int { max(point.covariance, -point.covariance) }
 
 spec fn is_as_good(peak: Point, other: Point) -> Bool {
   magnitude(peak) > magnitude(other)
