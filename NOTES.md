@@ -18,6 +18,7 @@ None.
 12. A session's own clock uncertainty stays with it, in whatever order my file lists them, and has no effect on any other session's result.
 13. The `clock_uncertainty` column changes no correlation, volatility, best shift or count of quotes.
 14. Without that column, or with all its cells empty, neither report shows any sign of it.
+15. No overall leader is named when the sessions' signs disagree, as README.md defines that, whichever file I give first.
 
 ## Other rules that a user would notice
 - A row that can't be read stops the run, with its file and line. So does a row of over 1 MiB.
@@ -29,7 +30,7 @@ None.
 - Log prices are rounded to 1e-11, and a mid within one such unit of the last used one is a repeat.
 - A spread is wide only if it passes the limit by over a millionth of it, so that rounding never drops one that equals it.
 - Two intervals that only touch don't overlap.
-- Of the reasons for an unresolved lead, the first that applies is given: `no_covariance`, `no_shift`, `within_uncertainty`, `tied`, `within_a_step`.
+- Of the reasons for an unresolved lead, the first that applies is given: `no_covariance`, `mixed_signs` (overall only), `no_shift`, `within_uncertainty`, `tied`, `within_a_step`.
 - Of shifts that fit equally well, the one nearest zero is reported, and of two that are equally near, the negative one.
 - A session stays out of the range and median of best shifts if its best shift ties with its opposite, or its covariance is zero throughout. It still counts as unresolved. Any other unresolved session stays in them.
 - A session in which either feed's price never changes is skipped, and stays out of the overall figures and the consistency counts. Its quotes are still in the cleaning counts.

@@ -145,8 +145,16 @@ All changes are in the logarithm of the mid price.
   difference up. A leader is therefore named only if it's at least the uncertainty plus one step. If
   that alone leaves the overall lead unresolved, a caution says to lower `--step`. The best shift is
   still an estimate, which noise can put more than a step from the true lead.
-- **Consistency** counts the same verdict for each session by itself, even one that could be chance.
-  So thin sessions of markets with no lead often name a leader.
+- **If the correlation changes sign between sessions,** they cancel in that sum, and what's left can
+  peak anywhere. So each session in the range of best shifts gives its covariance at its own best shift,
+  and the positive ones are totaled, as are the sizes of the negative ones. If the smaller total is over
+  a fifth of the larger, the overall lead is unresolved, which JSON calls `mixed_signs`. The figures and
+  the sessions' verdicts stay. Unrelated markets often get this reason too, since their signs are chance.
+  It misses a change of sign within a session, and a fifth or less can still mislead if those sessions
+  are far busier: three days at 0.5, and one at -0.25 with 20 times the quotes, turned A's lead of 4ms
+  into B's of 16ms. So compare the lead with the sessions' own.
+- **Consistency** counts the verdict of each session by itself, even one that could be chance. So thin
+  sessions of markets with no lead often name a leader.
 - **Realized** volatility comes from tick-to-tick changes, so quote jitter inflates it. **Two-scale**
   volatility compares those with changes over the slow scale to remove the **jitter**, which is the
   size of one quote's error. Neither is annualized. A `-` means that there were too few quotes, or
@@ -196,15 +204,17 @@ quote to the next inflates the volatility. REVIEWS.md has an example of each.
   skipped exactly when a feed has no change in it.
 - **Verdicts,** overall and in each session. The best shift has the covariance that's furthest from
   zero, and is the nearest to zero of any that tie. A market is named as the leader exactly when that
-  covariance isn't zero, and every shift that fits as well puts it ahead by at least the clock
-  uncertainty plus a step. So a difference between the clocks that's under the uncertainty is never
-  named as a lead, provided that the best shift lands within a step of that difference. The consistency
-  counts are those of the sessions' verdicts.
+  covariance isn't zero, every shift that fits as well puts it ahead by at least the clock uncertainty
+  plus a step, and, for the overall lead, the sessions' signs aren't mixed. So a difference between the
+  clocks that's under the uncertainty is never named as a lead, provided that the best shift lands within
+  a step of that difference. The consistency counts are those of the sessions' verdicts.
 - **Which uncertainty.** A session goes by its own, or by the option's if it has none. The overall lead
   goes by the largest of the option's and those of the sessions that aren't skipped.
 - **Reasons.** The reason for an unresolved lead is true, and is "within a step" only if no other applies.
+  Overall, it's the change of sign exactly when the signs are mixed and some covariance isn't zero.
 - **Swapping the files** finds the same outages, gives each covariance at the opposite shift, and names
-  the same market with the same lead, or leaves the lead unresolved both ways.
+  the same market with the same lead, or leaves the lead unresolved both ways. It gives the change of
+  sign as the reason both ways or neither.
 - **Counts.** Each feed's counts add up to the quotes that were read. "Outside sessions", "in a halt"
   and "in an outage" each count exactly the quotes that they should. The others are proved for one
   stretch or piece, and their totals for a whole feed are only tested.

@@ -26,12 +26,13 @@ pub data Estimate { a: Variance, b: Variance, curve: List<Point>, lead: Lead }
 pub fn Estimate.unshifted(self) -> Point { lead.unshifted(@curve) }
 
 // No shift is the best if the covariance is zero throughout, or if the opposite one fits as well.
-fn Estimate.best_shift(self) -> Shift? {
+fn Estimate.best_point(self) -> Point? {
+  claim (result?.covariance else 0) == best_covariance(self)
+
   peak = @lead.peak
-  as_good = @curve.count(
-    point => point.shift.abs() == peak.shift.abs() and point.strength() == peak.strength()
-  )
-  if peak.covariance == 0 or as_good > 1 { none } else { peak.shift }
+  is_tied = peak.shift != 0
+    and @curve.any(point => point.shift == -peak.shift and point.strength() == peak.strength())
+  if peak.covariance == 0 or is_tied { none } else { peak }
 }
 
 // The estimator isn't bounded by 1 in a small sample, and this doesn't hide that.
@@ -109,6 +110,23 @@ fn estimate_from(
   }
 }
 
+// Sessions of opposite signs cancel in the overall curve, and what's left can peak at any shift.
+fn has_mixed_signs(sessions: [SessionResult]) -> Bool {
+  claim result == signs_disagree(sessions)
+
+  var positive: i128 = 0, negative: i128 = 0
+  for at, session in sessions {
+    invariant positive == sessions[..at].sum(done => max(best_covariance(done.estimate), 0))
+    invariant negative == sessions[..at].sum(done => max(-best_covariance(done.estimate), 0))
+
+    if session.estimate?.best_point() is some(best) {
+      if best.covariance > 0 { positive += best.strength() } else { negative += best.strength() }
+    }
+  }
+
+  5 * min(positive, negative) > max(positive, negative)
+}
+
 // The overall curve mixes the clocks of all the sessions that weren't skipped. So its lead goes by
 // the worst of those and the option's.
 fn overall_estimate(
@@ -126,7 +144,7 @@ fn overall_estimate(
   }
 
   claim if signs_disagree(sessions) { result.lead.verdict is :unresolved(_) }
-  claim has_right_lead(result, largest_uncertainty(sessions, settings), settings.grid)
+  claim has_right_overall_lead(result, sessions, settings)
   claim result.curve == old curve
 
   var largest = settings.clock_uncertainty
@@ -136,7 +154,12 @@ fn overall_estimate(
     if session.estimate is not none { largest = max(largest, session.uncertainty(settings)) }
   }
 
-  estimate_from(a, b, curve, largest, settings)
+  var found = estimate_from(a, b, curve, largest, settings)
+  if found.lead.verdict != :unresolved(:no_covariance) and has_mixed_signs(sessions) {
+    found.lead.verdict = :unresolved(:mixed_signs)
+  }
+
+  found
 }
 
 // A feed's correlation with itself can come out a last bit above 1.
@@ -196,12 +219,8 @@ pub fn analyze(
     overall.lead.verdict is :unresolved(_)
   }
 
-  // A market is named exactly when its lead is clear on the curve that's reported.
-  claim has_right_lead(
-    result.overall,
-    largest_uncertainty(result.sessions, settings),
-    settings.grid,
-  )
+  // Otherwise a market is named exactly when its lead is clear on the curve that's reported.
+  claim has_right_overall_lead(result.overall, result.sessions, settings)
   claim every i, session in result.sessions {
     has_right_lead(session.estimate, uncertainty_in(sessions[i], settings), settings.grid)
   }
@@ -350,6 +369,6 @@ pub fn Analysis.consistency(self) -> Consistency {
     a_leads: leads.count(found => found.verdict == :a_leads),
     b_leads: leads.count(found => found.verdict == :b_leads),
     unresolved: leads.count(found => found.verdict is :unresolved(_)),
-    best_shifts: range_of(@sessions.filter_map(session => session.estimate?.best_shift())),
+    best_shifts: range_of(@sessions.filter_map(session => session.estimate?.best_point()?.shift)),
   }
 }

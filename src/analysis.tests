@@ -1,3 +1,4 @@
+import arrays
 import random
 import ./cleaning { Quote }
 import ./samples { simulated_feeds }
@@ -286,20 +287,24 @@ test "a session whose best shift ties with its opposite puts neither feed ahead 
 // There are few values, so that shifts often tie.
 type Covariance = Int where -2 <= it <= 2
 
-// Each session has its covariances at the shifts from -2 to 2.
-fn consistency_of(curves: [[Covariance; 5]]) -> Consistency {
-  variance = Variance { changes: 1, realized: 1.0, two_scale: none }
-  sessions = curves.map(covariances => {
-    curve = List.filled_by(5, i => Point { shift: i - 2, covariance: covariances[i] })
-    estimate = Estimate { a: variance, b: variance, lead: lead.decide(curve, 1, 1), curve }
-    SessionResult {
-      period: Period { start: 0, end: second },
-      open_time: second,
-      outage_time: 0,
-      estimate,
-    }
-  })
+// Takes the covariances at the shifts from -2 to 2.
+fn curve_of(covariances: [Int; 5]) -> List<Point> {
+  List.filled_by(5, i => Point { shift: i - 2, covariance: covariances[i] })
+}
 
+fn session_with(covariances: [Int; 5]) -> SessionResult {
+  variance = Variance { changes: 1, realized: 1.0, two_scale: none }
+  curve = curve_of(covariances)
+  SessionResult {
+    period: Period { start: 0, end: second },
+    open_time: second,
+    outage_time: 0,
+    estimate: Estimate { a: variance, b: variance, lead: lead.decide(curve, 1, 1), curve },
+  }
+}
+
+fn consistency_of(curves: [[Covariance; 5]]) -> Consistency {
+  sessions = curves.map(curve => session_with(arrays.map(curve, value => Int(value))))
   Analysis { ..Market {}.analyze(), sessions }.consistency()
 }
 
@@ -616,4 +621,24 @@ test "whatever sign each session's correlation has, a lead that's named is the t
   if has_one_sign or found.verdict is :a_leads | :b_leads {
     expect found.verdict == :a_leads and found.peak.shift == 10_000
   }
+}
+
+fn overall_verdict(curves: [[Int; 5]]) -> lead.Verdict {
+  pooled = curve_of(arrays.map([0, 1, 2, 3, 4], i => curves.sum(curve => curve[i])))
+  settings = Settings { grid: Grid { step: 1, each_way: 2 }, clock_uncertainty: 1 }
+  overall_estimate([], [], pooled, curves.map(session_with), settings).lead.verdict
+}
+
+test "signs are weighed at each session's own best shift, resolved or not, if it has one" {
+  sign = each(1, -1)
+  leading = [0, 0, 0, 0, 10 * sign]
+  expect overall_verdict([leading, [0, 0, -2 * sign, 0, 0]]) == :a_leads
+  expect overall_verdict([leading, [0, 0, -3 * sign, 0, 0]]) == :unresolved(:mixed_signs)
+  expect overall_verdict([leading, [0, -3 * sign, 0, 3, 0]]) == :a_leads
+}
+
+test "mixed signs come after no covariance, and before any other reason" {
+  expect overall_verdict([[0, 0, 0, 0, 1], [0, 0, 0, 0, -1]]) == :unresolved(:no_covariance)
+  expect overall_verdict([[0, 0, 2, 0, 0], [0, 0, -1, 0, 0]]) == :unresolved(:mixed_signs)
+  expect overall_verdict([[0, 0, 0, 0, 1], [-1, 0, 0, 0, 0]]) == :unresolved(:mixed_signs)
 }

@@ -33,18 +33,28 @@ spec fn largest_uncertainty(sessions: [SessionResult], settings: Settings) -> In
 // A session's covariance at its own best shift, or zero if it isn't in the range of best shifts.
 spec fn best_covariance(estimate: Estimate?) -> Int {
   found = estimate else return 0
-  peak = found.lead.peak
-  ties_with_opposite = peak.shift != 0 and any point in found.curve {
-    point.shift == -peak.shift and lead.magnitude(point) == lead.magnitude(peak)
-  }
-
-  if ties_with_opposite { 0 } else { peak.covariance }
+  if found.lead.peak.ties_with_opposite(found.curve) { 0 } else { found.lead.peak.covariance }
 }
 
 spec fn signs_disagree(sessions: [SessionResult]) -> Bool {
   positive = sessions.sum(session => max(best_covariance(session.estimate), 0))
   negative = sessions.sum(session => max(-best_covariance(session.estimate), 0))
   5 * positive > negative and 5 * negative > positive
+}
+
+// Mixed signs come before every other verdict but that there's no covariance.
+spec fn has_right_overall_lead(
+  overall: Estimate?,
+  sessions: [SessionResult],
+  settings: Settings,
+) -> Bool {
+  opaque
+  found = overall else return true
+  if signs_disagree(sessions) and found.lead.peak.covariance != 0 {
+    found.lead.peak.is_best_of(found.curve) and found.lead.verdict == :unresolved(:mixed_signs)
+  } else {
+    has_right_lead(overall, largest_uncertainty(sessions, settings), settings.grid)
+  }
 }
 
 spec fn accounts_for(

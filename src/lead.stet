@@ -76,6 +76,7 @@ pub type Verdict = a_leads | b_leads | unresolved(Doubt)
 
 pub table Doubt      | explanation: Str {
   no_covariance      | "the covariance is zero at every shift"
+  mixed_signs        | "the correlation changes sign between sessions"
   no_shift           | "the feeds fit best with no shift"
   within_uncertainty | "the best shift is smaller than the clock uncertainty"
   tied               | "shifts in both directions fit equally well"
@@ -84,7 +85,7 @@ pub table Doubt      | explanation: Str {
 
 pub data Lead { peak: Point, verdict: Verdict }
 
-pub spec fn magnitude(point: Point) -> Int { max(point.covariance, -point.covariance) }
+spec fn magnitude(point: Point) -> Int { max(point.covariance, -point.covariance) }
 
 spec fn is_as_good(peak: Point, other: Point) -> Bool {
   magnitude(peak) > magnitude(other)
@@ -138,6 +139,7 @@ spec fn is_true_doubt(
 ) -> Bool {
   match doubt {
     :no_covariance => every point in curve { point.covariance == 0 }
+    :mixed_signs => false  // One curve can't show this.
     :no_shift => peak.shift == 0
     :within_uncertainty => peak.shift.abs() < uncertainty
     :tied => any point in curve {
@@ -151,10 +153,19 @@ spec fn is_true_doubt(
   }
 }
 
+pub spec fn Point.is_best_of(self, curve: [Point]) -> Bool {
+  curve.has(self) and every point in curve { is_as_good(self, point) }
+}
+
+pub spec fn Point.ties_with_opposite(self, curve: [Point]) -> Bool {
+  @shift != 0 and any other in curve {
+    other.shift == -@shift and magnitude(other) == magnitude(self)
+  }
+}
+
 // Whether the peak is the curve's best, and a market is named exactly when its lead is clear.
 pub spec fn Lead.has_right_leader(self, curve: [Point], uncertainty: Int, step: Int) -> Bool {
-  curve.has(@peak)
-    and (every point in curve { is_as_good(@peak, point) })
+  @peak.is_best_of(curve)
     and (@verdict == :a_leads) == is_clear_lead(curve, @peak, 1, uncertainty + step)
     and (@verdict == :b_leads) == is_clear_lead(curve, @peak, -1, uncertainty + step)
 }
@@ -194,6 +205,34 @@ pub spec fn Lead.mirrors(self, other: Lead) -> Bool {
     :unresolved(_) =>
       other.verdict is :unresolved(_) and @peak.shift.abs() == other.peak.shift.abs()
   }
+}
+
+pub proof fn mirrored_curves_give_mirrored_peaks(
+  forward: [Point],
+  backward: [Point],
+  first: Point,
+  second: Point,
+  grid: Grid,
+) {
+  require follows_grid(forward, grid), are_mirrored(forward, backward)
+  require first.is_best_of(forward), second.is_best_of(backward)
+  claim magnitude(first) == magnitude(second) and first.shift.abs() == second.shift.abs()
+  claim first.ties_with_opposite(forward) == second.ties_with_opposite(backward)
+  claim first.ties_with_opposite(forward) or first.mirrors(second)
+
+  prove every point in forward {
+    any other in backward { point.mirrors(other) }
+  }
+
+  prove every point in backward {
+    any other in forward { point.mirrors(other) }
+  }
+
+  prove every i, point in forward {
+    every j, other in forward { i == j or point.shift != other.shift }
+  }
+
+  prove magnitude(first) == magnitude(second)
 }
 
 pub proof fn mirrored_curves_give_mirrored_leads(

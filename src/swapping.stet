@@ -9,7 +9,7 @@ spec fn are_mirrored(forward: Estimate?, backward: Estimate?) -> Bool {
 }
 
 // Swapping the feeds finds the same outages, reverses each curve, and names the same market with
-// the same lead.
+// the same lead. The signs are mixed both ways or neither.
 pub proof fn swapping_mirrors_the_answer(
   a: Feed,
   b: Feed,
@@ -24,12 +24,16 @@ pub proof fn swapping_mirrors_the_answer(
   spec backward = analyze(b, a, sessions, halts, settings)
   claim forward.a.outages == backward.b.outages and forward.b.outages == backward.a.outages
   claim are_mirrored(forward.overall, backward.overall)
+  claim (forward.overall?.lead.verdict == :unresolved(:mixed_signs))
+    == (backward.overall?.lead.verdict == :unresolved(:mixed_signs))
   claim every i in 0..sessions.size {
     are_mirrored(forward.sessions[i].estimate, backward.sessions[i].estimate)
   }
 
   prove every i in 0..sessions.size {
     are_mirrored(forward.sessions[i].estimate, backward.sessions[i].estimate)
+      and best_covariance(forward.sessions[i].estimate)
+        == best_covariance(backward.sessions[i].estimate)
   } by {
     pieces.swapping_keeps_the_pieces(
       a,
@@ -53,14 +57,7 @@ pub proof fn swapping_mirrors_the_answer(
     totals_are_mirrored(
       first.curve, second.curve, forward.sessions, backward.sessions, settings.grid,
     )
-    lead.mirrored_curves_give_mirrored_leads(
-      first.curve,
-      second.curve,
-      first.lead,
-      second.lead,
-      settings.grid,
-      largest_uncertainty(forward.sessions, settings),
-    )
+    overall_is_mirrored(first, second, forward.sessions, backward.sessions, settings)
   }
 }
 
@@ -96,6 +93,7 @@ proof fn session_is_mirrored(
   require has_right_lead(forward, uncertainty, settings.grid)
   require has_right_lead(backward, uncertainty, settings.grid)
   claim are_mirrored(forward, backward)
+  claim best_covariance(forward) == best_covariance(backward)
 
   if forward is some(first) and backward is some(second) {
     prove every i, point in first.curve {
@@ -104,6 +102,9 @@ proof fn session_is_mirrored(
       covariance_is_mirrored(a, b, pieces, settings.outlier_factor, point.shift)
     }
 
+    lead.mirrored_curves_give_mirrored_peaks(
+      first.curve, second.curve, first.lead.peak, second.lead.peak, settings.grid,
+    )
     lead.mirrored_curves_give_mirrored_leads(
       first.curve, second.curve, first.lead, second.lead, settings.grid, uncertainty,
     )
@@ -125,4 +126,35 @@ proof fn totals_are_mirrored(
   }
 
   claim lead.are_mirrored(first, second)
+}
+
+proof fn overall_is_mirrored(
+  first: Estimate,
+  second: Estimate,
+  forward: [SessionResult],
+  backward: [SessionResult],
+  settings: Settings,
+) {
+  require follows_grid(first.curve, settings.grid), lead.are_mirrored(first.curve, second.curve)
+  require has_right_overall_lead(first, forward, settings)
+  require has_right_overall_lead(second, backward, settings)
+  require largest_uncertainty(forward, settings) == largest_uncertainty(backward, settings)
+  require signs_disagree(forward) == signs_disagree(backward)
+  claim first.lead.mirrors(second.lead)
+  claim (first.lead.verdict == :unresolved(:mixed_signs))
+    == (second.lead.verdict == :unresolved(:mixed_signs))
+
+  lead.mirrored_curves_give_mirrored_peaks(
+    first.curve, second.curve, first.lead.peak, second.lead.peak, settings.grid,
+  )
+  if first.lead.verdict != :unresolved(:mixed_signs) {
+    lead.mirrored_curves_give_mirrored_leads(
+      first.curve,
+      second.curve,
+      first.lead,
+      second.lead,
+      settings.grid,
+      largest_uncertainty(forward, settings),
+    )
+  }
 }

@@ -126,6 +126,12 @@ def verdict_of(figures, uncertainty):
     return ("unresolved", "tied" if min(shifts) < 0 < max(shifts) else "within_a_step")
 
 
+def has_mixed_signs(report):
+    best = [session["estimate"]["best"]["covariance"] for session in report["sessions"]]
+    smaller, larger = sorted([sum(x for x in best if x > 0), sum(-x for x in best if x < 0)])
+    return smaller > larger / 5
+
+
 def check_consistency(report):
     estimates = [session["estimate"] for session in report["sessions"]]
     leads = Counter(figures["lead"] for figures in estimates)
@@ -159,7 +165,7 @@ def check_outages(report, outages, halts, max_gap):
     assert (report["cautions"][-1:] == ["much_outage"]) == (10 * len(taken) > open_time)
 
 
-def check(figures, a, b, uncertainty):
+def check(figures, a, b, uncertainty, is_mixed=False):
     realized, without_jitter = [], []
     for name, (fast, slow, _) in [("a", a), ("b", b)]:
         fast_sum, slow_sum = (sum(change[3] ** 2 for change in changes) for changes in (fast, slow))
@@ -187,7 +193,8 @@ def check(figures, a, b, uncertainty):
     assert figures["unshifted"] == figures["curve"][SHIFTS.index(0)]
     assert abs(figures["best"]["plain"]) == max(abs(point["plain"]) for point in figures["curve"])
     assert figures["lead"] == "unresolved" or abs(figures["best"]["shift_ns"]) >= uncertainty + STEP
-    assert (figures["lead"], figures.get("unresolved_because")) == verdict_of(figures, uncertainty)
+    expected = verdict_of(figures, uncertainty)
+    assert (figures["lead"], figures.get("unresolved_because")) == (("unresolved", "mixed_signs") if is_mixed else expected)
 
 
 def check_run(names, feeds, halts, max_gap, own=None):
@@ -219,7 +226,8 @@ def check_run(names, feeds, halts, max_gap, own=None):
     in_force = [UNCERTAINTY if ns is None else ns for ns in own]
     for session, a, b, uncertainty in zip(report["sessions"], *changes, in_force, strict=True):
         check(session["estimate"], a, b, uncertainty)
-    check(report["overall"], *([sum(scale, []) for scale in zip(*feed)] for feed in changes), max(UNCERTAINTY, *in_force))
+    pooled = [[sum(scale, []) for scale in zip(*feed)] for feed in changes]
+    check(report["overall"], *pooled, max(UNCERTAINTY, *in_force), has_mixed_signs(report))
     check_consistency(report)
     check_cautions(report, changes)
     if max_gap:
