@@ -872,3 +872,18 @@ test "there's no overall lead if over a fifth as much covariance has the other s
     expect document.at("overall").at("unresolved_because").text() == "mixed_signs"
   })
 }
+
+test "a leader whose price changes less often gets a caution, unless it has three repeats a change"
+    with scenarios {
+  a = quote_rows([(7, 9999), (10, 9999), (11, 10_049), (22, 10_049)], 2)
+  more = quote_rows([(7, 9999), (9, 9999), (10, 9999), (11, 10_049), (22, 10_049)], 2)
+  b = quote_rows([(7, 4999), (13, 4999), (14, 5024), (16, 5024), (17, 5029), (22, 5029)], 2)
+  with_tool(() => {
+    expect compare_rows(a, b) == saved_report("few_repeats.txt")
+    expect compare_rows(more, b) == saved_report("three_repeats.txt")
+    expect json.parse(compare_rows(b, a, "--clock-uncertainty 500us --json").stdout)
+        .at("cautions")
+        .json()
+      == `["few_repeats","could_be_chance"]`
+  })
+}
