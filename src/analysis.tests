@@ -642,3 +642,40 @@ test "mixed signs come after no covariance, and before any other reason" {
   expect overall_verdict([[0, 0, 2, 0, 0], [0, 0, -1, 0, 0]]) == :unresolved(:mixed_signs)
   expect overall_verdict([[0, 0, 0, 0, 1], [-1, 0, 0, 0, 0]]) == :unresolved(:mixed_signs)
 }
+
+// Shows a walk in whole ticks, as an exchange would: at each change, and now and then as a repeat.
+fn exchange_quotes(walk: Series, tick_size: F64, repeat_chance: F64, seed: Int) -> List<Quote> {
+  var rng = random.new(seed), quotes = List<Quote>()
+  for quote in quotes_of(walk, 0, 1.0) {
+    price = (quote.bid / tick_size).round() * tick_size
+    if quotes.last()?.bid != price or rng.chance(repeat_chance) {
+      quotes.push(Quote { ..quote, bid: price, ask: price })
+    }
+  }
+
+  quotes
+}
+
+type Coarseness = Int where 8 <= it <= 20
+type Percent = Int where 0 <= it <= 100
+type Lag = Int where 0 <= it <= 2000
+
+test "however seldom it repeats, a coarse market that isn't ahead leads only with a caution on repeats" (
+  coarseness: Coarseness,
+  repeated: Percent,
+  lag: Lag,
+  seed: u16,
+) {
+  (early, late) = simulated_feeds(seed, 200_000, 0.8, lag)
+  fine = exchange_quotes(early, 1e-4, F64(repeated) / 100.0, seed)
+  coarse = exchange_quotes(late, F64(coarseness) * 1e-4, F64(repeated) / 100.0, seed)
+  settings = Settings { ..usual, grid: Grid { step: 1000, each_way: 30 } }
+  for (a, b, false_lead) in [
+    (coarse, fine, lead.Verdict.a_leads),
+    (fine, coarse, lead.Verdict.b_leads),
+  ] {
+    analysis = analyze(Feed(a), Feed(b), [session_from(0, second)], [], settings)
+    expect analysis.found().lead.verdict != false_lead
+      or analysis.cautions.any(caution => caution.name == "few_repeats")
+  }
+}
