@@ -8,7 +8,7 @@ None.
 2. Each overlapping pair of intervals counts once, at every shift, and no other pair counts.
 3. No interval, and so no price change, spans a halt or a session boundary.
 4. A lead smaller than my clock uncertainty is reported as unresolved. A market is named as the leader only if every shift that fits best puts it ahead by at least my clock uncertainty plus a step. In a session, that's its own value, or else the option's. Overall, it's the largest of the option's and those of the sessions that aren't skipped, and the reason and cautions go by that too. README.md gives the limit that noise sets.
-5. The market that's named as the leader is the one that moved first, whichever file I give first. Swapping my files names the same market with the same lead, or leaves it unresolved both ways. README.md gives the limit for a feed that was cut down to its price changes.
+5. The market that's named as the leader is the one that moved first, whichever file I give first. Swapping my files names the same market with the same lead, or leaves it unresolved both ways. README.md gives the limits for a feed with few repeats, and for a correlation that changes sign.
 6. Quote jitter doesn't inflate the two-scale volatility.
 7. No quote vanishes: each is counted as used, as unchanged, or under the reason that it was dropped.
 8. A price change's interval starts at the last quote that passed cleaning, even one that repeated the mid.

@@ -74,9 +74,15 @@ a change of exactly zero, and starts the next. So mids of 100, 100 and 101 at 0m
 rise between 4ms and 5ms. The time that a feed covers includes its repeats. Volatility, jitter, the
 number of changes and the slow scale go by the used quotes alone.
 
-**Give it every quote, repeats included.** A feed that was already cut down to its price changes can
-show a false lead when the markets' ticks differ in size, and no caution detects that. Each change
-then seems to start at the one before, so the market whose price changes less often looks early.
+**Give it every quote, repeats included.** Without repeats each change seems to start at the one before,
+so the market whose price changes less often looks early. That can give a false lead if a feed was cut
+down to its price changes, or seldom repeats a quote in the first place. A caution, which is
+`few_repeats` in JSON, says when the overall leader has under nine tenths as many changes as the other
+market, and fewer than three repeats for each. Skipped sessions are left out of those counts.
+
+The quotes can't show whether such a lead is real, so a true leader gets the caution too. And it only
+counts repeats, wherever they fall. Repeating each quote three times straight away removed the caution,
+and left a false lead of 9ms as it was.
 
 ## A session's own clock uncertainty
 

@@ -170,6 +170,14 @@ fn Estimate.has_correlation_beyond_one(self) -> Bool {
   )
 }
 
+fn Estimate.has_leader_with_few_repeats(self, a_repeats: Int, b_repeats: Int) -> Bool {
+  match @lead.verdict {
+    :a_leads => cautions.may_look_early(@a.changes, a_repeats, @b.changes)
+    :b_leads => cautions.may_look_early(@b.changes, b_repeats, @a.changes)
+    :unresolved(_) => false
+  }
+}
+
 fn summary_of(feed: Feed, sessions: Sessions) -> FeedSummary {
   FeedSummary {
     quotes: feed.size(),
@@ -248,6 +256,7 @@ pub fn analyze(
 
   var a_summary = summary_of(a, sessions), b_summary = summary_of(b, sessions)
   var results = List<SessionResult>(), all_a = List<Series>(), all_b = List<Series>()
+  var a_repeats = 0, b_repeats = 0  // in the sessions that aren't skipped
   var pooled = settings.grid.shifts().map(shift => Point { shift, covariance: 0 })
   for at, listed in sessions {
     invariant is_counted_up_to(a_summary.tally, a, periods, at, halts)
@@ -262,6 +271,7 @@ pub fn analyze(
     invariant adds_up(pooled, results, settings.grid)
 
     period = listed.period
+    (a_earlier, b_earlier) = (a_summary.tally, b_summary.tally)
     cut = pieces.of_session(
       a,
       b,
@@ -300,6 +310,8 @@ pub fn analyze(
     results.push(session)
     all_a.append(a_series)
     all_b.append(b_series)
+    a_repeats += a_summary.tally.unchanged - a_earlier.unchanged
+    b_repeats += b_summary.tally.unchanged - b_earlier.unchanged
   }
 
   overall = if all_a.is_empty() {
@@ -310,7 +322,8 @@ pub fn analyze(
 
   var doubts = List<Caution>()
   if overall is some(found) {
-    doubts = cautions.about_scan(all_a, all_b, found.curve, found.lead)
+    if found.has_leader_with_few_repeats(a_repeats, b_repeats) { doubts.push(:few_repeats) }
+    doubts.append(cautions.about_scan(all_a, all_b, found.curve, found.lead))
     if found.lead.verdict == :unresolved(:within_a_step) { doubts.push(:step_too_coarse) }
     if found.has_correlation_beyond_one() { doubts.push(:correlation_beyond_one) }
     if results.any(session => session.estimate is none) { doubts.push(:sessions_skipped) }

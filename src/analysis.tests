@@ -679,3 +679,25 @@ test "however seldom it repeats, a coarse market that isn't ahead leads only wit
       or analysis.cautions.any(caution => caution.name == "few_repeats")
   }
 }
+
+// Rises by a dollar every 10 µs, and then repeats its last price.
+fn rising(start: Int, changes: Size, repeats: Size) -> List<Quote> {
+  List.filled_by(1 + changes + repeats, i => {
+    price = F64(100 + min(i, changes))
+    Quote { time: start + i * 10_000, bid: price, ask: price }
+  })
+}
+
+test "a leader is flagged under nine tenths of the changes and three repeats each, in the sessions that count" {
+  (changes, repeats, is_due) = each((17, 50, true), (17, 51, false), (18, 0, false))
+  (skipped_changes, skipped_repeats) = each((0, 0), (0, 100), (100, 0))
+  early = rising(0, skipped_changes, skipped_repeats) + rising(second, changes, repeats)
+  late = rising(second + 5000, 20, each(0, 100))
+  sessions = [session_from(0, second), session_from(second, 2 * second)]
+  for (a, b) in [(early, late), (late, early)] {
+    analysis = Market { a, b, sessions }.analyze()
+    expect analysis.found().lead.verdict is :a_leads | :b_leads
+    expect analysis.cautions.find(:few_repeats) == if is_due { 0 } else { none }
+    expect not Market { a, b, sessions }.analyze_under(second).cautions.has(:few_repeats)
+  }
+}

@@ -4,6 +4,7 @@ import ./lead { Lead, Point }
 import ./ticks { Series }
 
 pub table Caution        | advice: Str {
+  few_repeats            | "The leader's price changes less often and has few repeats, which can make it look early."
   could_be_chance        | "The best shift fits no better than chance would explain, compared with no shift."
   peak_at_edge           | "The best shift is the widest that was tried. Raise --shifts or --step."
   step_too_coarse        | "The lead is within a step of the clock uncertainty, so it may be smaller. Lower --step."
@@ -17,6 +18,12 @@ pub table Caution        | advice: Str {
 
 const false_alarm_rate = 0.05
 const least_shared_time = 0.9
+
+// A change's interval starts at the quote before it. Without repeats to shorten them, the intervals
+// of the price that changes less often reach further back.
+pub fn may_look_early(changes: Int, repeats: Int, other_changes: Int) -> Bool {
+  10 * changes < 9 * other_changes and repeats < 3 * changes
+}
 
 // Some shift always fits best, even for unrelated markets. This asks whether its gain over no shift
 // passes Hoeffding's bound for the luckiest of all the shifts that were tried.

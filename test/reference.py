@@ -148,6 +148,14 @@ def check_cautions(report, changes):
     assert report["cautions"].count("slow_scale_too_long") == has_short
     is_within_a_step = report["overall"].get("unresolved_because") == "within_a_step"
     assert report["cautions"].count("step_too_coarse") == is_within_a_step
+    moves = {name: sum(len(fast) for fast, _, _ in feed) for name, feed in zip("ab", changes)}
+    has_few_repeats = any(
+        report["overall"]["lead"] == f"{leader}_leads"
+        and 10 * moves[leader] < 9 * moves[other]
+        and report[leader]["tally"]["unchanged"] < 3 * moves[leader]
+        for leader, other in ["ab", "ba"]
+    )
+    assert report["cautions"].count("few_repeats") == has_few_repeats
 
 
 def nanoseconds(timestamp):
