@@ -1,6 +1,8 @@
 // These tests run the real main on a simulated machine.
 import json
 import server/scenarios { CommandResult, run_command }
+import ./samples
+import ./ticks
 
 const open = 1_799_073_000_000_000_000  // 2027-01-04T14:30:00Z
 
@@ -885,5 +887,24 @@ test "a leader whose price changes less often gets a caution, unless it has thre
         .at("cautions")
         .json()
       == `["few_repeats","could_be_chance"]`
+  })
+}
+
+test "jitter that lingers gets a caution, once, unless the slow scale was chosen" with scenarios {
+  rows = samples.walk_with_lingering_jitter(1, 10_000, 5e-4, 0.5)
+    .map(tick => {
+      price = (F64(tick.log_price) / ticks.log_price_units).exp()
+      "{open + tick.time},{price},{price}\n"
+    })
+    .join("")
+  with_tool(() => {
+    expect compare_rows(rows, rows).stdout.lines().filter(line => line.starts_with("Caution")) == [
+      "Caution: The figures without jitter depend on the slow scale. Try a longer --slow-scale.",
+      "Caution: A correlation is beyond 1 in size. There may be too few quotes to estimate it.",
+    ]
+    for (option, count) in [("", 1), ("--slow-scale 21", 0)] {
+      result = compare_rows(rows, rows, "--clock-uncertainty 500us --json {option}")
+      expect result.stdout.count(`"slow_scale_too_short"`) == count
+    }
   })
 }
