@@ -1,7 +1,7 @@
 import arrays
 import random
 import ./cleaning { Quote }
-import ./samples { simulated_feeds }
+import ./samples { simulated_feeds, walk_with_lingering_jitter }
 
 const second = 1_000_000_000
 const usual = Settings { grid: Grid { step: 1000, each_way: 8 }, clock_uncertainty: 2000 }
@@ -699,5 +699,25 @@ test "a leader is flagged under nine tenths of the changes and three repeats eac
     expect analysis.found().lead.verdict is :a_leads | :b_leads
     expect analysis.cautions.find(:few_repeats) == if is_due { 0 } else { none }
     expect not Market { a, b, sessions }.analyze_under(second).cautions.has(:few_repeats)
+  }
+}
+
+type JitterSteps = Int where 0 <= it <= 20
+type Lingering = Int where 0 <= it <= 90
+
+// The jitter's size is in steps of the walk, and the share of it that lingers is a percentage.
+test "jitter that lingers in either feed never inflates its volatility by 40% without a caution" (
+  jitter: JitterSteps,
+  lingering: Lingering,
+  seed: u16,
+) {
+  walk = walk_with_lingering_jitter(seed, 50_000, F64(jitter) * 1e-4, F64(lingering) / 100.0)
+  (jittery, plain) = (quotes_of(walk, 0, 1.0), rising(0, 5, 0))
+  for (a, b) in [(jittery, plain), (plain, jittery)] {
+    analysis = Market { a, b, sessions: [session_from(0, second)] }.analyze()
+    found = if a.size > b.size { analysis.found().a } else { analysis.found().b }
+    is_inflated = found.without_jitter() is some(variance) and (variance / 50_000e-8).sqrt() > 1.4
+    expect not is_inflated
+      or analysis.cautions.any(caution => caution.name == "slow_scale_too_short")
   }
 }
