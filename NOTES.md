@@ -9,7 +9,7 @@ None.
 3. No interval, and so no price change, spans a halt or a session boundary.
 4. A lead smaller than my clock uncertainty is reported as unresolved. A market is named as the leader only if every shift that fits best puts it ahead by at least my clock uncertainty plus a step. In a session, that's its own value, or else the option's. Overall, it's the largest of the option's and those of the sessions that aren't skipped, and the reason and cautions go by that too. README.md gives the limit that noise sets.
 5. The market that's named as the leader is the one that moved first, whichever file I give first. Swapping my files names the same market with the same lead, or leaves it unresolved both ways. README.md gives the limits for a feed with few repeats, and for a correlation that changes sign.
-6. Quote jitter doesn't inflate the two-scale volatility.
+6. Quote jitter doesn't inflate the two-scale volatility. README.md gives the limit for jitter that lingers.
 7. No quote vanishes: each is counted as used, as unchanged, or under the reason that it was dropped.
 8. A price change's interval starts at the last quote that passed cleaning, even one that repeated the mid.
 9. With `--max-gap`, no interval is longer than TIME, and no price change, on either scale, spans any part of an outage in either feed. No shift pairs changes from opposite sides of one.
@@ -36,6 +36,7 @@ None.
 - A session in which either feed's price never changes is skipped, and stays out of the overall figures and the consistency counts. Its quotes are still in the cleaning counts.
 - The overall two-scale variance is estimated from all sessions' changes together, so it can differ from the sum of the sessions' own.
 - Without `--slow-scale`, a short stretch of one change is taken to have the long ones' jitter. The jitter and the slow scale that are reported are the long ones'.
+- The cautions `few_repeats` and `slow_scale_too_short` come before all others, in that order, and at most once each. The second compares the volatilities before they're rounded for the report.
 - The caution on a chosen slow scale comes once, after all others but the one on outages, which is last. `--slow-scale 2` never gets it, since no default scale is smaller.
 - A lead "could be chance" unless its gain over no shift is significant at 5%, allowing for the number of shifts tried. Coverage is uneven if the feeds share under 90% of the time that the longer one covers.
 - A quote at an outage's start or end stays even if nothing else is left around it, as where two outages touch. It's then a piece by itself, and counts as used.

@@ -169,7 +169,14 @@ All changes are in the logarithm of the mid price.
   and its own default scale is under N. One that's short for the default scale is measured on its own.
   A `--slow-scale` applies to every stretch, so a short one's movement can be removed as jitter. A
   caution says when either feed has one, in a session that isn't skipped.
-- **The default slow scale** has two limits, and no caution points to either. If a price only crosses
+- **Jitter that lingers** from one quote to the next inflates the two-scale volatility: 0.271% for a
+  true 0.200% in one simulation. So without `--slow-scale`, each feed with at least 10,000 changes overall
+  is measured again as `--slow-scale` would at four times its reported scale, with a `-` counting as zero.
+  If either feed's two figures differ by over a tenth of the reported one, a caution says to try a longer
+  scale. In JSON it's `slow_scale_too_short`. It misses smaller feeds, inflation of up to about a sixth,
+  and jitter that outlasts both scales. It doesn't say which figure is right, either. Noise can set them
+  apart, and so can stretches that are short for the longer scale.
+- **The default slow scale** has two more limits, with no caution of their own. If a price only crosses
   a few dozen ticks in a session, it understates the volatility: 0.194% for a true 0.277% in one
   simulation, where `--slow-scale 100` gave 0.269%. And if a feed has under 27 changes in every
   stretch, none counts as short, so the movement of one with a single change is removed as jitter.
@@ -187,9 +194,8 @@ The proofs show that the program follows the rules below, from the quotes that i
 covariances, verdicts and counts. They're about runs that finish, and don't rule out a crash.
 
 **They don't show that an estimate is true of the markets.** That the best shift is the true lead, and
-that the two-scale volatility is free of jitter, are only tested, and each can fail with no caution.
-A complete feed that seldom repeats a quote can get the wrong leader, and jitter that lingers from one
-quote to the next inflates the volatility. REVIEWS.md has an example of each.
+that the two-scale volatility is free of jitter, are only tested. Each can still fail with no caution,
+within the limits that are given above for few repeats, a change of sign and jitter that lingers.
 
 - **Times.** A time is read exactly or refused. It's refused only if it's malformed, out of range, in
   a leap second or finer than a nanosecond. What a date and an offset mean is taken from Stet's library.

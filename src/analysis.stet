@@ -323,6 +323,12 @@ pub fn analyze(
   var doubts = List<Caution>()
   if overall is some(found) {
     if found.has_leader_with_few_repeats(a_repeats, b_repeats) { doubts.push(:few_repeats) }
+    if settings.slow_scale is none
+        and (cautions.depends_on_slow_scale(all_a, found.a)
+          or cautions.depends_on_slow_scale(all_b, found.b)) {
+      doubts.push(:slow_scale_too_short)
+    }
+
     doubts.append(cautions.about_scan(all_a, all_b, found.curve, found.lead))
     if found.lead.verdict == :unresolved(:within_a_step) { doubts.push(:step_too_coarse) }
     if found.has_correlation_beyond_one() { doubts.push(:correlation_beyond_one) }

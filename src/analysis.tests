@@ -721,3 +721,11 @@ test "jitter that lingers in either feed never inflates its volatility by 40% wi
       or analysis.cautions.any(caution => caution.name == "slow_scale_too_short")
   }
 }
+
+test "the cautions on repeats and on a short slow scale come first, in that order" {
+  early = quotes_of(walk_with_lingering_jitter(1, 12_000, 5e-4, 0.5), 0, 1.0)
+  late = early.map(quote => Quote { ..quote, time: quote.time + 5000 })
+  market = Market { a: copy early[..10_500], b: late, sessions: [session_from(0, second)] }
+  expect market.analyze().cautions.first_items(3)
+    == [:few_repeats, :slow_scale_too_short, :uneven_coverage]
+}

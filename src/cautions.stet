@@ -2,9 +2,11 @@
 import ./hayashi_yoshida
 import ./lead { Lead, Point }
 import ./ticks { Series }
+import ./volatility { Variance }
 
 pub table Caution        | advice: Str {
   few_repeats            | "The leader's price changes less often and has few repeats, which can make it look early."
+  slow_scale_too_short   | "The figures without jitter depend on the slow scale. Try a longer --slow-scale."
   could_be_chance        | "The best shift fits no better than chance would explain, compared with no shift."
   peak_at_edge           | "The best shift is the widest that was tried. Raise --shifts or --step."
   step_too_coarse        | "The lead is within a step of the clock uncertainty, so it may be smaller. Lower --step."
@@ -23,6 +25,19 @@ const least_shared_time = 0.9
 // of the price that changes less often reach further back.
 pub fn may_look_early(changes: Int, repeats: Int, other_changes: Int) -> Bool {
   10 * changes < 9 * other_changes and repeats < 3 * changes
+}
+
+// With fewer, noise alone would often set two slow scales a tenth apart.
+const least_changes_to_compare = 10_000
+
+// Jitter that lingers from one quote to the next inflates the two-scale volatility, and does so
+// less on a longer scale. Takes a feed's series, and what the default scale found in them.
+pub fn depends_on_slow_scale(all_series: [Series], found: Variance) -> Bool {
+  if found.changes < least_changes_to_compare { return false }
+  scale = found.two_scale?.slow_scale else return false  // A longer one has no estimate either.
+  reported = (found.without_jitter() else 0.0).sqrt()
+  longer = (volatility.estimate(all_series, 4 * scale).without_jitter() else 0.0).sqrt()
+  (longer - reported).abs() > reported / 10.0
 }
 
 // Some shift always fits best, even for unrelated markets. This asks whether its gain over no shift

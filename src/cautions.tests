@@ -1,5 +1,5 @@
 import ./lead { Grid }
-import ./samples { series_of, simulated_feeds }
+import ./samples { series_of, simulated_feeds, walk_with_lingering_jitter }
 
 fn cautions_for(
   a: Series,
@@ -75,4 +75,52 @@ test "chance is judged on all the stretches together" {
   (a, b) = each(([a_early, a_late], [b_early, b_late]), ([b_early, b_late], [a_early, a_late]))
   curve = lead.scan(a, b, Grid { step: 1000, each_way: 8 })
   expect about_scan(a, b, curve, lead.decide(curve, 0, 1000)).has(:could_be_chance) == (count == 12)
+}
+
+fn is_scale_flagged(all_series: [Series]) -> Bool {
+  depends_on_slow_scale(all_series, volatility.estimate(all_series, none))
+}
+
+test "slow scales are compared from 10,000 changes up, in all the stretches together" {
+  rest = each(3999, 4000)
+  stretches = [6000, rest].map(changes => walk_with_lingering_jitter(1, changes, 5e-4, 0.5))
+  expect is_scale_flagged(stretches) == (rest == 4000)
+}
+
+test "jitter that doesn't linger needs no longer slow scale" {
+  expect not is_scale_flagged([
+    walk_with_lingering_jitter(each(0..3), 50_000, each(0.0, 3e-4), 0.0),
+  ])
+}
+
+test "the volatilities have to differ by over a tenth of the reported one, either way" {
+  walk = walk_with_lingering_jitter(1, 10_000, 0.0, 0.0)
+  longer = volatility.estimate([walk], 40)
+  two_scale = longer.two_scale else panic("the walk is long enough")
+  for (ratio, is_due) in [(0.899, true), (0.901, false), (1.099, false), (1.101, true)] {
+    variance = two_scale.variance / (ratio * ratio)
+    reported = Variance {
+      ..longer,
+      two_scale: volatility.TwoScale { ..two_scale, slow_scale: 10, variance },
+    }
+
+    expect depends_on_slow_scale([walk], reported) == is_due
+  }
+}
+
+// Returns enough stretches with these prices to make 10,000 changes.
+fn copies_of(prices: [Int]) -> List<Series> {
+  List.filled(
+    10_000 / (prices.size - 1),
+    series_of(List.filled_by(prices.size, i => (i, prices[i]))),
+  )
+}
+
+test "a two-scale volatility that's missing counts as zero, on either scale" {
+  missing_on_both = copies_of([0, 1])
+  missing_on_longer = copies_of([0, 1, 2])
+  missing_on_default = copies_of([0, 3, 1, 4, 2, 5, 3, 6, 4, 7, 5])
+  expect volatility.estimate(missing_on_default, none).without_jitter() is none
+  expect not is_scale_flagged(missing_on_both)
+  expect is_scale_flagged(missing_on_longer) and is_scale_flagged(missing_on_default)
 }
