@@ -908,3 +908,17 @@ test "jitter that lingers gets a caution, once, unless the slow scale was chosen
     }
   })
 }
+
+test "a file that's newest first is refused if two rows share an instant, and only then"
+    with scenarios {
+  tied = quote_rows([(20, 10_049), (11, 10_049), (11, 9999), (10, 9999), (5, 9999)], 2)
+  untied = quote_rows([(20, 10_049), (11, 10_049), (10, 9999), (5, 9999)], 2)
+  problem = "line 4: this row has the same time as the one above, and the file looks newest first. "
+    + "Give the quotes in the order in which they were sent"
+  with_tool(() => {
+    expect compare_rows(tied, b_move(0)) == refusal("a.csv: {problem}")
+    expect compare_rows(b_move(0), tied, "--clock-uncertainty 500us --json")
+      == refusal("b.csv: {problem}")
+    expect compare_rows(untied, b_move(0)) == saved_report("reversed_without_ties.txt")
+  })
+}
