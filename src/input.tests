@@ -1,4 +1,5 @@
 import system { FakeDisk }
+import ./feed { Feed }
 
 with Fs, Disk, FileInfo, FileControl = FakeDisk.new()
 
@@ -226,4 +227,23 @@ test "the column of clock uncertainties can't be there twice, except among halts
   }
 
   expect halts_in("{header}1,2,unknown,-1ms\n") == [Period { start: 1, end: 2 }]
+}
+
+// There are few, so that rows often share one.
+type SmallTime = Int where 0 <= it <= 4
+
+// Each row is a time and a bid.
+fn file_of(rows: [(SmallTime, Int)]) -> Text {
+  "time,bid,ask\n" + rows.map(((instant, bid)) => "{instant},{bid},{bid}\n").join("")
+}
+
+// A file with a single instant shows no direction, but it has no price change either.
+test "a feed that's listed newest first is refused, or read as it was sent" (
+  times: List<SmallTime>,
+) {
+  rising = times.sorted()
+  if rising.first() == rising.last() { return }
+  sent = List.filled_by(rising.size, i => (rising[i], i))
+  read = quotes_in(file_of(sent.reversed())) catch BadLine(_) { return }
+  expect Feed(read).quotes == quotes_in(file_of(sent))
 }
