@@ -19,9 +19,11 @@ None.
 13. The `clock_uncertainty` column changes no correlation, volatility, best shift or count of quotes.
 14. Without that column, or with all its cells empty, neither report shows any sign of it.
 15. No overall leader is named when the sessions' signs disagree, as README.md defines that, whichever file I give first.
+16. No figure is reported from a quotes file that's refused as newest first, and any other order of rows is accepted.
 
 ## Other rules that a user would notice
 - A row that can't be read stops the run, with its file and line. So does a row of over 1 MiB.
+- Every row counts towards whether a file is newest first, even one that cleaning would drop. A row that can't be read is reported first, wherever it is.
 - A time before 1970 or after 2262-04-11 is refused, as is one in a leap second or finer than a nanosecond.
 - An option that's given twice is refused.
 - `--step` and `--max-gap` drop any fraction of a nanosecond. Each number in a clock uncertainty, the option's or a session's, is rounded up to a whole one, so that rule 4 holds.

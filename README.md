@@ -52,9 +52,14 @@ shifts. So is each session's curve: with five sessions, `--shifts 100000` takes 
 
 Files are CSV with a header. Quotes need the columns `time`, `bid` and `ask`, and sessions and halts
 need `start` and `end`. Sessions may also have `clock_uncertainty`, which is described below. Other
-columns are ignored, and rows may be in any order. A time is whole nanoseconds since 1970, or RFC 3339
-with its offset, as in `2027-01-04T09:30:00.123456789-05:00`. A session or a halt includes its start
-and not its end.
+columns are ignored. A time is whole nanoseconds since 1970, or RFC 3339 with its offset, as in
+`2027-01-04T09:30:00.123456789-05:00`. A session or a halt includes its start and not its end.
+
+Rows may be in any order, but **quotes that share an instant have to be in the order they were sent,**
+since the last is kept. So a quotes file is refused as *newest first* if more of its rows go back in
+time than forward, and some row has the same time as the one above. The message gives the first such
+row's line. That's all that can be told from the times. A file that's shuffled, or only partly reversed,
+can still pass with the wrong quote last, and one that's refused may have had its ties the right way round.
 
 Halts cut each session into *stretches*, and nothing below reaches from one stretch into another.
 Cleaning drops these quotes in turn, and the report counts each kind:
@@ -233,7 +238,8 @@ within the limits that are given above for few repeats, a change of sign and jit
 
 These are only tested too:
 
-- Reading options and CSV rows, including each clock uncertainty and its rounding, and writing either report.
+- Reading options and CSV rows, including each clock uncertainty and its rounding, refusing a file
+  that's newest first, and writing either report.
 - That a mid's logarithm is accurate, and that rounding doesn't decide whether a spread is wide.
 - Volatility, jitter and correlations, and that a change on the slow scale stays within one piece.
 - Cautions, the range and median of the sessions' best shifts, and the count of rows out of order.

@@ -18,6 +18,7 @@ pub type Problem =
   | inexact_time
   | time_out_of_range
   | not_a_price
+  | newest_first
   | empty_period
   | not_an_uncertainty
   | negative_uncertainty
@@ -34,6 +35,7 @@ Problem is Shown {
       :inexact_time => "a time can't be finer than a nanosecond, or in a leap second"
       :time_out_of_range => "a time has to be from 1970-01-01 to 2262-04-11"
       :not_a_price => "a bid or an ask has to be a number, or empty"
+      :newest_first => "this row has the same time as the one above, and the file looks newest first. Give the quotes in the order in which they were sent"
       :empty_period => "the end has to be after the start"
       :not_an_uncertainty =>
         "a clock uncertainty has to be a length of time, such as 50us, or empty"
@@ -113,12 +115,13 @@ const dialect = csv.Options {
   max_row_bytes,
 }
 
-// Parses each row after the header. `parse` gets the row's cells, and the position among them of
-// each of `columns`, and then of `optional_column` if the header has it.
+// Parses each row after the header. `parse` gets the row's cells, the position among them of each
+// of `columns` and then of `optional_column` if the header has it, and the line that the row starts
+// on.
 fn read_rows<T: Owned>(
   path: Path,
   columns: [Str],
-  parse: fn([Text], [Int]) -> T fails Problem,
+  parse: fn([Text], [Int], Int) -> T fails Problem,
   optional_column: Str? = none,
 ) -> List<T> {
   var rows = csv.named_line_reader_with(dialect), positions = List<Int>(), parsed = List<T>()
@@ -133,7 +136,7 @@ fn read_rows<T: Owned>(
         positions = find_columns(rows.names, columns, optional_column)
       }
 
-      if outcome is :row { parsed.push(parse(rows.row, positions)) }
+      if outcome is :row { parsed.push(parse(rows.row, positions, rows.line)) }
     } catch problem {
       fail BadLine { line: rows.line, problem }
     }
@@ -149,19 +152,51 @@ fn read_rows<T: Owned>(
   parsed
 }
 
+// How each row's time compares with that of the row above.
+data RowOrder {
+  last: Instant? = none,
+  forward: Int = 0,
+  back: Int = 0,
+  first_tied_line: Int? = none,
+}
+
+fn RowOrder.add(edit self, instant: Instant, line: Int) {
+  if @last is some(above) {
+    if instant > above { @forward += 1 }
+    if instant < above { @back += 1 }
+    if instant == above and @first_tied_line is none { @first_tied_line = line }
+  }
+
+  @last = instant
+}
+
+// Cleaning keeps the last row at each instant. In a file that's newest first that may be the oldest
+// quote, and nothing in the file says whether it is.
 pub fn read_quotes(path: Path) -> List<Quote> {
-  read_rows(path, ["time", "bid", "ask"], (cells, at) => Quote {
-    time: parse_instant(cells[at[0]].trim()),
-    bid: parse_price(cells[at[1]].trim()),
-    ask: parse_price(cells[at[2]].trim()),
+  var order = RowOrder {}
+  quotes = read_rows(path, ["time", "bid", "ask"], (cells, at, line) => {
+    quote = Quote {
+      time: parse_instant(cells[at[0]].trim()),
+      bid: parse_price(cells[at[1]].trim()),
+      ask: parse_price(cells[at[2]].trim()),
+    }
+
+    order.add(quote.time, line)
+    quote
   })
+
+  if order.back > order.forward and order.first_tied_line is some(line) {
+    fail BadLine { line, problem: :newest_first }
+  }
+
+  quotes
 }
 
 pub fn read_halts(path: Path) -> List<Period> {
   read_rows(
     path,
     ["start", "end"],
-    (cells, at) => parse_period(cells[at[0]].trim(), cells[at[1]].trim()),
+    (cells, at, _) => parse_period(cells[at[0]].trim(), cells[at[1]].trim()),
   )
 }
 
@@ -169,7 +204,7 @@ pub fn read_sessions(path: Path) -> List<Session> {
   read_rows(
     path,
     ["start", "end"],
-    (cells, at) => Session {
+    (cells, at, _) => Session {
       period: parse_period(cells[at[0]].trim(), cells[at[1]].trim()),
       clock_uncertainty: if at.get(2) is some(own) {
         parse_uncertainty(cells[own].trim())

@@ -247,3 +247,29 @@ test "a feed that's listed newest first is refused, or read as it was sent" (
   read = quotes_in(file_of(sent.reversed())) catch BadLine(_) { return }
   expect Feed(read).quotes == quotes_in(file_of(sent))
 }
+
+test "rows are refused exactly when more go back than forward and one ties, at the first that does" (
+  times: List<SmallTime>,
+) {
+  moves = List.filled_by(max(times.size - 1, 0), i => Int(times[i + 1]) - times[i])
+  text = file_of(times.map(instant => (instant, 1)))
+  if moves.count(move => move < 0) > moves.count(move => move > 0) and moves.find(0) is some(at) {
+    _ = quotes_in(text) catch BadLine(bad) {
+      expect bad == BadLine { line: at + 3, problem: :newest_first }
+      return
+    }
+
+    panic("the file was accepted")
+  }
+
+  expect quotes_in(text).map(quote => quote.time) == times.map(instant => Instant(instant))
+}
+
+test "the line of the first tie allows for blank lines and cells that span lines" {
+  text = "time,bid,ask,note\n9,1,2,\"a\nb\"\n\n9,,,\n8,1,2,\n8,1,2,\n"
+  expect quotes_in(text) fails BadLine { line: 5, problem: :newest_first }
+}
+
+test "sessions and halts may be newest first, ties and all" {
+  expect periods_in("start,end\n5,6\n5,6\n3,4\n").size == 3
+}

@@ -248,13 +248,28 @@ fn csv_of(rows: [(Offset, F64)]) -> Text {
   "time,bid,ask\n" + rows.map(((offset, price)) => "{open + offset},{price},{price}\n").join("")
 }
 
-test "any prices give a report" (a: List<(Offset, F64)>, b: List<(Offset, F64)>, as_json: Bool)
-    with scenarios {
+fn is_newest_first(rows: [(Offset, F64)]) -> Bool {
+  moves = List.filled_by(max(rows.size - 1, 0), i => Int(rows[i + 1].0) - rows[i].0)
+  moves.has(0) and moves.count(move => move < 0) > moves.count(move => move > 0)
+}
+
+test "any prices give a report, unless they're newest first" (
+  a: List<(Offset, F64)>,
+  b: List<(Offset, F64)>,
+  as_json: Bool,
+) with scenarios {
   with_tool(() => {
     scenarios.write_file("a.csv", csv_of(a))
     scenarios.write_file("b.csv", csv_of(b))
     result =
       compare("a.csv b.csv", "--clock-uncertainty 15ns {if as_json { "--json" } else { "" }}")
+    if is_newest_first(a) or is_newest_first(b) {
+      expect result.exit_code == 2
+        and result.stdout == ""
+        and result.stderr.contains("newest first")
+      return
+    }
+
     has_estimate = result.stdout.contains(if as_json { `"overall"` } else { "Likely lead" })
     expect result.exit_code == if has_estimate { 0 } else { 1 }
     expect not ["NaN", "inf", "null"].any(word => result.stdout.contains(word))
