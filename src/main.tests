@@ -937,3 +937,12 @@ test "a file that's newest first is refused if two rows share an instant, and on
     expect compare_rows(untied, b_move(0)) == saved_report("reversed_without_ties.txt")
   })
 }
+
+test "a wild quote is dropped in a quiet stretch, and a jump that lasts is kept" with scenarios {
+  a = steady_rows(
+    List.filled_by(21, ms => if ms == 5 { 89_999 } else if ms < 11 { -1 } else { 49 }),
+    2,
+  )
+  b = quote_rows([(0, 4999), (13, 4999), (14, 5024), (20, 5024)], 2)
+  with_tool(() => { expect compare_rows(a, b) == saved_report("quiet_spike.txt") })
+}
