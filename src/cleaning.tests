@@ -99,6 +99,38 @@ test "a jump that lasts six quotes is kept, and so is a small spike" {
   expect cleaned(bouncing(i => if i == 15 { 0.4 } else { 0.0 })).1 == Tally { used: 30 }
 }
 
+type Place = Int where 0 <= it < 40
+type StretchSize = Int where 11 <= it <= 40
+type RunLength = Int where 1 <= it <= 5
+type Dollars = Int where 2 <= it <= 90
+
+test "a few wild quotes are dropped, and no others, however seldom the price moves" (
+  size: StretchSize,
+  rises: List<Place>,
+  start: Place,
+  length: RunLength,
+  height: Dollars,
+  is_above: Bool,
+) {
+  first = start % (size - length + 1)
+  var quotes = List<Quote>(), sound_times = List<Int>(), cents = 10_000
+  for time in 0..size {
+    if rises.has(time) { cents += 1 }
+    is_wild = first <= time < first + length
+    if not is_wild { sound_times.push(time) }
+    offset = if not is_wild { 0 } else if is_above { 100 * height } else { -100 * height }
+    quotes.push(Quote {
+      time,
+      bid: F64(cents + offset) / 100.0,
+      ask: F64(cents + offset + 1) / 100.0,
+    })
+  }
+
+  var tally = Tally {}
+  expect apply_rules(quotes, 50.0, edit tally).map(tick => Int(tick.time)) == sound_times
+  expect tally == Tally { spike: length }
+}
+
 test "any floats at all make a series" (rows: List<(u8, F64, F64)>) {
   quotes = rows.map(((time, bid, ask)) => Quote { time, bid, ask }).sorted_by(quote => quote.time)
   var tally = Tally {}
