@@ -31,6 +31,7 @@ None.
 - Column names are matched without regard to case, and spaces around a cell are ignored. Outside a quoted cell's quotes they're refused, as in standard CSV.
 - Log prices are rounded to 1e-11, and a mid within one such unit of the last used one is a repeat.
 - A spread is wide only if it passes the limit by over a millionth of it, so that rounding never drops one that equals it.
+- Whether a stretch is quiet goes by the quotes that cleaning rules 1 to 5 leave, before any spike is dropped. Its limit is the very one that the wide spreads were judged by.
 - Two intervals that only touch don't overlap.
 - Of the reasons for an unresolved lead, the first that applies is given: `no_covariance`, `mixed_signs` (overall only), `no_shift`, `within_uncertainty`, `tied`, `within_a_step`.
 - Of shifts that fit equally well, the one nearest zero is reported, and of two that are equally near, the negative one.

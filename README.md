@@ -71,7 +71,13 @@ Cleaning drops these quotes in turn, and the report counts each kind:
 5. **Superseded:** a later row has the same time.
 6. **Spike:** the mid is further from the median of the 11 nearest than 50 times the stretch's median
    nonzero change. So a jump is kept if six quotes come before it in its stretch, and it lasts for six.
-   A stretch with fewer than 11 has no spikes.
+   A stretch with fewer than 11 has no spikes. In a *quiet* one, with fewer than 11 nonzero changes, a
+   wild quote can set that median itself. So there a mid is also a spike if it's further in price from
+   the median of the 11 nearest than rule 4's limit, by over a millionth of it.
+
+The quotes can't show whether a brief move was real, so in a quiet stretch one that's beyond that limit
+is dropped either way. A wild quote can still survive in a stretch that has fewer than 11 quotes, that
+has no nonzero spread to set the limit, or whose 11 or more changes are mostly wild ones.
 
 A quote that passes those rules and repeats the mid is counted as **unchanged**, and the rest as
 **used**. A repeat shows that the price hadn't moved yet. In the covariance it ends one interval, with
@@ -209,7 +215,7 @@ within the limits that are given above for few repeats, a change of sign and jit
   uncertainty with it, and refuses them only if two overlap.
 - **Cleaning.** Sorting loses no quote, and keeps those at one instant in their order. The quotes that
   pass are those that the six rules leave, and each gives its own mid at its exact time. That the rules
-  go by the right medians, and pick out the right quotes as spikes, is only tested.
+  go by the right medians, and pick out the right quotes as spikes, quiet stretches included, is only tested.
 - **Price changes.** After the first quote in a piece, each one that passes and moves the mid by more
   than rounding makes one change. Its interval starts at the last quote that passed, even if that was
   a repeat. There are no other changes. Without `--max-gap`, each stretch is one piece.

@@ -46,9 +46,9 @@ fn Quote.has_prices(self) -> Bool {
 
 fn Quote.spread(self) -> F64 { @ask - @bid }
 
-fn Quote.tick(self) -> Tick {
-  Tick { time: @time, log_price: log_price_of(@bid + @spread() / 2.0) }
-}
+fn Quote.mid(self) -> F64 { @bid + @spread() / 2.0 }
+
+fn Quote.tick(self) -> Tick { Tick { time: @time, log_price: log_price_of(@mid()) } }
 
 // Equal mids from different bids and asks can differ in a float's last bit, and so round to log
 // prices that are one unit apart.
@@ -61,34 +61,42 @@ fn median_spread(quotes: [Quote]) -> F64? {
   median(quotes.map(quote => quote.spread()).filter(spread => spread > 0.0))
 }
 
-// Floats don't hold decimal prices exactly, so a spread that's at the limit can come out above it.
-// This is enough for a price of up to a billion spreads.
+// Floats don't hold decimal prices exactly, so a spread or a jump that's at the limit can come out
+// above it. This is enough for a price of up to a billion spreads.
 const rounding_margin = 1.000_001
 
-fn without_wide_spreads(take quotes: List<Quote>, factor: OutlierFactor) -> List<Quote> {
-  claim identical(result, narrow_quotes(old quotes, factor))
-  claim median_spread(old quotes) returns _  // A proof about `passing` needs to know this.
+// There's no limit if outliers are kept, or if every spread is zero.
+fn wide_spread_limit(quotes: [Quote], factor: OutlierFactor?) -> F64? {
+  claim identical(result, widest_allowed(quotes, factor))
 
-  usual = median_spread(quotes) else return quotes
-  quotes.retain(quote => quote.spread() <= factor * usual * rounding_margin)
+  // A proof about `passing` needs this.
+  claim if factor is not none { median_spread(quotes) returns _ }
+
+  (try factor) * (try median_spread(quotes)) * rounding_margin
+}
+
+fn without_wide_spreads(take quotes: List<Quote>, limit: F64?) -> List<Quote> {
+  claim identical(result, narrow_quotes(old quotes, limit))
+
+  if limit is some(widest) { quotes.retain(quote => quote.spread() <= widest) }
   quotes
 }
 
 // Of several quotes at one instant, the last is what the market was left showing.
-fn last_at_each_instant(quotes: [Quote]) -> List<Tick> {
-  claim result == mid_ticks(latest_quotes(quotes, quotes.size))
+fn last_at_each_instant(quotes: [Quote]) -> List<Quote> {
+  claim identical(result, latest_quotes(quotes, quotes.size))
 
-  var kept = List<Tick>()
+  var kept = List<Quote>()
   for i, quote in quotes {
-    invariant kept == mid_ticks(latest_quotes(quotes, i))
+    invariant identical(kept, latest_quotes(quotes, i))
 
-    if i + 1 == quotes.size or quotes[i + 1].time != quote.time { kept.push(quote.tick()) }
+    if i + 1 == quotes.size or quotes[i + 1].time != quote.time { kept.push(quote) }
   }
 
   kept
 }
 
-fn median_change(ticks: [Tick]) -> F64? {
+fn change_sizes(ticks: [Tick]) -> List<F64> {
   var changes = List<F64>()
   for i in 1..ticks.size {
     if is_change(ticks[i - 1], ticks[i]) {
@@ -96,32 +104,63 @@ fn median_change(ticks: [Tick]) -> F64? {
     }
   }
 
-  median(changes)
+  changes
 }
 
-// Whether a tick is further than `limit` from its window's median. After a jump that lasts, most of
-// the window has jumped too, so that isn't a spike.
-fn is_spike(ticks: [Tick], at: Int, limit: F64) -> Bool {
-  require 0 <= at < ticks.size, ticks.size >= spike_window
+// How far a mid may be from its window's median, in its log price and in its price.
+data SpikeLimits { log_price: F64?, price: F64? }
 
-  start = (at - spike_window / 2).clamp(0, ticks.size - spike_window)
-  window = ticks[start..start + spike_window]
-  far_above = window.count(other => F64(other.log_price - ticks[at].log_price) > limit)
-  far_below = window.count(other => F64(ticks[at].log_price - other.log_price) > limit)
+// Where there are few changes, a wild quote's own can set their median. So the spreads give a limit
+// too.
+fn spike_limits(ticks: [Tick], factor: OutlierFactor, spread_limit: F64?) -> SpikeLimits {
+  changes = change_sizes(ticks)
+  SpikeLimits {
+    log_price: median(changes).map(usual => factor * usual),
+    price: if changes.size < spike_window { spread_limit } else { none },
+  }
+}
+
+// Whether an item is further than `limit` from its window's median. After a jump that lasts, most
+// of the window has jumped too, so that isn't a spike. `rise` gives how far above the item another
+// is.
+fn stands_out<T>(items: [T], at: Int, limit: F64, rise: fn(T) -> F64) -> Bool {
+  require 0 <= at < items.size, items.size >= spike_window
+
+  start = (at - spike_window / 2).clamp(0, items.size - spike_window)
+  window = items[start..start + spike_window]
+  far_above = window.count(other => rise(other) > limit)
+  far_below = window.count(other => -rise(other) > limit)
   max(far_above, far_below) > spike_window / 2
 }
 
-fn without_spikes(take ticks: List<Tick>, factor: OutlierFactor) -> List<Tick> {
-  claim result == steady_ticks(old ticks, factor)
-  claim if (old ticks).size >= spike_window { median_change(old ticks) returns _ }
+// Takes the quotes and their ticks. A log price is too coarse to give the price back.
+fn is_spike(quotes: [Quote], ticks: [Tick], at: Int, limits: SpikeLimits) -> Bool {
+  require 0 <= at < ticks.size, ticks.size >= spike_window, quotes.size == ticks.size
 
+  if limits.log_price is some(limit)
+      and stands_out(ticks, at, limit, other => F64(other.log_price - ticks[at].log_price)) {
+    return true
+  }
+
+  limits.price is some(limit)
+    and stands_out(quotes, at, limit, other => other.mid() - quotes[at].mid())
+}
+
+fn ticks_without_spikes(quotes: [Quote], factor: OutlierFactor?, spread_limit: F64?) -> List<Tick> {
+  claim result == steady_ticks(quotes, factor, spread_limit)
+  claim if factor is not none and quotes.size >= spike_window {
+    median(change_sizes(mid_ticks(quotes))) returns _
+  }
+
+  ticks = quotes.map(quote => quote.tick())
+  times = factor else return ticks
   if ticks.size < spike_window { return ticks }
-  usual = median_change(ticks) else return ticks
+  limits = spike_limits(ticks, times, spread_limit)
   var kept = List<Tick>()
   for at, tick in ticks {
-    invariant kept == unspiked(ticks, at, factor * usual)
+    invariant kept == unspiked(quotes, ticks, at, limits)
 
-    if not is_spike(ticks, at, factor * usual) { kept.push(tick) }
+    if not is_spike(quotes, ticks, at, limits) { kept.push(tick) }
   }
 
   kept
@@ -209,7 +248,7 @@ fn without_unsound(quotes: [Quote], edit tally: Tally) -> List<Quote> {
 pub fn apply_rules(quotes: [Quote], factor: OutlierFactor?, edit tally: Tally) -> List<Tick> {
   proved require every i in 1..quotes.size { quotes[i - 1].time <= quotes[i].time }
 
-  spec narrow = narrow_quotes(sound_quotes(quotes), factor)
+  spec narrow = narrow_quotes(sound_quotes(quotes), widest_allowed(sound_quotes(quotes), factor))
   spec latest = latest_quotes(narrow, narrow.size)
   claim result == passing(quotes, factor)
   claim tally.total() == old tally.total() + quotes.size - result.size
@@ -219,17 +258,18 @@ pub fn apply_rules(quotes: [Quote], factor: OutlierFactor?, edit tally: Tally) -
   claim tally.superseded == old tally.superseded + narrow.size - latest.size
   claim tally.spike == old tally.spike + latest.size - result.size
 
-  var sound = without_unsound(quotes, edit tally)
-  sound_count = sound.size
-  if factor is some(limit) { sound = without_wide_spreads(sound, limit) }
-  tally.wide_spread += sound_count - sound.size
+  var left = without_unsound(quotes, edit tally)
+  sound_count = left.size
+  spread_limit = wide_spread_limit(left, factor)
+  left = without_wide_spreads(left, spread_limit)
+  tally.wide_spread += sound_count - left.size
 
-  var ticks = last_at_each_instant(sound)
-  tally.superseded += sound.size - ticks.size
+  narrow_count = left.size
+  left = last_at_each_instant(left)
+  tally.superseded += narrow_count - left.size
 
-  tick_count = ticks.size
-  if factor is some(limit) { ticks = without_spikes(ticks, limit) }
-  tally.spike += tick_count - ticks.size
+  ticks = ticks_without_spikes(left, factor, spread_limit)
+  tally.spike += left.size - ticks.size
   ticks
 }
 

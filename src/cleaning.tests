@@ -156,7 +156,7 @@ test "the median spread leaves out locked quotes" (spreads: List<u8>) {
 
 test "the median change leaves out repeats" (first: Move, moves: List<Move>) {
   sizes = moves.map(move => Int(move.change).abs()).filter(size => size > 1)
-  expect median_change(series_of_moves([first] + moves)) == plain_median(sizes)
+  expect spike_limits(series_of_moves([first] + moves), 1.0, none).log_price == plain_median(sizes)
 }
 
 test "a spike is beyond the limit from the median of the 11 nearest" (
@@ -164,10 +164,22 @@ test "a spike is beyond the limit from the median of the 11 nearest" (
   limit: u8,
 ) {
   series = series_of_moves(moves)
+
+  // These mids move as the log prices do, so that either limit gives the same answer.
+  quotes = series.map(tick => Quote {
+    time: tick.time,
+    bid: F64(tick.log_price + 3000),
+    ask: F64(tick.log_price + 3002),
+  })
+
+  limits = each(
+    SpikeLimits { log_price: F64(limit), price: none },
+    SpikeLimits { log_price: none, price: F64(limit) },
+  )
   for at, tick in series {
     by_distance = List.filled_by(series.size, i => i).sorted_by(i => (i - at).abs())
     middle = by_distance[..11].map(i => series[i].log_price).sorted()[5]
-    expect is_spike(series, at, F64(limit)) == ((tick.log_price - middle).abs() > limit)
+    expect is_spike(quotes, series, at, limits) == ((tick.log_price - middle).abs() > limit)
   }
 }
 
@@ -212,6 +224,70 @@ test "at any price, a spread at the limit is kept, and one that's a tick wider i
       ask: F64(low + spread) / per_dollar,
     })
 
-    expect without_wide_spreads(quotes, OutlierFactor(F64(factor))) == quotes[..4]
+    limit = wide_spread_limit(quotes, OutlierFactor(F64(factor)))
+    expect without_wide_spreads(quotes, limit) == quotes[..4]
+  }
+}
+
+fn spikes_among(bids: [F64], spread: F64 = 0.01, factor: OutlierFactor? = 50.0) -> Int {
+  quotes =
+    List.filled_by(bids.size, time => Quote { time, bid: bids[time], ask: bids[time] + spread })
+  cleaned(quotes, factor).1.spike
+}
+
+fn with_one_wild(size: Size) -> List<F64> {
+  List.filled_by(size, i => if i == 5 { 1000.0 } else { 100.0 })
+}
+
+test "a wild quote is kept among ten, with no spread to go by, or if outliers are kept" {
+  expect spikes_among(with_one_wild(11)) == 1
+  expect spikes_among(with_one_wild(10)) == 0
+  expect spikes_among(with_one_wild(11), spread: 0.0) == 0
+  expect spikes_among(with_one_wild(11), factor: none) == 0
+}
+
+test "the spreads set a limit on spikes only below 11 changes" {
+  // Five lone quotes are a dollar up, and then the price may rise for good.
+  last_rise = each(0.0, 1.0)
+  bids = List.filled_by(70, i => if i >= 60 {
+    100.0 + last_rise
+  } else if i < 50 and i % 10 == 5 {
+    101.0
+  } else {
+    100.0
+  })
+
+  expect spikes_among(bids) == if last_rise == 0.0 { 5 } else { 0 }
+}
+
+test "the median change still sets a limit in a quiet stretch" {
+  bids = List.filled_by(20, i => if i == 10 { 101.0 } else { 100.0 + 0.01 * F64(min(i, 5)) })
+  expect spikes_among(bids, spread: 1.0) == 1
+}
+
+test "the limit on spikes goes by every sound spread, even one that's wide or superseded" {
+  // The median spread is 2 cents, but would be 1 without the rows that are dropped.
+  bids = List.filled_by(11, i => if i == 5 { each(100.99, 101.01) } else { 100.0 })
+  quiet = List.filled_by(11, i => (i + 1, bids[i], bids[i] + 0.01))
+  superseded = List.filled(10, (1, 100.0, 100.03))
+  quotes = quotes_of([(0, 50.0, 150.0)] + superseded + quiet)
+  expect cleaned(quotes).1.spike == if bids[5] > 101.0 { 1 } else { 0 }
+}
+
+test "at any price, a mid at the limit in a quiet stretch is kept, and one a tick further is dropped" (
+  low: Cents,
+  spread: UpTo100,
+  factor: UpTo100,
+) {
+  (extra, is_above) = (each(0, 1), each(true, false))
+  high = low + factor * spread + extra
+  (usual, odd) = if is_above { (low, high) } else { (high, low) }
+  for per_dollar in [100.0, 1e5, 1e8] {
+    quotes = List.filled_by(11, time => {
+      bid = if time == 5 { odd } else { usual }
+      Quote { time, bid: F64(bid) / per_dollar, ask: F64(bid + spread) / per_dollar }
+    })
+
+    expect cleaned(quotes, OutlierFactor(F64(factor))).1.spike == extra
   }
 }

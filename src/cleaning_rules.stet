@@ -1,6 +1,6 @@
-// Cleaning as README.md defines it, for claims to compare the code with. It shares only the medians
-// and the test for a spike with the code. Those can't take a list of over `1 << 48` items, which no
-// real list has.
+// Cleaning as README.md defines it, for claims to compare the code with. It shares only the
+// medians, the sizes of the changes and the test for a spike with the code. Those can't take a list
+// of over `1 << 48` items, which no real list has.
 part of cleaning
 
 spec fn Quote.is_priced(self) -> Bool {
@@ -15,13 +15,19 @@ spec fn sound_quotes(quotes: [Quote]) -> [Quote] {
   quotes.filter(quote => quote.is_priced() and quote.bid <= quote.ask)
 }
 
-spec fn narrow_quotes(quotes: [Quote], factor: OutlierFactor?) -> [Quote] {
-  require quotes.size <= 1 << 48
+spec fn widest_allowed(sound: [Quote], factor: OutlierFactor?) -> F64? {
+  require sound.size <= 1 << 48
+
+  times = factor else return none
+  usual = median_spread(sound) else return none
+  times * usual * 1.000_001
+}
+
+spec fn narrow_quotes(quotes: [Quote], limit: F64?) -> [Quote] {
   claim result.size <= quotes.size
 
-  times = factor else return quotes
-  usual = median_spread(quotes) else return quotes
-  quotes.filter(quote => quote.ask - quote.bid <= times * usual * 1.000_001)
+  widest = limit else return quotes
+  quotes.filter(quote => quote.ask - quote.bid <= widest)
 }
 
 // The quotes before `end` that the next doesn't supersede.
@@ -57,23 +63,27 @@ spec fn is_mid_of_one(tick: Tick, quotes: [Quote]) -> Bool {
 }
 
 // The ticks before `end` that aren't spikes.
-spec fn unspiked(ticks: [Tick], end: Int, limit: F64) -> [Tick] {
-  require 0 <= end <= ticks.size, 11 <= ticks.size <= 1 << 48
+spec fn unspiked(quotes: [Quote], ticks: [Tick], end: Int, limits: SpikeLimits) -> [Tick] {
+  require 0 <= end <= ticks.size, 11 <= ticks.size <= 1 << 48, quotes.size == ticks.size
   claim every tick in result { ticks[..end].has(tick) }
 
   if end == 0 { return [] }
-  unspiked(ticks, end - 1, limit)
-    + if is_spike(ticks, end - 1, limit) { [] } else { [ticks[end - 1]] }
+  unspiked(quotes, ticks, end - 1, limits)
+    + if is_spike(quotes, ticks, end - 1, limits) { [] } else { [ticks[end - 1]] }
 }
 
-spec fn steady_ticks(ticks: [Tick], factor: OutlierFactor?) -> [Tick] {
-  require ticks.size <= 1 << 48
-  claim every tick in result { ticks.has(tick) }
+spec fn steady_ticks(quotes: [Quote], factor: OutlierFactor?, spread_limit: F64?) -> [Tick] {
+  require quotes.size <= 1 << 48
+  claim every tick in result { mid_ticks(quotes).has(tick) }
 
+  ticks = mid_ticks(quotes)
   times = factor else return ticks
   if ticks.size < 11 { return ticks }
-  usual = median_change(ticks) else return ticks
-  unspiked(ticks, ticks.size, times * usual)
+  changes = change_sizes(ticks)
+  unspiked(quotes, ticks, ticks.size, SpikeLimits {
+    log_price: if median(changes) is some(usual) { times * usual } else { none },
+    price: if changes.size < 11 { spread_limit } else { none },
+  })
 }
 
 // The time and the mid of each quote that passes cleaning.
@@ -86,12 +96,13 @@ pub spec fn passing(quotes: [Quote], factor: OutlierFactor?) -> [Tick] {
   claim every tick in result { is_mid_of_one(tick, sound_quotes(quotes)) }
   claim every tick in result { is_mid_of_one(tick, quotes) }
 
-  narrow = narrow_quotes(sound_quotes(quotes), factor)
-  latest = mid_ticks(latest_quotes(narrow, narrow.size))
-  prove every tick in latest { is_mid_of_one(tick, narrow) }
-  prove every tick in latest { is_mid_of_one(tick, sound_quotes(quotes)) }
-  prove every tick in latest { is_mid_of_one(tick, quotes) }
-  steady_ticks(latest, factor)
+  spread_limit = widest_allowed(sound_quotes(quotes), factor)
+  narrow = narrow_quotes(sound_quotes(quotes), spread_limit)
+  latest = latest_quotes(narrow, narrow.size)
+  prove every tick in mid_ticks(latest) { is_mid_of_one(tick, narrow) }
+  prove every tick in mid_ticks(latest) { is_mid_of_one(tick, sound_quotes(quotes)) }
+  prove every tick in mid_ticks(latest) { is_mid_of_one(tick, quotes) }
+  steady_ticks(latest, factor, spread_limit)
 }
 
 // The last price that was used. A mid within one unit of it is a repeat.

@@ -23,10 +23,10 @@ FACTOR = 8
 UNCERTAINTY = 5
 
 
-def random_feed():
+def random_feed(moves=(-3, -1, 0, 0, 1, 3)):
     cents, quotes = 10_000, []
     for time in sorted(BASE + random.randrange(900) for _ in range(400)):
-        cents += random.choice([-3, -1, 0, 0, 1, 3])
+        cents += random.choice(moves)
         sound = [(cents, cents + 2), (cents - 1, cents + 3)] * 15
         faulty = [(0, cents), (cents, cents - 1), (cents - 90, cents + 90), (cents + 700, cents + 702)]
         quotes.append((time, *random.choice(sound + faulty)))
@@ -42,13 +42,19 @@ def clean(quotes, tally):
     quotes = keep("crossed", quotes, [q for q in quotes if q[1] <= q[2]])
     spreads = [ask - bid for _, bid, ask in quotes if ask > bid]
     quotes = keep("wide_spread", quotes, [q for q in quotes if q[2] - q[1] <= FACTOR * median(spreads)])
-    ticks = keep("superseded", quotes, sorted({t: math.log((bid + ask) / 2) for t, bid, ask in quotes}.items()))
-    prices = [price for _, price in ticks]
-    moves = [abs(y - x) for x, y in zip(prices, prices[1:]) if x != y]
-    if len(ticks) >= 11 and moves:
-        windows = [prices[min(max(i - 5, 0), len(prices) - 11) :][:11] for i in range(len(prices))]
-        ticks = keep("spike", ticks, [t for t, w in zip(ticks, windows) if abs(t[1] - median(w)) <= FACTOR * median(moves)])
-    return ticks
+    mids = keep("superseded", quotes, sorted({t: (bid + ask) / 2 for t, bid, ask in quotes}.items()))
+    ticks = [(time, math.log(mid)) for time, mid in mids]
+    moves = [abs(y - x) for (_, x), (_, y) in zip(ticks, ticks[1:]) if x != y]
+
+    def distance(points, i):
+        return abs(points[i][1] - median(price for _, price in points[min(max(i - 5, 0), len(points) - 11) :][:11]))
+
+    def is_spike(i):
+        if moves and distance(ticks, i) > FACTOR * median(moves):
+            return True
+        return len(moves) < 11 and spreads and distance(mids, i) > FACTOR * median(spreads)
+
+    return keep("spike", ticks, [tick for i, tick in enumerate(ticks) if len(ticks) < 11 or not is_spike(i)])
 
 
 def stretches_of(halts):
@@ -243,6 +249,16 @@ def check_run(names, feeds, halts, max_gap, own=None):
     return report["overall"]["lead"]
 
 
+def check_quiet_feed(halts):
+    """Compares just the counts, since a price that seldom moves leaves too little for the figures."""
+    quotes, tally = random_feed(moves=[0] * 20 + [-1, 1, 16, 17]), Counter()
+    write("quiet.csv", "time,bid,ask", quotes)
+    arguments = f"quiet.csv quiet.csv --sessions sessions.csv --halts halts.csv --clock-uncertainty 0 --json --outlier-factor {FACTOR}"
+    report = json.loads(subprocess.check_output([os.environ["PROGRAM"], *arguments.split()]))
+    changes_by_session(passed_by_stretch(quotes, halts, tally), [], tally)
+    assert Counter(report["a"]["tally"]) == tally, (report["a"]["tally"], tally)
+
+
 def write(name, header, rows):
     with open(name, "w") as file:
         file.write(header + "\n" + "".join(",".join(map(str, row)) + "\n" for row in rows))
@@ -262,5 +278,6 @@ for seed in range(20):
         verdicts.add(check_run(names, feeds, halts, None))
         verdicts_with_gap.add(check_run(names, feeds, halts, 7 + seed // 2))
         verdicts_with_own.add(check_run(names, feeds, halts, 12 if seed % 2 else None, own))
+    check_quiet_feed(halts)
 
 assert verdicts == verdicts_with_gap == verdicts_with_own == {"a_leads", "b_leads", "unresolved"}, "the cases no longer reach every verdict"
