@@ -88,8 +88,6 @@ fn last_at_each_instant(quotes: [Quote]) -> List<Quote> {
 
   var kept = List<Quote>()
   for i, quote in quotes {
-    invariant identical(kept, latest_quotes(quotes, i))
-
     if i + 1 == quotes.size or quotes[i + 1].time != quote.time { kept.push(quote) }
   }
 

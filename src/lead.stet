@@ -219,20 +219,6 @@ pub proof fn mirrored_curves_give_mirrored_peaks(
   claim magnitude(first) == magnitude(second) and first.shift.abs() == second.shift.abs()
   claim first.ties_with_opposite(forward) == second.ties_with_opposite(backward)
   claim first.ties_with_opposite(forward) or first.mirrors(second)
-
-  prove every point in forward {
-    any other in backward { point.mirrors(other) }
-  }
-
-  prove every point in backward {
-    any other in forward { point.mirrors(other) }
-  }
-
-  prove every i, point in forward {
-    every j, other in forward { i == j or point.shift != other.shift }
-  }
-
-  prove magnitude(first) == magnitude(second)
 }
 
 pub proof fn mirrored_curves_give_mirrored_leads(
@@ -247,10 +233,6 @@ pub proof fn mirrored_curves_give_mirrored_leads(
   require first.has_right_leader(forward, uncertainty, grid.step)
   require second.has_right_leader(backward, uncertainty, grid.step)
   claim first.mirrors(second)
-
-  prove every point in forward {
-    any other in backward { point.mirrors(other) }
-  }
 
   prove every point in backward {
     any other in forward { point.mirrors(other) }

@@ -166,6 +166,8 @@ pub fn of_session(
 
     invariant cut.a.outages == outages_in(a, stretches[..at], factor, max_gap)
     invariant cut.b.outages == outages_in(b, stretches[..at], factor, max_gap)
+
+    // A's quotes are counted wherever they lie inside either feed's outage.
     invariant a_tally.in_outage
       == old a_tally.in_outage + count_in_outages(a, b, stretches[..at], factor, max_gap)
 
