@@ -1,4 +1,3 @@
-import arrays
 import random
 import ./cleaning { Quote }
 import ./samples { simulated_feeds, walk_with_lingering_jitter }
@@ -288,11 +287,11 @@ test "a session whose best shift ties with its opposite puts neither feed ahead 
 type Covariance = Int where -2 <= it <= 2
 
 // Takes the covariances at the shifts from -2 to 2.
-fn curve_of(covariances: [Int; 5]) -> List<Point> {
+fn curve_of(covariances: [Int]) -> List<Point> {
   List.filled_by(5, i => Point { shift: i - 2, covariance: covariances[i] })
 }
 
-fn session_with(covariances: [Int; 5]) -> SessionResult {
+fn session_with(covariances: [Int]) -> SessionResult {
   variance = Variance { changes: 1, realized: 1.0, two_scale: none }
   curve = curve_of(covariances)
   SessionResult {
@@ -304,7 +303,7 @@ fn session_with(covariances: [Int; 5]) -> SessionResult {
 }
 
 fn consistency_of(curves: [[Covariance; 5]]) -> Consistency {
-  sessions = curves.map(curve => session_with(arrays.map(curve, value => Int(value))))
+  sessions = curves.map(curve => session_with(curve.map(value => Int(value))))
   Analysis { ..Market {}.analyze(), sessions }.consistency()
 }
 
@@ -624,9 +623,9 @@ test "whatever sign each session's correlation has, a lead that's named is the t
 }
 
 fn overall_verdict(curves: [[Int; 5]]) -> lead.Verdict {
-  pooled = curve_of(arrays.map([0, 1, 2, 3, 4], i => curves.sum(curve => curve[i])))
+  pooled = curve_of(List.filled_by(5, i => curves.sum(curve => curve[i])))
   settings = Settings { grid: Grid { step: 1, each_way: 2 }, clock_uncertainty: 1 }
-  overall_estimate([], [], pooled, curves.map(session_with), settings).lead.verdict
+  overall_estimate([], [], pooled, curves.map(curve => session_with(curve)), settings).lead.verdict
 }
 
 test "signs are weighed at each session's own best shift, resolved or not, if it has one" {
@@ -675,8 +674,7 @@ test "however seldom it repeats, a coarse market that isn't ahead leads only wit
     (fine, coarse, lead.Verdict.b_leads),
   ] {
     analysis = analyze(Feed(a), Feed(b), [session_from(0, second)], [], settings)
-    expect analysis.found().lead.verdict != false_lead
-      or analysis.cautions.any(caution => caution.name == "few_repeats")
+    expect analysis.found().lead.verdict != false_lead or analysis.cautions.has(:few_repeats)
   }
 }
 
@@ -717,8 +715,7 @@ test "jitter that lingers in either feed never inflates its volatility by 40% wi
     analysis = Market { a, b, sessions: [session_from(0, second)] }.analyze()
     found = if a.size > b.size { analysis.found().a } else { analysis.found().b }
     is_inflated = found.without_jitter() is some(variance) and (variance / 50_000e-8).sqrt() > 1.4
-    expect not is_inflated
-      or analysis.cautions.any(caution => caution.name == "slow_scale_too_short")
+    expect not is_inflated or analysis.cautions.has(:slow_scale_too_short)
   }
 }
 
