@@ -1,5 +1,8 @@
 # Reviews
 
+Each review describes the commit that it names. Bugs 1 to 3, items 1 and 8, and the caution in item 3
+have been dealt with since. README.md gives today's rules and their limits.
+
 ## 2027-01-08, of 9e5fea6: two bugs
 
 **What I tried,** on the built program: odd CSV (a byte order mark, line ends, quoting, files cut short,
