@@ -384,6 +384,113 @@ test "a session in which a feed only repeats its mid is skipped" with scenarios 
   })
 }
 
+test "shifts that fit equally well in both directions leave the lead unresolved" with scenarios {
+  a = quote_rows([(5, 10_000), (10, 10_000), (11, 10_050), (20, 10_050)], 2)
+  b = quote_rows([(5, 5000), (7, 5000), (8, 5025), (13, 5025), (14, 5000), (20, 5000)], 2)
+  with_tool(() => {
+    expect compare_rows(a, b, shifts: 3) == saved_report("tied.txt")
+  })
+}
+
+test "changes that no shift brings together leave the lead unresolved" with scenarios {
+  a = quote_rows([(5, 10_000), (6, 10_050), (40, 10_050)], 2)
+  b = quote_rows([(5, 5000), (39, 5000), (40, 5025)], 2)
+  with_tool(() => {
+    expect compare_rows(a, b) == saved_report("no_covariance.txt")
+  })
+}
+
+test "the cautions are printed in their order" with scenarios {
+  a = quote_rows([(5, 10_000), (10, 10_000), (11, 10_020), (12, 10_050), (20, 10_050)], 2)
+  b = quote_rows([(13, 5000), (17, 5025), (20, 5025)], 2)
+  options = "--slow-scale 3 --max-gap 8000us --clock-uncertainty 2500us"
+  with_tool(() => {
+    expect compare_rows(a, b, options, [(5, 21), (100, 110)], 6)
+      == saved_report("seven_cautions.txt")
+  })
+}
+
+// B shows these bids from 7 ms on, in cents from $100, with spreads of 2 cents.
+const plain_bids = [
+  0, 2, 4, 1, 4, 2, -1, -3, -6, -4, -1, -3, 0, -3, -5, -8, -10, -7, -5, -7, -4, -6, -9, -11,
+]
+
+// A shows the same mids 2 ms earlier, but for one spike. One of its spreads is 20 cents, and
+// another is `wide` cents.
+fn compare_with_outliers(wide: Int, spike: Int, option: Str) -> CommandResult {
+  var a = "", b = ""
+  for i, bid in plain_bids {
+    spread = if i == 6 { wide } else if i == 9 { 20 } else { 2 }
+    mid = 10_001 + bid + if i == 15 { spike } else { 0 }
+    a.add(quote_rows([(5 + i, mid - spread / 2)], spread))
+    b.add(quote_rows([(7 + i, 10_000 + bid)], 2))
+  }
+
+  compare_rows(a, b, "--clock-uncertainty 500us {option}")
+}
+
+test "--outlier-factor sets the limit on both spreads and spikes" with scenarios {
+  with_tool(() => {
+    expect compare_with_outliers(22, 60, "--outlier-factor 10")
+      == saved_report("outlier_factor.txt")
+  })
+}
+
+test "--keep-outliers keeps both wide spreads and spikes" with scenarios {
+  with_tool(() => {
+    expect compare_with_outliers(222, 360, "--keep-outliers") == saved_report("keep_outliers.txt")
+  })
+}
+
+test "times may have any offset, and columns and rows any order" with scenarios {
+  a = """
+    Ask,venue,Time,Bid
+    90.02,"X,Y",2027-01-04T09:29:59.999-05:00,90.00
+    100.01,"X,Y",2027-01-04T09:30:00.005-05:00,99.99
+    100.51,"X,Y",2027-01-04T09:30:00.011-05:00,100.49
+    100.01,"X,Y",2027-01-04T09:30:00.010-05:00,99.99
+    100.51,"X,Y",2027-01-04T09:30:00.020-05:00,100.49
+    110.02,"X,Y",2027-01-04T09:30:00.100-05:00,110.00
+
+    """
+  b = quote_rows([(5, 5024), (13, 5024), (14, 4999), (20, 4999)], 2)
+  sessions = "end,start\n2027-01-04T15:30:00.100+01:00,2027-01-04T14:30:00Z\n"
+  with_tool(() => {
+    scenarios.write_file("a.csv", a)
+    scenarios.write_file("b.csv", "time,bid,ask\n{b}")
+    scenarios.write_file("sessions.csv", sessions)
+    expect run_command("a.csv b.csv --sessions sessions.csv --clock-uncertainty 500us --shifts 5")
+      == saved_report("times_with_offsets.txt")
+  })
+}
+
+test "sessions that overlap by a nanosecond are refused, in either order" with scenarios {
+  (early, late) = ("{open},{at_ms(50) + 1}\n", "{at_ms(50)},{at_ms(100)}\n")
+  rows = each(late + early, early + late)
+  with_tool(() => {
+    scenarios.write_file("day.csv", "start,end\n{rows}")
+    expect compare("early.csv late.csv") == refusal(
+      "day.csv: the sessions that start at 2027-01-04T14:30:00Z and 2027-01-04T14:30:00.05Z overlap"
+    )
+  })
+}
+
+test "JSON is printed even with nothing to estimate" with scenarios {
+  a = quote_rows([0, 4, 8, 12, 16, 20].map(ms => (ms, 10_000)), 2)
+  b = quote_rows([(0, 5000), (4, 5010), (20, 5020)], 2)
+  options = "--max-gap 5000us --clock-uncertainty 500us --shifts 5 --json"
+  with_tool(() => {
+    scenarios.write_file("a.csv", "time,bid,ask\n{a}")
+    scenarios.write_file("b.csv", "time,bid,ask\n{b}")
+    scenarios.write_file("day.csv", "start,end,clock_uncertainty\n{open},{at_ms(24)},2ms\n")
+    expect run_command("a.csv b.csv --sessions day.csv {options}") == CommandResult {
+      ..saved_report("nothing_to_estimate.json"),
+      exit_code: 1,
+      stderr: "leadlag: there's no session in which both feeds' prices change\n",
+    }
+  })
+}
+
 // The next tests compare a feed with its own copy.
 
 // Each quote's time since the first, and its bid's distance from $100.
