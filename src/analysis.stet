@@ -271,17 +271,9 @@ pub fn analyze(
     invariant adds_up(pooled, results, settings.grid)
 
     period = listed.period
-    (a_earlier, b_earlier) = (a_summary.tally, b_summary.tally)
-    cut = pieces.of_session(
-      a,
-      b,
-      period,
-      halts,
-      settings.outlier_factor,
-      settings.max_gap,
-      edit a_summary.tally,
-      edit b_summary.tally,
-    )
+    cut = pieces.of_session(a, b, period, halts, settings.outlier_factor, settings.max_gap)
+    a_summary.tally.add(cut.a.tally)
+    b_summary.tally.add(cut.b.tally)
     a_summary.outages.append(cut.a.outages)
     b_summary.outages.append(cut.b.outages)
     (a_series, b_series) = (cut.a.series, cut.b.series)
@@ -310,8 +302,8 @@ pub fn analyze(
     results.push(session)
     all_a.append(a_series)
     all_b.append(b_series)
-    a_repeats += a_summary.tally.unchanged - a_earlier.unchanged
-    b_repeats += b_summary.tally.unchanged - b_earlier.unchanged
+    a_repeats += cut.a.tally.unchanged
+    b_repeats += cut.b.tally.unchanged
   }
 
   overall = if all_a.is_empty() {

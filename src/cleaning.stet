@@ -37,6 +37,19 @@ pub spec fn Tally.total(self) -> Int {
     + @used
 }
 
+pub fn Tally.add(edit self, other: Tally) {
+  @outside_sessions += other.outside_sessions
+  @in_halt += other.in_halt
+  @bad_price += other.bad_price
+  @crossed += other.crossed
+  @wide_spread += other.wide_spread
+  @superseded += other.superseded
+  @spike += other.spike
+  @in_outage += other.in_outage
+  @unchanged += other.unchanged
+  @used += other.used
+}
+
 // A tick is compared with this many of its nearest, itself included.
 const spike_window = 11
 

@@ -141,16 +141,10 @@ spec fn CutFeed.lies_in(self, start: Int, end: Int) -> Bool {
 }
 
 // Whether each of the session's quotes was counted once, and as halted only if a halt holds it.
-spec fn counts_session(
-  before: Tally,
-  after: Tally,
-  feed: Feed,
-  session: Period,
-  halts: [Period],
-) -> Bool {
-  after.total() == before.total() + feed.quotes_in(session).size
-    and after.in_halt == before.in_halt + feed.count_halted([session], halts)
-    and after.outside_sessions == before.outside_sessions
+spec fn counts_session(tally: Tally, feed: Feed, session: Period, halts: [Period]) -> Bool {
+  tally.total() == feed.quotes_in(session).size
+    and tally.in_halt == feed.count_halted([session], halts)
+    and tally.outside_sessions == 0
 }
 
 // Without a longest gap, the pieces are the stretches, and have all of their changes.

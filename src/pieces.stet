@@ -8,8 +8,9 @@ import ./feed { Feed }
 import ./outages { MaxGap, Outage }
 import ./ticks { Change, Series, Tick, changes_in }
 
-// One feed's series for each piece, and its own outages, both in time order.
-pub data CutFeed { series: List<Series> = [], outages: List<Outage> = [] }
+// One feed's series for each piece and its own outages, both in time order, and what became of its
+// quotes.
+pub data CutFeed { series: List<Series> = [], outages: List<Outage> = [], tally: Tally = Tally {} }
 
 // The two feeds' series at one position are from the same piece. Times are in nanoseconds.
 pub data CutSession {
@@ -67,8 +68,6 @@ fn of_stretch(
   stretch: Period,
   factor: OutlierFactor?,
   max_gap: MaxGap?,
-  edit a_tally: Tally,
-  edit b_tally: Tally,
 ) -> CutSession {
   spec its_pieces = pieces_of_stretch(a, b, stretch, factor, max_gap)
   claim has_changes_of(result.a.series, a, its_pieces, factor)
@@ -79,32 +78,41 @@ fn of_stretch(
   claim result.avoids(result.b.outages)
   claim every series in result.a.series { has_no_long_change(series, max_gap) }
   claim every series in result.b.series { has_no_long_change(series, max_gap) }
-  claim a_tally.total() == old a_tally.total() + a.quotes_in(stretch).size
-  claim b_tally.total() == old b_tally.total() + b.quotes_in(stretch).size
-  claim a_tally.in_outage == old a_tally.in_outage + count_out(a, b, stretch, factor, max_gap)
-  claim b_tally.in_outage == old b_tally.in_outage + count_out(b, a, stretch, factor, max_gap)
+  claim result.a.tally.total() == a.quotes_in(stretch).size
+  claim result.b.tally.total() == b.quotes_in(stretch).size
+  claim result.a.tally.outside_sessions == 0 and result.a.tally.in_halt == 0
+  claim result.b.tally.outside_sessions == 0 and result.b.tally.in_halt == 0
+  claim result.a.tally.in_outage == count_out(a, b, stretch, factor, max_gap)
+  claim result.b.tally.in_outage == count_out(b, a, stretch, factor, max_gap)
   claim result.a.outages == own_outages(a, stretch, factor, max_gap)
   claim result.b.outages == own_outages(b, stretch, factor, max_gap)
 
+  var a_tally = Tally {}, b_tally = Tally {}
   a_passed = a.clean(stretch, factor, edit a_tally)
   b_passed = b.clean(stretch, factor, edit b_tally)
   a_outages = outages.find(a_passed, stretch, max_gap)
   b_outages = outages.find(b_passed, stretch, max_gap)
   both = a_outages + b_outages
   pieces = outages.pieces_left(stretch, both)
+  a_series = split(a_passed, pieces, edit a_tally)
+  b_series = split(b_passed, pieces, edit b_tally)
   CutSession {
-    a: CutFeed { series: split(a_passed, pieces, edit a_tally), outages: a_outages },
-    b: CutFeed { series: split(b_passed, pieces, edit b_tally), outages: b_outages },
+    a: CutFeed { series: a_series, outages: a_outages, tally: a_tally },
+    b: CutFeed { series: b_series, outages: b_outages, tally: b_tally },
     open_time: stretch.length(),
     outage_time: outages.time_taken(stretch, both),
   }
 }
 
+fn CutFeed.append(edit self, take later: CutFeed) {
+  @series.append(later.series)
+  @outages.append(later.outages)
+  @tally.add(later.tally)
+}
+
 fn CutSession.append(edit self, take later: CutSession) {
-  @a.series.append(later.a.series)
-  @b.series.append(later.b.series)
-  @a.outages.append(later.a.outages)
-  @b.outages.append(later.b.outages)
+  @a.append(later.a)
+  @b.append(later.b)
   @open_time += later.open_time
   @outage_time += later.outage_time
 }
@@ -117,8 +125,6 @@ pub fn of_session(
   halts: [Period],
   factor: OutlierFactor?,
   max_gap: MaxGap?,
-  edit a_tally: Tally,
-  edit b_tally: Tally,
 ) -> CutSession {
   // No price change, over one tick or many, spans a halt or a session boundary.
   claim every series in result.a.series { is_unbroken(series, session, halts) }
@@ -138,14 +144,14 @@ pub fn of_session(
   claim has_changes_of(result.a.series, a, pieces, factor)
   claim has_changes_of(result.b.series, b, pieces, factor)
 
-  claim counts_session(old a_tally, a_tally, a, session, halts)
-  claim counts_session(old b_tally, b_tally, b, session, halts)
+  claim counts_session(result.a.tally, a, session, halts)
+  claim counts_session(result.b.tally, b, session, halts)
 
   // Every outage is listed, and just the quotes that passed and lie inside one are counted there.
   claim result.a.outages == outages_in(a, runs, factor, max_gap)
   claim result.b.outages == outages_in(b, runs, factor, max_gap)
-  claim a_tally.in_outage == old a_tally.in_outage + count_in_outages(a, b, runs, factor, max_gap)
-  claim b_tally.in_outage == old b_tally.in_outage + count_in_outages(b, a, runs, factor, max_gap)
+  claim result.a.tally.in_outage == count_in_outages(a, b, runs, factor, max_gap)
+  claim result.b.tally.in_outage == count_in_outages(b, a, runs, factor, max_gap)
 
   stretches = calendar.stretches(session, halts)
   var cut = CutSession {}
@@ -168,23 +174,21 @@ pub fn of_session(
     invariant cut.b.outages == outages_in(b, stretches[..at], factor, max_gap)
 
     // A's quotes are counted wherever they lie inside either feed's outage.
-    invariant a_tally.in_outage
-      == old a_tally.in_outage + count_in_outages(a, b, stretches[..at], factor, max_gap)
+    invariant cut.a.tally.in_outage == count_in_outages(a, b, stretches[..at], factor, max_gap)
 
     // B's quotes are counted as A's are, with the feeds swapped.
-    invariant b_tally.in_outage
-      == old b_tally.in_outage + count_in_outages(b, a, stretches[..at], factor, max_gap)
-    invariant a_tally.total()
-      == old a_tally.total() + stretches[..at].sum(done => a.quotes_in(done).size)
-    invariant b_tally.total()
-      == old b_tally.total() + stretches[..at].sum(done => b.quotes_in(done).size)
+    invariant cut.b.tally.in_outage == count_in_outages(b, a, stretches[..at], factor, max_gap)
+    invariant cut.a.tally.total() == stretches[..at].sum(done => a.quotes_in(done).size)
+    invariant cut.b.tally.total() == stretches[..at].sum(done => b.quotes_in(done).size)
+    invariant cut.a.tally.outside_sessions == 0 and cut.a.tally.in_halt == 0
+    invariant cut.b.tally.outside_sessions == 0 and cut.b.tally.in_halt == 0
 
-    cut.append(of_stretch(a, b, stretch, factor, max_gap, edit a_tally, edit b_tally))
+    cut.append(of_stretch(a, b, stretch, factor, max_gap))
   }
 
   proof feed.rest_are_halted(a, session, halts, stretches)
   proof feed.rest_are_halted(b, session, halts, stretches)
-  a_tally.in_halt += a.count_between(stretches, session)
-  b_tally.in_halt += b.count_between(stretches, session)
+  cut.a.tally.in_halt += a.count_between(stretches, session)
+  cut.b.tally.in_halt += b.count_between(stretches, session)
   cut
 }

@@ -7,9 +7,9 @@ fn feed_at(times: [Int]) -> Feed {
 
 // Cleans a feed beside its own copy, which has to get the same series and counts.
 fn clean_twins(feed: Feed, session: Period, halts: [Period], edit tally: Tally) -> List<Series> {
-  var twin_tally = copy tally
-  found = of_session(feed, feed, session, halts, none, none, edit tally, edit twin_tally)
-  expect found.b == found.a and twin_tally == tally
+  found = of_session(feed, feed, session, halts, none, none)
+  expect found.b == found.a
+  tally.add(found.a.tally)
   found.a.series
 }
 
@@ -69,24 +69,8 @@ test "every quote is used or counted" (times: List<Time>, drawn: List<(Time, Len
   expect used_times == open_times.keys().sorted()
 }
 
-fn cut_up(
-  a: Feed,
-  b: Feed,
-  max_gap: MaxGap,
-  factor: OutlierFactor? = none,
-) -> (CutSession, Tally, Tally) {
-  var a_tally = Tally {}, b_tally = Tally {}
-  cut = of_session(
-    a,
-    b,
-    Period { start: 0, end: 40 },
-    [],
-    factor,
-    max_gap,
-    edit a_tally,
-    edit b_tally,
-  )
-  (cut, a_tally, b_tally)
+fn cut_up(a: Feed, b: Feed, max_gap: MaxGap, factor: OutlierFactor? = none) -> CutSession {
+  of_session(a, b, Period { start: 0, end: 40 }, [], factor, max_gap)
 }
 
 fn feed_with(bid_at: fn(Int) -> F64) -> Feed {
@@ -94,23 +78,23 @@ fn feed_with(bid_at: fn(Int) -> F64) -> Feed {
 }
 
 test "an outage cuts both feeds, and keeps the quotes at its ends" {
-  (cut, a_tally, b_tally) = cut_up(feed_at([0, 10, 11, 20, 29, 30]), feed_at([0, 10, 30]), 10)
+  cut = cut_up(feed_at([0, 10, 11, 20, 29, 30]), feed_at([0, 10, 30]), 10)
   expect times_of(cut.a.series) == [[0, 10], [30]] and times_of(cut.b.series) == [[0, 10], [30]]
   expect cut.a.outages == [] and cut.b.outages == [Outage { start: 10, end: 30 }]
-  expect a_tally == Tally { in_outage: 3, used: 3 } and b_tally == Tally { used: 3 }
+  expect cut.a.tally == Tally { in_outage: 3, used: 3 } and cut.b.tally == Tally { used: 3 }
 }
 
 test "a feed that only repeats isn't out, and its first quote in each piece is used" {
-  (cut, a_tally, _) = cut_up(feed_with(_ => 5.0), feed_at([0, 10, 30]), 10)
+  cut = cut_up(feed_with(_ => 5.0), feed_at([0, 10, 30]), 10)
   expect cut.a.outages == []
-  expect a_tally == Tally { in_outage: 19, unchanged: 19, used: 2 }
+  expect cut.a.tally == Tally { in_outage: 19, unchanged: 19, used: 2 }
 }
 
 // The spike is in a piece of three quotes, which is too few to show it.
 test "the rules are applied to the whole stretch, before it's cut" {
   spiked = feed_with(time => if time == 1 { 500.0 } else { F64(100 + time % 2) })
-  (_, a_tally, _) = cut_up(spiked, feed_at([0, 2, 30]), 10, 50.0)
-  expect a_tally == Tally { spike: 1, in_outage: 27, unchanged: 1, used: 11 }
+  cut = cut_up(spiked, feed_at([0, 2, 30]), 10, 50.0)
+  expect cut.a.tally == Tally { spike: 1, in_outage: 27, unchanged: 1, used: 11 }
 }
 
 type Gap = Int where 1 <= it <= 12
@@ -140,18 +124,9 @@ test "any feeds are cut where a plain walk over the instants says" (
   max_gap: Gap,
 ) {
   session = Period { start: 2, end: 38 }
-  var halts = List<Period>(), a_tally = Tally {}, b_tally = Tally {}
+  var halts = List<Period>()
   if halt is some((start, length)) { halts.push(Period { start, end: start + length }) }
-  cut = of_session(
-    feed_at(a),
-    feed_at(b),
-    session,
-    halts,
-    none,
-    max_gap,
-    edit a_tally,
-    edit b_tally,
-  )
+  cut = of_session(feed_at(a), feed_at(b), session, halts, none, max_gap)
   expect cut.a.outages == plain_outages(a, session, halts, max_gap)
   expect cut.b.outages == plain_outages(b, session, halts, max_gap)
 
@@ -166,8 +141,8 @@ test "any feeds are cut where a plain walk over the instants says" (
     if left.has(now - 1) { runs[runs.size - 1].push(now) } else { runs.push([now]) }
   }
 
-  for (times, found, tally) in [(a, cut.a.series, a_tally), (b, cut.b.series, b_tally)] {
-    expect times_of(found) == runs.map(run => run.filter(now => times.has(now)))
-    expect tally.in_outage == open.count(now => times.has(now) and not left.has(now))
+  for (times, found) in [(a, cut.a), (b, cut.b)] {
+    expect times_of(found.series) == runs.map(run => run.filter(now => times.has(now)))
+    expect found.tally.in_outage == open.count(now => times.has(now) and not left.has(now))
   }
 }
