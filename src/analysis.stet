@@ -2,15 +2,16 @@
 part analysis_rules, swapping
 
 import ./calendar { Period, Session, Sessions, is_within, periods_of }
-import ./cautions { Caution }
+import ./cautions { Caution, Findings, PooledFeed }
 import ./cleaning { OutlierFactor, Tally }
+import ./estimates { Estimate, best_covariance }
 import ./feed { Feed }
 import ./hayashi_yoshida { overlap_sum }
 import ./lead { Grid, Lead, Point, Shift, follows_grid }
 import ./outages { MaxGap, Outage }
 import ./pieces { Piece }
-import ./ticks { Series, changes_in, count_prices, to_variance }
-import ./volatility { SlowScale, Variance }
+import ./ticks { Series, changes_in, count_prices }
+import ./volatility { SlowScale }
 
 pub data Settings {
   grid: Grid,
@@ -18,31 +19,6 @@ pub data Settings {
   slow_scale: SlowScale? = none,
   outlier_factor: OutlierFactor? = none,  // none keeps outliers
   max_gap: MaxGap? = none,                // none looks for no outages
-}
-
-// What was found in one session or several. Both feeds' prices changed in it.
-pub data Estimate { a: Variance, b: Variance, curve: List<Point>, lead: Lead }
-
-pub fn Estimate.unshifted(self) -> Point { lead.unshifted(@curve) }
-
-// No shift is the best if the covariance is zero throughout, or if the opposite one fits as well.
-fn Estimate.best_point(self) -> Point? {
-  claim (result?.covariance else 0) == best_covariance(self)
-
-  peak = @lead.peak
-  is_tied = peak.shift != 0
-    and @curve.any(point => point.shift == -peak.shift and point.strength() == peak.strength())
-  if peak.covariance == 0 or is_tied { none } else { peak }
-}
-
-// The estimator isn't bounded by 1 in a small sample, and this doesn't hide that.
-pub fn Estimate.correlation(self, point: Point) -> F64 {
-  to_variance(point.covariance) / (@a.realized * @b.realized).sqrt()
-}
-
-// Jitter inflates each realized variance but not the covariance, so it dilutes `correlation`.
-pub fn Estimate.corrected_correlation(self, point: Point) -> F64? {
-  to_variance(point.covariance) / ((try @a.without_jitter()) * (try @b.without_jitter())).sqrt()
 }
 
 // A session has no estimate if either feed's price never changed in it. Its open time is what
@@ -85,10 +61,6 @@ fn has_change(all_series: [Series]) -> Bool {
   claim result == any series in all_series { changes_in(series).size > 0 }
 
   all_series.any(series => count_prices(series) >= 2)
-}
-
-fn has_short(all_series: [Series], slow_scale: SlowScale) -> Bool {
-  all_series.any(series => volatility.is_short(series, slow_scale))
 }
 
 fn estimate_from(
@@ -160,22 +132,6 @@ fn overall_estimate(
   }
 
   found
-}
-
-// A feed's correlation with itself can come out a last bit above 1.
-fn Estimate.has_correlation_beyond_one(self) -> Bool {
-  peak = @lead.peak
-  [@correlation(peak), @corrected_correlation(peak)].any(
-    value => value is some(known) and known.abs() > 1.0 + 1e-9
-  )
-}
-
-fn Estimate.has_leader_with_few_repeats(self, a_repeats: Int, b_repeats: Int) -> Bool {
-  match @lead.verdict {
-    :a_leads => cautions.may_look_early(@a.changes, a_repeats, @b.changes)
-    :b_leads => cautions.may_look_early(@b.changes, b_repeats, @a.changes)
-    :unresolved(_) => false
-  }
 }
 
 fn summary_of(feed: Feed, sessions: Sessions) -> FeedSummary {
@@ -255,8 +211,7 @@ pub fn analyze(
   claim reports_outages(result.b, b, a, periods, halts, settings)
 
   var a_summary = summary_of(a, sessions), b_summary = summary_of(b, sessions)
-  var results = List<SessionResult>(), all_a = List<Series>(), all_b = List<Series>()
-  var a_repeats = 0, b_repeats = 0  // in the sessions that aren't skipped
+  var results = List<SessionResult>(), all_a = PooledFeed {}, all_b = PooledFeed {}
   var pooled = settings.grid.shifts().map(shift => Point { shift, covariance: 0 })
   for at, listed in sessions {
     invariant is_counted_up_to(a_summary.tally, a, periods, at, halts)
@@ -267,7 +222,7 @@ pub fn analyze(
         and measures(session.estimate, a, b, pieces_of(periods[i], a, b, halts, settings), settings)
     }
 
-    invariant all_a.is_empty() == every session in results { session.estimate is none }
+    invariant all_a.series.is_empty() == every session in results { session.estimate is none }
     invariant adds_up(pooled, results, settings.grid)
 
     period = listed.period
@@ -300,38 +255,30 @@ pub fn analyze(
     session.estimate =
       estimate_from(a_series, b_series, curve, session.uncertainty(settings), settings)
     results.push(session)
-    all_a.append(a_series)
-    all_b.append(b_series)
-    a_repeats += cut.a.tally.unchanged
-    b_repeats += cut.b.tally.unchanged
+    all_a.series.append(a_series)
+    all_b.series.append(b_series)
+    all_a.repeats += cut.a.tally.unchanged
+    all_b.repeats += cut.b.tally.unchanged
   }
 
-  overall = if all_a.is_empty() {
+  overall = if all_a.series.is_empty() {
     none
   } else {
-    overall_estimate(all_a, all_b, pooled, results, settings)
+    overall_estimate(all_a.series, all_b.series, pooled, results, settings)
   }
 
-  var doubts = List<Caution>()
-  if overall is some(found) {
-    if found.has_leader_with_few_repeats(a_repeats, b_repeats) { doubts.push(:few_repeats) }
-    if settings.slow_scale is none
-        and (cautions.depends_on_slow_scale(all_a, found.a)
-          or cautions.depends_on_slow_scale(all_b, found.b)) {
-      doubts.push(:slow_scale_too_short)
-    }
-
-    doubts.append(cautions.about_scan(all_a, all_b, found.curve, found.lead))
-    if found.lead.verdict == :unresolved(:within_a_step) { doubts.push(:step_too_coarse) }
-    if found.has_correlation_beyond_one() { doubts.push(:correlation_beyond_one) }
-    if results.any(session => session.estimate is none) { doubts.push(:sessions_skipped) }
-    if settings.slow_scale is some(scale) and (has_short(all_a, scale) or has_short(all_b, scale)) {
-      doubts.push(:slow_scale_too_long)
-    }
-
-    if i128(total_outage_time(results)) * 10 > total_open_time(results) {
-      doubts.push(:much_outage)
-    }
+  doubts = if overall is some(found) {
+    cautions.about(Findings {
+      overall: found,
+      a: all_a,
+      b: all_b,
+      chosen_scale: settings.slow_scale,
+      skipped_sessions: results.count(session => session.estimate is none),
+      open_time: total_open_time(results),
+      outage_time: total_outage_time(results),
+    })
+  } else {
+    List<Caution>()
   }
 
   Analysis { settings, a: a_summary, b: b_summary, sessions: results, overall, cautions: doubts }

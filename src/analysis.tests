@@ -1,6 +1,7 @@
 import random
 import ./cleaning { Quote }
 import ./samples { simulated_feeds, walk_with_lingering_jitter }
+import ./volatility { Variance }
 
 const second = 1_000_000_000
 const usual = Settings { grid: Grid { step: 1000, each_way: 8 }, clock_uncertainty: 2000 }

@@ -30,12 +30,6 @@ spec fn largest_uncertainty(sessions: [SessionResult], settings: Settings) -> In
   if last.estimate is none { earlier } else { max(earlier, last.uncertainty(settings)) }
 }
 
-// A session's covariance at its own best shift, or zero if it isn't in the range of best shifts.
-spec fn best_covariance(estimate: Estimate?) -> Int {
-  found = estimate else return 0
-  if found.lead.peak.ties_with_opposite(found.curve) { 0 } else { found.lead.peak.covariance }
-}
-
 spec fn signs_disagree(sessions: [SessionResult]) -> Bool {
   positive = sessions.sum(session => max(best_covariance(session.estimate), 0))
   negative = sessions.sum(session => max(-best_covariance(session.estimate), 0))

@@ -1,13 +1,32 @@
 import ./lead { Grid }
 import ./samples { series_of, simulated_feeds, walk_with_lingering_jitter }
 
-fn cautions_for(
-  a: Series,
-  b: Series,
-  grid: Grid = Grid { step: 1000, each_way: 8 },
-) -> List<Caution> {
-  curve = lead.scan([a], [b], grid)
-  about_scan([a], [b], curve, lead.decide(curve, 0, grid.step))
+const usual_grid = Grid { step: 1000, each_way: 8 }
+
+// The clocks are perfect.
+fn estimate_of(a: [Series], b: [Series], grid: Grid = usual_grid) -> Estimate {
+  curve = lead.scan(a, b, grid)
+  Estimate {
+    a: volatility.estimate(a, none),
+    b: volatility.estimate(b, none),
+    lead: lead.decide(curve, 0, grid.step),
+    curve,
+  }
+}
+
+// The cautions on one session with no repeats or outages.
+fn cautions_for(a: Series, b: Series, grid: Grid = usual_grid) -> List<Caution> {
+  (overall, pooled_a, pooled_b) =
+    (estimate_of([a], [b], grid), PooledFeed { series: [a] }, PooledFeed { series: [b] })
+  about(Findings {
+    overall,
+    a: pooled_a,
+    b: pooled_b,
+    chosen_scale: none,
+    skipped_sessions: 0,
+    open_time: 1,
+    outage_time: 0,
+  })
 }
 
 test "a real lead needs no caution" {
@@ -18,9 +37,8 @@ test "a real lead needs no caution" {
 
 test "unrelated markets never get a lead without a caution" {
   (a, b) = simulated_feeds(each(0..30), 2000, 0.0, 0)
-  curve = lead.scan([a], [b], Grid { step: 1000, each_way: 8 })
-  found = lead.decide(curve, 0, 1000)
-  expect found.verdict is :unresolved(_) or about_scan([a], [b], curve, found).has(:could_be_chance)
+  expect estimate_of([a], [b]).lead.verdict is :unresolved(_)
+    or cautions_for(a, b).has(:could_be_chance)
 }
 
 test "a lead beyond the grid is flagged" {
@@ -73,8 +91,7 @@ test "chance is judged on all the stretches together" {
   (a_early, b_early) = echoed_rises(6)
   (a_late, b_late) = echoed_rises(count - 6)
   (a, b) = each(([a_early, a_late], [b_early, b_late]), ([b_early, b_late], [a_early, a_late]))
-  curve = lead.scan(a, b, Grid { step: 1000, each_way: 8 })
-  expect about_scan(a, b, curve, lead.decide(curve, 0, 1000)).has(:could_be_chance) == (count == 12)
+  expect lead_could_be_chance(estimate_of(a, b), a, b) == (count == 12)
 }
 
 fn is_scale_flagged(all_series: [Series]) -> Bool {

@@ -2,10 +2,10 @@
 // of nanoseconds since 1970.
 import json { Json }
 import ./analysis {
-  Analysis, Consistency, Estimate, FeedOutage, FeedSummary, SessionResult, total_open_time,
-  total_outage_time,
+  Analysis, Consistency, FeedOutage, FeedSummary, SessionResult, total_open_time, total_outage_time,
 }
 import ./calendar
+import ./estimates { Estimate }
 import ./lead { Point, Verdict }
 import ./ticks { to_variance }
 import ./volatility { Variance }

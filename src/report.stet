@@ -3,10 +3,11 @@ import printf
 import time
 import unicode
 import ./analysis {
-  total_open_time, total_outage_time, Analysis, Consistency, Estimate, FeedOutage, FeedSummary,
-  SessionResult, Settings,
+  total_open_time, total_outage_time, Analysis, Consistency, FeedOutage, FeedSummary, SessionResult,
+  Settings,
 }
 import ./calendar
+import ./estimates { Estimate }
 import ./lead { Lead, Point, Verdict }
 import ./volatility { Variance }
 
