@@ -2,14 +2,14 @@
 part analysis_rules, swapping
 
 import ./calendar { Period, Session, Sessions, is_within, periods_of }
-import ./cautions { Caution, Findings, PooledFeed }
+import ./cautions { Caution, Findings }
 import ./cleaning { OutlierFactor, Tally }
 import ./estimates { Estimate, best_covariance }
 import ./feed { Feed }
 import ./hayashi_yoshida { overlap_sum }
 import ./lead { Grid, Lead, Point, Shift, follows_grid }
 import ./outages { MaxGap, Outage }
-import ./pieces { Piece }
+import ./pieces { CutFeed, CutSession, Piece, PooledFeed }
 import ./ticks { Series, changes_in, count_prices }
 import ./volatility { SlowScale }
 
@@ -82,6 +82,39 @@ fn estimate_from(
   }
 }
 
+fn measure(session: Session, cut: CutSession, settings: Settings) -> SessionResult {
+  (a, b) = (cut.a.series, cut.b.series)
+  var measured = SessionResult {
+    period: session.period,
+    own_uncertainty: session.clock_uncertainty,
+    open_time: cut.open_time,
+    outage_time: cut.outage_time,
+    estimate: none,
+  }
+
+  if has_change(a) and has_change(b) {
+    curve = lead.scan(a, b, settings.grid)
+    measured.estimate = estimate_from(a, b, curve, measured.uncertainty(settings), settings)
+  }
+
+  measured
+}
+
+fn summed_curve(sessions: [SessionResult], grid: Grid) -> List<Point> {
+  claim adds_up(result, sessions, grid)
+
+  var sum = grid.shifts().map(shift => Point { shift, covariance: 0 })
+  for at, session in sessions {
+    invariant adds_up(sum, sessions[..at], grid)
+
+    if session.estimate is some(found) {
+      for i, point in found.curve { sum[i].covariance += point.covariance }
+    }
+  }
+
+  sum
+}
+
 // Sessions of opposite signs cancel in the overall curve, and what's left can peak at any shift.
 fn has_mixed_signs(sessions: [SessionResult]) -> Bool {
   claim result == signs_disagree(sessions)
@@ -101,23 +134,12 @@ fn has_mixed_signs(sessions: [SessionResult]) -> Bool {
 
 // The overall curve mixes the clocks of all the sessions that weren't skipped. So its lead goes by
 // the worst of those and the option's.
-fn overall_estimate(
-  a: [Series],
-  b: [Series],
-  take curve: List<Point>,
-  sessions: [SessionResult],
-  settings: Settings,
-) -> Estimate {
-  claim respects_clocks(result, settings.clock_uncertainty, settings.grid)
+fn overall_uncertainty(sessions: [SessionResult], settings: Settings) -> Int {
+  claim result == largest_uncertainty(sessions, settings)
+  claim result >= settings.clock_uncertainty
   claim every session in sessions {
-    if session.estimate is not none {
-      respects_clocks(result, session.uncertainty(settings), settings.grid)
-    }
+    if session.estimate is not none { result >= session.uncertainty(settings) }
   }
-
-  claim if signs_disagree(sessions) { result.lead.verdict is :unresolved(_) }
-  claim has_right_overall_lead(result, sessions, settings)
-  claim result.curve == old curve
 
   var largest = settings.clock_uncertainty
   for at, session in sessions {
@@ -126,7 +148,34 @@ fn overall_estimate(
     if session.estimate is not none { largest = max(largest, session.uncertainty(settings)) }
   }
 
-  var found = estimate_from(a, b, curve, largest, settings)
+  largest
+}
+
+// Takes each feed's series in the sessions that weren't skipped.
+fn overall_estimate(
+  a: [Series],
+  b: [Series],
+  sessions: [SessionResult],
+  settings: Settings,
+) -> Estimate? {
+  claim (result is none) == every session in sessions { session.estimate is none }
+  claim if result is some(overall) { adds_up(overall.curve, sessions, settings.grid) }
+  claim respects_clocks(result, settings.clock_uncertainty, settings.grid)
+  claim every session in sessions {
+    if session.estimate is not none {
+      respects_clocks(result, session.uncertainty(settings), settings.grid)
+    }
+  }
+
+  claim if result is some(overall) and signs_disagree(sessions) {
+    overall.lead.verdict is :unresolved(_)
+  }
+
+  claim has_right_overall_lead(result, sessions, settings)
+
+  if sessions.all(session => session.estimate is none) { return none }
+  uncertainty = overall_uncertainty(sessions, settings)
+  var found = estimate_from(a, b, summed_curve(sessions, settings.grid), uncertainty, settings)
   if found.lead.verdict != :unresolved(:no_covariance) and has_mixed_signs(sessions) {
     found.lead.verdict = :unresolved(:mixed_signs)
   }
@@ -134,12 +183,37 @@ fn overall_estimate(
   found
 }
 
+fn cautions_on(
+  overall: Estimate?,
+  a: PooledFeed,
+  b: PooledFeed,
+  sessions: [SessionResult],
+  settings: Settings,
+) -> List<Caution> {
+  found = overall else return []
+  cautions.about(Findings {
+    overall: found,
+    a,
+    b,
+    chosen_scale: settings.slow_scale,
+    skipped_sessions: sessions.count(session => session.estimate is none),
+    open_time: total_open_time(sessions),
+    outage_time: total_outage_time(sessions),
+  })
+}
+
+// Counts just the quotes that are outside the sessions, until each session is added.
 fn summary_of(feed: Feed, sessions: Sessions) -> FeedSummary {
   FeedSummary {
     quotes: feed.size(),
     out_of_order: feed.out_of_order,
     tally: feed.start_tally(periods_of(sessions)),
   }
+}
+
+fn FeedSummary.add(edit self, cut: CutFeed) {
+  @tally.add(cut.tally)
+  @outages.extend(cut.outages)
 }
 
 pub fn analyze(
@@ -211,8 +285,7 @@ pub fn analyze(
   claim reports_outages(result.b, b, a, periods, halts, settings)
 
   var a_summary = summary_of(a, sessions), b_summary = summary_of(b, sessions)
-  var results = List<SessionResult>(), all_a = PooledFeed {}, all_b = PooledFeed {}
-  var pooled = settings.grid.shifts().map(shift => Point { shift, covariance: 0 })
+  var results = List<SessionResult>(), a_pool = PooledFeed {}, b_pool = PooledFeed {}
   for at, listed in sessions {
     invariant is_counted_up_to(a_summary.tally, a, periods, at, halts)
     invariant is_counted_up_to(b_summary.tally, b, periods, at, halts)
@@ -222,65 +295,20 @@ pub fn analyze(
         and measures(session.estimate, a, b, pieces_of(periods[i], a, b, halts, settings), settings)
     }
 
-    invariant all_a.series.is_empty() == every session in results { session.estimate is none }
-    invariant adds_up(pooled, results, settings.grid)
-
-    period = listed.period
-    cut = pieces.of_session(a, b, period, halts, settings.outlier_factor, settings.max_gap)
-    a_summary.tally.add(cut.a.tally)
-    b_summary.tally.add(cut.b.tally)
-    a_summary.outages.append(cut.a.outages)
-    b_summary.outages.append(cut.b.outages)
-    (a_series, b_series) = (cut.a.series, cut.b.series)
-    var session = SessionResult {
-      period,
-      own_uncertainty: listed.clock_uncertainty,
-      open_time: cut.open_time,
-      outage_time: cut.outage_time,
-      estimate: none,
+    cut = pieces.of_session(a, b, listed.period, halts, settings.outlier_factor, settings.max_gap)
+    a_summary.add(cut.a)
+    b_summary.add(cut.b)
+    session = measure(listed, cut, settings)
+    if session.estimate is not none {
+      a_pool.add(take cut.a)
+      b_pool.add(take cut.b)
     }
 
-    spec its_pieces = pieces_of(period, a, b, halts, settings)
-    if not (has_change(a_series) and has_change(b_series)) {
-      results.push(session)
-      continue
-    }
-
-    curve = lead.scan(a_series, b_series, settings.grid)
-    prove every point in curve {
-      point.covariance == covariance_in(a, b, its_pieces, settings.outlier_factor, point.shift)
-    }
-
-    for i, point in curve { pooled[i].covariance += point.covariance }
-    session.estimate =
-      estimate_from(a_series, b_series, curve, session.uncertainty(settings), settings)
     results.push(session)
-    all_a.series.append(a_series)
-    all_b.series.append(b_series)
-    all_a.repeats += cut.a.tally.unchanged
-    all_b.repeats += cut.b.tally.unchanged
   }
 
-  overall = if all_a.series.is_empty() {
-    none
-  } else {
-    overall_estimate(all_a.series, all_b.series, pooled, results, settings)
-  }
-
-  doubts = if overall is some(found) {
-    cautions.about(Findings {
-      overall: found,
-      a: all_a,
-      b: all_b,
-      chosen_scale: settings.slow_scale,
-      skipped_sessions: results.count(session => session.estimate is none),
-      open_time: total_open_time(results),
-      outage_time: total_outage_time(results),
-    })
-  } else {
-    List<Caution>()
-  }
-
+  overall = overall_estimate(a_pool.series, b_pool.series, results, settings)
+  doubts = cautions_on(overall, a_pool, b_pool, results, settings)
   Analysis { settings, a: a_summary, b: b_summary, sessions: results, overall, cautions: doubts }
 }
 

@@ -623,10 +623,9 @@ test "whatever sign each session's correlation has, a lead that's named is the t
   }
 }
 
-fn overall_verdict(curves: [[Int; 5]]) -> lead.Verdict {
-  pooled = curve_of(List.filled_by(5, i => curves.sum(curve => curve[i])))
+fn overall_verdict(curves: [[Int; 5]]) -> lead.Verdict? {
   settings = Settings { grid: Grid { step: 1, each_way: 2 }, clock_uncertainty: 1 }
-  overall_estimate([], [], pooled, curves.map(curve => session_with(curve)), settings).lead.verdict
+  overall_estimate([], [], curves.map(curve => session_with(curve)), settings)?.lead.verdict
 }
 
 test "signs are weighed at each session's own best shift, resolved or not, if it has one" {

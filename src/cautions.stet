@@ -1,6 +1,7 @@
 // Reasons to doubt the overall figures. They're reported beside the verdict, and never change it.
 import ./estimates { Estimate }
 import ./hayashi_yoshida
+import ./pieces { PooledFeed }
 import ./ticks { Series }
 import ./volatility { SlowScale, Variance }
 
@@ -18,10 +19,6 @@ pub table Caution        | advice: Str {
   slow_scale_too_long    | "A stretch is short for the slow scale, so the figures without jitter may be far off. Lower --slow-scale."
   much_outage            | "Outages took over a tenth of the open time. The figures cover only the rest."
 }
-
-// One feed's series in all the sessions that weren't skipped, and how many of its quotes there
-// repeated the mid.
-pub data PooledFeed { series: List<Series> = [], repeats: Int = 0 }
 
 // All that the cautions go by. The two feeds' series at one position are from the same piece, and
 // the times are for all sessions, skipped or not.

@@ -20,6 +20,15 @@ pub data CutSession {
   outage_time: Int = 0,
 }
 
+// One feed's series in all the sessions that weren't skipped, and how many of its quotes there
+// repeated the mid.
+pub data PooledFeed { series: List<Series> = [], repeats: Int = 0 }
+
+pub fn PooledFeed.add(edit self, take cut: CutFeed) {
+  @repeats += cut.tally.unchanged
+  @series.append(cut.series)
+}
+
 fn ticks_during(passed: Series, piece: Period) -> [Tick] {
   claim result == ticks_in(passed, piece)
   claim every i in 1..result.size {
