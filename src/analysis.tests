@@ -1,6 +1,6 @@
 import random
 import ./cleaning { Quote }
-import ./samples { simulated_feeds, walk_with_lingering_jitter }
+import ./samples { simulated_feeds, jittery_walk }
 import ./volatility { Variance }
 
 const second = 1_000_000_000
@@ -709,7 +709,7 @@ test "jitter that lingers in either feed never inflates its volatility by 40% wi
   lingering: Lingering,
   seed: u16,
 ) {
-  walk = walk_with_lingering_jitter(seed, 50_000, F64(jitter) * 1e-4, F64(lingering) / 100.0)
+  walk = jittery_walk(seed, 50_000, F64(jitter) * 1e-4, F64(lingering) / 100.0)
   (jittery, plain) = (quotes_of(walk, 0, 1.0), rising(0, 5, 0))
   for (a, b) in [(jittery, plain), (plain, jittery)] {
     analysis = Market { a, b, sessions: [session_from(0, second)] }.analyze()
@@ -720,7 +720,7 @@ test "jitter that lingers in either feed never inflates its volatility by 40% wi
 }
 
 test "the cautions on repeats and on a short slow scale come first, in that order" {
-  early = quotes_of(walk_with_lingering_jitter(1, 12_000, 5e-4, 0.5), 0, 1.0)
+  early = quotes_of(jittery_walk(1, 12_000, 5e-4, lingering: 0.5), 0, 1.0)
   late = early.map(quote => Quote { ..quote, time: quote.time + 5000 })
   market = Market { a: copy early[..10_500], b: late, sessions: [session_from(0, second)] }
   expect market.analyze().cautions.first_items(3)

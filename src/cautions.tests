@@ -1,5 +1,5 @@
 import ./lead { Grid }
-import ./samples { series_of, simulated_feeds, walk_with_lingering_jitter }
+import ./samples { series_of, simulated_feeds, jittery_walk }
 
 const usual_grid = Grid { step: 1000, each_way: 8 }
 
@@ -100,18 +100,16 @@ fn is_scale_flagged(all_series: [Series]) -> Bool {
 
 test "slow scales are compared from 10,000 changes up, in all the stretches together" {
   rest = each(3999, 4000)
-  stretches = [6000, rest].map(changes => walk_with_lingering_jitter(1, changes, 5e-4, 0.5))
+  stretches = [6000, rest].map(changes => jittery_walk(1, changes, 5e-4, lingering: 0.5))
   expect is_scale_flagged(stretches) == (rest == 4000)
 }
 
 test "jitter that doesn't linger needs no longer slow scale" {
-  expect not is_scale_flagged([
-    walk_with_lingering_jitter(each(0..3), 50_000, each(0.0, 3e-4), 0.0),
-  ])
+  expect not is_scale_flagged([jittery_walk(each(0..3), 50_000, each(0.0, 3e-4))])
 }
 
 test "the volatilities have to differ by over a tenth of the reported one, either way" {
-  walk = walk_with_lingering_jitter(1, 10_000, 0.0, 0.0)
+  walk = jittery_walk(1, 10_000)
   longer = volatility.estimate([walk], 40)
   two_scale = longer.two_scale else panic("the walk is long enough")
   for (ratio, is_due) in [(0.899, true), (0.901, false), (1.099, false), (1.101, true)] {

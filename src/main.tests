@@ -1013,7 +1013,7 @@ test "a leader whose price changes less often gets a caution, unless it has thre
 }
 
 test "jitter that lingers gets a caution, once, unless the slow scale was chosen" with scenarios {
-  rows = samples.walk_with_lingering_jitter(1, 10_000, 5e-4, 0.5)
+  rows = samples.jittery_walk(1, 10_000, 5e-4, lingering: 0.5)
     .map(tick => {
       price = (F64(tick.log_price) / ticks.log_price_units).exp()
       "{open + tick.time},{price},{price}\n"

@@ -45,11 +45,17 @@ pub fn simulated_feeds(seed: Int, steps: Size, correlation: F64, delay: Int) -> 
   (a, b)
 }
 
-// A random walk with steps of 1e-4. Each quote's error keeps `lingering` times the one before.
-pub fn walk_with_lingering_jitter(seed: Int, changes: Size, jitter: F64, lingering: F64) -> Series {
+// A random walk, with an error in each quote that keeps `lingering` times the one before.
+pub fn jittery_walk(
+  seed: Int,
+  changes: Size,
+  jitter: F64 = 0.0,
+  lingering: F64 = 0.0,
+  step: F64 = 1e-4,
+) -> Series {
   var rng = random.new(seed), walk = List<Tick>(), level = 0.0, error = 0.0
   for time in 0..=changes {
-    level += 1e-4 * rng.normal()
+    level += step * rng.normal()
     error = lingering * error + jitter * (1.0 - lingering * lingering).sqrt() * rng.normal()
     walk.push(Tick { time, log_price: log_price_of((level + error).exp()) })
   }

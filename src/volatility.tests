@@ -1,21 +1,11 @@
 import random
-import ./samples { Move, series_of, series_of_moves }
-import ./ticks { Tick, log_price_of }
+import ./samples { Move, jittery_walk, series_of, series_of_moves }
+import ./ticks { Tick }
 
 const one = 100_000_000_000  // a log return of 1
 
 fn series_with(log_prices: [Int]) -> Series {
   series_of(List.filled_by(log_prices.size, i => (i, log_prices[i] * one)))
-}
-
-fn jittery_walk(seed: Int, changes: Size, step: F64, jitter: F64) -> Series {
-  var rng = random.new(seed), level = 0.0, walk = List<Tick>()
-  for time in 0..=changes {
-    level += step * rng.normal()
-    walk.push(Tick { time, log_price: log_price_of((level + jitter * rng.normal()).exp()) })
-  }
-
-  walk
 }
 
 test "an example worked by hand" {
@@ -35,7 +25,7 @@ test "neither scale reaches from one series into the next" {
 
 test "jitter inflates the realized variance, and not the two-scale one" {
   jitter = each(0.0, 1e-4, 3e-4)
-  found = estimate([jittery_walk(each(0..3), 40_000, 1e-4, jitter)], none)
+  found = estimate([jittery_walk(each(0..3), 40_000, jitter)], none)
   true_variance = 40_000.0 * 1e-8
   two_scale = found.two_scale else panic("the walk is long enough")
   expect (found.realized / (true_variance + 80_000.0 * jitter * jitter) - 1.0).abs() < 0.03
@@ -98,8 +88,8 @@ test "a quote that flickers by a tick among repeats doesn't inflate the two-scal
 }
 
 test "a burst between two halts isn't taken for jitter" {
-  calm = jittery_walk(1, 50_000, 3e-5, 0.0)
-  burst = jittery_walk(2, 30, 5e-3, 0.0)
+  calm = jittery_walk(1, 50_000, step: 3e-5)
+  burst = jittery_walk(2, 30, step: 5e-3)
   found = estimate([calm, burst, calm], none)
   expect found.without_jitter() is some(variance) and variance > 0.5 * found.realized
 }
@@ -116,7 +106,7 @@ test "over every pattern of rises and falls, a short stretch adds its own varian
   short_changes: FewChanges,
   seed: Int,
 ) {
-  calm = jittery_walk(seed, long_changes, 1e-4, 1e-4)
+  calm = jittery_walk(seed, long_changes, 1e-4)
   patterns = 1 << short_changes
   var total = 0.0
   for signs in 0..patterns {
@@ -130,7 +120,7 @@ test "over every pattern of rises and falls, a short stretch adds its own varian
 }
 
 test "every stretch counts in the changes and the realized variance" (moves: List<List<Move>>) {
-  stretches = moves.map(own => series_of_moves(own)) + [jittery_walk(1, 200, 1e-9, 0.0)]
+  stretches = moves.map(own => series_of_moves(own)) + [jittery_walk(1, 200, step: 1e-9)]
   alone = stretches.map(series => estimate([series], none))
   found = estimate(stretches, none)
   expect found.changes == alone.sum(own => own.changes)
@@ -141,8 +131,8 @@ test "stretches of any length keep their movement, and lose their jitter" {
   changes = each(1, 2, 5, 19, 20, 21, 60, 399, 400, 2000)
   jitter = each(0.0, 1e-3)
   count = 40_000 / changes
-  var stretches = List.filled_by(count, seed => jittery_walk(seed, changes, 1e-3, jitter))
-  stretches.push(jittery_walk(count, 8000, 1e-4, jitter))
+  var stretches = List.filled_by(count, seed => jittery_walk(seed, changes, jitter, step: 1e-3))
+  stretches.push(jittery_walk(count, 8000, jitter))
   true_variance = F64(count * changes) * 1e-6 + 8000.0 * 1e-8
   expect (two_scale_variance(stretches) / true_variance - 1.0).abs() < 0.1
 }
@@ -161,11 +151,11 @@ test "a series shorter than the slow scale has no two-scale estimate" {
 }
 
 test "the slow scale is the cube root of the changes, and at least 2" {
-  scales = [0, 26, 27, 999, 1000].map(n => default_slow_scale([jittery_walk(1, n, 1e-4, 0.0)]))
+  scales = [0, 26, 27, 999, 1000].map(n => default_slow_scale([jittery_walk(1, n)]))
   expect scales == [2, 2, 3, 9, 10]
 }
 
 test "the slow scale goes by the longest stretch alone" {
-  stretches = [60, 64, 63].map(changes => jittery_walk(1, changes, 1e-4, 0.0))
+  stretches = [60, 64, 63].map(changes => jittery_walk(1, changes))
   expect default_slow_scale(stretches) == 4
 }
