@@ -296,18 +296,41 @@ fn periods_csv(periods: [(Int, Int)]) -> Text {
   "start,end\n" + periods.map(((start, end)) => "{at_ms(start)},{at_ms(end)}\n").join("")
 }
 
+// Each session is its start and end in milliseconds, and the rest of its row.
+fn sessions_csv(sessions: [(Int, Int, Str)], column: Str = "clock_uncertainty") -> Text {
+  rows = sessions.map(((start, end, rest)) => "{at_ms(start)},{at_ms(end)},{rest}\n")
+  "start,end,{column}\n" + rows.join("")
+}
+
+const first_100ms = periods_csv([(0, 100)])
+
+// Takes each feed's rows without their header, and the whole of the sessions file.
 fn compare_rows(
   a: Str,
   b: Str,
   options: Str = "--clock-uncertainty 500us",
-  sessions: [(Int, Int)] = [(0, 100)],
+  sessions: Str = first_100ms,
   shifts: Int = 5,
 ) -> CommandResult {
   scenarios.write_file("a.csv", "time,bid,ask\n{a}")
   scenarios.write_file("b.csv", "time,bid,ask\n{b}")
-  scenarios.write_file("sessions.csv", periods_csv(sessions))
+  scenarios.write_file("sessions.csv", sessions)
   run_command("a.csv b.csv --sessions sessions.csv --shifts {shifts} {options}")
 }
+
+// A price that's quoted four times, and moves once. The times are in milliseconds, and the rest is
+// in cents.
+data OneMove { first: Int = 5, at: Int, last: Int = 20, from: Int, to: Int, spread: Int = 2 }
+
+// The old bid is repeated a millisecond before the move.
+fn OneMove.rows(self, start: Int = 0) -> Text {
+  quotes = [(@first, @from), (@at - 1, @from), (@at, @to), (@last, @to)]
+  quote_rows(quotes.map(((ms, bid)) => (start + ms, bid)), @spread)
+}
+
+const early_rise = OneMove { at: 11, from: 9999, to: 10_049 }
+const late_rise = OneMove { at: 14, from: 4999, to: 5024 }
+const late_fall = OneMove { at: 14, from: 5024, to: 4999 }
 
 const reports = embed "reports/"
 
@@ -348,16 +371,13 @@ test "ticks of different sizes don't make a lead where there's none" with scenar
   })
 }
 
-fn rise_at_5ms() -> Text {
-  quote_rows([(0, 10_000), (4, 10_000), (5, 10_025), (9, 10_025)], 25)
-}
-
-fn rise_at_3ms() -> Text { quote_rows([(0, 5000), (2, 5000), (3, 5010), (9, 5010)], 1) }
+const coarse_rise = OneMove { first: 0, at: 5, last: 9, from: 10_000, to: 10_025, spread: 25 }
+const fine_rise = OneMove { first: 0, at: 3, last: 9, from: 5000, to: 5010, spread: 1 }
 
 test "a rise comes after the last repeat" with scenarios {
   with_tool(() => {
-    expect compare_rows(rise_at_5ms(), rise_at_3ms()) == saved_report("one_rise.txt")
-    expect compare_rows(rise_at_5ms(), rise_at_3ms(), "--clock-uncertainty 2001us")
+    expect compare_rows(coarse_rise.rows(), fine_rise.rows()) == saved_report("one_rise.txt")
+    expect compare_rows(coarse_rise.rows(), fine_rise.rows(), "--clock-uncertainty 2001us")
       == saved_report("one_rise_unresolved.txt")
   })
 }
@@ -377,15 +397,16 @@ test "a repeat that's crossed, superseded or in a halt starts no interval" with 
 }
 
 test "a session in which a feed only repeats its mid is skipped" with scenarios {
-  a = rise_at_5ms() + quote_rows([(10, 10_100), (14, 10_100), (19, 10_100)], 25)
-  b = rise_at_3ms() + quote_rows([(10, 5050), (12, 5060), (19, 5060)], 1)
+  a = coarse_rise.rows() + quote_rows([(10, 10_100), (14, 10_100), (19, 10_100)], 25)
+  b = fine_rise.rows() + quote_rows([(10, 5050), (12, 5060), (19, 5060)], 1)
   with_tool(() => {
-    expect compare_rows(a, b, sessions: [(0, 10), (10, 20)]) == saved_report("only_repeats.txt")
+    expect compare_rows(a, b, sessions: periods_csv([(0, 10), (10, 20)]))
+      == saved_report("only_repeats.txt")
   })
 }
 
 test "shifts that fit equally well in both directions leave the lead unresolved" with scenarios {
-  a = quote_rows([(5, 10_000), (10, 10_000), (11, 10_050), (20, 10_050)], 2)
+  a = OneMove { at: 11, from: 10_000, to: 10_050 }.rows()
   b = quote_rows([(5, 5000), (7, 5000), (8, 5025), (13, 5025), (14, 5000), (20, 5000)], 2)
   with_tool(() => {
     expect compare_rows(a, b, shifts: 3) == saved_report("tied.txt")
@@ -405,7 +426,7 @@ test "the cautions are printed in their order" with scenarios {
   b = quote_rows([(13, 5000), (17, 5025), (20, 5025)], 2)
   options = "--slow-scale 3 --max-gap 8000us --clock-uncertainty 2500us"
   with_tool(() => {
-    expect compare_rows(a, b, options, [(5, 21), (100, 110)], 6)
+    expect compare_rows(a, b, options, periods_csv([(5, 21), (100, 110)]), 6)
       == saved_report("seven_cautions.txt")
   })
 }
@@ -453,7 +474,7 @@ test "times may have any offset, and columns and rows any order" with scenarios 
     110.02,"X,Y",2027-01-04T09:30:00.100-05:00,110.00
 
     """
-  b = quote_rows([(5, 5024), (13, 5024), (14, 4999), (20, 4999)], 2)
+  b = late_fall.rows()
   sessions = "end,start\n2027-01-04T15:30:00.100+01:00,2027-01-04T14:30:00Z\n"
   with_tool(() => {
     scenarios.write_file("a.csv", a)
@@ -478,12 +499,9 @@ test "sessions that overlap by a nanosecond are refused, in either order" with s
 test "JSON is printed even with nothing to estimate" with scenarios {
   a = quote_rows([0, 4, 8, 12, 16, 20].map(ms => (ms, 10_000)), 2)
   b = quote_rows([(0, 5000), (4, 5010), (20, 5020)], 2)
-  options = "--max-gap 5000us --clock-uncertainty 500us --shifts 5 --json"
+  options = "--max-gap 5000us --clock-uncertainty 500us --json"
   with_tool(() => {
-    scenarios.write_file("a.csv", "time,bid,ask\n{a}")
-    scenarios.write_file("b.csv", "time,bid,ask\n{b}")
-    scenarios.write_file("day.csv", "start,end,clock_uncertainty\n{open},{at_ms(24)},2ms\n")
-    expect run_command("a.csv b.csv --sessions day.csv {options}") == CommandResult {
+    expect compare_rows(a, b, options, sessions_csv([(0, 24, "2ms")])) == CommandResult {
       ..saved_report("nothing_to_estimate.json"),
       exit_code: 1,
       stderr: "leadlag: there's no session in which both feeds' prices change\n",
@@ -559,7 +577,7 @@ test "a session within a step of the uncertainty is unresolved, and stays in the
   a = walk_rows(first_walk, 5000) + walk_rows(second_walk, 105_000) + walk_rows(third_walk, 205_000)
   b = walk_rows(first_walk, 8000) + walk_rows(second_walk, 104_000) + walk_rows(third_walk, 208_000)
   with_tool(() => {
-    expect compare_rows(a, b, sessions: [(0, 100), (100, 200), (200, 300)])
+    expect compare_rows(a, b, sessions: periods_csv([(0, 100), (100, 200), (200, 300)]))
       == saved_report("one_session_within_a_step.txt")
   })
 }
@@ -676,8 +694,10 @@ test "a silence that's longer than --max-gap is left out, and one of exactly tha
     with scenarios {
   (a, b) = (a_rows([(0, 58)]), b_rows([(0, 20), (40, 58)]))
   with_tool(() => {
-    expect compare_rows(a, b, with_gap("10000us"), [(0, 60)]) == saved_report("one_outage.txt")
-    expect compare_rows(a, b, with_gap("20000us"), [(0, 60)]) == saved_report("exactly_max_gap.txt")
+    expect compare_rows(a, b, with_gap("10000us"), periods_csv([(0, 60)]))
+      == saved_report("one_outage.txt")
+    expect compare_rows(a, b, with_gap("20000us"), periods_csv([(0, 60)]))
+      == saved_report("exactly_max_gap.txt")
   })
 }
 
@@ -689,7 +709,7 @@ test "a repeat ends a silence, and a quote that's dropped doesn't" with scenario
     + quote_rows([(46, 9928)], 2)
     + b_rows([(48, 58)])
   with_tool(() => {
-    expect compare_rows(a_rows([(0, 58)]), b, with_gap("10000us"), [(0, 60)])
+    expect compare_rows(a_rows([(0, 58)]), b, with_gap("10000us"), periods_csv([(0, 60)]))
       == saved_report("unsound_quotes_outage.txt")
   })
 }
@@ -706,7 +726,7 @@ test "a halt is no outage, and a tenth of the open time gets no caution" with sc
   (a, b) = (a_rows([(0, 56), (70, 70), (84, 134)]), b_rows([(6, 56), (84, 138)]))
   with_tool(() => {
     scenarios.write_file("halts.csv", periods_csv([(60, 80)]))
-    expect compare_rows(a, b, "--halts halts.csv {with_gap("5000us")}", [(0, 140)])
+    expect compare_rows(a, b, "--halts halts.csv {with_gap("5000us")}", periods_csv([(0, 140)]))
       == saved_report("outages_and_halt.txt")
   })
 }
@@ -714,7 +734,7 @@ test "a halt is no outage, and a tenth of the open time gets no caution" with sc
 test "a session that's skipped still has its outage and its open time" with scenarios {
   (a, b) = (a_rows([(0, 28), (100, 128)]), b_rows([(0, 28)]))
   with_tool(() => {
-    expect compare_rows(a, b, with_gap("10000us"), [(0, 30), (100, 130)])
+    expect compare_rows(a, b, with_gap("10000us"), periods_csv([(0, 30), (100, 130)]))
       == saved_report("silent_session.txt")
   })
 }
@@ -723,7 +743,7 @@ test "with nothing left to estimate, the ten longest outages are still shown" wi
   a = quote_rows([(0, 9994), (4, 9973), (8, 9967), (14, 9949), (18, 9946), (21, 9937)], 2)
   b = quote_rows([(0, 9997), (4, 9991), (10, 9967), (13, 9961), (17, 9940), (21, 9934)], 2)
   with_tool(() => {
-    expect compare_rows(a, b, with_gap("2000us"), [(0, 25)]) == CommandResult {
+    expect compare_rows(a, b, with_gap("2000us"), periods_csv([(0, 25)])) == CommandResult {
       ..saved_report("all_outage.txt"),
       exit_code: 1,
       stderr: "leadlag: there's no session in which both feeds' prices change\n",
@@ -746,8 +766,9 @@ test "JSON lists every outage, earliest first and then A's, with the time that t
     with scenarios {
   (a, b) = (a_rows([(0, 16), (32, 40), (54, 98)]), b_rows([(0, 12), (40, 40), (52, 98)]))
   with_tool(() => {
-    document =
-      json.parse(compare_rows(a, b, "--json {with_gap("10ms")}", [(0, 100), (200, 205)]).stdout)
+    document = json.parse(
+      compare_rows(a, b, "--json {with_gap("10ms")}", periods_csv([(0, 100), (200, 205)])).stdout
+    )
     expect document.at("max_gap_ns").int() == 10_000_000
     expect document.at("open_ns").int() == 105_000_000
     expect document.at("outage_ns").int() == 42_000_000
@@ -816,14 +837,10 @@ fn compare_days(
   options: Str = "--clock-uncertainty 500us",
   column: Str = "clock_uncertainty",
 ) -> CommandResult {
-  rows = sessions.map(((day, rest)) => "{at_ms(100 * day)},{at_ms(100 * day + 50)},{rest}\n")
-  scenarios.write_file("sessions.csv", "start,end,{column}\n" + rows.join(""))
-  scenarios.write_file("a.csv", "time,bid,ask\n" + days.map(day => day_rows(day, 0)).join(""))
-  scenarios.write_file(
-    "b.csv",
-    "time,bid,ask\n" + days.map(day => day_rows(day, day.delay)).join(""),
-  )
-  run_command("a.csv b.csv --sessions sessions.csv --shifts 6 {options}")
+  a = days.map(day => day_rows(day, 0)).join("")
+  b = days.map(day => day_rows(day, day.delay)).join("")
+  listed = sessions.map(((day, rest)) => (100 * day, 100 * day + 50, rest))
+  compare_rows(a, b, options, sessions_csv(listed, column), shifts: 6)
 }
 
 fn two_days(first_delay: Int) -> List<Day> {
@@ -953,28 +970,14 @@ test "JSON gains a field for just the sessions that have a value, skipped or not
   })
 }
 
-// The rest of these tests are of answers that could mislead. In most, A's price moves at 11 ms into
-// a session, and B's at 14 ms.
-
-// Takes the time that the session starts, in milliseconds.
-fn a_rise(start: Int) -> Text {
-  quote_rows([(start + 5, 9999), (start + 10, 9999), (start + 11, 10_049), (start + 20, 10_049)], 2)
-}
-
-fn b_move(start: Int, from: Int = 4999, to: Int = 5024) -> Text {
-  quote_rows([(start + 5, from), (start + 13, from), (start + 14, to), (start + 20, to)], 2)
-}
+// The rest of these tests are of answers that could mislead.
 
 test "no finer step is advised for a lead that's under the sessions' own uncertainty"
     with scenarios {
+  (a, b) = (early_rise.rows() + early_rise.rows(100), late_rise.rows() + late_rise.rows(100))
+  sessions = sessions_csv([(0, 100, "10ms"), (100, 200, "10ms")])
   with_tool(() => {
-    scenarios.write_file("a.csv", "time,bid,ask\n{a_rise(0)}{a_rise(100)}")
-    scenarios.write_file("b.csv", "time,bid,ask\n{b_move(0)}{b_move(100)}")
-    scenarios.write_file(
-      "day.csv",
-      "start,end,clock_uncertainty\n{open},{at_ms(100)},10ms\n{at_ms(100)},{at_ms(200)},10ms\n",
-    )
-    expect run_command("a.csv b.csv --sessions day.csv --clock-uncertainty 2500us --shifts 5")
+    expect compare_rows(a, b, "--clock-uncertainty 2500us", sessions)
       == saved_report("own_over_option.txt")
   })
 }
@@ -982,9 +985,10 @@ test "no finer step is advised for a lead that's under the sessions' own uncerta
 // B follows A in each session, but falls in the third.
 fn compare_with_one_fall(count: Size, options: Str = "--clock-uncertainty 500us") -> CommandResult {
   starts = List.filled_by(count, i => 100 * i)
-  b = starts.map(start => if start == 200 { b_move(start, 5024, 4999) } else { b_move(start) })
-  sessions = starts.map(start => (start, start + 100))
-  compare_rows(starts.map(a_rise).join(""), b.join(""), options, sessions)
+  a = starts.map(start => early_rise.rows(start))
+  b = starts.map(start => if start == 200 { late_fall.rows(start) } else { late_rise.rows(start) })
+  sessions = periods_csv(starts.map(start => (start, start + 100)))
+  compare_rows(a.join(""), b.join(""), options, sessions)
 }
 
 test "there's no overall lead if over a fifth as much covariance has the other sign"
@@ -999,7 +1003,7 @@ test "there's no overall lead if over a fifth as much covariance has the other s
 
 test "a leader whose price changes less often gets a caution, unless it has three repeats a change"
     with scenarios {
-  a = quote_rows([(7, 9999), (10, 9999), (11, 10_049), (22, 10_049)], 2)
+  a = OneMove { ..early_rise, first: 7, last: 22 }.rows()
   more = quote_rows([(7, 9999), (9, 9999), (10, 9999), (11, 10_049), (22, 10_049)], 2)
   b = quote_rows([(7, 4999), (13, 4999), (14, 5024), (16, 5024), (17, 5029), (22, 5029)], 2)
   with_tool(() => {
@@ -1038,10 +1042,10 @@ test "a file that's newest first is refused if two rows share an instant, and on
   problem = "line 4: this row has the same time as the one above, and the file looks newest first. "
     + "Give the quotes in the order in which they were sent"
   with_tool(() => {
-    expect compare_rows(tied, b_move(0)) == refusal("a.csv: {problem}")
-    expect compare_rows(b_move(0), tied, "--clock-uncertainty 500us --json")
+    expect compare_rows(tied, late_rise.rows()) == refusal("a.csv: {problem}")
+    expect compare_rows(late_rise.rows(), tied, "--clock-uncertainty 500us --json")
       == refusal("b.csv: {problem}")
-    expect compare_rows(untied, b_move(0)) == saved_report("reversed_without_ties.txt")
+    expect compare_rows(untied, late_rise.rows()) == saved_report("reversed_without_ties.txt")
   })
 }
 
@@ -1050,6 +1054,6 @@ test "a wild quote is dropped in a quiet stretch, and a jump that lasts is kept"
     List.filled_by(21, ms => if ms == 5 { 89_999 } else if ms < 11 { -1 } else { 49 }),
     2,
   )
-  b = quote_rows([(0, 4999), (13, 4999), (14, 5024), (20, 5024)], 2)
+  b = OneMove { ..late_rise, first: 0 }.rows()
   with_tool(() => { expect compare_rows(a, b) == saved_report("quiet_spike.txt") })
 }
