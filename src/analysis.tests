@@ -6,7 +6,14 @@ import ./volatility { Variance }
 const second = 1_000_000_000
 const usual = Settings { grid: Grid { step: 1000, each_way: 8 }, clock_uncertainty: 2000 }
 
-data Market { a: List<Quote> = [], b: List<Quote> = [], sessions: List<Session> = [] }
+fn under(clock_uncertainty: Int) -> Settings { Settings { ..usual, clock_uncertainty } }
+
+data Market {
+  a: List<Quote> = [],
+  b: List<Quote> = [],
+  sessions: List<Session> = [],
+  halts: List<Period> = [],
+}
 
 fn session_from(start: Int, end: Int) -> Session { Session { period: Period { start, end } } }
 
@@ -15,6 +22,10 @@ fn quotes_of(series: Series, start: Int, scale: F64) -> List<Quote> {
     price = scale * (F64(tick.log_price) / ticks.log_price_units).exp()
     Quote { time: start + tick.time, bid: price, ask: price }
   })
+}
+
+fn one_session(take a: List<Quote>, take b: List<Quote>) -> Market {
+  Market { a, b, sessions: [session_from(0, second)] }
 }
 
 // One session for each delay, a second apart. Prices are far higher in each than in the last.
@@ -30,9 +41,11 @@ fn market_with(delays: [Int], steps: Size = 10_000) -> Market {
   market
 }
 
-fn Market.analyze(self, halts: [Period] = []) -> Analysis {
-  analyze(Feed(@a), Feed(@b), @sessions, halts, usual)
+fn Market.analyze(self, settings: Settings = usual) -> Analysis {
+  analyze(Feed(@a), Feed(@b), @sessions, @halts, settings)
 }
+
+fn Market.swapped(self) -> Market { Market { ..self, a: @b, b: @a } }
 
 fn Analysis.found(self) -> Estimate { @overall else panic("expected an estimate") }
 
@@ -69,7 +82,7 @@ test "sessions that disagree are counted" {
 test "swapping the feeds mirrors the answer" {
   market = market_with([5000, 3000])
   forward = market.analyze().found()
-  backward = Market { ..market, a: market.b, b: market.a }.analyze().found()
+  backward = market.swapped().analyze().found()
   expect backward.curve.map(point => point.covariance)
     == forward.curve.reversed().map(point => point.covariance)
   expect forward.lead.verdict == :a_leads and backward.lead.verdict == :b_leads
@@ -78,18 +91,18 @@ test "swapping the feeds mirrors the answer" {
 
 test "a jump across a halt changes nothing" {
   var market = market_with([5000])
-  halts = [Period { start: 5_000_000, end: 5_000_001 }]
-  before = market.analyze(halts).found()
+  market.halts = [Period { start: 5_000_000, end: 5_000_001 }]
+  before = market.analyze().found()
   for edit quote in market.b {
     if quote.time > 5_000_000 {
       quote = Quote { ..quote, bid: quote.bid * 2.0, ask: quote.ask * 2.0 }
     }
   }
 
-  after = market.analyze(halts).found()
+  after = market.analyze().found()
   expect (after.b.realized / before.b.realized - 1.0).abs() < 1e-6
   expect (after.correlation(after.lead.peak) - before.correlation(before.lead.peak)).abs() < 1e-6
-  expect market.analyze().found().b.realized > 1000.0 * before.b.realized
+  expect Market { ..market, halts: [] }.analyze().found().b.realized > 1000.0 * before.b.realized
 }
 
 test "a session in which one feed is silent stays out of the overall figures" {
@@ -112,7 +125,7 @@ test "with no quotes there's no estimate" {
 test "a lead that the grid rounds up past the clock uncertainty is unresolved and flagged" {
   market = market_with([each(4000, -4000)])
   settings = Settings { grid: Grid { step: 5000, each_way: 4 }, clock_uncertainty: 4500 }
-  analysis = analyze(Feed(market.a), Feed(market.b), market.sessions, [], settings)
+  analysis = market.analyze(settings)
   expect analysis.found().lead.peak.shift.abs() == 5000
   expect analysis.found().lead.verdict == :unresolved(:within_a_step)
   expect analysis.cautions == [:step_too_coarse]
@@ -134,7 +147,7 @@ test "a feed never leads its own copy on a clock that's within the uncertainty" 
   market = market_with([0, 0], 2000)
   restamped = market.a.map(quote => Quote { ..quote, time: quote.time + difference })
   settings = Settings { grid: Grid { step, each_way: 10 }, clock_uncertainty: difference.abs() + 1 }
-  analysis = analyze(Feed(market.a), Feed(restamped), market.sessions, [], settings)
+  analysis = Market { ..market, b: restamped }.analyze(settings)
   expect analysis.found().lead.verdict is :unresolved(_)
   expect analysis.consistency().unresolved == 2
 }
@@ -158,11 +171,13 @@ fn quotes_showing(steps: [Showing]) -> List<Quote> {
 }
 
 fn market_showing(steps: [(Showing, Showing)]) -> Market {
-  Market {
-    a: quotes_showing(steps.map(step => step.0)),
-    b: quotes_showing(steps.map(step => step.1)),
-    sessions: [session_from(0, second)],
-  }
+  one_session(quotes_showing(steps.map(step => step.0)), quotes_showing(steps.map(step => step.1)))
+}
+
+// The first session has 12 steps.
+fn two_sessions(steps: [(Showing, Showing)]) -> Market {
+  sessions = [session_from(0, 12_000), session_from(12_000, second)]
+  Market { ..market_showing(steps), sessions }
 }
 
 data Interval { start: Int, end: Int, change: Int }
@@ -204,7 +219,7 @@ test "every quote that passes cleaning ends one interval and starts the next" (
   halt = Period { start: Int(halted_step) * 1000, end: Int(halted_step) * 1000 + 1000 }
   a = plain_intervals(market.a, halt)
   b = plain_intervals(market.b, halt)
-  overall = market.analyze([halt]).overall
+  overall = Market { ..market, halts: [halt] }.analyze().overall
   expect (overall is none) == (a.all(x => x.change == 0) or b.all(y => y.change == 0))
   found = overall else return
   for point in found.curve {
@@ -218,10 +233,7 @@ test "the step is flagged exactly when it leaves the overall lead unresolved" (
   steps: List<(Showing, Showing)>,
   uncertain_steps: Uncertainty,
 ) {
-  market = market_showing(steps)
-  sessions = [session_from(0, 12_000), session_from(12_000, second)]
-  settings = Settings { ..usual, clock_uncertainty: uncertain_steps * 1000 }
-  analysis = analyze(Feed(market.a), Feed(market.b), sessions, [], settings)
+  analysis = two_sessions(steps).analyze(under(uncertain_steps * 1000))
   expect analysis.cautions.has(:step_too_coarse)
     == (analysis.overall?.lead.verdict == :unresolved(:within_a_step))
 }
@@ -232,18 +244,10 @@ test "swapping any feeds swaps their figures, and keeps the doubts" (
   uncertain_steps: Uncertainty,
   gap: Step?,
 ) {
-  market = market_showing(steps)
-  sessions = [session_from(0, 12_000), session_from(12_000, second)]
-  halts = [Period { start: 6000, end: 7000 }]
-  settings = Settings {
-    ..usual,
-    clock_uncertainty: uncertain_steps * 1000,
-    outlier_factor: 1.0,
-    max_gap: gap,
-  }
-
-  forward = analyze(Feed(market.a), Feed(market.b), sessions, halts, settings)
-  backward = analyze(Feed(market.b), Feed(market.a), sessions, halts, settings)
+  market = Market { ..two_sessions(steps), halts: [Period { start: 6000, end: 7000 }] }
+  settings = Settings { ..under(uncertain_steps * 1000), outlier_factor: 1.0, max_gap: gap }
+  forward = market.analyze(settings)
+  backward = market.swapped().analyze(settings)
   expect backward.a == forward.b and backward.b == forward.a
   expect backward.cautions == forward.cautions
   expect total_outage_time(backward.sessions) == total_outage_time(forward.sessions)
@@ -268,18 +272,15 @@ test "a shift that ties with its opposite is unresolved, and negative whichever 
   one_rise = quotes_showing([:sound(1), :sound(1), :sound(2), :sound(2)])
   rise_and_fall = quotes_showing([:sound(1), :sound(2), :sound(2), :sound(1)])
   (a, b) = each((one_rise, rise_and_fall), (rise_and_fall, one_rise))
-  settings = Settings { ..usual, clock_uncertainty: 0 }
-  found = analyze(Feed(a), Feed(b), [session_from(0, second)], [], settings).found()
+  found = one_session(a, b).analyze(under(0)).found()
   expect found.lead.verdict == :unresolved(:tied) and found.lead.peak.shift == -1000
 }
 
 test "a session whose best shift ties with its opposite puts neither feed ahead in the median" {
-  market = Market {
-    a: quotes_showing([:sound(1), :sound(1), :sound(2), :sound(2)]),
-    b: quotes_showing([:sound(1), :sound(2), :sound(2), :sound(1)]),
-    sessions: [session_from(0, second)],
-  }
-
+  market = one_session(
+    quotes_showing([:sound(1), :sound(1), :sound(2), :sound(2)]),
+    quotes_showing([:sound(1), :sound(2), :sound(2), :sound(1)]),
+  )
   expect market.analyze().consistency()
     == Consistency { a_leads: 0, b_leads: 0, unresolved: 1, best_shifts: none }
 }
@@ -350,7 +351,7 @@ test "a correlation below -1 is flagged, and one of -1 isn't" {
   two_rises = quotes_showing([:sound(1), :sound(2), :sound(3)])
   one_rise = quotes_showing([:sound(1), :nothing, :sound(3)])
   one_fall = quotes_showing([:sound(3), :nothing, :sound(1)])
-  market = Market { a: two_rises, b: one_fall, sessions: [session_from(0, second)] }
+  market = one_session(two_rises, one_fall)
   expect market.analyze().cautions.has(:correlation_beyond_one)
   expect not Market { ..market, a: one_rise }.analyze().cautions.has(:correlation_beyond_one)
 }
@@ -358,7 +359,7 @@ test "a correlation below -1 is flagged, and one of -1 isn't" {
 test "a session whose changes never overlap is unresolved, and has no best shift" {
   early = quotes_showing([:sound(1), :sound(2)])
   late = early.map(quote => Quote { ..quote, time: quote.time + 1_000_000 })
-  analysis = Market { a: early, b: late, sessions: [session_from(0, second)] }.analyze()
+  analysis = one_session(early, late).analyze()
   expect analysis.found().lead.verdict == :unresolved(:no_covariance)
   expect analysis.consistency()
     == Consistency { a_leads: 0, b_leads: 0, unresolved: 1, best_shifts: none }
@@ -384,20 +385,18 @@ fn Activity.quotes(self, start: Int) -> List<Quote> {
 type HaltedSession = [(Activity, Activity); 2]
 
 fn caution_names(sessions: [HaltedSession], slow_scale: SlowScale?) -> List<Text> {
-  var market = Market {}, halts = List<Period>()
+  var market = Market {}
   for day, stretches in sessions {
     market.sessions.push(session_from(2 * day * second, 2 * (day + 1) * second))
     for i, (a, b) in stretches {
       start = (2 * day + i) * second
       market.a.append(a.quotes(start))
       market.b.append(b.quotes(start))
-      halts.push(Period { start: start + second / 2, end: start + second })
+      market.halts.push(Period { start: start + second / 2, end: start + second })
     }
   }
 
-  settings = Settings { ..usual, slow_scale }
-  analysis = analyze(Feed(market.a), Feed(market.b), market.sessions, halts, settings)
-  analysis.cautions.map(caution => Text(caution.name))
+  market.analyze(Settings { ..usual, slow_scale }).cautions.map(caution => Text(caution.name))
 }
 
 type ChosenScale = Int where 2 <= it <= 7
@@ -439,7 +438,7 @@ test "outages are flagged, last of all, once they take over a tenth of the open 
   busy = Activity.moving(4).quotes(0)
   sessions = [session_from(0, 9900), session_from(second, second + 1100 + extra)]
   settings = Settings { ..usual, slow_scale: 3, max_gap: 1000 }
-  cautions = analyze(Feed(busy), Feed(busy), sessions, [], settings).cautions
+  cautions = Market { a: busy, b: busy, sessions }.analyze(settings).cautions
   expect cautions.has(:slow_scale_too_long)
   expect cautions.find(:much_outage) == if extra == 1 { cautions.size - 1 } else { none }
 }
@@ -449,7 +448,7 @@ test "a jump across an outage in either feed changes nothing, on either scale" {
   market.sessions = [session_from(1_000_000, 11_000_000)]
   market.b.retain(quote => not (5_000_000 < quote.time < 5_500_000))
   settings = Settings { ..usual, max_gap: 100_000 }
-  before = analyze(Feed(market.a), Feed(market.b), market.sessions, [], settings).found()
+  before = market.analyze(settings).found()
   edit jumping = if each(true, false) { market.a } else { market.b }
   for edit quote in jumping {
     if quote.time > 5_250_000 {
@@ -457,7 +456,7 @@ test "a jump across an outage in either feed changes nothing, on either scale" {
     }
   }
 
-  after = analyze(Feed(market.a), Feed(market.b), market.sessions, [], settings).found()
+  after = market.analyze(settings).found()
   expect after.correlation(after.lead.peak).is_near(before.correlation(before.lead.peak), 1e-6)
   expect (after.corrected_correlation(after.lead.peak) else 0.0).is_near(
     before.corrected_correlation(before.lead.peak) else 1.0,
@@ -471,7 +470,7 @@ test "no shift pairs changes from opposite sides of an outage" {
   (max_gap, verdict) =
     each((2000, lead.Verdict.a_leads), (1999, lead.Verdict.unresolved(:no_covariance)))
   sessions = [session_from(0, 5000)]
-  found = analyze(Feed(a), Feed(b), sessions, [], Settings { ..usual, max_gap }).found()
+  found = Market { a, b, sessions }.analyze(Settings { ..usual, max_gap }).found()
   expect found.lead.verdict == verdict
 }
 
@@ -480,14 +479,10 @@ test "outages give the figures that listing them as halts would" (
   gap: Step,
 ) {
   market = market_showing(steps)
-  cut = analyze(Feed(market.a), Feed(market.b), market.sessions, [], Settings {
-    ..usual,
-    max_gap: gap,
-  })
-
+  cut = market.analyze(Settings { ..usual, max_gap: gap })
   halts =
     cut.outages().map(listed => Period { start: listed.outage.start + 1, end: listed.outage.end })
-  halted = market.analyze(halts)
+  halted = Market { ..market, halts }.analyze()
   expect cut.overall == halted.overall
   expect cut.cautions.filter(caution => caution != :much_outage) == halted.cautions
 }
@@ -519,14 +514,8 @@ test "a session goes by its own clock uncertainty, larger or smaller, and the co
     == Consistency { ..market.analyze().consistency(), a_leads: 1, b_leads: 1, unresolved: 3 }
 }
 
-// Two sessions, the first of 12 steps. Their own uncertainties are in steps.
-fn two_sessions(steps: [(Showing, Showing)], own: [Uncertainty?; 2]) -> Market {
-  sessions = [session_from(0, 12_000), session_from(12_000, second)]
-  Market { ..market_showing(steps), sessions }.with_own(own.map(given => given.map(n => n * 1000)))
-}
-
-fn Market.analyze_under(self, clock_uncertainty: Int) -> Analysis {
-  analyze(Feed(@a), Feed(@b), @sessions, [], Settings { ..usual, clock_uncertainty })
+fn in_nanoseconds(steps: [Uncertainty?]) -> List<Int?> {
+  steps.map(given => given.map(count => count * 1000))
 }
 
 fn without_verdict(estimate: Estimate?) -> Estimate? {
@@ -539,13 +528,14 @@ test "a session's own uncertainty does for it what the option would, and changes
   own: [Uncertainty?; 2],
   option: Uncertainty,
 ) {
-  plain = two_sessions(steps, [none, none])
-  analysis = two_sessions(steps, own).analyze_under(option * 1000)
+  plain = two_sessions(steps)
+  analysis = two_sessions(steps).with_own(in_nanoseconds(own)).analyze(under(option * 1000))
   for i, session in analysis.sessions {
-    expect session.estimate == plain.analyze_under((own[i] else option) * 1000).sessions[i].estimate
+    expect session.estimate
+      == plain.analyze(under((own[i] else option) * 1000)).sessions[i].estimate
   }
 
-  before = plain.analyze_under(option * 1000)
+  before = plain.analyze(under(option * 1000))
   expect analysis.a == before.a and analysis.b == before.b
   expect without_verdict(analysis.overall) == without_verdict(before.overall)
   expect analysis.consistency().best_shifts == before.consistency().best_shifts
@@ -581,13 +571,13 @@ test "the overall lead, its reason and the cautions are what the worst clocks al
   own: [Uncertainty?; 2],
   option: Uncertainty,
 ) {
-  analysis = two_sessions(steps, own).analyze_under(option * 1000)
+  analysis = two_sessions(steps).with_own(in_nanoseconds(own)).analyze(under(option * 1000))
   var worst: Int = option
   for i, session in analysis.sessions {
     if session.estimate is not none { worst = max(worst, own[i] else option) }
   }
 
-  plain = two_sessions(steps, [none, none]).analyze_under(worst * 1000)
+  plain = two_sessions(steps).analyze(under(worst * 1000))
   expect analysis.overall == plain.overall and analysis.cautions == plain.cautions
 }
 
@@ -616,7 +606,7 @@ test "whatever sign each session's correlation has, a lead that's named is the t
   }
 
   settings = Settings { ..usual, grid: Grid { step: 5000, each_way: 6 } }
-  found = analyze(Feed(market.a), Feed(market.b), market.sessions, [], settings).found().lead
+  found = market.analyze(settings).found().lead
   has_one_sign = days.all(day => day.is_inverse == days[0].is_inverse)
   if has_one_sign or found.verdict is :a_leads | :b_leads {
     expect found.verdict == :a_leads and found.peak.shift == 10_000
@@ -673,7 +663,7 @@ test "however seldom it repeats, a coarse market that isn't ahead leads only wit
     (coarse, fine, lead.Verdict.a_leads),
     (fine, coarse, lead.Verdict.b_leads),
   ] {
-    analysis = analyze(Feed(a), Feed(b), [session_from(0, second)], [], settings)
+    analysis = one_session(a, b).analyze(settings)
     expect analysis.found().lead.verdict != false_lead or analysis.cautions.has(:few_repeats)
   }
 }
@@ -696,7 +686,7 @@ test "a leader is flagged under nine tenths of the changes and three repeats eac
     analysis = Market { a, b, sessions }.analyze()
     expect analysis.found().lead.verdict is :a_leads | :b_leads
     expect analysis.cautions.find(:few_repeats) == if is_due { 0 } else { none }
-    expect not Market { a, b, sessions }.analyze_under(second).cautions.has(:few_repeats)
+    expect not Market { a, b, sessions }.analyze(under(second)).cautions.has(:few_repeats)
   }
 }
 
@@ -712,7 +702,7 @@ test "jitter that lingers in either feed never inflates its volatility by 40% wi
   walk = jittery_walk(seed, 50_000, F64(jitter) * 1e-4, F64(lingering) / 100.0)
   (jittery, plain) = (quotes_of(walk, 0, 1.0), rising(0, 5, 0))
   for (a, b) in [(jittery, plain), (plain, jittery)] {
-    analysis = Market { a, b, sessions: [session_from(0, second)] }.analyze()
+    analysis = one_session(a, b).analyze()
     found = if a.size > b.size { analysis.found().a } else { analysis.found().b }
     is_inflated = found.without_jitter() is some(variance) and (variance / 50_000e-8).sqrt() > 1.4
     expect not is_inflated or analysis.cautions.has(:slow_scale_too_short)
@@ -722,7 +712,7 @@ test "jitter that lingers in either feed never inflates its volatility by 40% wi
 test "the cautions on repeats and on a short slow scale come first, in that order" {
   early = quotes_of(jittery_walk(1, 12_000, 5e-4, lingering: 0.5), 0, 1.0)
   late = early.map(quote => Quote { ..quote, time: quote.time + 5000 })
-  market = Market { a: copy early[..10_500], b: late, sessions: [session_from(0, second)] }
+  market = one_session(copy early[..10_500], late)
   expect market.analyze().cautions.first_items(3)
     == [:few_repeats, :slow_scale_too_short, :uneven_coverage]
 }
