@@ -7,7 +7,7 @@ import ./cleaning { OutlierFactor, Tally }
 import ./estimates { Estimate, best_covariance }
 import ./feed { Feed }
 import ./hayashi_yoshida { overlap_sum }
-import ./lead { Grid, Lead, Point, Shift, follows_grid }
+import ./lead { Conditions, Grid, Point, Shift, follows_grid }
 import ./outages { MaxGap, Outage }
 import ./pieces { CutFeed, CutSession, Piece, PooledFeed }
 import ./ticks { Series, changes_in, count_prices }
@@ -67,17 +67,18 @@ fn estimate_from(
   a: [Series],
   b: [Series],
   take curve: List<Point>,
-  uncertainty: Int,
-  settings: Settings,
+  conditions: Conditions,
+  slow_scale: SlowScale?,
 ) -> Estimate {
-  claim respects_clocks(result, uncertainty, settings.grid)
-  claim has_right_lead(result, uncertainty, settings.grid)
+  claim respects_clocks(result, conditions.uncertainty, conditions.step)
+  claim if conditions.has_mixed_signs { result.lead.verdict is :unresolved(_) }
+  claim is_judged_under(result, conditions)
   claim result.curve == old curve
 
   Estimate {
-    a: volatility.estimate(a, settings.slow_scale),
-    b: volatility.estimate(b, settings.slow_scale),
-    lead: lead.decide(curve, uncertainty, settings.grid.step),
+    a: volatility.estimate(a, slow_scale),
+    b: volatility.estimate(b, slow_scale),
+    lead: lead.decide(curve, conditions),
     curve,
   }
 }
@@ -94,7 +95,12 @@ fn measure(session: Session, cut: CutSession, settings: Settings) -> SessionResu
 
   if has_change(a) and has_change(b) {
     curve = lead.scan(a, b, settings.grid)
-    measured.estimate = estimate_from(a, b, curve, measured.uncertainty(settings), settings)
+    conditions = Conditions {
+      uncertainty: measured.uncertainty(settings),
+      step: settings.grid.step,
+    }
+
+    measured.estimate = estimate_from(a, b, curve, conditions, settings.slow_scale)
   }
 
   measured
@@ -160,10 +166,10 @@ fn overall_estimate(
 ) -> Estimate? {
   claim (result is none) == every session in sessions { session.estimate is none }
   claim if result is some(overall) { adds_up(overall.curve, sessions, settings.grid) }
-  claim respects_clocks(result, settings.clock_uncertainty, settings.grid)
+  claim respects_clocks(result, settings.clock_uncertainty, settings.grid.step)
   claim every session in sessions {
     if session.estimate is not none {
-      respects_clocks(result, session.uncertainty(settings), settings.grid)
+      respects_clocks(result, session.uncertainty(settings), settings.grid.step)
     }
   }
 
@@ -171,16 +177,16 @@ fn overall_estimate(
     overall.lead.verdict is :unresolved(_)
   }
 
-  claim has_right_overall_lead(result, sessions, settings)
+  claim is_judged_under(result, overall_conditions(sessions, settings))
 
   if sessions.all(session => session.estimate is none) { return none }
-  uncertainty = overall_uncertainty(sessions, settings)
-  var found = estimate_from(a, b, summed_curve(sessions, settings.grid), uncertainty, settings)
-  if found.lead.verdict != :unresolved(:no_covariance) and has_mixed_signs(sessions) {
-    found.lead.verdict = :unresolved(:mixed_signs)
+  conditions = Conditions {
+    uncertainty: overall_uncertainty(sessions, settings),
+    step: settings.grid.step,
+    has_mixed_signs: has_mixed_signs(sessions),
   }
 
-  found
+  estimate_from(a, b, summed_curve(sessions, settings.grid), conditions, settings.slow_scale)
 }
 
 fn cautions_on(
@@ -226,15 +232,15 @@ pub fn analyze(
   spec periods = periods_of(sessions)
 
   // No difference between the clocks is rounded up into a lead, overall or in any session.
-  claim respects_clocks(result.overall, settings.clock_uncertainty, settings.grid)
+  claim respects_clocks(result.overall, settings.clock_uncertainty, settings.grid.step)
   claim every i, session in result.sessions {
-    respects_clocks(session.estimate, uncertainty_in(sessions[i], settings), settings.grid)
+    respects_clocks(session.estimate, uncertainty_in(sessions[i], settings), settings.grid.step)
   }
 
   // Nor is one that's within the uncertainty of any session that the overall curve draws on.
   claim every i, session in result.sessions {
     if session.estimate is not none {
-      respects_clocks(result.overall, uncertainty_in(sessions[i], settings), settings.grid)
+      respects_clocks(result.overall, uncertainty_in(sessions[i], settings), settings.grid.step)
     }
   }
 
@@ -258,9 +264,9 @@ pub fn analyze(
   }
 
   // Otherwise a market is named exactly when its lead is clear on the curve that's reported.
-  claim has_right_overall_lead(result.overall, result.sessions, settings)
+  claim is_judged_under(result.overall, overall_conditions(result.sessions, settings))
   claim every i, session in result.sessions {
-    has_right_lead(session.estimate, uncertainty_in(sessions[i], settings), settings.grid)
+    is_judged_under(session.estimate, session_conditions(sessions[i], settings))
   }
 
   // Each session is reported with its own clock uncertainty, and with the one that it went by.

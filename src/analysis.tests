@@ -89,11 +89,12 @@ fn curve_of(covariances: [Int]) -> List<Point> {
 pub fn session_with(covariances: [Int]) -> SessionResult {
   variance = Variance { changes: 1, realized: 1.0, two_scale: none }
   curve = curve_of(covariances)
+  found = lead.decide(curve, Conditions { uncertainty: 1, step: 1 })
   SessionResult {
     period: Period { start: 0, end: second },
     open_time: second,
     outage_time: 0,
-    estimate: Estimate { a: variance, b: variance, lead: lead.decide(curve, 1, 1), curve },
+    estimate: Estimate { a: variance, b: variance, lead: found, curve },
   }
 }
 

@@ -8,23 +8,38 @@ spec fn uncertainty_in(session: Session, settings: Settings) -> Int {
 
 // The grid can round a difference between the clocks to the shift on either side of it. This says
 // that no market is named if the best shift could be such a difference.
-spec fn respects_clocks(estimate: Estimate?, uncertainty: Int, grid: Grid) -> Bool {
+spec fn respects_clocks(estimate: Estimate?, uncertainty: Int, step: Int) -> Bool {
   some(found) = estimate else return true
   every difference: Int {
     if -uncertainty < difference < uncertainty
-        and -grid.step <= found.lead.peak.shift - difference <= grid.step {
+        and -step <= found.lead.peak.shift - difference <= step {
       found.lead.verdict is :unresolved(_)
     }
   }
 }
 
-spec fn has_right_lead(estimate: Estimate?, uncertainty: Int, grid: Grid) -> Bool {
+// This is `Lead.is_right_for`, for an estimate that may be missing.
+spec fn is_judged_under(estimate: Estimate?, conditions: Conditions) -> Bool {
   opaque
-  if estimate is some(found) { found.lead.is_right_for(found.curve, uncertainty, grid.step) }
+  if estimate is some(found) { found.lead.is_right_for(found.curve, conditions) }
+}
+
+spec fn session_conditions(session: Session, settings: Settings) -> Conditions {
+  Conditions { uncertainty: uncertainty_in(session, settings), step: settings.grid.step }
+}
+
+spec fn overall_conditions(sessions: [SessionResult], settings: Settings) -> Conditions {
+  Conditions {
+    uncertainty: largest_uncertainty(sessions, settings),
+    step: settings.grid.step,
+    has_mixed_signs: signs_disagree(sessions),
+  }
 }
 
 // The largest of the option's uncertainty and those of the sessions that weren't skipped.
 spec fn largest_uncertainty(sessions: [SessionResult], settings: Settings) -> Int {
+  claim Int.min_value() <= result <= Int.max_value()
+
   last = sessions.last() else return settings.clock_uncertainty
   earlier = largest_uncertainty(sessions[..sessions.size - 1], settings)
   if last.estimate is none { earlier } else { max(earlier, last.uncertainty(settings)) }
@@ -34,21 +49,6 @@ spec fn signs_disagree(sessions: [SessionResult]) -> Bool {
   positive = sessions.sum(session => max(best_covariance(session.estimate), 0))
   negative = sessions.sum(session => max(-best_covariance(session.estimate), 0))
   5 * positive > negative and 5 * negative > positive
-}
-
-// Mixed signs come before every other verdict but that there's no covariance.
-spec fn has_right_overall_lead(
-  overall: Estimate?,
-  sessions: [SessionResult],
-  settings: Settings,
-) -> Bool {
-  opaque
-  found = overall else return true
-  if signs_disagree(sessions) and found.lead.peak.covariance != 0 {
-    found.lead.peak.is_best_of(found.curve) and found.lead.verdict == :unresolved(:mixed_signs)
-  } else {
-    has_right_lead(overall, largest_uncertainty(sessions, settings), settings.grid)
-  }
 }
 
 spec fn accounts_for(

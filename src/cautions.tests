@@ -1,4 +1,4 @@
-import ./lead { Grid }
+import ./lead { Conditions, Grid }
 import ./samples { series_of, simulated_feeds, jittery_walk }
 
 const usual_grid = Grid { step: 1000, each_way: 8 }
@@ -9,7 +9,7 @@ fn estimate_of(a: [Series], b: [Series], grid: Grid = usual_grid) -> Estimate {
   Estimate {
     a: volatility.estimate(a, none),
     b: volatility.estimate(b, none),
-    lead: lead.decide(curve, 0, grid.step),
+    lead: lead.decide(curve, Conditions { uncertainty: 0, step: grid.step }),
     curve,
   }
 }

@@ -74,6 +74,7 @@ pub fn scan(a: [Series], b: [Series], grid: Grid) -> List<Point> {
 
 pub type Verdict = a_leads | b_leads | unresolved(Doubt)
 
+// If several apply, the first is given.
 pub table Doubt      | explanation: Str {
   no_covariance      | "the covariance is zero at every shift"
   mixed_signs        | "the correlation changes sign between sessions"
@@ -84,6 +85,10 @@ pub table Doubt      | explanation: Str {
 }
 
 pub data Lead { peak: Point, verdict: Verdict }
+
+// What a verdict goes by, besides its curve. Only a curve that sums several sessions can have mixed
+// signs.
+pub data Conditions { uncertainty: Int, step: Int, has_mixed_signs: Bool = false }
 
 spec fn magnitude(point: Point) -> Int { max(point.covariance, -point.covariance) }
 
@@ -109,8 +114,10 @@ fn find_peak(curve: [Point]) -> Point {
   peak
 }
 
-fn judge(curve: [Point], peak: Point, uncertainty: Int, step: Int) -> Verdict {
+fn judge(curve: [Point], peak: Point, conditions: Conditions) -> Verdict {
+  Conditions { uncertainty, step, has_mixed_signs } = conditions
   if peak.covariance == 0 { return :unresolved(:no_covariance) }
+  if has_mixed_signs { return :unresolved(:mixed_signs) }
   if peak.shift == 0 { return :unresolved(:no_shift) }
   if peak.shift.abs() < uncertainty { return :unresolved(:within_uncertainty) }
 
@@ -130,16 +137,11 @@ spec fn is_clear_lead(curve: [Point], peak: Point, direction: Int, margin: Int) 
   }
 }
 
-spec fn is_true_doubt(
-  doubt: Doubt,
-  curve: [Point],
-  peak: Point,
-  uncertainty: Int,
-  step: Int,
-) -> Bool {
+spec fn is_true_doubt(doubt: Doubt, curve: [Point], peak: Point, conditions: Conditions) -> Bool {
+  Conditions { uncertainty, step, has_mixed_signs } = conditions
   match doubt {
     :no_covariance => every point in curve { point.covariance == 0 }
-    :mixed_signs => false  // One curve can't show this.
+    :mixed_signs => has_mixed_signs and peak.covariance != 0
     :no_shift => peak.shift == 0
     :within_uncertainty => peak.shift.abs() < uncertainty
     :tied => any point in curve {
@@ -163,28 +165,39 @@ pub spec fn Point.ties_with_opposite(self, curve: [Point]) -> Bool {
   }
 }
 
-// Whether the peak is the curve's best, and a market is named exactly when its lead is clear.
-pub spec fn Lead.has_right_leader(self, curve: [Point], uncertainty: Int, step: Int) -> Bool {
+// Whether a market is named exactly when its lead is clear and the signs aren't mixed.
+spec fn Lead.names_just_a_clear_leader(self, curve: [Point], conditions: Conditions) -> Bool {
+  margin = conditions.uncertainty + conditions.step
+  if conditions.has_mixed_signs { return @verdict is :unresolved(_) }
+  (@verdict == :a_leads) == is_clear_lead(curve, @peak, 1, margin)
+    and (@verdict == :b_leads) == is_clear_lead(curve, @peak, -1, margin)
+}
+
+// Mixed signs come before every other reason but that there's no covariance.
+spec fn Lead.gives_a_true_reason(self, curve: [Point], conditions: Conditions) -> Bool {
+  :unresolved(doubt) = @verdict else return true
+  is_true_doubt(doubt, curve, @peak, conditions)
+    and if conditions.has_mixed_signs and @peak.covariance != 0 { doubt == :mixed_signs }
+}
+
+// All that's asked of a lead: its peak, its leader and its reason.
+pub spec fn Lead.is_right_for(self, curve: [Point], conditions: Conditions) -> Bool {
   @peak.is_best_of(curve)
-    and (@verdict == :a_leads) == is_clear_lead(curve, @peak, 1, uncertainty + step)
-    and (@verdict == :b_leads) == is_clear_lead(curve, @peak, -1, uncertainty + step)
+    and @names_just_a_clear_leader(curve, conditions)
+    and @gives_a_true_reason(curve, conditions)
 }
 
-// Whether the leader is right, and the reason that's given if there's none is true.
-pub spec fn Lead.is_right_for(self, curve: [Point], uncertainty: Int, step: Int) -> Bool {
-  @has_right_leader(curve, uncertainty, step)
-    and if @verdict is :unresolved(doubt) { is_true_doubt(doubt, curve, @peak, uncertainty, step) }
-}
-
-pub fn decide(curve: [Point], uncertainty: Int, step: Int) -> Lead {
-  require curve.size > 0, step > 0
-  claim result.is_right_for(curve, uncertainty, step)
+pub fn decide(curve: [Point], conditions: Conditions) -> Lead {
+  require curve.size > 0, conditions.step > 0
+  claim result.is_right_for(curve, conditions)
 
   // A difference between the clocks is never passed off as a lead.
-  claim if -uncertainty < result.peak.shift < uncertainty { result.verdict is :unresolved(_) }
+  claim if -conditions.uncertainty < result.peak.shift < conditions.uncertainty {
+    result.verdict is :unresolved(_)
+  }
 
   peak = find_peak(curve)
-  Lead { peak, verdict: judge(curve, peak, uncertainty, step) }
+  Lead { peak, verdict: judge(curve, peak, conditions) }
 }
 
 pub spec fn Point.mirrors(self, other: Point) -> Bool {
@@ -227,12 +240,13 @@ pub proof fn mirrored_curves_give_mirrored_leads(
   first: Lead,
   second: Lead,
   grid: Grid,
-  uncertainty: Int,
+  conditions: Conditions,
 ) {
   require follows_grid(forward, grid), are_mirrored(forward, backward)
-  require first.has_right_leader(forward, uncertainty, grid.step)
-  require second.has_right_leader(backward, uncertainty, grid.step)
+  require first.is_right_for(forward, conditions), second.is_right_for(backward, conditions)
   claim first.mirrors(second)
+  claim (first.verdict == :unresolved(:mixed_signs))
+    == (second.verdict == :unresolved(:mixed_signs))
 
   prove every point in backward {
     any other in forward { point.mirrors(other) }

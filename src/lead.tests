@@ -3,7 +3,7 @@ import ./samples { series_of, simulated_feeds }
 // The covariances are for shifts of -20, -10, 0, 10 and 20.
 fn decide_on(covariances: [Int], uncertainty: Int) -> (Int, Verdict) {
   curve = List.filled_by(5, i => Point { shift: (i - 2) * 10, covariance: covariances[i] })
-  lead = decide(curve, uncertainty, 10)
+  lead = decide(curve, Conditions { uncertainty, step: 10 })
   (lead.peak.shift, lead.verdict)
 }
 
@@ -26,7 +26,8 @@ test "a lead of one step is resolved only by perfect clocks" {
 test "the uncertainty plus a step may be more than an Int holds" {
   most = Int.max_value()
   curve = [Point { shift: each(most, -most), covariance: 1 }]
-  expect decide(curve, each(1, most), most).verdict == :unresolved(:within_a_step)
+  conditions = Conditions { uncertainty: each(1, most), step: most }
+  expect decide(curve, conditions).verdict == :unresolved(:within_a_step)
 }
 
 test "perfect clocks don't turn a zero shift into a lead" {
@@ -46,8 +47,9 @@ test "a planted lead is found, whichever feed is first and whatever the correlat
   delay = each(-7000, 0, 3000)
   (a, b) = simulated_feeds(1, 30_000, each(0.8, -0.8), delay)
   grid = Grid { step: 1000, each_way: 10 }
-  expect decide(scan([a], [b], grid), 0, grid.step).peak.shift == delay
-  expect decide(scan([b], [a], grid), 0, grid.step).peak.shift == -delay
+  conditions = Conditions { uncertainty: 0, step: grid.step }
+  expect decide(scan([a], [b], grid), conditions).peak.shift == delay
+  expect decide(scan([b], [a], grid), conditions).peak.shift == -delay
 }
 
 test "no shift pairs a change with one in another stretch" {

@@ -48,7 +48,7 @@ pub proof fn swapping_mirrors_the_answer(
       a,
       b,
       pieces_of(sessions[i].period, a, b, halts, settings),
-      uncertainty_in(sessions[i], settings),
+      session_conditions(sessions[i], settings),
       settings,
     )
   }
@@ -57,7 +57,9 @@ pub proof fn swapping_mirrors_the_answer(
     totals_are_mirrored(
       first.curve, second.curve, forward.sessions, backward.sessions, settings.grid,
     )
-    overall_is_mirrored(first, second, forward.sessions, backward.sessions, settings)
+    spec conditions = overall_conditions(forward.sessions, settings)
+    prove conditions == overall_conditions(backward.sessions, settings)
+    overall_is_mirrored(first, second, conditions, settings.grid)
   }
 }
 
@@ -86,12 +88,11 @@ proof fn session_is_mirrored(
   a: Feed,
   b: Feed,
   pieces: [Piece],
-  uncertainty: Int,
+  conditions: Conditions,
   settings: Settings,
 ) {
   require measures(forward, a, b, pieces, settings), measures(backward, b, a, pieces, settings)
-  require has_right_lead(forward, uncertainty, settings.grid)
-  require has_right_lead(backward, uncertainty, settings.grid)
+  require is_judged_under(forward, conditions), is_judged_under(backward, conditions)
   claim are_mirrored(forward, backward)
   claim best_covariance(forward) == best_covariance(backward)
 
@@ -106,7 +107,7 @@ proof fn session_is_mirrored(
       first.curve, second.curve, first.lead.peak, second.lead.peak, settings.grid,
     )
     lead.mirrored_curves_give_mirrored_leads(
-      first.curve, second.curve, first.lead, second.lead, settings.grid, uncertainty,
+      first.curve, second.curve, first.lead, second.lead, settings.grid, conditions,
     )
   }
 }
@@ -131,30 +132,16 @@ proof fn totals_are_mirrored(
 proof fn overall_is_mirrored(
   first: Estimate,
   second: Estimate,
-  forward: [SessionResult],
-  backward: [SessionResult],
-  settings: Settings,
+  conditions: Conditions,
+  grid: Grid,
 ) {
-  require follows_grid(first.curve, settings.grid), lead.are_mirrored(first.curve, second.curve)
-  require has_right_overall_lead(first, forward, settings)
-  require has_right_overall_lead(second, backward, settings)
-  require largest_uncertainty(forward, settings) == largest_uncertainty(backward, settings)
-  require signs_disagree(forward) == signs_disagree(backward)
+  require follows_grid(first.curve, grid), lead.are_mirrored(first.curve, second.curve)
+  require is_judged_under(first, conditions), is_judged_under(second, conditions)
   claim first.lead.mirrors(second.lead)
   claim (first.lead.verdict == :unresolved(:mixed_signs))
     == (second.lead.verdict == :unresolved(:mixed_signs))
 
-  lead.mirrored_curves_give_mirrored_peaks(
-    first.curve, second.curve, first.lead.peak, second.lead.peak, settings.grid,
+  lead.mirrored_curves_give_mirrored_leads(
+    first.curve, second.curve, first.lead, second.lead, grid, conditions,
   )
-  if first.lead.verdict != :unresolved(:mixed_signs) {
-    lead.mirrored_curves_give_mirrored_leads(
-      first.curve,
-      second.curve,
-      first.lead,
-      second.lead,
-      settings.grid,
-      largest_uncertainty(forward, settings),
-    )
-  }
 }
