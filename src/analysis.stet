@@ -9,7 +9,7 @@ import ./feed { Feed }
 import ./hayashi_yoshida { overlap_sum }
 import ./lead { Conditions, Grid, Point, Shift, follows_grid }
 import ./outages { MaxGap, Outage }
-import ./pieces { CutFeed, CutSession, Piece, PooledFeed }
+import ./pieces { Cut, CutFeed, CutRules, Piece, PooledFeed, session_pieces }
 import ./ticks { Series, changes_in, count_prices }
 import ./volatility { SlowScale }
 
@@ -19,6 +19,10 @@ pub data Settings {
   slow_scale: SlowScale? = none,
   outlier_factor: OutlierFactor? = none,  // none keeps outliers
   max_gap: MaxGap? = none,                // none looks for no outages
+}
+
+fn Settings.cut_rules(self) -> CutRules {
+  CutRules { outlier_factor: @outlier_factor, max_gap: @max_gap }
 }
 
 // A session has no estimate if either feed's price never changed in it. Its open time is what
@@ -83,7 +87,7 @@ fn estimate_from(
   }
 }
 
-fn measure(session: Session, cut: CutSession, settings: Settings) -> SessionResult {
+fn measure(session: Session, cut: Cut, settings: Settings) -> SessionResult {
   (a, b) = (cut.a.series, cut.b.series)
   var measured = SessionResult {
     period: session.period,
@@ -230,6 +234,7 @@ pub fn analyze(
   settings: Settings,
 ) -> Analysis {
   spec periods = periods_of(sessions)
+  spec rules = settings.cut_rules()
 
   // No difference between the clocks is rounded up into a lead, overall or in any session.
   claim respects_clocks(result.overall, settings.clock_uncertainty, settings.grid.step)
@@ -248,7 +253,7 @@ pub fn analyze(
   claim result.sessions.size == sessions.size
   claim every i, session in result.sessions {
     session.period == periods[i]
-      and measures(session.estimate, a, b, pieces_of(periods[i], a, b, halts, settings), settings)
+      and measures(session.estimate, a, b, session_pieces(a, b, periods[i], halts, rules), settings)
   }
 
   // The overall curve is the sum of the sessions', and is missing only if all of them were skipped.
@@ -287,8 +292,8 @@ pub fn analyze(
   }
 
   // Every outage is listed, and just the quotes that passed and lie inside one are counted there.
-  claim reports_outages(result.a, a, b, periods, halts, settings)
-  claim reports_outages(result.b, b, a, periods, halts, settings)
+  claim reports_outages(result.a, a, b, periods, halts, rules)
+  claim reports_outages(result.b, b, a, periods, halts, rules)
 
   var a_summary = summary_of(a, sessions), b_summary = summary_of(b, sessions)
   var results = List<SessionResult>(), a_pool = PooledFeed {}, b_pool = PooledFeed {}
@@ -298,10 +303,16 @@ pub fn analyze(
     invariant results.size == at
     invariant every i, session in results {
       session.period == periods[i]
-        and measures(session.estimate, a, b, pieces_of(periods[i], a, b, halts, settings), settings)
+        and measures(
+          session.estimate,
+          a,
+          b,
+          session_pieces(a, b, periods[i], halts, rules),
+          settings,
+        )
     }
 
-    cut = pieces.of_session(a, b, listed.period, halts, settings.outlier_factor, settings.max_gap)
+    cut = pieces.cut_session(a, b, listed.period, halts, settings.cut_rules())
     a_summary.add(cut.a)
     b_summary.add(cut.b)
     session = measure(listed, cut, settings)

@@ -64,18 +64,6 @@ spec fn accounts_for(
     and summary.tally.in_halt == feed.count_halted(sessions, halts)
 }
 
-spec fn pieces_of(
-  session: Period,
-  a: Feed,
-  b: Feed,
-  halts: [Period],
-  settings: Settings,
-) -> [Piece] {
-  opaque
-  stretches = calendar.open_runs(session, halts)
-  pieces.pieces_in(a, b, stretches, settings.outlier_factor, settings.max_gap)
-}
-
 // Whether a feed's summary lists just its outages, and counts just the quotes inside either feed's.
 spec fn reports_outages(
   summary: FeedSummary,
@@ -83,20 +71,12 @@ spec fn reports_outages(
   other: Feed,
   sessions: [Period],
   halts: [Period],
-  settings: Settings,
+  rules: CutRules,
 ) -> Bool {
-  (factor, max_gap) = (settings.outlier_factor, settings.max_gap)
-  summary.outages == sessions.flat_map(
-    session => pieces.outages_in(feed, calendar.open_runs(session, halts), factor, max_gap)
-  )
+  summary.outages
+      == sessions.flat_map(session => pieces.session_outages(feed, session, halts, rules))
     and summary.tally.in_outage == sessions.sum(
-      session => pieces.count_in_outages(
-        feed,
-        other,
-        calendar.open_runs(session, halts),
-        factor,
-        max_gap,
-      )
+      session => pieces.session_quotes_in_outages(feed, other, session, halts, rules)
     )
 }
 

@@ -20,7 +20,8 @@ spec fn long_silences(start: Instant, passed: [Tick], end: Instant, max_gap: Max
     + if_too_long(last.time, end, max_gap)
 }
 
-pub spec fn outages_in(passed: [Tick], stretch: Period, max_gap: MaxGap?) -> [Outage] {
+// The outages that one feed's quotes leave in a stretch.
+pub spec fn outages_among(passed: [Tick], stretch: Period, max_gap: MaxGap?) -> [Outage] {
   limit = max_gap else return []
   long_silences(stretch.start, passed, stretch.end, limit)
 }

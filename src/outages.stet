@@ -16,7 +16,7 @@ pub fn Outage.length(self) -> Int { @end - @start }
 // Returns one feed's outages in time order, given its quotes that passed cleaning.
 pub fn find(passed: Series, stretch: Period, max_gap: MaxGap?) -> List<Outage> {
   proved require every tick in passed { stretch.holds(tick.time) }
-  claim result == outages_in(passed, stretch, max_gap)
+  claim result == outages_among(passed, stretch, max_gap)
 
   // Each is listed once, and holds none of the feed's own quotes.
   claim every outage in result { stretch.start <= outage.start and outage.end <= stretch.end }

@@ -1,73 +1,64 @@
-// What the pieces have to be, in terms of the quotes and the calendar.
+// What the pieces have to be, in terms of the quotes and the calendar. Each name says whether it
+// covers one stretch or a whole session.
 part of pieces
 
 // Part of a stretch. Its quotes are cleaned with all of the stretch's, and not by themselves.
 pub spec data Piece { stretch: Period, period: Period }
 
-spec fn own_outages(
-  feed: Feed,
-  stretch: Period,
-  factor: OutlierFactor?,
-  max_gap: MaxGap?,
-) -> [Outage] {
-  outages.outages_in(feed.passed(stretch, factor), stretch, max_gap)
-}
-
-// A feed's outages in some stretches, which the other feed has no part in.
-pub spec fn outages_in(
-  feed: Feed,
-  stretches: [Period],
-  factor: OutlierFactor?,
-  max_gap: MaxGap?,
-) -> [Outage] {
-  stretches.flat_map(stretch => own_outages(feed, stretch, factor, max_gap))
-}
-
-spec fn count_out(
-  feed: Feed,
-  other: Feed,
-  stretch: Period,
-  factor: OutlierFactor?,
-  max_gap: MaxGap?,
-) -> Int {
-  opaque
-  feed.passed(stretch, factor).count(
-    tick => outages.is_inside(own_outages(feed, stretch, factor, max_gap), tick.time)
-      or outages.is_inside(own_outages(other, stretch, factor, max_gap), tick.time)
-  )
+// One feed's outages, which the other feed has no part in.
+spec fn stretch_outages(feed: Feed, stretch: Period, rules: CutRules) -> [Outage] {
+  outages.outages_among(feed.passed(stretch, rules.outlier_factor), stretch, rules.max_gap)
 }
 
 // Counts a feed's quotes that passed cleaning, and lie strictly inside an outage of either feed.
-pub spec fn count_in_outages(
+spec fn stretch_quotes_in_outages(
   feed: Feed,
   other: Feed,
-  stretches: [Period],
-  factor: OutlierFactor?,
-  max_gap: MaxGap?,
+  stretch: Period,
+  rules: CutRules,
 ) -> Int {
-  stretches.sum(stretch => count_out(feed, other, stretch, factor, max_gap))
+  opaque
+  feed.passed(stretch, rules.outlier_factor).count(
+    tick => outages.is_inside(stretch_outages(feed, stretch, rules), tick.time)
+      or outages.is_inside(stretch_outages(other, stretch, rules), tick.time)
+  )
 }
 
-spec fn pieces_of_stretch(
-  a: Feed,
-  b: Feed,
-  stretch: Period,
-  factor: OutlierFactor?,
-  max_gap: MaxGap?,
-) -> [Piece] {
+spec fn stretch_pieces(a: Feed, b: Feed, stretch: Period, rules: CutRules) -> [Piece] {
   opaque
-  both = own_outages(a, stretch, factor, max_gap) + own_outages(b, stretch, factor, max_gap)
+  both = stretch_outages(a, stretch, rules) + stretch_outages(b, stretch, rules)
   outages.pieces_around(both, stretch).map(period => Piece { stretch, period })
 }
 
-pub spec fn pieces_in(
+pub spec fn session_outages(
+  feed: Feed,
+  session: Period,
+  halts: [Period],
+  rules: CutRules,
+) -> [Outage] {
+  calendar.open_runs(session, halts).flat_map(stretch => stretch_outages(feed, stretch, rules))
+}
+
+pub spec fn session_quotes_in_outages(
+  feed: Feed,
+  other: Feed,
+  session: Period,
+  halts: [Period],
+  rules: CutRules,
+) -> Int {
+  stretches = calendar.open_runs(session, halts)
+  stretches.sum(stretch => stretch_quotes_in_outages(feed, other, stretch, rules))
+}
+
+pub spec fn session_pieces(
   a: Feed,
   b: Feed,
-  stretches: [Period],
-  factor: OutlierFactor?,
-  max_gap: MaxGap?,
+  session: Period,
+  halts: [Period],
+  rules: CutRules,
 ) -> [Piece] {
-  stretches.flat_map(stretch => pieces_of_stretch(a, b, stretch, factor, max_gap))
+  opaque
+  calendar.open_runs(session, halts).flat_map(stretch => stretch_pieces(a, b, stretch, rules))
 }
 
 spec fn lies_in(series: [Tick], start: Int, end: Int) -> Bool {
@@ -129,7 +120,7 @@ spec fn are_on_one_side(a: [Tick], b: [Tick], outage: Outage) -> Bool {
       and (every tick in b { outage.end <= tick.time }))
 }
 
-spec fn CutSession.avoids(self, outages: [Outage]) -> Bool {
+spec fn Cut.avoids(self, outages: [Outage]) -> Bool {
   @a.series.size == @b.series.size and every i in 0..@a.series.size {
     every outage in outages { are_on_one_side(@a.series[i], @b.series[i], outage) }
   }
@@ -150,7 +141,7 @@ spec fn counts_session(tally: Tally, feed: Feed, session: Period, halts: [Period
 // Without a longest gap, the pieces are the stretches, and have all of their changes.
 pub proof fn no_gap_cuts_nothing(a: Feed, b: Feed, stretch: Period, factor: OutlierFactor?) {
   spec whole = Piece { stretch, period: stretch }
-  claim pieces_of_stretch(a, b, stretch, factor, none) == [whole]
+  claim stretch_pieces(a, b, stretch, CutRules { outlier_factor: factor }) == [whole]
   claim whole.changes(a, factor) == cleaning.quoted_changes(a.passed(stretch, factor))
 
   calendar.no_halts_leave_one_run(stretch)
@@ -160,18 +151,19 @@ pub proof fn no_gap_cuts_nothing(a: Feed, b: Feed, stretch: Period, factor: Outl
 pub proof fn swapping_keeps_the_pieces(
   a: Feed,
   b: Feed,
-  stretches: [Period],
-  factor: OutlierFactor?,
-  max_gap: MaxGap?,
+  session: Period,
+  halts: [Period],
+  rules: CutRules,
 ) {
-  claim pieces_in(a, b, stretches, factor, max_gap) == pieces_in(b, a, stretches, factor, max_gap)
+  claim session_pieces(a, b, session, halts, rules) == session_pieces(b, a, session, halts, rules)
 
-  if stretches.last() is some(last) {
-    swapping_keeps_the_pieces(a, b, stretches[..stretches.size - 1], factor, max_gap)
+  prove every stretch in calendar.open_runs(session, halts) {
+    stretch_pieces(a, b, stretch, rules) == stretch_pieces(b, a, stretch, rules)
+  } by {
     outages.order_of_feeds_is_ignored(
-      own_outages(a, last, factor, max_gap),
-      own_outages(b, last, factor, max_gap),
-      last,
+      stretch_outages(a, stretch, rules),
+      stretch_outages(b, stretch, rules),
+      stretch,
     )
   }
 }

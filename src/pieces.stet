@@ -8,16 +8,34 @@ import ./feed { Feed }
 import ./outages { MaxGap, Outage }
 import ./ticks { Change, Series, Tick, changes_in }
 
+// With no factor, outliers are kept. With no longest gap there are no outages, so each stretch is
+// one piece.
+pub data CutRules { outlier_factor: OutlierFactor? = none, max_gap: MaxGap? = none }
+
 // One feed's series for each piece and its own outages, both in time order, and what became of its
 // quotes.
 pub data CutFeed { series: List<Series> = [], outages: List<Outage> = [], tally: Tally = Tally {} }
 
-// The two feeds' series at one position are from the same piece. Times are in nanoseconds.
-pub data CutSession {
+fn CutFeed.append(edit self, take later: CutFeed) {
+  @series.append(later.series)
+  @outages.append(later.outages)
+  @tally.add(later.tally)
+}
+
+// Both feeds over one stretch, or one session. Their series at one position are from the same
+// piece. Times are in nanoseconds.
+pub data Cut {
   a: CutFeed = CutFeed {},
   b: CutFeed = CutFeed {},
   open_time: Int = 0,
   outage_time: Int = 0,
+}
+
+fn Cut.append(edit self, take later: Cut) {
+  @a.append(later.a)
+  @b.append(later.b)
+  @open_time += later.open_time
+  @outage_time += later.outage_time
 }
 
 // One feed's series in all the sessions that weren't skipped, and how many of its quotes there
@@ -71,41 +89,42 @@ fn split(passed: Series, pieces: [Period], edit tally: Tally) -> List<Series> {
   all_series
 }
 
-fn of_stretch(
-  a: Feed,
-  b: Feed,
-  stretch: Period,
-  factor: OutlierFactor?,
-  max_gap: MaxGap?,
-) -> CutSession {
-  spec its_pieces = pieces_of_stretch(a, b, stretch, factor, max_gap)
-  claim has_changes_of(result.a.series, a, its_pieces, factor)
-  claim has_changes_of(result.b.series, b, its_pieces, factor)
+fn cut_stretch(a: Feed, b: Feed, stretch: Period, rules: CutRules) -> Cut {
+  spec its_pieces = stretch_pieces(a, b, stretch, rules)
+  claim has_changes_of(result.a.series, a, its_pieces, rules.outlier_factor)
+  claim has_changes_of(result.b.series, b, its_pieces, rules.outlier_factor)
   claim result.a.lies_in(stretch.start, stretch.end)
   claim result.b.lies_in(stretch.start, stretch.end)
   claim result.avoids(result.a.outages)
   claim result.avoids(result.b.outages)
-  claim every series in result.a.series { has_no_long_change(series, max_gap) }
-  claim every series in result.b.series { has_no_long_change(series, max_gap) }
+  claim every series in result.a.series { has_no_long_change(series, rules.max_gap) }
+  claim every series in result.b.series { has_no_long_change(series, rules.max_gap) }
   claim result.a.tally.total() == a.quotes_in(stretch).size
   claim result.b.tally.total() == b.quotes_in(stretch).size
   claim result.a.tally.outside_sessions == 0 and result.a.tally.in_halt == 0
   claim result.b.tally.outside_sessions == 0 and result.b.tally.in_halt == 0
-  claim result.a.tally.in_outage == count_out(a, b, stretch, factor, max_gap)
-  claim result.b.tally.in_outage == count_out(b, a, stretch, factor, max_gap)
-  claim result.a.outages == own_outages(a, stretch, factor, max_gap)
-  claim result.b.outages == own_outages(b, stretch, factor, max_gap)
+  claim result.a.tally.in_outage == stretch_quotes_in_outages(a, b, stretch, rules)
+  claim result.b.tally.in_outage == stretch_quotes_in_outages(b, a, stretch, rules)
+  claim result.a.outages == stretch_outages(a, stretch, rules)
+  claim result.b.outages == stretch_outages(b, stretch, rules)
 
   var a_tally = Tally {}, b_tally = Tally {}
-  a_passed = a.clean(stretch, factor, edit a_tally)
-  b_passed = b.clean(stretch, factor, edit b_tally)
-  a_outages = outages.find(a_passed, stretch, max_gap)
-  b_outages = outages.find(b_passed, stretch, max_gap)
+  a_passed = a.clean(stretch, rules.outlier_factor, edit a_tally)
+  b_passed = b.clean(stretch, rules.outlier_factor, edit b_tally)
+  a_outages = outages.find(a_passed, stretch, rules.max_gap)
+  b_outages = outages.find(b_passed, stretch, rules.max_gap)
   both = a_outages + b_outages
   pieces = outages.pieces_left(stretch, both)
+
+  // Each quote that passed is in a piece, or else inside one feed's outage.
+  prove every tick in a_passed + b_passed {
+    is_within(pieces, tick.time)
+      != (outages.is_inside(a_outages, tick.time) or outages.is_inside(b_outages, tick.time))
+  }
+
   a_series = split(a_passed, pieces, edit a_tally)
   b_series = split(b_passed, pieces, edit b_tally)
-  CutSession {
+  Cut {
     a: CutFeed { series: a_series, outages: a_outages, tally: a_tally },
     b: CutFeed { series: b_series, outages: b_outages, tally: b_tally },
     open_time: stretch.length(),
@@ -113,28 +132,7 @@ fn of_stretch(
   }
 }
 
-fn CutFeed.append(edit self, take later: CutFeed) {
-  @series.append(later.series)
-  @outages.append(later.outages)
-  @tally.add(later.tally)
-}
-
-fn CutSession.append(edit self, take later: CutSession) {
-  @a.append(later.a)
-  @b.append(later.b)
-  @open_time += later.open_time
-  @outage_time += later.outage_time
-}
-
-// With no `max_gap` there are no outages, so each stretch is one piece.
-pub fn of_session(
-  a: Feed,
-  b: Feed,
-  session: Period,
-  halts: [Period],
-  factor: OutlierFactor?,
-  max_gap: MaxGap?,
-) -> CutSession {
+pub fn cut_session(a: Feed, b: Feed, session: Period, halts: [Period], rules: CutRules) -> Cut {
   // No price change, over one tick or many, spans a halt or a session boundary.
   claim every series in result.a.series { is_unbroken(series, session, halts) }
   claim every series in result.b.series { is_unbroken(series, session, halts) }
@@ -144,55 +142,52 @@ pub fn of_session(
   claim result.avoids(result.b.outages)
 
   // No price change takes longer than the longest gap.
-  claim every series in result.a.series { has_no_long_change(series, max_gap) }
-  claim every series in result.b.series { has_no_long_change(series, max_gap) }
+  claim every series in result.a.series { has_no_long_change(series, rules.max_gap) }
+  claim every series in result.b.series { has_no_long_change(series, rules.max_gap) }
 
   // Every piece has its series, with all of its changes.
-  spec runs = calendar.open_runs(session, halts)
-  spec pieces = pieces_in(a, b, runs, factor, max_gap)
-  claim has_changes_of(result.a.series, a, pieces, factor)
-  claim has_changes_of(result.b.series, b, pieces, factor)
+  spec pieces = session_pieces(a, b, session, halts, rules)
+  claim has_changes_of(result.a.series, a, pieces, rules.outlier_factor)
+  claim has_changes_of(result.b.series, b, pieces, rules.outlier_factor)
 
   claim counts_session(result.a.tally, a, session, halts)
   claim counts_session(result.b.tally, b, session, halts)
 
   // Every outage is listed, and just the quotes that passed and lie inside one are counted there.
-  claim result.a.outages == outages_in(a, runs, factor, max_gap)
-  claim result.b.outages == outages_in(b, runs, factor, max_gap)
-  claim result.a.tally.in_outage == count_in_outages(a, b, runs, factor, max_gap)
-  claim result.b.tally.in_outage == count_in_outages(b, a, runs, factor, max_gap)
+  claim result.a.outages == session_outages(a, session, halts, rules)
+  claim result.b.outages == session_outages(b, session, halts, rules)
+  claim result.a.tally.in_outage == session_quotes_in_outages(a, b, session, halts, rules)
+  claim result.b.tally.in_outage == session_quotes_in_outages(b, a, session, halts, rules)
 
   stretches = calendar.stretches(session, halts)
-  var cut = CutSession {}
+  var cut = Cut {}
   for at, stretch in stretches {
+    spec done = stretches[..at]
     spec reached = if at == 0 { session.start } else { stretches[at - 1].end }
-
-    invariant cut.a.lies_in(session.start, reached)
-    invariant cut.b.lies_in(session.start, reached)
+    spec pieces_done = done.flat_map(each => stretch_pieces(a, b, each, rules))
 
     // Each stretch's series and outages come after all that's been cut so far.
+    invariant cut.a.lies_in(session.start, reached)
+    invariant cut.b.lies_in(session.start, reached)
     invariant cut.avoids(cut.a.outages) and cut.avoids(cut.b.outages)
 
-    // Each piece so far has its series in both feeds.
-    spec pieces_done = pieces_in(a, b, stretches[..at], factor, max_gap)
+    // Each piece so far has its series in both feeds, and each outage is listed.
+    invariant has_changes_of(cut.a.series, a, pieces_done, rules.outlier_factor)
+      and has_changes_of(cut.b.series, b, pieces_done, rules.outlier_factor)
+    invariant cut.a.outages == done.flat_map(each => stretch_outages(a, each, rules))
+    invariant cut.b.outages == done.flat_map(each => stretch_outages(b, each, rules))
 
-    invariant has_changes_of(cut.a.series, a, pieces_done, factor)
-      and has_changes_of(cut.b.series, b, pieces_done, factor)
-
-    invariant cut.a.outages == outages_in(a, stretches[..at], factor, max_gap)
-    invariant cut.b.outages == outages_in(b, stretches[..at], factor, max_gap)
-
-    // A's quotes are counted wherever they lie inside either feed's outage.
-    invariant cut.a.tally.in_outage == count_in_outages(a, b, stretches[..at], factor, max_gap)
-
-    // B's quotes are counted as A's are, with the feeds swapped.
-    invariant cut.b.tally.in_outage == count_in_outages(b, a, stretches[..at], factor, max_gap)
-    invariant cut.a.tally.total() == stretches[..at].sum(done => a.quotes_in(done).size)
-    invariant cut.b.tally.total() == stretches[..at].sum(done => b.quotes_in(done).size)
+    // Just the quotes of those stretches are counted.
+    invariant cut.a.tally.in_outage
+      == done.sum(each => stretch_quotes_in_outages(a, b, each, rules))
+    invariant cut.b.tally.in_outage
+      == done.sum(each => stretch_quotes_in_outages(b, a, each, rules))
+    invariant cut.a.tally.total() == done.sum(each => a.quotes_in(each).size)
+    invariant cut.b.tally.total() == done.sum(each => b.quotes_in(each).size)
     invariant cut.a.tally.outside_sessions == 0 and cut.a.tally.in_halt == 0
     invariant cut.b.tally.outside_sessions == 0 and cut.b.tally.in_halt == 0
 
-    cut.append(of_stretch(a, b, stretch, factor, max_gap))
+    cut.append(cut_stretch(a, b, stretch, rules))
   }
 
   proof feed.rest_are_halted(a, session, halts, stretches)

@@ -7,7 +7,7 @@ fn feed_at(times: [Int]) -> Feed {
 
 // Cleans a feed beside its own copy, which has to get the same series and counts.
 fn clean_twins(feed: Feed, session: Period, halts: [Period], edit tally: Tally) -> List<Series> {
-  found = of_session(feed, feed, session, halts, none, none)
+  found = cut_session(feed, feed, session, halts, CutRules {})
   expect found.b == found.a
   tally.add(found.a.tally)
   found.a.series
@@ -69,8 +69,8 @@ test "every quote is used or counted" (times: List<Time>, drawn: List<(Time, Len
   expect used_times == open_times.keys().sorted()
 }
 
-fn cut_up(a: Feed, b: Feed, max_gap: MaxGap, factor: OutlierFactor? = none) -> CutSession {
-  of_session(a, b, Period { start: 0, end: 40 }, [], factor, max_gap)
+fn cut_up(a: Feed, b: Feed, max_gap: MaxGap, factor: OutlierFactor? = none) -> Cut {
+  cut_session(a, b, Period { start: 0, end: 40 }, [], CutRules { outlier_factor: factor, max_gap })
 }
 
 fn feed_with(bid_at: fn(Int) -> F64) -> Feed {
@@ -126,7 +126,7 @@ test "any feeds are cut where a plain walk over the instants says" (
   session = Period { start: 2, end: 38 }
   var halts = List<Period>()
   if halt is some((start, length)) { halts.push(Period { start, end: start + length }) }
-  cut = of_session(feed_at(a), feed_at(b), session, halts, none, max_gap)
+  cut = cut_session(feed_at(a), feed_at(b), session, halts, CutRules { max_gap })
   expect cut.a.outages == plain_outages(a, session, halts, max_gap)
   expect cut.b.outages == plain_outages(b, session, halts, max_gap)
 

@@ -35,19 +35,13 @@ pub proof fn swapping_mirrors_the_answer(
       and best_covariance(forward.sessions[i].estimate)
         == best_covariance(backward.sessions[i].estimate)
   } by {
-    pieces.swapping_keeps_the_pieces(
-      a,
-      b,
-      calendar.open_runs(sessions[i].period, halts),
-      settings.outlier_factor,
-      settings.max_gap,
-    )
+    pieces.swapping_keeps_the_pieces(a, b, sessions[i].period, halts, settings.cut_rules())
     session_is_mirrored(
       forward.sessions[i].estimate,
       backward.sessions[i].estimate,
       a,
       b,
-      pieces_of(sessions[i].period, a, b, halts, settings),
+      session_pieces(a, b, sessions[i].period, halts, settings.cut_rules()),
       session_conditions(sessions[i], settings),
       settings,
     )
