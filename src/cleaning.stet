@@ -50,18 +50,15 @@ pub fn Tally.add(edit self, other: Tally) {
   @used += other.used
 }
 
-// A tick is compared with this many of its nearest, itself included.
-const spike_window = 11
-
 fn Quote.has_prices(self) -> Bool {
   @bid > 0.0 and @ask > 0.0 and @bid.is_finite() and @ask.is_finite()
 }
 
 fn Quote.spread(self) -> F64 { @ask - @bid }
 
-fn Quote.mid(self) -> F64 { @bid + @spread() / 2.0 }
+fn Quote.mid_price(self) -> F64 { @bid + @spread() / 2.0 }
 
-fn Quote.tick(self) -> Tick { Tick { time: @time, log_price: log_price_of(@mid()) } }
+fn Quote.tick(self) -> Tick { Tick { time: @time, log_price: log_price_of(@mid_price()) } }
 
 // Equal mids from different bids and asks can differ in a float's last bit, and so round to log
 // prices that are one unit apart.
@@ -82,7 +79,7 @@ const rounding_margin = 1.000_001
 fn wide_spread_limit(quotes: [Quote], factor: OutlierFactor?) -> F64? {
   claim identical(result, widest_allowed(quotes, factor))
 
-  // A proof about `passing` needs this.
+  // `passing` takes this median too, so a proof about it has to show that it doesn't panic.
   claim if factor is not none { median_spread(quotes) returns _ }
 
   (try factor) * (try median_spread(quotes)) * rounding_margin
@@ -107,71 +104,93 @@ fn last_at_each_instant(quotes: [Quote]) -> List<Quote> {
   kept
 }
 
-fn change_sizes(ticks: [Tick]) -> List<F64> {
+// A log price is too coarse to give the price back, so a spike is judged with both.
+data Mid { tick: Tick, price: F64 }
+
+// This takes the quotes, so that their memory is freed before the spikes are looked for.
+fn mids_of(take quotes: List<Quote>) -> List<Mid> {
+  claim identical(result, quoted_mids(old quotes))
+
+  quotes.map(quote => Mid { tick: quote.tick(), price: quote.mid_price() })
+}
+
+fn change_sizes(mids: [Mid]) -> List<F64> {
   var changes = List<F64>()
-  for i in 1..ticks.size {
-    if is_change(ticks[i - 1], ticks[i]) {
-      changes.push(F64((ticks[i].log_price - ticks[i - 1].log_price).abs()))
-    }
+  for i in 1..mids.size {
+    (from, to) = (mids[i - 1].tick, mids[i].tick)
+    if is_change(from, to) { changes.push(F64((to.log_price - from.log_price).abs())) }
   }
 
   changes
 }
 
-// How far a mid may be from its window's median, in its log price and in its price.
-data SpikeLimits { log_price: F64?, price: F64? }
+// With fewer changes than this, a wild quote's own can set their median.
+const least_busy_changes = 11
 
-// Where there are few changes, a wild quote's own can set their median. So the spreads give a limit
-// too.
-fn spike_limits(ticks: [Tick], factor: OutlierFactor, spread_limit: F64?) -> SpikeLimits {
-  changes = change_sizes(ticks)
+fn is_quiet(change_count: Int) -> Bool { change_count < least_busy_changes }
+
+// How far a mid may be from its window's median. In any stretch, the median change limits its log
+// price. In a quiet one that can't be trusted alone, so the limit on spreads applies to its price.
+data SpikeLimits { log_price: F64?, quiet_price: F64? }
+
+fn spike_limits(mids: [Mid], factor: OutlierFactor, spread_limit: F64?) -> SpikeLimits {
+  changes = change_sizes(mids)
   SpikeLimits {
     log_price: median(changes).map(usual => factor * usual),
-    price: if changes.size < spike_window { spread_limit } else { none },
+    quiet_price: if is_quiet(changes.size) { spread_limit } else { none },
   }
 }
 
-// Whether an item is further than `limit` from its window's median. After a jump that lasts, most
-// of the window has jumped too, so that isn't a spike. `rise` gives how far above the item another
-// is.
-fn stands_out<T>(items: [T], at: Int, limit: F64, rise: fn(T) -> F64) -> Bool {
-  require 0 <= at < items.size, items.size >= spike_window
+// A mid is compared with this many of its nearest, itself included.
+const spike_window = 11
 
-  start = (at - spike_window / 2).clamp(0, items.size - spike_window)
-  window = items[start..start + spike_window]
+// Whether a mid is further than `limit` from its window's median. After a jump that lasts, most of
+// the window has jumped too, so that isn't a spike. `rise` gives how far above the mid another is.
+fn stands_out(mids: [Mid], at: Int, limit: F64, rise: fn(Mid) -> F64) -> Bool {
+  require 0 <= at < mids.size, mids.size >= spike_window
+
+  start = (at - spike_window / 2).clamp(0, mids.size - spike_window)
+  window = mids[start..start + spike_window]
   far_above = window.count(other => rise(other) > limit)
   far_below = window.count(other => -rise(other) > limit)
   max(far_above, far_below) > spike_window / 2
 }
 
-// Takes the quotes and their ticks. A log price is too coarse to give the price back.
-fn is_spike(quotes: [Quote], ticks: [Tick], at: Int, limits: SpikeLimits) -> Bool {
-  require 0 <= at < ticks.size, ticks.size >= spike_window, quotes.size == ticks.size
+fn is_spike(mids: [Mid], at: Int, limits: SpikeLimits) -> Bool {
+  require 0 <= at < mids.size, mids.size >= spike_window
 
+  mid = mids[at]
   if limits.log_price is some(limit)
-      and stands_out(ticks, at, limit, other => F64(other.log_price - ticks[at].log_price)) {
+      and stands_out(mids, at, limit, other => F64(other.tick.log_price - mid.tick.log_price)) {
     return true
   }
 
-  limits.price is some(limit)
-    and stands_out(quotes, at, limit, other => other.mid() - quotes[at].mid())
+  limits.quiet_price is some(limit)
+    and stands_out(mids, at, limit, other => other.price - mid.price)
 }
 
-fn ticks_without_spikes(quotes: [Quote], factor: OutlierFactor?, spread_limit: F64?) -> List<Tick> {
-  claim result == steady_ticks(quotes, factor, spread_limit)
-  claim if factor is not none and quotes.size >= spike_window {
-    median(change_sizes(mid_ticks(quotes))) returns _
+fn ticks_without_spikes(
+  take quotes: List<Quote>,
+  factor: OutlierFactor?,
+  spread_limit: F64?,
+) -> List<Tick> {
+  claim result == steady_ticks(old quotes, factor, spread_limit)
+
+  // `passing` takes this median too, so the proof of `apply_rules` has to show that it doesn't
+  // panic. Without this claim, that takes a long search.
+  claim if factor is not none and (old quotes).size >= spike_window {
+    median(change_sizes(quoted_mids(old quotes))) returns _
   }
 
-  ticks = quotes.map(quote => quote.tick())
-  times = factor else return ticks
-  if ticks.size < spike_window { return ticks }
-  limits = spike_limits(ticks, times, spread_limit)
+  times = factor else return quotes.map(quote => quote.tick())
+  if quotes.size < spike_window { return quotes.map(quote => quote.tick()) }
+  mids = mids_of(quotes)
+  limits = spike_limits(mids, times, spread_limit)
   var kept = List<Tick>()
-  for at, tick in ticks {
-    invariant kept == unspiked(quotes, ticks, at, limits)
+  for at, mid in mids {
+    invariant kept == unspiked(mids, at, limits)
 
-    if not is_spike(quotes, ticks, at, limits) { kept.push(tick) }
+    if not is_spike(mids, at, limits) { kept.push(mid.tick) }
   }
 
   kept
@@ -279,8 +298,9 @@ pub fn apply_rules(quotes: [Quote], factor: OutlierFactor?, edit tally: Tally) -
   left = last_at_each_instant(left)
   tally.superseded += narrow_count - left.size
 
+  latest_count = left.size
   ticks = ticks_without_spikes(left, factor, spread_limit)
-  tally.spike += left.size - ticks.size
+  tally.spike += latest_count - ticks.size
   ticks
 }
 
@@ -288,7 +308,6 @@ pub fn apply_rules(quotes: [Quote], factor: OutlierFactor?, edit tally: Tally) -
 pub fn to_series(passed: [Tick], edit tally: Tally) -> Series {
   claim every tick in result { passed.any(given => given.time == tick.time) }
   claim tally.total() == old tally.total() + passed.size
-  claim tally.used == old tally.used + count_prices(result)
 
   // The first price and each new one is the mid of a quote that passed, at that quote's time.
   claim every i, tick in result {

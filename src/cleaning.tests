@@ -154,9 +154,15 @@ test "the median spread leaves out locked quotes" (spreads: List<u8>) {
   expect median_spread(quotes) == plain_median(nonzero)
 }
 
+// These prices move as the log prices do, so that either limit on spikes gives the same answer.
+fn mids_along(series: Series) -> List<Mid> {
+  series.map(tick => Mid { tick, price: F64(tick.log_price + 3001) })
+}
+
 test "the median change leaves out repeats" (first: Move, moves: List<Move>) {
   sizes = moves.map(move => Int(move.change).abs()).filter(size => size > 1)
-  expect spike_limits(series_of_moves([first] + moves), 1.0, none).log_price == plain_median(sizes)
+  mids = mids_along(series_of_moves([first] + moves))
+  expect spike_limits(mids, 1.0, none).log_price == plain_median(sizes)
 }
 
 test "a spike is beyond the limit from the median of the 11 nearest" (
@@ -164,22 +170,15 @@ test "a spike is beyond the limit from the median of the 11 nearest" (
   limit: u8,
 ) {
   series = series_of_moves(moves)
-
-  // These mids move as the log prices do, so that either limit gives the same answer.
-  quotes = series.map(tick => Quote {
-    time: tick.time,
-    bid: F64(tick.log_price + 3000),
-    ask: F64(tick.log_price + 3002),
-  })
-
+  mids = mids_along(series)
   limits = each(
-    SpikeLimits { log_price: F64(limit), price: none },
-    SpikeLimits { log_price: none, price: F64(limit) },
+    SpikeLimits { log_price: F64(limit), quiet_price: none },
+    SpikeLimits { log_price: none, quiet_price: F64(limit) },
   )
   for at, tick in series {
     by_distance = List.filled_by(series.size, i => i).sorted_by(i => (i - at).abs())
     middle = by_distance[..11].map(i => series[i].log_price).sorted()[5]
-    expect is_spike(quotes, series, at, limits) == ((tick.log_price - middle).abs() > limit)
+    expect is_spike(mids, at, limits) == ((tick.log_price - middle).abs() > limit)
   }
 }
 

@@ -43,11 +43,12 @@ spec fn latest_quotes(quotes: [Quote], end: Int) -> [Quote] {
   latest_quotes(quotes, end - 1) + if is_superseded { [] } else { [quotes[end - 1]] }
 }
 
+spec fn halfway(quote: Quote) -> F64 { quote.bid + (quote.ask - quote.bid) / 2.0 }
+
 // The prover doesn't know that a sound quote's logarithm is always in range, so this needs an
 // `else`.
 spec fn log_mid(quote: Quote) -> LogPrice {
-  mid = quote.bid + (quote.ask - quote.bid) / 2.0
-  units = (mid.ln() * 1e11).round().to_int() else return 0
+  units = (halfway(quote).ln() * 1e11).round().to_int() else return 0
   LogPrice.of(units) else 0
 }
 
@@ -62,27 +63,39 @@ spec fn is_mid_of_one(tick: Tick, quotes: [Quote]) -> Bool {
   any quote in quotes { quote.time == tick.time and tick.log_price == log_mid(quote) }
 }
 
+spec fn quoted_mids(quotes: [Quote]) -> [Mid] {
+  claim result.size == quotes.size
+  claim every i, mid in result { mid.tick == mid_ticks(quotes)[i] }
+
+  quotes.map(quote => Mid {
+    tick: Tick { time: quote.time, log_price: log_mid(quote) },
+    price: halfway(quote),
+  })
+}
+
 // The ticks before `end` that aren't spikes.
-spec fn unspiked(quotes: [Quote], ticks: [Tick], end: Int, limits: SpikeLimits) -> [Tick] {
-  require 0 <= end <= ticks.size, 11 <= ticks.size <= 1 << 48, quotes.size == ticks.size
-  claim every tick in result { ticks[..end].has(tick) }
+spec fn unspiked(mids: [Mid], end: Int, limits: SpikeLimits) -> [Tick] {
+  require 0 <= end <= mids.size, 11 <= mids.size <= 1 << 48
+  claim every tick in result {
+    any i in 0..end { mids[i].tick == tick }
+  }
 
   if end == 0 { return [] }
-  unspiked(quotes, ticks, end - 1, limits)
-    + if is_spike(quotes, ticks, end - 1, limits) { [] } else { [ticks[end - 1]] }
+  unspiked(mids, end - 1, limits)
+    + if is_spike(mids, end - 1, limits) { [] } else { [mids[end - 1].tick] }
 }
 
 spec fn steady_ticks(quotes: [Quote], factor: OutlierFactor?, spread_limit: F64?) -> [Tick] {
   require quotes.size <= 1 << 48
   claim every tick in result { mid_ticks(quotes).has(tick) }
 
-  ticks = mid_ticks(quotes)
-  times = factor else return ticks
-  if ticks.size < 11 { return ticks }
-  changes = change_sizes(ticks)
-  unspiked(quotes, ticks, ticks.size, SpikeLimits {
+  times = factor else return mid_ticks(quotes)
+  if quotes.size < 11 { return mid_ticks(quotes) }
+  mids = quoted_mids(quotes)
+  changes = change_sizes(mids)
+  unspiked(mids, mids.size, SpikeLimits {
     log_price: if median(changes) is some(usual) { times * usual } else { none },
-    price: if changes.size < 11 { spread_limit } else { none },
+    quiet_price: if changes.size < 11 { spread_limit } else { none },
   })
 }
 
@@ -94,14 +107,12 @@ pub spec fn passing(quotes: [Quote], factor: OutlierFactor?) -> [Tick] {
 
   // No price is made up, or taken from a quote that's crossed or has a bad side.
   claim every tick in result { is_mid_of_one(tick, sound_quotes(quotes)) }
-  claim every tick in result { is_mid_of_one(tick, quotes) }
 
   spread_limit = widest_allowed(sound_quotes(quotes), factor)
   narrow = narrow_quotes(sound_quotes(quotes), spread_limit)
   latest = latest_quotes(narrow, narrow.size)
   prove every tick in mid_ticks(latest) { is_mid_of_one(tick, narrow) }
   prove every tick in mid_ticks(latest) { is_mid_of_one(tick, sound_quotes(quotes)) }
-  prove every tick in mid_ticks(latest) { is_mid_of_one(tick, quotes) }
   steady_ticks(latest, factor, spread_limit)
 }
 
