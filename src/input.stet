@@ -80,13 +80,6 @@ fn parse_price(text: Str) -> F64 {
   text.to_float() else text.to_inf_or_nan() else fail Problem.not_a_price
 }
 
-fn parse_period(start_text: Str, end_text: Str) -> Period {
-  start = parse_instant(start_text)
-  end = parse_instant(end_text)
-  if end <= start { fail Problem.empty_period }
-  Period { start, end }
-}
-
 fn parse_uncertainty(text: Str) -> Int? {
   if text.is_empty() { return none }
   uncertain = Uncertainty.read(text) else fail Problem.not_an_uncertainty
@@ -100,11 +93,8 @@ fn find_column(header: [Text], name: Str) -> Int? {
   names.find_where(each => each == name)
 }
 
-fn find_columns(header: [Text], needed: [Str], optional: Str?) -> List<Int> {
-  var positions =
-    needed.map(name => find_column(header, name) else fail Problem.missing_column(name))
-  if optional is some(name) and find_column(header, name) is some(at) { positions.push(at) }
-  positions
+fn needed_column(header: [Text], name: Str) -> Int {
+  find_column(header, name) else fail Problem.missing_column(name)
 }
 
 const max_row_bytes = 1 << 20
@@ -115,16 +105,14 @@ const dialect = csv.Options {
   max_row_bytes,
 }
 
-// Parses each row after the header. `parse` gets the row's cells, the position among them of each
-// of `columns` and then of `optional_column` if the header has it, and the line that the row starts
-// on.
-fn read_rows<T: Owned>(
+// Parses each row after the header. `find_columns` gets the header. `parse` gets a row's cells,
+// what `find_columns` returned, and the line that the row starts on.
+fn read_rows<Columns: Plain, T: Owned>(
   path: Path,
-  columns: [Str],
-  parse: fn([Text], [Int], Int) -> T fails Problem,
-  optional_column: Str? = none,
+  find_columns: fn([Text]) -> Columns fails Problem,
+  parse: fn([Text], Columns, Int) -> T fails Problem,
 ) -> List<T> {
-  var rows = csv.named_line_reader_with(dialect), positions = List<Int>(), parsed = List<T>()
+  var rows = csv.named_line_reader_with(dialect), columns: Columns? = none, parsed = List<T>()
   io.reader(path).each_line(max_row_bytes + "\r\n".size, line => {
     outcome = rows.add_line(line)
     if outcome is :invalid(kind) {
@@ -132,11 +120,11 @@ fn read_rows<T: Owned>(
     }
 
     {
-      if positions.is_empty() and not rows.names.is_empty() {
-        positions = find_columns(rows.names, columns, optional_column)
+      if columns is none and not rows.names.is_empty() { columns = find_columns(rows.names) }
+      if outcome is :row {
+        found = columns else panic("the header comes before any row")
+        parsed.push(parse(rows.row, found, rows.line))
       }
-
-      if outcome is :row { parsed.push(parse(rows.row, positions, rows.line)) }
     } catch problem {
       fail BadLine { line: rows.line, problem }
     }
@@ -148,7 +136,7 @@ fn read_rows<T: Owned>(
     fail BadLine { line: rows.error_line(), problem: :not_csv(kind) }
   }
 
-  if positions.is_empty() { fail BadLine { line: 1, problem: :no_header } }
+  if columns is none { fail BadLine { line: 1, problem: :no_header } }
   parsed
 }
 
@@ -170,15 +158,25 @@ fn RowOrder.add(edit self, instant: Instant, line: Int) {
   @last = instant
 }
 
+data QuoteColumns { time: Int, bid: Int, ask: Int }
+
+fn quote_columns(header: [Text]) -> QuoteColumns {
+  QuoteColumns {
+    time: needed_column(header, "time"),
+    bid: needed_column(header, "bid"),
+    ask: needed_column(header, "ask"),
+  }
+}
+
 // Cleaning keeps the last row at each instant. In a file that's newest first that may be the oldest
 // quote, and nothing in the file says whether it is.
 pub fn read_quotes(path: Path) -> List<Quote> {
   var order = RowOrder {}
-  quotes = read_rows(path, ["time", "bid", "ask"], (cells, at, line) => {
+  quotes = read_rows(path, quote_columns, (cells, at, line) => {
     quote = Quote {
-      time: parse_instant(cells[at[0]].trim()),
-      bid: parse_price(cells[at[1]].trim()),
-      ask: parse_price(cells[at[2]].trim()),
+      time: parse_instant(cells[at.time].trim()),
+      bid: parse_price(cells[at.bid].trim()),
+      ask: parse_price(cells[at.ask].trim()),
     }
 
     order.add(quote.time, line)
@@ -192,26 +190,38 @@ pub fn read_quotes(path: Path) -> List<Quote> {
   quotes
 }
 
+data PeriodColumns { start: Int, end: Int }
+
+fn period_columns(header: [Text]) -> PeriodColumns {
+  PeriodColumns { start: needed_column(header, "start"), end: needed_column(header, "end") }
+}
+
+fn parse_period(cells: [Text], at: PeriodColumns) -> Period {
+  start = parse_instant(cells[at.start].trim())
+  end = parse_instant(cells[at.end].trim())
+  if end <= start { fail Problem.empty_period }
+  Period { start, end }
+}
+
 pub fn read_halts(path: Path) -> List<Period> {
-  read_rows(
-    path,
-    ["start", "end"],
-    (cells, at, _) => parse_period(cells[at[0]].trim(), cells[at[1]].trim()),
-  )
+  read_rows(path, period_columns, (cells, at, _) => parse_period(cells, at))
+}
+
+data SessionColumns { period: PeriodColumns, clock_uncertainty: Int? }
+
+fn session_columns(header: [Text]) -> SessionColumns {
+  SessionColumns {
+    period: period_columns(header),
+    clock_uncertainty: find_column(header, "clock_uncertainty"),
+  }
+}
+
+fn parse_session(cells: [Text], at: SessionColumns) -> Session {
+  period = parse_period(cells, at.period)
+  column = at.clock_uncertainty else return Session { period }
+  Session { period, clock_uncertainty: parse_uncertainty(cells[column].trim()) }
 }
 
 pub fn read_sessions(path: Path) -> List<Session> {
-  read_rows(
-    path,
-    ["start", "end"],
-    (cells, at, _) => Session {
-      period: parse_period(cells[at[0]].trim(), cells[at[1]].trim()),
-      clock_uncertainty: if at.get(2) is some(own) {
-        parse_uncertainty(cells[own].trim())
-      } else {
-        none
-      },
-    },
-    optional_column: "clock_uncertainty",
-  )
+  read_rows(path, session_columns, (cells, at, _) => parse_session(cells, at))
 }
