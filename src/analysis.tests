@@ -1,5 +1,6 @@
 // Helpers that make up markets and analyze them, for the tests in by_subject/.
 import ./cleaning { Quote }
+import ./feed { Listing }
 import ./samples { simulated_feeds }
 import ./volatility { Variance }
 
@@ -42,7 +43,7 @@ pub fn market_with(delays: [Int], steps: Size = 10_000) -> Market {
 }
 
 pub fn Market.analyze(self, settings: Settings = usual) -> Analysis {
-  analyze(Feed(@a), Feed(@b), @sessions, @halts, settings)
+  analyze(Feed(Listing(@a)), Feed(Listing(@b)), @sessions, @halts, settings)
 }
 
 pub fn Market.swapped(self) -> Market { Market { ..self, a: @b, b: @a } }

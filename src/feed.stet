@@ -3,23 +3,40 @@ import ./calendar { Period, is_within }
 import ./cleaning { OutlierFactor, Quote, Tally }
 import ./ticks { Series, Tick }
 
+// Quotes in the order that they were listed.
+pub type Listing {
+  pub readonly quotes: List<Quote>,
+  pub readonly forward: Int,  // how many are later than the one above
+  pub readonly back: Int,     // how many are earlier than the one above
+}
+  claim @back > 0 or every i in 1..@quotes.size { @quotes[i - 1].time <= @quotes[i].time }
+
+pub fn Listing.new(take quotes: List<Quote>) -> Listing {
+  claim identical(result.quotes, old quotes)
+
+  var forward = 0, back = 0
+  for i in 1..quotes.size {
+    if quotes[i].time > quotes[i - 1].time { forward += 1 }
+    if quotes[i].time < quotes[i - 1].time { back += 1 }
+  }
+
+  Listing { quotes, forward, back }
+}
+
 pub type Feed {
   pub readonly quotes: List<Quote>,
   pub readonly out_of_order: Int,  // how many quotes were listed straight after a later one
 }
   claim every i in 1..@quotes.size { @quotes[i - 1].time <= @quotes[i].time }
 
-// Takes the quotes as they were listed. Those at the same instant stay in that order.
-pub fn Feed.new(take quotes: List<Quote>) -> Feed {
-  claim is_permutation(result.quotes, old quotes)
-  claim identical(result.quotes, old quotes)
-    or keeps_ties(result.quotes, old quotes, (a, b) => a.time < b.time)
+// Quotes at the same instant stay in the order that they were listed.
+pub fn Feed.new(take listing: Listing) -> Feed {
+  claim is_permutation(result.quotes, old listing.quotes)
+  claim identical(result.quotes, old listing.quotes)
+    or keeps_ties(result.quotes, old listing.quotes, (a, b) => a.time < b.time)
 
-  var out_of_order = 0
-  for i in 1..quotes.size {
-    if quotes[i].time < quotes[i - 1].time { out_of_order += 1 }
-  }
-
+  out_of_order = listing.back
+  var quotes = take listing.quotes
   if out_of_order > 0 { quotes.sort_by_int(quote => quote.time) }
   Feed { quotes, out_of_order }
 }

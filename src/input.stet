@@ -6,6 +6,7 @@ import io
 import time
 import ./calendar { Period, Session }
 import ./cleaning { Quote }
+import ./feed { Listing }
 import ./ticks { Instant }
 import ./uncertainty { Uncertainty }
 
@@ -140,24 +141,6 @@ fn read_rows<Columns: Plain, T: Owned>(
   parsed
 }
 
-// How each row's time compares with that of the row above.
-data RowOrder {
-  last: Instant? = none,
-  forward: Int = 0,
-  back: Int = 0,
-  first_tied_line: Int? = none,
-}
-
-fn RowOrder.add(edit self, instant: Instant, line: Int) {
-  if @last is some(above) {
-    if instant > above { @forward += 1 }
-    if instant < above { @back += 1 }
-    if instant == above and @first_tied_line is none { @first_tied_line = line }
-  }
-
-  @last = instant
-}
-
 data QuoteColumns { time: Int, bid: Int, ask: Int }
 
 fn quote_columns(header: [Text]) -> QuoteColumns {
@@ -168,26 +151,31 @@ fn quote_columns(header: [Text]) -> QuoteColumns {
   }
 }
 
+fn parse_quote(cells: [Text], at: QuoteColumns) -> Quote {
+  Quote {
+    time: parse_instant(cells[at.time].trim()),
+    bid: parse_price(cells[at.bid].trim()),
+    ask: parse_price(cells[at.ask].trim()),
+  }
+}
+
 // Cleaning keeps the last row at each instant. In a file that's newest first that may be the oldest
 // quote, and nothing in the file says whether it is.
-pub fn read_quotes(path: Path) -> List<Quote> {
-  var order = RowOrder {}
+pub fn read_quotes(path: Path) -> Listing {
+  var time_above: Instant? = none, first_tied_line: Int? = none
   quotes = read_rows(path, quote_columns, (cells, at, line) => {
-    quote = Quote {
-      time: parse_instant(cells[at.time].trim()),
-      bid: parse_price(cells[at.bid].trim()),
-      ask: parse_price(cells[at.ask].trim()),
-    }
-
-    order.add(quote.time, line)
+    quote = parse_quote(cells, at)
+    if quote.time == time_above and first_tied_line is none { first_tied_line = line }
+    time_above = quote.time
     quote
   })
 
-  if order.back > order.forward and order.first_tied_line is some(line) {
+  listing = Listing(quotes)
+  if listing.back > listing.forward and first_tied_line is some(line) {
     fail BadLine { line, problem: :newest_first }
   }
 
-  quotes
+  listing
 }
 
 data PeriodColumns { start: Int, end: Int }

@@ -5,7 +5,7 @@ with Fs, Disk, FileInfo, FileControl = FakeDisk.new()
 
 fn quotes_in(text: [u8]) -> List<Quote> {
   io.save("in.csv", text)
-  read_quotes("in.csv")
+  read_quotes("in.csv").quotes
 }
 
 fn halts_in(text: Str) -> List<Period> {
@@ -245,7 +245,7 @@ test "a feed that's listed newest first is refused, or read as it was sent" (
   if rising.first() == rising.last() { return }
   sent = List.filled_by(rising.size, i => (rising[i], i))
   read = quotes_in(file_of(sent.reversed())) catch BadLine(_) { return }
-  expect Feed(read).quotes == quotes_in(file_of(sent))
+  expect Feed(Listing(read)).quotes == quotes_in(file_of(sent))
 }
 
 test "rows are refused exactly when more go back than forward and one ties, at the first that does" (

@@ -1,8 +1,11 @@
 import ./cleaning { Quote }
+import ./feed { Listing }
 
 // Every quote has a new price, so cleaning has no reason to drop one at a new time.
 fn feed_at(times: [Int]) -> Feed {
-  Feed(List.filled_by(times.size, i => Quote { time: times[i], bid: F64(i + 1), ask: F64(i + 1) }))
+  quotes =
+    List.filled_by(times.size, i => Quote { time: times[i], bid: F64(i + 1), ask: F64(i + 1) })
+  Feed(Listing(quotes))
 }
 
 // Cleans a feed beside its own copy, which has to get the same series and counts.
@@ -74,7 +77,8 @@ fn cut_up(a: Feed, b: Feed, max_gap: MaxGap, factor: OutlierFactor? = none) -> C
 }
 
 fn feed_with(bid_at: fn(Int) -> F64) -> Feed {
-  Feed(List.filled_by(40, time => Quote { time, bid: bid_at(time), ask: bid_at(time) }))
+  quotes = List.filled_by(40, time => Quote { time, bid: bid_at(time), ask: bid_at(time) })
+  Feed(Listing(quotes))
 }
 
 test "an outage cuts both feeds, and keeps the quotes at its ends" {
