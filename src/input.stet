@@ -8,7 +8,7 @@ import ./calendar { Period, Session }
 import ./cleaning { Quote }
 import ./feed { Listing }
 import ./ticks { Instant }
-import ./uncertainty { Uncertainty }
+import ./uncertainty { RoundedUpTime, Uncertainty, decimal_digits }
 
 pub type Problem =
   | not_csv(csv.ErrorKind)
@@ -58,8 +58,6 @@ fn is_exact(timestamp: Str) -> Bool {
   digits.size <= 9 or digits[9..].all(digit => digit == '0')
 }
 
-const decimal_digits = ascii_set("0123456789")
-
 fn parse_instant(text: Str) -> Instant {
   // A time is read exactly or refused, and it's refused only if it can't be kept.
   claim if succeeds { exact_nanoseconds(text) is some(exact) and result == exact }
@@ -83,9 +81,9 @@ fn parse_price(text: Str) -> F64 {
 
 fn parse_uncertainty(text: Str) -> Int? {
   if text.is_empty() { return none }
-  uncertain = Uncertainty.read(text) else fail Problem.not_an_uncertainty
-  if uncertain.ns < 0 { fail Problem.negative_uncertainty }
-  uncertain.ns
+  length = RoundedUpTime.read(text) else fail Problem.not_an_uncertainty
+  uncertainty = Uncertainty.of(length) else fail Problem.negative_uncertainty
+  uncertainty.ns
 }
 
 fn find_column(header: [Text], name: Str) -> Int? {

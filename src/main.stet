@@ -14,10 +14,9 @@ import ./input
 import ./json_report
 import ./lead { Grid, ShiftCount }
 import ./report
-import ./uncertainty
+import ./uncertainty { Uncertainty }
 import ./volatility { SlowScale }
 
-type Uncertainty = uncertainty.Uncertainty where it.ns >= 0, "can't be negative"
 type PositiveTime = NanoDuration where it.ns > 0, "has to be at least 1ns"
 
 // Estimates the volatility and correlation of two markets, and which of them moves first.

@@ -1,21 +1,24 @@
-// Reads the clock uncertainty. A `NanoDuration` drops any fraction of a nanosecond, which would let
-// a lead of 1ns be resolved under an uncertainty of 1.9ns, so this rounds away from zero instead.
+// Reads a clock uncertainty, whether it's the option's or a session's.
 import time { NanoDuration }
 
-pub data Uncertainty { ns: Int }
+pub type Uncertainty = RoundedUpTime where it.ns >= 0, "can't be negative"
 
-pub Uncertainty is Shown, FromText {
+// A `NanoDuration` drops any fraction of a nanosecond, which would let a lead of 1ns be resolved
+// under an uncertainty of 1.9ns, so this rounds away from zero instead.
+pub data RoundedUpTime { ns: Int }
+
+pub RoundedUpTime is Shown, FromText {
   fn text(self) -> Text { "{NanoDuration { ns: @ns }}" }
 
-  fn read(text: Str) -> Uncertainty? {
+  fn read(text: Str) -> RoundedUpTime? {
     whole = try NanoDuration.read(text)
     cut_short = text.split('.').list()[1..].count(leaves_a_fraction)
     sign = if text.starts_with("-") { -1 } else { 1 }
-    Uncertainty { ns: try whole.ns.checked_add(sign * cut_short) }
+    RoundedUpTime { ns: try whole.ns.checked_add(sign * cut_short) }
   }
 }
 
-const decimal_digits = ascii_set("0123456789")
+pub const decimal_digits = ascii_set("0123456789")
 
 // Takes what follows a point in a valid length of time, such as the "5us" of "2.5us".
 fn leaves_a_fraction(after_point: Str) -> Bool {

@@ -1,4 +1,4 @@
-fn nanoseconds_in(text: Str) -> Int? { Uncertainty.read(text)?.ns }
+fn nanoseconds_in(text: Str) -> Int? { RoundedUpTime.read(text)?.ns }
 
 test nanoseconds_in {
   "0"                                 => 0
