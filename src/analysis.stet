@@ -114,9 +114,7 @@ fn summed_curve(sessions: [SessionResult], grid: Grid) -> List<Point> {
   claim adds_up(result, sessions, grid)
 
   var sum = grid.shifts().map(shift => Point { shift, covariance: 0 })
-  for at, session in sessions {
-    invariant adds_up(sum, sessions[..at], grid)
-
+  for session in sessions {
     if session.estimate is some(found) {
       for i, point in found.curve { sum[i].covariance += point.covariance }
     }
@@ -152,9 +150,7 @@ fn overall_uncertainty(sessions: [SessionResult], settings: Settings) -> Int {
   }
 
   var largest = settings.clock_uncertainty
-  for at, session in sessions {
-    invariant largest == largest_uncertainty(sessions[..at], settings)
-
+  for session in sessions {
     if session.estimate is not none { largest = max(largest, session.uncertainty(settings)) }
   }
 

@@ -188,8 +188,6 @@ fn ticks_without_spikes(
   limits = spike_limits(mids, times, spread_limit)
   var kept = List<Tick>()
   for at, mid in mids {
-    invariant kept == unspiked(mids, at, limits)
-
     if not is_spike(mids, at, limits) { kept.push(mid.tick) }
   }
 

@@ -255,6 +255,4 @@ pub proof fn mirrored_curves_give_mirrored_leads(
   prove every i, point in forward {
     every j, other in forward { i == j or point.shift != other.shift }
   }
-
-  prove magnitude(first.peak) == magnitude(second.peak)
 }

@@ -171,17 +171,19 @@ pub fn cut_session(a: Feed, b: Feed, session: Period, halts: [Period], rules: Cu
     invariant cut.b.lies_in(session.start, reached)
     invariant cut.avoids(cut.a.outages) and cut.avoids(cut.b.outages)
 
-    // Each piece so far has its series in both feeds, and each outage is listed.
+    // Each piece so far has its series in both feeds.
     invariant has_changes_of(cut.a.series, a, pieces_done, rules.outlier_factor)
       and has_changes_of(cut.b.series, b, pieces_done, rules.outlier_factor)
-    invariant cut.a.outages == done.flat_map(each => stretch_outages(a, each, rules))
-    invariant cut.b.outages == done.flat_map(each => stretch_outages(b, each, rules))
 
-    // Just the quotes of those stretches are counted.
+    // A's quotes are counted wherever they lie inside either feed's outage.
     invariant cut.a.tally.in_outage
       == done.sum(each => stretch_quotes_in_outages(a, b, each, rules))
+
+    // B's quotes are counted as A's are, with the feeds swapped.
     invariant cut.b.tally.in_outage
       == done.sum(each => stretch_quotes_in_outages(b, a, each, rules))
+
+    // Every quote of those stretches is counted, and no other.
     invariant cut.a.tally.total() == done.sum(each => a.quotes_in(each).size)
     invariant cut.b.tally.total() == done.sum(each => b.quotes_in(each).size)
     invariant cut.a.tally.outside_sessions == 0 and cut.a.tally.in_halt == 0

@@ -135,6 +135,7 @@ proof fn overall_is_mirrored(
   claim (first.lead.verdict == :unresolved(:mixed_signs))
     == (second.lead.verdict == :unresolved(:mixed_signs))
 
+  // Both are judged under the same conditions, just as one session's leads are.
   lead.mirrored_curves_give_mirrored_leads(
     first.curve, second.curve, first.lead, second.lead, grid, conditions,
   )
