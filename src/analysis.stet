@@ -230,7 +230,7 @@ pub fn analyze(
   settings: Settings,
 ) -> Analysis {
   spec periods = periods_of(sessions)
-  spec rules = settings.cut_rules()
+  spec rules = rules_in(settings)
 
   // No difference between the clocks is rounded up into a lead, overall or in any session.
   claim respects_clocks(result.overall, settings.clock_uncertainty, settings.grid.step)

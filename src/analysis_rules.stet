@@ -6,6 +6,11 @@ spec fn uncertainty_in(session: Session, settings: Settings) -> Int {
   if session.clock_uncertainty is some(own) { own } else { settings.clock_uncertainty }
 }
 
+// This is apart from `Settings.cut_rules`, so that a slip there doesn't change the claims too.
+spec fn rules_in(settings: Settings) -> CutRules {
+  CutRules { outlier_factor: settings.outlier_factor, max_gap: settings.max_gap }
+}
+
 // The grid can round a difference between the clocks to the shift on either side of it. This says
 // that no market is named if the best shift could be such a difference.
 spec fn respects_clocks(estimate: Estimate?, uncertainty: Int, step: Int) -> Bool {

@@ -35,13 +35,13 @@ pub proof fn swapping_mirrors_the_answer(
       and best_covariance(forward.sessions[i].estimate)
         == best_covariance(backward.sessions[i].estimate)
   } by {
-    pieces.swapping_keeps_the_pieces(a, b, sessions[i].period, halts, settings.cut_rules())
+    pieces.swapping_keeps_the_pieces(a, b, sessions[i].period, halts, rules_in(settings))
     session_is_mirrored(
       forward.sessions[i].estimate,
       backward.sessions[i].estimate,
       a,
       b,
-      session_pieces(a, b, sessions[i].period, halts, settings.cut_rules()),
+      session_pieces(a, b, sessions[i].period, halts, rules_in(settings)),
       session_conditions(sessions[i], settings),
       settings,
     )
