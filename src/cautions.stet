@@ -86,7 +86,9 @@ const false_alarm_rate = 0.05
 
 // Some shift always fits best, even for unrelated markets. This asks whether its gain over no shift
 // passes Hoeffding's bound for the luckiest of all the shifts that were tried.
-fn lead_could_be_chance(overall: Estimate, a: [Series], b: [Series]) -> Bool {
+//
+// Without `inline`, the built program did this work twice in `about`.
+inline fn lead_could_be_chance(overall: Estimate, a: [Series], b: [Series]) -> Bool {
   require a.size == b.size
 
   if overall.lead.verdict is :unresolved(_) { return false }
